@@ -1,0 +1,37 @@
+// These tests break each rule in `State.rules` on purpose. The routes never do, so nothing else
+// would notice if a rule were weakened or removed.
+
+// Returns whether the rules let `user_id` make this edit to a State in which Ann has one session.
+fn is_allowed(user_id: Str, make_edit: fn(edit State)) -> Bool {
+  var before = State {}
+  add_session(edit before, "ann", 0)
+  var after = copy before, tx = saved_state.fake_tx(user_id, Moment.epoch())
+  make_edit(edit after)
+  saved_state.run_rules(before, after, edit tx)
+  tx.broken_rule is none
+}
+
+const decree = Session { title: "Decree", created_at: Moment.epoch() }
+
+fn add_session(edit state: State, owner: Str, number: Int) {
+  state.sessions.put((owner, "{number}"), Private(owner, decree))
+}
+
+test "an editor changes only their own sessions" {
+  expect is_allowed("ann", state => add_session(edit state, "ann", 1))
+  expect not is_allowed("bo", state => add_session(edit state, "ann", 1))
+  expect not is_allowed("bo", state => state.sessions.remove(("ann", "0")))
+  expect not is_allowed("bo", state => state.sessions.put(("bo", "1"), Private("ann", decree)))
+}
+
+test "an editor has at most 200 sessions" {
+  expect is_allowed("ann", state => for i in 1..200 { add_session(edit state, "ann", i) })
+  expect not is_allowed("ann", state => for i in 1..201 { add_session(edit state, "ann", i) })
+}
+
+test "a removed member's rows are deleted, and nobody else's are" {
+  var state = State {}, tx = saved_state.fake_tx("ann", Moment.epoch())
+  for owner in ["ann", "bo"] { add_session(edit state, owner, 0) }
+  state.remove_member(edit tx, "ann")
+  expect state.sessions.all().keys() == [("bo", "0")]
+}
