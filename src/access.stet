@@ -1,10 +1,19 @@
 // Who may see what. A session is its editor's alone, and handlers look inside its rows only through
 // these functions.
+import error
+import server/http
 import server/private_rows { Reader }
 import server/saved_state { Tx }
+import ./state { Session, State }
 
 // Who is asking. The field is private, so that handlers can't read a row themselves.
 pub check Viewer { reader: Reader }
+
+pub fn viewer_for(caller: http.SignedIn<Text>) -> Viewer {
+  claim result.reader.owner == caller.id
+
+  Viewer { reader: private_rows.read_as(caller.id) }
+}
 
 // Who a change is for, which a handler can't set.
 pub fn writer_for(tx: Tx) -> Viewer {
@@ -17,3 +26,9 @@ pub fn writer_for(tx: Tx) -> Viewer {
 pub fn Viewer.editor(self) -> Str { @reader.owner }
 
 pub fn Viewer.key(self, session_id: Str) -> (Text, Text) { (@editor(), session_id) }
+
+// Someone else's session gets 404, as if it didn't exist.
+pub fn session(state: State, viewer: Viewer, id: Str) -> Session {
+  stored = error.found(state.sessions.get(viewer.key(id)))
+  error.found(stored.read(viewer.reader))
+}

@@ -17,7 +17,7 @@ import ./state { database }
 
 // A session's rows can only be read for the editor who is signed in, or whom a change is made for.
 // That takes this claim and those in access.stet.
-claim never uses private_rows.read_as except [access.writer_for]
+claim never uses private_rows.read_as except [access.viewer_for, access.writer_for]
 
 fn add_routes(edit router: http.Router<Text>) {
   accounts.add_routes(edit router)

@@ -1,4 +1,5 @@
 // These tests run the real server on a simulated network, disk and clock.
+import tasks
 import server/access_test { Customer }
 import server/request_search
 import server/scenarios { TestClient, anonymous, as_user, day, kill, start, wait }
@@ -22,6 +23,22 @@ test "a session is started once for each idempotency key, even across a crash" w
     kill()
     start([])
     expect ann.post("/sessions", `{"title":"Decree"}`).text_at("id") == first.text_at("id")
+  })
+}
+
+test "an editor lists, reads and deletes their own sessions" with scenarios {
+  with_server(() => {
+    (ann, bo) = (sign_up("ann"), sign_up("bo"))
+    path = "/sessions/{ann.post("/sessions", `{"title":"Decree"}`).text_at("id")}"
+    expect ann.get("/sessions").text_at("sessions.0.title") == "Decree"
+    expect ann.get(path).text_at("title") == "Decree"
+
+    expect bo.get("/sessions").int_at("sessions.size") == 0
+    expect bo.get(path).status() == 404 and bo.delete(path).status() == 404
+
+    statuses = simulate(only: [], () => tasks.map_index(2, _ => ann.delete(path).status()))
+    expect statuses.has(204) and statuses.has(404)
+    expect ann.get(path).status() == 404
   })
 }
 

@@ -14,6 +14,11 @@ pub State is store.Tables
 
 pub const database = saved_state.Database<State>.new()
 
+pub fn State.remove_session(edit self, editor: Str, id: Str) {
+  State { sessions: _ } = self  // A new table won't compile until it's listed here.
+  @sessions.remove((editor, id))
+}
+
 // Deletes a removed member's rows. The library calls it as that member.
 pub fn State.remove_member(edit self, edit tx: Tx, _member_id: Str) {
   State { sessions: _ } = self  // A new table won't compile until it's listed here.
