@@ -1,0 +1,50 @@
+// Capital and small letters, in both alphabets.
+import unicode
+
+// `capitalized` is any word that begins with a capital and isn't all capitals, such as ҚазМұнайГаз.
+// A single capital letter counts as capitalized.
+pub type Casing = small | capitalized | all_capitals
+
+pub fn casing_of(word: Str) -> Casing {
+  letters = word.char_list().filter(unicode.is_letter)
+  if not (letters.first() is some(first) and unicode.is_upper(first)) { return :small }
+  if letters.size > 1 and letters.all(unicode.is_upper) { :all_capitals } else { :capitalized }
+}
+
+// The form in which Cyrillic text is compared: small letters, with й and ё as one character each.
+pub fn fold(text: Str) -> Text { unicode.lower_simple(unicode.nfc(text)) }
+
+// The capital of each small letter for which Unicode's isn't right, as İ is of i in Kazakh.
+pub data Capitals { special: Map<Char, Char> = Map() }
+
+pub fn Capitals.of(self, letter: Char) -> Char {
+  @special.get(letter) else unicode.upper_char(letter)
+}
+
+// Only ever raises letters, so a capital inside a spelling such as McDonald stays.
+pub fn Capitals.apply(self, casing: Casing, spelling: Str) -> Text {
+  var cased = ""
+  for index, letter in spelling.char_list() {
+    is_raised = match casing {
+      :small => false
+      :capitalized => index == 0
+      :all_capitals => true
+    }
+
+    cased.push_char(if is_raised { @of(letter) } else { letter })
+  }
+
+  cased
+}
+
+expect ["ат", "Ат", "АТ", "Я", "АҚШтың"].map(word => casing_of(word))
+  == [:small, :capitalized, :all_capitals, :capitalized, :capitalized]
+
+expect fold("АИ\u{306}") == "ай"
+
+test "a spelling takes its word's capitals" {
+  capitals = Capitals { special: Map.of_pairs([('i', 'İ')]) }
+  expect capitals.apply(:small, "iPhone") == "iPhone"
+  expect capitals.apply(:capitalized, "ilım") == "İlım"
+  expect capitals.apply(:all_capitals, "ilım") == "İLIM"
+}

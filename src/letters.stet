@@ -1,0 +1,134 @@
+// Letter rules, and the mechanical conversion of a word by them.
+import json { Json }
+import unicode
+import ./casing { Capitals }
+
+const longest_rule = 4  // in Cyrillic letters
+const max_suggestions = 8
+
+pub fn is_cyrillic(letter: Char) -> Bool {
+  unicode.is_letter(letter) and unicode.script(letter) is :cyrillic
+}
+
+// Whether the text is all small Cyrillic letters, as the linguists' tables are written.
+pub fn is_small_cyrillic(text: Str) -> Bool {
+  text.char_list().all(letter => is_cyrillic(letter) and not unicode.is_upper(letter))
+}
+
+// Besides letters and accents, an alphabet may use apostrophes, and a name a hyphen or a space.
+pub fn is_latin(text: Str) -> Bool {
+  text.char_list().all(char => {
+    is_accent(char)
+      or (unicode.is_letter(char) and not is_cyrillic(char))
+      or char is '\'' | '’' | '-' | ' '
+  })
+}
+
+pub fn is_accent(char: Char) -> Bool { unicode.category(char) is :nonspacing_mark }
+
+pub type Letters = Text
+  where 1 <= it.char_count() <= longest_rule and is_small_cyrillic(it),
+    "must be 1 to 4 small Cyrillic letters"
+
+// This may be empty, as for ъ and ь.
+pub type LatinLetters = Text
+  where it.char_count() <= 16 and is_latin(it), "must be at most 16 Latin letters"
+
+pub type Spellings = List<LatinLetters> where 1 <= it.size <= 8, "must list 1 to 8 spellings"
+
+// A letter is in doubt if it has several spellings, or if `is_doubtful` marks it as a sign of a
+// borrowed word. A rule that's `at_start` only applies at the start of a word, where it comes
+// first.
+pub data LetterRule is Json {
+  cyrillic: Letters,
+  latin: Spellings,
+  is_doubtful: Bool = false,
+  at_start: Bool = false,
+}
+
+pub type Position = word_start | inside_word
+
+// The letters that one rule converts, or one letter that has no rule and stays as it is.
+pub data Segment { size: Int, spellings: List<Text>, is_doubtful: Bool }
+
+pub type Alphabet {
+  start_rules: Map<List<Char>, LetterRule>,
+  rules: Map<List<Char>, LetterRule>,
+  pub readonly capitals: Capitals,
+}
+
+pub fn Alphabet.new(rules: [LetterRule], capitals: Capitals) -> Alphabet {
+  Alphabet {
+    start_rules: by_letters(rules.filter(rule => rule.at_start)),
+    rules: by_letters(rules.filter(rule => not rule.at_start)),
+    capitals,
+  }
+}
+
+fn by_letters(rules: [LetterRule]) -> Map<List<Char>, LetterRule> {
+  Map.of(rules, rule => (rule.cyrillic.char_list(), rule))
+}
+
+// Cuts a word into segments from the left, each time by the longest rule that matches.
+pub fn Alphabet.segments(self, word: Str, position: Position = :word_start) -> List<Segment> {
+  letters = casing.fold(word).char_list()
+  var segments = List<Segment>(), at = 0
+  while at < letters.size {
+    segment = @first_segment(letters[at..], if at == 0 { position } else { :inside_word })
+    at += segment.size
+    segments.push(segment)
+  }
+
+  segments
+}
+
+fn Alphabet.first_segment(self, letters: [Char], position: Position) -> Segment {
+  for size in reverse 1..=min(longest_rule, letters.size) {
+    rule = @rule_for(letters[..size], position) else continue
+    spellings = rule.latin.map<Text>(latin => latin)
+    return Segment { size, spellings, is_doubtful: rule.is_doubtful or spellings.size > 1 }
+  }
+
+  Segment { size: 1, spellings: ["{letters[0]}"], is_doubtful: true }
+}
+
+fn Alphabet.rule_for(self, letters: [Char], position: Position) -> read LetterRule? {
+  if position is :word_start and @start_rules.get(letters) is some(rule) { return rule }
+  @rules.get(letters)
+}
+
+// Converts a word by the letter rules alone, keeping each capital where it was. Returns none if any
+// of its letters is in doubt.
+pub fn Alphabet.convert(self, word: Str, position: Position = :word_start) -> Text? {
+  written = unicode.nfc(word).char_list()
+  is_all_capitals = casing.casing_of(word) is :all_capitals
+  var latin = "", at = 0
+  for segment in @segments(word, position) {
+    if segment.is_doubtful { return none }
+
+    case: casing.Casing = if is_all_capitals {
+      :all_capitals
+    } else if unicode.is_upper(written[at]) {
+      :capitalized
+    } else {
+      :small
+    }
+
+    latin.add(@capitals.apply(case, segment.spellings[0]))
+    at += segment.size
+  }
+
+  latin
+}
+
+// Some of the spellings that the letter rules allow, starting with each rule's first.
+pub fn Alphabet.suggestions(self, word: Str) -> List<Text> {
+  var starts: List<Text> = [""]
+  for segment in @segments(word) {
+    starts = starts.flat_map(start => segment.spellings.map(latin => start + latin))
+    starts.truncate(max_suggestions)
+  }
+
+  cased = starts.map(latin => @capitals.apply(casing.casing_of(word), latin))
+  Set.of(cased.filter(latin => not latin.is_empty() and is_latin(latin))).keys()
+}
