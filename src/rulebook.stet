@@ -1,0 +1,157 @@
+// The official rules: as the linguists supply them, and made ready for use.
+import json { Json }
+import ./casing { Capitals }
+import ./letters { Alphabet, LatinLetters, LetterRule }
+import ./suffixes { Suffix, Table }
+
+pub const longest_word = 100  // in letters
+
+// A single letter, such as an initial, would otherwise be the stem of many unrelated words.
+const shortest_stem_with_ending = 2
+
+pub type Label = Text where 1 <= it.char_count() <= 200
+
+pub type Spelling = Text
+  where it.char_count() <= 4 * longest_word and letters.is_latin(it) and not it.is_blank(),
+    "must be 1 to 400 Latin letters"
+
+type OneLetter = Text
+  where it.char_count() == 1 and letters.is_latin(it), "must be one Latin letter"
+
+type SuffixLetters = Text
+  where 1 <= it.char_count() <= 16 and letters.is_small_cyrillic(it),
+    "must be 1 to 16 small Cyrillic letters"
+
+type LetterSet = Text
+  where it.char_count() <= 100 and letters.is_small_cyrillic(it),
+    "must be at most 100 small Cyrillic letters"
+
+type CyrillicStem = Text
+  where 1 <= it.char_count() <= longest_word and it.char_list().all(letters.is_cyrillic),
+    "must be 1 to 100 Cyrillic letters"
+
+pub data CapitalRule is Json { small: OneLetter, capital: OneLetter }
+
+// Without `latin`, the letter rules spell the suffix.
+pub data SuffixRule is Json {
+  cyrillic: SuffixLetters,
+  after: LetterSet = "",
+  latin: LatinLetters? = none,
+}
+
+type SuffixRules = List<SuffixRule> where it.size <= 200, "must have at most 200 suffixes"
+pub data SuffixTable is Json { name: Label, suffixes: SuffixRules }
+pub data Exception is Json { cyrillic: CyrillicStem, latin: Spelling }
+
+type LetterRules = List<LetterRule> where 1 <= it.size <= 1000, "must have 1 to 1,000 rules"
+type CapitalRules = List<CapitalRule> where it.size <= 100, "must have at most 100 letters"
+type SuffixTables = List<SuffixTable> where it.size <= 12, "must have at most 12 tables"
+type Exceptions = List<Exception> where it.size <= 20_000, "must have at most 20,000 stems"
+
+pub data Rules is Json {
+  name: Label,
+  letters: LetterRules,
+  capitals: CapitalRules = [],
+  suffix_tables: SuffixTables = [],
+  exceptions: Exceptions = [],
+}
+
+// `field` is the path of the rule at fault, such as `letters[3]`.
+pub data BadRules { field: Text, fault: Fault }
+pub type Fault = repeated | doubtful_suffix
+
+pub type Rulebook {
+  pub readonly alphabet: Alphabet,
+  tables: List<Table>,
+  exceptions: Map<Text, Text>,
+}
+
+// Stored rules come through here each time they're used, so a new check must pass on those too.
+pub fn Rulebook.new(rules: Rules) -> Rulebook {
+  check_distinct("letters", rules.letters.map(rule => "{rule.cyrillic} {rule.at_start}"))
+  check_distinct("capitals", rules.capitals.map<Text>(rule => rule.small))
+  check_distinct("exceptions", rules.exceptions.map(rule => as_stem(rule.cyrillic)))
+
+  special = Map.of(rules.capitals, it => (it.small.char_list()[0], it.capital.char_list()[0]))
+  alphabet = Alphabet(rules.letters, Capitals { special })
+  var tables = List<Table>(), exceptions = Map<Text, Text>()
+  for index, table in rules.suffix_tables {
+    tables.push(spell_table(alphabet, table, "suffix_tables[{index}]"))
+  }
+
+  for exception in rules.exceptions { exceptions[as_stem(exception.cyrillic)] = exception.latin }
+
+  Rulebook { alphabet, tables, exceptions }
+}
+
+fn check_distinct(field: Str, keys: [Text]) {
+  var seen = Set<Text>()
+  for index, key in keys {
+    if seen.has(key) {
+      fail BadRules { field: "{field}[{index}]", fault: :repeated }
+    }
+
+    seen.add(key)
+  }
+}
+
+// A suffix can't be in doubt, or an answer about a stem wouldn't settle the words that end in it.
+fn spell_table(alphabet: Alphabet, table: SuffixTable, field: Str) -> Table {
+  var spelled = List<Suffix>()
+  for index, rule in table.suffixes {
+    latin: Text? = if rule.latin is some(given) {
+      given
+    } else {
+      alphabet.convert(rule.cyrillic, :inside_word)
+    }
+
+    spelled.push(Suffix {
+      letters: rule.cyrillic.char_list(),
+      after: rule.after.char_list(),
+      latin: latin
+        else fail BadRules { field: "{field}.suffixes[{index}]", fault: :doubtful_suffix },
+    })
+  }
+
+  Table { suffixes: spelled }
+}
+
+// As in a dictionary, a stem with a capital is a name, and fits only words that begin with one. A
+// stem in small letters fits words with any capitals.
+pub fn as_stem(text: Str) -> Text {
+  if casing.casing_of(text) is :small { casing.fold(text) } else { as_name(casing.fold(text)) }
+}
+
+pub fn as_name(stem: Str) -> Text { Capitals {}.apply(:capitalized, stem) }
+
+// One way to read a word: a stem, and the Latin spelling of what follows it.
+pub data Reading { stem: Text, ending: Text }
+
+// The word's readings, from the most specific: a longer stem first, and a name before the same stem
+// in small letters. So the first is the whole word.
+pub fn Rulebook.readings(self, word: Str) -> List<Reading> {
+  folded = casing.fold(word).char_list()
+  may_be_name = casing.casing_of(word) is not :small
+  var readings = List<Reading>()
+  for size, latin in reverse suffixes.endings(@tables, folded) {
+    ending = latin else continue
+    if size < min(shortest_stem_with_ending, folded.size) { continue }
+
+    var stem = ""
+    for letter in folded[..size] { stem.push_char(letter) }
+    if may_be_name and as_name(stem) != stem {
+      readings.push(Reading { stem: as_name(stem), ending })
+    }
+
+    readings.push(Reading { stem, ending })
+  }
+
+  readings
+}
+
+pub fn Rulebook.exception(self, stem: Str) -> read Text? { @exceptions.get(stem) }
+
+// Spells a word by one of its readings, given the stem's spelling.
+pub fn Rulebook.inflect(self, word: Str, stem_spelling: Str, reading: Reading) -> Text {
+  @alphabet.capitals.apply(casing.casing_of(word), stem_spelling + reading.ending)
+}

@@ -1,0 +1,40 @@
+import ./samples { sample_rules }
+
+fn readings_of(word: Str) -> List<Text> {
+  Rulebook(sample_rules()).readings(word).map(reading => "{reading.stem}+{reading.ending}")
+}
+
+test "readings go from the longest stem, and only a word with a capital can be a name" {
+  expect readings_of("цирктерге") == ["цирктерге+", "цирктер+ge", "цирк+terge"]
+  expect readings_of("ЦИРККЕ") == ["Циркке+", "циркке+", "Цирк+ke", "цирк+ke"]
+}
+
+test "a single letter is a stem only of itself" {
+  expect readings_of("аға") == ["аға+"]
+  expect readings_of("а") == ["а+"]
+}
+
+test "an inflected word takes its own capitals" {
+  book = Rulebook(sample_rules())
+  reading = Reading { stem: "цирк", ending: "tı" }
+  expect book.inflect("Циркті", "sirk", reading) == "Sirktı"
+  expect book.inflect("ЦИРКТІ", "sirk", reading) == "SİRKTI"
+}
+
+test "a repeated letter or exception is refused" {
+  var rules = sample_rules()
+  rules.exceptions.push(Exception { cyrillic: "ҚАЗАҚСТАН", latin: "Kazakhstan" })
+  expect Rulebook(rules) fails BadRules { field: "exceptions[2]", fault: :repeated }
+
+  rules.letters.insert(0, LetterRule { cyrillic: "а", latin: ["o"] })
+  expect Rulebook(rules) fails BadRules { field: "letters[1]", fault: :repeated }
+}
+
+test "a suffix with a doubtful letter needs a spelling of its own" {
+  var rules = sample_rules()
+  rules.suffix_tables = [SuffixTable { name: "surname", suffixes: [SuffixRule { cyrillic: "ов" }] }]
+  expect Rulebook(rules) fails BadRules { fault: :doubtful_suffix, .. }
+
+  rules.suffix_tables[0].suffixes[0].latin = "ov"
+  expect Rulebook(rules).readings("асанов").has(Reading { stem: "асан", ending: "ov" })
+}
