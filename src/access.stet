@@ -6,6 +6,11 @@ import server/private_rows { Reader }
 import server/saved_state { Tx }
 import ./state { Session, State }
 
+// Roles, each of which includes those below it. Everyone who signs up is an editor.
+pub const editor = 0
+pub const linguist = 1
+pub const admin = 2
+
 // Who is asking. The field is private, so that handlers can't read a row themselves.
 pub check Viewer { reader: Reader }
 

@@ -12,6 +12,7 @@ import server/private_rows
 import server/saved_state
 import ./access
 import ./accounts
+import ./editions
 import ./sessions
 import ./state { database }
 
@@ -21,6 +22,7 @@ claim never uses private_rows.read_as except [access.viewer_for, access.writer_f
 
 fn add_routes(edit router: http.Router<Text>) {
   accounts.add_routes(edit router)
+  editions.add_routes(edit router)
   sessions.add_routes(edit router)
   router.health("/healthz", () => true)
 }
@@ -37,12 +39,14 @@ fn main() {
 
   http_config = http.Config {
     max_body: 65_536,
+    staff_role: access.linguist,
     logged_params: ["id"],  // The log shows each write's :id, so it mustn't be a secret.
   }
 
   // Check the settings first, since opening the data may upgrade it, and that can't be undone.
   http_config.validate(host)
   with saved_state.Store = database.open() {
+    members.add_admin_from_env("ADMIN_NAME", "ADMIN_PASSWORD", database, role: access.admin)
     cores.each(config.core_count(port), _ => {
       http.serve(
         host,

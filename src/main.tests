@@ -1,10 +1,27 @@
 // These tests run the real server on a simulated network, disk and clock.
+import json
 import tasks
 import server/access_test { Customer }
 import server/request_search
-import server/scenarios { TestClient, anonymous, as_user, day, kill, start, wait }
+import server/scenarios { Reply, TestClient, anonymous, as_user, day, kill, start, wait }
+import ./rulebook { Rules }
+import ./samples { sample_rules }
 
-fn with_server(scene: fn()) { scenarios.run(main, scene) }
+// Starts the server, with the sample rules published as its first edition.
+fn with_server(scene: fn()) {
+  with_no_rules(() => {
+    expect publish(log_in("chief"), 1, sample_rules()).status() == 201
+    scene()
+  })
+}
+
+fn with_no_rules(scene: fn()) {
+  scenarios.run(main, settings: ["ADMIN_NAME=chief", "ADMIN_PASSWORD=chief password"], scene)
+}
+
+fn publish(linguist: TestClient, edition: Int, rules: Rules) -> Reply {
+  linguist.put("/rules/{edition}", json.encode(rules))
+}
 
 fn sign_up(name: Str) -> TestClient { signed_in_by("/join", name) }
 
@@ -42,6 +59,50 @@ test "an editor lists, reads and deletes their own sessions" with scenarios {
   })
 }
 
+test "only those appointed as linguists publish rules" with scenarios {
+  with_no_rules(() => {
+    (chief, li) = (log_in("chief"), sign_up("li"))
+    expect li.get("/rules").status() == 404
+    expect publish(li, 1, sample_rules()).status() == 403
+    expect li.put("/linguists/li", "").status() == 403
+
+    expect chief.put("/linguists/li", "").status() == 204
+    expect publish(li, 1, sample_rules()).status() == 201
+    expect li.delete("/linguists/chief").status() == 403
+
+    expect chief.delete("/linguists/li").status() == 204
+    expect publish(li, 2, sample_rules()).status() == 403
+    expect li.get("/rules").json_at("rules") == json.encode(sample_rules())
+  })
+}
+
+test "of two who publish the same edition, one is refused, and older editions stay" with scenarios {
+  with_server(() => {
+    chief = log_in("chief")
+    statuses = simulate(only: [], () => tasks.map_index(2, i => {
+      publish(chief, 2, Rules { ..sample_rules(), name: "by {i}" }).status()
+    }))
+
+    expect statuses.sorted() == [201, 409]
+    expect chief.get("/rules").text_at("rules.name")
+      == if statuses[0] == 201 { "by 0" } else { "by 1" }
+    expect chief.get("/rules/1").text_at("rules.name") == sample_rules().name
+  })
+}
+
+test "bad rules are refused, with the rule at fault" with scenarios {
+  with_server(() => {
+    (field, letters) = each(
+      ("letters[1]", `[{"cyrillic":"а","latin":["a"]},{"cyrillic":"а","latin":["o"]}]`),
+      ("letters[0].cyrillic", `[{"cyrillic":"a","latin":["a"]}]`),
+      ("letters[0].latin[0]", `[{"cyrillic":"а","latin":["а"]}]`),
+    )
+
+    reply = log_in("chief").put("/rules/2", `{"name":"bad","letters":` + letters + "}")
+    expect reply.status() == 400 and reply.text_at("field") == field
+  })
+}
+
 test "an old login needs the password to delete the account" with scenarios {
   with_server(() => {
     ann = sign_up("ann")
@@ -53,15 +114,27 @@ test "an old login needs the password to delete the account" with scenarios {
 
 // The tests below find each route by themselves, and copy the requests that this sends.
 fn set_up_customer(name: Str) -> Customer {
-  (editor, spare) = (sign_up(name), log_in(name))
-  Customer { people: [editor], leavers: [(spare, spare.new_request("POST", "/logout", ""))] }
+  (editor, spare, chief) = (sign_up(name), log_in(name), log_in("chief"))
+  expect chief.put("/linguists/{name}", "").status() == 204
+  expect chief.delete("/linguists/{name}").status() == 204
+
+  Customer {
+    people: [editor],
+    leavers: [(spare, spare.new_request("POST", "/logout", ""))],
+    staff: [chief],
+    staff_only: ["PUT /rules/:edition", "/linguists/*"],
+  }
 }
 
 test "each route keeps editors apart" with scenarios {
   set_time_limit(5m)
-  access_test.run(with_server, set_up_customer)
+  access_test.run(with_server, set_up_customer, [
+    :shared("GET /rules"),
+    :shared("GET /rules/:edition"),
+  ])
 }
 
 test "no sequence of requests breaks a rule" (seed: request_search.Seed) with scenarios {
+  set_time_limit(5m)
   request_search.run(with_server, seed, set_up_customer)
 }

@@ -2,26 +2,37 @@
 import server/private_rows { Private }
 import server/saved_state { Tx }
 import server/store
+import ./access
+import ./rulebook { Rules }
 
 const max_sessions = 200  // for each editor
+
+pub data Edition { published_at: Moment, rules: Rules }
 
 pub type Title = Text where 1 <= it.char_count() <= 200
 pub data Session { title: Title, created_at: Moment }
 
 // The key of each private row begins with its editor's id and its session's id.
-pub type State { pub sessions: store.Table<(Text, Text), Private<Session>> = store.Table() }
+pub type State {
+  pub editions: store.Table<Int, Edition> = store.Table(),  // numbered from 1
+  pub sessions: store.Table<(Text, Text), Private<Session>> = store.Table(),
+}
+
 pub State is store.Tables
 
 pub const database = saved_state.Database<State>.new()
 
+// This is 0 until rules are first published.
+pub fn State.latest_edition(self) -> Int { @editions.size() }
+
 pub fn State.remove_session(edit self, editor: Str, id: Str) {
-  State { sessions: _ } = self  // A new table won't compile until it's listed here.
+  State { editions: _, sessions: _ } = self  // A new table won't compile until it's listed here.
   @sessions.remove((editor, id))
 }
 
 // Deletes a removed member's rows. The library calls it as that member.
 pub fn State.remove_member(edit self, edit tx: Tx, _member_id: Str) {
-  State { sessions: _ } = self  // A new table won't compile until it's listed here.
+  State { editions: _, sessions: _ } = self  // A new table won't compile until it's listed here.
   _ = @sessions.remove_range(:under(tx.user_id))
 }
 
@@ -29,8 +40,17 @@ pub State is saved_state.Stored {
   keeps_members = true
 
   fn rules(before: State, after: State, edit tx: Tx) {
-    State { sessions } = after  // A new table won't compile until it's listed here.
+    State { editions, sessions } = after  // A new table won't compile until it's listed here.
     editor = tx.user_id
+
+    by_linguist = editions.all_changes(before.editions, (_, _, _) => tx.role >= access.linguist)
+    tx.guard_rule("only a linguist publishes rules", by_linguist)
+
+    only_added = editions.all_changes(before.editions, (number, _, _) => {
+      number == before.latest_edition() + 1
+    })
+
+    tx.guard_rule("editions are added in order, and never altered", only_added)
 
     own_sessions = sessions.all_changes(before.sessions, ((owner, _), _, row) => {
       owner == editor and is_owned_by(row, editor)

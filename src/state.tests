@@ -1,11 +1,13 @@
 // These tests break each rule in `State.rules` on purpose. The routes never do, so nothing else
 // would notice if a rule were weakened or removed.
+import ./samples { sample_rules }
 
 // Returns whether the rules let `user_id` make this edit to a State in which Ann has one session.
-fn is_allowed(user_id: Str, make_edit: fn(edit State)) -> Bool {
+fn is_allowed(user_id: Str, role: Int = access.editor, make_edit: fn(edit State)) -> Bool {
   var before = State {}
+  publish(edit before, 1)
   add_session(edit before, "ann", 0)
-  var after = copy before, tx = saved_state.fake_tx(user_id, Moment.epoch())
+  var after = copy before, tx = saved_state.fake_tx(user_id, Moment.epoch(), role: role)
   make_edit(edit after)
   saved_state.run_rules(before, after, edit tx)
   tx.broken_rule is none
@@ -15,6 +17,17 @@ const decree = Session { title: "Decree", created_at: Moment.epoch() }
 
 fn add_session(edit state: State, owner: Str, number: Int) {
   state.sessions.put((owner, "{number}"), Private(owner, decree))
+}
+
+fn publish(edit state: State, edition: Int) {
+  state.editions.put(edition, Edition { published_at: Moment.epoch(), rules: sample_rules() })
+}
+
+test "only a linguist publishes, and only the next edition" {
+  expect is_allowed("li", access.linguist, state => publish(edit state, 2))
+  expect not is_allowed("ann", state => publish(edit state, 2))
+  expect not is_allowed("li", access.linguist, state => publish(edit state, 3))
+  expect not is_allowed("li", access.linguist, state => state.editions.remove(1))
 }
 
 test "an editor changes only their own sessions" {
