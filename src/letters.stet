@@ -26,6 +26,8 @@ pub fn is_latin(text: Str) -> Bool {
 
 pub fn is_accent(char: Char) -> Bool { unicode.category(char) is :nonspacing_mark }
 
+pub fn is_word_char(char: Char) -> Bool { unicode.is_letter(char) or is_accent(char) }
+
 pub type Letters = Text
   where 1 <= it.char_count() <= longest_rule and is_small_cyrillic(it),
     "must be 1 to 4 small Cyrillic letters"

@@ -1,0 +1,129 @@
+// Finding the parts of a document that are protected from conversion.
+import json { Json }
+import unicode
+import ./letters
+
+// A range of bytes in a document's text.
+pub data Span is Json { start: Size, end: Size } where start <= end
+
+pub data PassageNotFound { index: Int }
+
+// The protected parts of the text, in order and apart from each other: its quotations if
+// `protects_quotations`, and every place where one of the passages stands.
+pub fn protected_spans(text: Str, protects_quotations: Bool, passages: [Text]) -> List<Span> {
+  var spans = if protects_quotations { merged(quotations(text)) } else { [] }
+  for index, passage in passages {
+    places = places_of(text, passage)
+    if places.is_empty() { fail PassageNotFound { index } }
+    spans = merged(spans + places)
+  }
+
+  spans
+}
+
+// Places may overlap, as those of "а а" do in "а а а", but none begins or ends inside a word.
+fn places_of(text: Str, passage: Str) -> List<Span> {
+  var places = List<Span>(), from = 0
+  while from < text.size {
+    start = from + (text.bytes[from..].find_bytes(passage) else break)
+    end = start + passage.size
+    if not is_inside_word(text, start) and not is_inside_word(text, end) {
+      places.push(Span { start, end })
+    }
+
+    from = start + 1
+  }
+
+  places
+}
+
+fn is_inside_word(text: Str, at: Size) -> Bool {
+  if at == 0 { return false }
+
+  var previous = at - 1
+  while text.decode_char(previous) is none { previous -= 1 }
+  is_letter_at(text, previous) and is_letter_at(text, at)
+}
+
+fn is_letter_at(text: Str, at: Int) -> Bool {
+  text.decode_char(at) is some((char, _)) and letters.is_word_char(char)
+}
+
+fn merged(spans: [Span]) -> List<Span> {
+  var apart = List<Span>()
+  for span in spans.sorted_by(it => it.start) {
+    if apart.last() is some(last) and span.start <= last.end {
+      apart[apart.size - 1] = Span { start: last.start, end: max(last.end, span.end) }
+    } else {
+      apart.push(span)
+    }
+  }
+
+  apart
+}
+
+// The kinds of quotation marks: «angled», “curly”, „low“ or „low”, and "straight".
+type Marks = angled | curly | low | straight
+type Role = opens(Marks) | closes(Marks) | other
+
+// For each kind of marks, where its quotations that are still open began, outermost first.
+type OpenQuotations { starts: [List<Size>; 4] = [[], [], [], []] }
+
+fn OpenQuotations.innermost(self, marks: Marks) -> Size? { @starts[Int(marks)].last() }
+
+// A quotation runs to the mark that closes it, even in a later paragraph. One that's never closed
+// runs to the end of its line, so a slip in typing doesn't protect the rest of the document.
+fn quotations(text: Str) -> List<Span> {
+  var spans = List<Span>(), open = OpenQuotations {}, previous = '\n'
+  for (at, char) in unicode.char_indices(text) {
+    end = at + char.utf8_size()
+    match role_of(char, previous, text[end..], open) {
+      :opens(marks) => open.starts[Int(marks)].push(at)
+      :closes(marks) => if open.starts[Int(marks)].pop() is some(start) {
+        spans.push(Span { start, end })
+      }
+      :other => {}
+    }
+
+    previous = char
+  }
+
+  for unclosed in open.starts {
+    var line_end = 0
+    for start in unclosed {
+      if start < line_end { continue }  // An earlier one already protects this line.
+      line_end = start + text.bytes[start..].find_or_end('\n')
+      spans.push(Span { start, end: line_end })
+    }
+  }
+
+  spans
+}
+
+fn role_of(char: Char, previous: Char, rest: Str, open: OpenQuotations) -> Role {
+  // The curly marks serve both styles, so they go with whichever was opened last.
+  is_in_low = open.innermost(:low) is some(low) and low >= (open.innermost(:curly) else 0)
+
+  match char {
+    '«' => :opens(:angled)
+    '»' => :closes(:angled)
+    '„' => :opens(:low)
+    '“' => if is_in_low { :closes(:low) } else { :opens(:curly) }
+    '”' => :closes(if is_in_low { :low } else { :curly })
+    '"' => straight_role(previous, rest, is_open: open.innermost(:straight) is not none)
+    else => :other
+  }
+}
+
+// A straight mark looks the same at both ends, so its neighbors have to tell. After a digit, as in
+// 5", it opens nothing.
+fn straight_role(previous: Char, rest: Str, is_open: Bool) -> Role {
+  if not is_open {
+    return if previous.is_digit() { :other } else { :opens(:straight) }
+  }
+
+  starts_word =
+    rest.decode_char(0) is some((next, _)) and (unicode.is_letter(next) or next.is_digit())
+  is_nested = starts_word and (previous.is_space() or previous is '(' | '"')
+  if is_nested { :opens(:straight) } else { :closes(:straight) }
+}

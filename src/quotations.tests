@@ -1,0 +1,36 @@
+fn protected(text: Str, passages: [Text] = [], protects_quotations: Bool = true) -> List<Text> {
+  protected_spans(text, protects_quotations, passages).map(span => text[span.start..span.end])
+}
+
+test "each style of quotation is protected, with its marks" {
+  quotation = each("«бір»", "“бір”", "„бір“", "„бір”", `"бір"`, `" бір "`, `"бір!"`, "«бір\n\nекі»")
+  expect protected("ол {quotation} деді, {quotation}-деді") == [quotation, quotation]
+}
+
+test "a quotation inside another doesn't end it" {
+  quotation = each("«а «б» в»", "«а “б” в»", "“а „б“ в”", "„а „б“ в“", `"а "б" в"`, `""б" в"`)
+  expect protected("ол {quotation} деді") == [quotation]
+}
+
+test "an unclosed quotation ends with its line" {
+  expect protected("ол «а «б» в\nекі «үш» төрт") == ["«а «б» в", "«үш»"]
+  expect protected("ол \"а\nекі \"үш\" төрт") == ["\"а", "\"үш\""]
+}
+
+expect protected(`5" құбыр» және 7" құбыр”`).is_empty()
+
+test "a passage is protected wherever it stands as whole words" {
+  expect protected("ел «ат» ел", ["ел"], protects_quotations: false) == ["ел", "ел"]
+  expect protected("ел «ат» ел", ["ат» ел"]) == ["«ат» ел"]
+  expect protected("қатар ат атқа", ["ат"]) == ["ат"]
+  expect protected("а а а", ["а а"]) == ["а а а"]
+  expect protected("ел", ["ел", "ат"]) fails PassageNotFound { index: 1 }
+}
+
+test "spans are in order, apart, and inside any text" (text: Text) {
+  var done = -1
+  for span in protected_spans(text, true, []) {
+    expect span.start > done and text.slice(span.start, span.end) is not none
+    done = span.end
+  }
+}
