@@ -1,0 +1,154 @@
+// A document's words, and putting new spellings in their places. All positions here count
+// characters.
+import ./letters
+import ./quotations { Span }
+import ./rulebook { longest_word }
+
+// One occurrence of a word. It's known by where it starts.
+pub data Word { start: Size, end: Size } where start < end
+
+// Only `words` are ever converted, so the second claim is what keeps everything else as written.
+pub type Document {
+  pub readonly chars: List<Char>,
+  is_protected: List<Bool>,
+  pub readonly words: List<Word>,
+}
+  claim @is_protected.size == @chars.size
+  claim every word in @words { is_free_letters(@chars, @is_protected, word) }
+  claim every index in 1..@words.size { @words[index - 1].end <= @words[index].start }
+
+spec fn is_free_letters(chars: [Char], is_protected: [Bool], word: Word) -> Bool {
+  word.end <= chars.size and word.end <= is_protected.size and every at in word.start..word.end {
+    letters.is_word_char(chars[at]) and not is_protected[at]
+  }
+}
+
+pub fn Document.new(text: Str, protected: [Span]) -> Document {
+  claim result.chars == text.char_list()
+
+  chars = text.char_list()
+  is_protected = protected_chars(text, chars, protected)
+  Document { words: find_words(chars, is_protected), chars, is_protected }
+}
+
+fn protected_chars(text: Str, chars: [Char], spans: [Span]) -> List<Bool> {
+  claim result.size == chars.size
+
+  var by_byte = List.filled(text.size, false), by_char = List<Bool>(), byte = 0
+  for span in spans {
+    for at in span.start..span.end { by_byte[at] = true }
+  }
+
+  for char in chars {
+    by_char.push(by_byte[byte])
+    byte += char.utf8_size()
+  }
+
+  by_char
+}
+
+// A word is a run of letters with a Cyrillic one among them, unless it's part of a number.
+fn find_words(chars: [Char], is_protected: [Bool]) -> List<Word> {
+  require is_protected.size == chars.size
+  claim every word in result { is_free_letters(chars, is_protected, word) }
+  claim every index in 1..result.size { result[index - 1].end <= result[index].start }
+
+  var words = List<Word>(), start = 0
+  for end in 0..chars.size + 1 {
+    invariant 0 <= start <= end
+    invariant every at in start..min(end, chars.size) {
+      letters.is_word_char(chars[at]) and not is_protected[at]
+    }
+
+    invariant every word in words {
+      word.end <= start and is_free_letters(chars, is_protected, word)
+    }
+
+    invariant every index in 1..words.size { words[index - 1].end <= words[index].start }
+
+    if end < chars.size and letters.is_word_char(chars[end]) and not is_protected[end] { continue }
+
+    if start < end and is_convertible(chars, Word { start, end }) {
+      words.push(Word { start, end })
+    }
+
+    start = end + 1
+  }
+
+  words
+}
+
+fn is_convertible(chars: [Char], run: Word) -> Bool {
+  is_times_sign = chars[run.start..run.end] is ['х' | 'Х']
+    and is_digit_at(chars, run.start - 1)
+    and is_digit_at(chars, run.end)
+
+  is_number = is_times_sign or (looks_roman(chars, run) and not looks_initial(chars, run))
+  chars[run.start..run.end].any(letters.is_cyrillic) and not is_number
+}
+
+// Kazakh typists often write Roman numerals with the Cyrillic Х, І and Ү, as in ХҮІІІ ғасыр.
+fn looks_roman(chars: [Char], run: Word) -> Bool {
+  chars[run.start..run.end].all(char => {
+    char is 'Х' | 'І' | 'Ү' or char is 'I' | 'V' | 'X' | 'L' | 'C' | 'D' | 'M'
+  })
+}
+
+fn looks_initial(chars: [Char], run: Word) -> Bool {
+  run.end == run.start + 1 and chars.get(run.end) == '.'
+}
+
+pub fn is_digit_at(chars: [Char], at: Int) -> Bool {
+  chars.get(at) is some(char) and char.is_digit()
+}
+
+// Only an editor can tell whether "І." numbers a chapter or is someone's initial.
+pub fn Document.may_be_numeral(self, word: Word) -> Bool { looks_roman(@chars, word) }
+
+pub fn Document.written(self, word: Word) -> Text { text_of(@chars[word.start..word.end]) }
+
+pub fn Document.has_overlong_word(self) -> Bool {
+  @words.any(word => word.end - word.start > longest_word)
+}
+
+pub fn text_of(chars: [Char]) -> Text {
+  var text = ""
+  for char in chars { text.push_char(char) }
+  text
+}
+
+spec fn end_of_first(words: [Word], count: Int) -> Int {
+  if 1 <= count <= words.size { words[count - 1].end } else { 0 }
+}
+
+// The text up to the end of its first `count` words, with each of those replaced by its spelling.
+spec fn respelled(chars: [Char], words: [Word], spellings: [List<Char>], count: Int) -> [Char] {
+  decreases count
+
+  if count < 1 or count > words.size or count > spellings.size { return [] }
+
+  (from, to) = (end_of_first(words, count - 1), words[count - 1].start)
+  between = if from <= to <= chars.size { chars[from..to] } else { [] }
+  respelled(chars, words, spellings, count - 1) + between + spellings[count - 1]
+}
+
+// The document with each word replaced by its spelling, and all that's between them as it was.
+pub fn Document.rewrite(self, spellings: [List<Char>]) -> List<Char> {
+  require spellings.size == @words.size
+  claim result
+    == respelled(@chars, @words, spellings, @words.size)
+      + @chars[end_of_first(@words, @words.size)..]
+
+  var out = List<Char>(), done = 0
+  for index, word in @words {
+    invariant done == end_of_first(@words, index)
+    invariant out == respelled(@chars, @words, spellings, index)
+
+    out.extend(@chars[done..word.start])
+    out.extend(spellings[index])
+    done = word.end
+  }
+
+  out.extend(@chars[done..])
+  out
+}

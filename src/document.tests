@@ -1,0 +1,41 @@
+import unicode
+import ./quotations
+
+fn document_of(text: Str) -> Document { Document(text, quotations.protected_spans(text, true, [])) }
+
+// The text with each of its words replaced by a star.
+fn starred(text: Str) -> Text {
+  document = document_of(text)
+  text_of(document.rewrite(document.words.map<List<Char>>(_ => ['*'])))
+}
+
+test "quotations, numbers, punctuation and other alphabets aren't words" {
+  expect starred("Ол — «Абай жолы»,\r\n№ 1,5-ші… (UNESCO)!")
+    == "* — «Абай жолы»,\r\n№ 1,5-*… (UNESCO)!"
+  expect starred("Нью-Йорк «Абай»дың") == "*-* «Абай»*"
+}
+
+test "Cyrillic letters that are used in numbers aren't words" {
+  expect starred("ХҮІІІ, XХ. және І тарау, 3х4") == "ХҮІІІ, XХ. * І *, 3х4"
+  expect starred("І. Жансүгіров ІС 3х") == "*. * * 3*"
+}
+
+test "an accent or a stray Latin letter is part of its word" {
+  expect starred("аи\u{306}т бiр") == "* *"
+}
+
+test "no digit, punctuation mark or space can be part of a word" {
+  for code in 0..0x3100 {
+    char = Char.of(u32(code)) else continue
+    if char.is_space() or unicode.is_digit(char) or unicode.is_punctuation_or_symbol(char) {
+      expect not letters.is_word_char(char)
+    }
+  }
+}
+
+test "putting each word back gives the same text" (parts: List<Text>) {
+  text = parts.join("сөз")
+  document = document_of(text)
+  spellings = document.words.map(word => document.written(word).char_list())
+  expect text_of(document.rewrite(spellings)) == text
+}
