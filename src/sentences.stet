@@ -1,0 +1,50 @@
+// Where sentences begin and end, for spotting names and for showing a word in its context.
+import unicode
+import ./document { Word }
+import ./letters
+
+const longest_context = 300  // characters on each side of the word
+
+// Quotation marks, dashes and a list's numbers may come before a sentence's first word.
+pub fn starts_sentence(chars: [Char], word: Word) -> Bool {
+  for at in reverse 0..word.start {
+    if ends_sentence(chars, at) { return true }
+    if letters.is_word_char(chars[at]) { return false }
+  }
+
+  true
+}
+
+// A full stop ends nothing inside a number, or after a single letter, as in "А. Ермеков" or "т.б."
+fn ends_sentence(chars: [Char], at: Size) -> Bool {
+  match chars[at] {
+    '\n' | '\r' | '!' | '?' | '…' => true
+    '.' => {
+      follows_one_letter = is_letter_at(chars, at - 1) and not is_letter_at(chars, at - 2)
+      not follows_one_letter and not document.is_digit_at(chars, at + 1)
+    }
+    else => false
+  }
+}
+
+fn is_letter_at(chars: [Char], at: Int) -> Bool {
+  chars.get(at) is some(char) and unicode.is_letter(char)
+}
+
+pub data Sentence { start: Size, text: Text }
+
+// The sentence that a word is in, or the part near the word if it's very long.
+pub fn around(chars: [Char], word: Word) -> Sentence {
+  var start = word.start, end = word.end
+  while start > max(word.start - longest_context, 0) and not ends_sentence(chars, start - 1) {
+    start -= 1
+  }
+
+  while end < min(word.end + longest_context, chars.size) and not ends_sentence(chars, end - 1) {
+    end += 1
+  }
+
+  while chars[start].is_space() { start += 1 }
+  while chars[end - 1].is_space() { end -= 1 }
+  Sentence { start, text: document.text_of(chars[start..end]) }
+}
