@@ -124,6 +124,8 @@ pub fn as_stem(text: Str) -> Text {
 
 pub fn as_name(stem: Str) -> Text { Capitals {}.apply(:capitalized, stem) }
 
+pub fn is_name(stem: Str) -> Bool { casing.casing_of(stem) is not :small }
+
 // One way to read a word: a stem, and the Latin spelling of what follows it.
 pub data Reading { stem: Text, ending: Text }
 

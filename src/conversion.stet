@@ -1,0 +1,108 @@
+// How each occurrence in a document is spelled under the current rules, and which are still open.
+import ./casing
+import ./document { Document, Word }
+import ./rulebook { Reading, Rulebook }
+import ./sentences
+
+// Why the letter rules alone can't be trusted with an occurrence.
+pub type Doubt = name | numeral | letters
+
+// What an occurrence's spelling comes from.
+pub type Source = exception | letter_rules | unanswered
+
+// An occurrence is open while it waits for the editor. One that's unanswered stays as written.
+pub data Verdict { spelling: Text, source: Source, is_open: Bool = false }
+
+// A stem's spelling, carried to a word by the reading at `rank` in that word's list.
+pub data Carried { rank: Size, verdict: Verdict }
+
+// What all the occurrences that are written alike have in common.
+pub data Form {
+  written: Text,
+  readings: List<Reading>,
+  by_letters: Text?,  // none if a letter is in doubt
+  by_stem: Carried?,
+}
+
+fn form_of(book: Rulebook, written: Str) -> Form {
+  readings = book.readings(written)
+  by_stem = carry(book, written, readings)
+  Form { written, readings, by_letters: book.alphabet.convert(written), by_stem }
+}
+
+// The most specific reading whose stem has a spelling decides.
+fn carry(book: Rulebook, written: Str, readings: [Reading]) -> Carried? {
+  for rank, reading in readings {
+    if book.exception(reading.stem) is some(latin) {
+      spelling = book.inflect(written, latin, reading)
+      return Carried { rank, verdict: Verdict { spelling, source: :exception } }
+    }
+  }
+
+  none
+}
+
+// `form` is a position in the conversion's `forms`.
+pub data Occurrence { word: Word, form: Size, doubt: Doubt? }
+
+pub type Conversion {
+  pub readonly book: Rulebook,
+  pub readonly document: Document,
+  pub readonly forms: List<Form>,
+  pub readonly occurrences: List<Occurrence>,  // one for each of the document's words
+}
+
+pub fn Conversion.new(take book: Rulebook, take document: Document) -> Conversion {
+  var forms = List<Form>(), positions = Map<Text, Size>(), occurrences = List<Occurrence>()
+  for word in document.words {
+    written = document.written(word)
+    form = positions.get_or_insert(written, forms.size)
+    if form == forms.size { forms.push(form_of(book, written)) }
+    occurrences.push(Occurrence { word, form, doubt: doubt_of(document, word, forms[form]) })
+  }
+
+  spread_names(forms, edit occurrences)
+  Conversion { book, document, forms, occurrences }
+}
+
+fn doubt_of(document: Document, word: Word, form: Form) -> Doubt? {
+  if document.may_be_numeral(word) { return :numeral }
+
+  is_name = word.end - word.start > 1
+    and casing.casing_of(form.written) is :capitalized
+    and not sentences.starts_sentence(document.chars, word)
+
+  if is_name { :name } else if form.by_letters is none { :letters } else { none }
+}
+
+// A capital shows nothing at the start of a sentence or in a heading, so there a word is taken for
+// a name if it may have the stem of one that's elsewhere in the document.
+fn spread_names(forms: [Form], edit occurrences: List<Occurrence>) {
+  var names = Set<Text>()
+  for form in Set.of(occurrences.filter(it => it.doubt is some(:name)).map(it => it.form)) {
+    names.extend(forms[form].readings.map(reading => reading.stem).filter(rulebook.is_name))
+  }
+
+  may_be_name = forms.map(form => form.readings.any(reading => names.has(reading.stem)))
+  for edit occurrence in occurrences {
+    if may_be_name[occurrence.form] { occurrence.doubt = :name }
+  }
+}
+
+pub fn Conversion.verdict(self, occurrence: Occurrence) -> Verdict {
+  form = @forms[occurrence.form]
+  if form.by_stem is some(carried) { return carried.verdict }
+
+  if occurrence.doubt is none and form.by_letters is some(spelling) {
+    return Verdict { spelling, source: :letter_rules }
+  }
+
+  Verdict { spelling: form.written, source: :unanswered, is_open: true }
+}
+
+pub fn Conversion.open_count(self) -> Int { @occurrences.count(it => @verdict(it).is_open) }
+
+pub fn Conversion.text(self) -> Text {
+  spellings = @occurrences.map(occurrence => @verdict(occurrence).spelling.char_list())
+  document.text_of(@document.rewrite(spellings))
+}
