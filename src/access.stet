@@ -4,7 +4,7 @@ import error
 import server/http
 import server/private_rows { Reader }
 import server/saved_state { Tx }
-import ./state { Session, State }
+import ./state { Original, Session, State }
 
 // Roles, each of which includes those below it. Everyone who signs up is an editor.
 pub const editor = 0
@@ -35,5 +35,10 @@ pub fn Viewer.key(self, session_id: Str) -> (Text, Text) { (@editor(), session_i
 // Someone else's session gets 404, as if it didn't exist.
 pub fn session(state: State, viewer: Viewer, id: Str) -> Session {
   stored = error.found(state.sessions.get(viewer.key(id)))
+  error.found(stored.read(viewer.reader))
+}
+
+pub fn original(state: State, viewer: Viewer, id: Str) -> Original {
+  stored = error.found(state.originals.get(viewer.key(id)))
   error.found(stored.read(viewer.reader))
 }

@@ -15,6 +15,11 @@ pub fn add_routes(edit router: http.Router<Text>) {
   })
 }
 
+pub fn latest_rulebook(state: State) -> Rulebook {
+  edition = state.editions.get(state.latest_edition()) else panic("a session came before any rules")
+  Rulebook(edition.rules) catch _ { panic("bad rules were published") }
+}
+
 data EditionView is Json { edition: Int, published_at: Moment, rules: Rules }
 
 fn view_of(state: State, edition: Int) -> EditionView {

@@ -31,22 +31,29 @@ fn signed_in_by(path: Str, name: Str) -> TestClient {
   as_user(name).with_login(anonymous().post(path, "name={name}&password={name}+password", :form))
 }
 
+// Returns the new session's path.
+fn start_session(editor: TestClient, text: Str) -> Text {
+  body = json.object().put("title", "Decree of {editor.name}").put("text", text).finish()
+  "/sessions/{editor.post("/sessions", body).text_at("id")}"
+}
+
 test "a session is started once for each idempotency key, even across a crash" with scenarios {
   with_server(() => {
     ann = sign_up("ann").with_header("idempotency-key", "k")
-    first = ann.post("/sessions", `{"title":"Decree"}`)
+    first = ann.post("/sessions", `{"title":"Decree","text":"Жарлық"}`)
     expect first.status() == 201
 
     kill()
     start([])
-    expect ann.post("/sessions", `{"title":"Decree"}`).text_at("id") == first.text_at("id")
+    expect ann.post("/sessions", `{"title":"Decree","text":"Жарлық"}`).text_at("id")
+      == first.text_at("id")
   })
 }
 
 test "an editor lists, reads and deletes their own sessions" with scenarios {
   with_server(() => {
     (ann, bo) = (sign_up("ann"), sign_up("bo"))
-    path = "/sessions/{ann.post("/sessions", `{"title":"Decree"}`).text_at("id")}"
+    path = "/sessions/{ann.post("/sessions", `{"title":"Decree","text":"Жарлық"}`).text_at("id")}"
     expect ann.get("/sessions").text_at("sessions.0.title") == "Decree"
     expect ann.get(path).text_at("title") == "Decree"
 
@@ -56,6 +63,40 @@ test "an editor lists, reads and deletes their own sessions" with scenarios {
     statuses = simulate(only: [], () => tasks.map_index(2, _ => ann.delete(path).status()))
     expect statuses.has(204) and statuses.has(404)
     expect ann.get(path).status() == 404
+  })
+}
+
+test "quotations, numbers and punctuation come out as written" with scenarios {
+  with_server(() => {
+    ann = sign_up("ann")
+    path = start_session(ann, "Ол «Цирк келді!» деді — 1,5 жыл,\r\nХХІ ғасыр…")
+    document = ann.get("{path}/document")
+    expect document.text_at("text") == "Ol «Цирк келді!» dedı — 1,5 jyl,\r\nХХІ ğasyr…"
+    expect document.json_at("is_final") == "true"
+    expect ann.get(path).json_at("protected") == `["«Цирк келді!»"]`
+  })
+}
+
+test "a session can protect passages in place of quotations" with scenarios {
+  with_server(() => {
+    ann = sign_up("ann")
+    body =
+      `{"title":"a","text":"«ел» ата цех","protects_quotations":false,"protected_passages":["ата"]}`
+    document = ann.get("/sessions/{ann.post("/sessions", body).text_at("id")}/document")
+    expect document.text_at("text") == "«el» ата цех" and document.json_at("is_final") == "false"
+
+    refused = ann.post("/sessions", body.replace(`["ата"]`, `["ат"]`))
+    expect refused.status() == 400 and refused.text_at("field") == "protected_passages[0]"
+  })
+}
+
+test "a session needs rules, and words of at most 100 letters" with scenarios {
+  with_no_rules(() => {
+    ann = sign_up("ann")
+    for (size, code) in [(100, "no_rules"), (101, "word_too_long")] {
+      body = json.object().put("title", "a").put("text", "а".repeat(size)).finish()
+      expect ann.post("/sessions", body).text_at("error") == code
+    }
   })
 }
 
@@ -118,6 +159,13 @@ fn set_up_customer(name: Str) -> Customer {
   expect chief.put("/linguists/{name}", "").status() == 204
   expect chief.delete("/linguists/{name}").status() == 204
 
+  body = json.object()
+    .put("title", "Decree of {name}")
+    .put("text", "Цирк пен цирктер, {name} цех.")
+    .put("protected_passages", ["пен"])
+    .finish()
+
+  expect editor.post("/sessions", body).status() == 201
   Customer {
     people: [editor],
     leavers: [(spare, spare.new_request("POST", "/logout", ""))],

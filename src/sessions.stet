@@ -1,48 +1,125 @@
-// The routes that start, list and remove an editor's sessions. A session converts one document.
+// The routes that start, list and remove an editor's sessions, and that give their results. A
+// session converts one document.
+import error
 import json { Json }
 import server/http { Created, Reply, Request, Response, SignedIn }
 import server/private_rows { Private }
 import server/verbs { Verbs }
-import ./access
-import ./state { database, Session, Title }
+import ./access { Viewer }
+import ./conversion { Conversion }
+import ./document { Document }
+import ./editions
+import ./quotations
+import ./state { database, Original, Session, State, Title }
 
 pub fn add_routes(edit router: http.Router<Text>) {
-  router.write("POST /sessions", create)
+  // This leaves room for a client that sends each letter as a \u escape.
+  router.with(http.Options { max_body: 8 << 20, cpu: 2s }, group => {
+    group.write("POST /sessions", create)
+  })
+
   router.read("GET /sessions", list)
   router.read("GET /sessions/:id", show)
   router.write("DELETE /sessions/:id", delete)
+  router.read("GET /sessions/:id/document", show_document)
 }
 
-data NewSession is Json { title: Title }
-data SessionView is Json { id: Text, title: Text, created_at: Moment }
+// Nothing that's worked out from the rules is stored, so a new edition applies to every session at
+// once, and no result can be stale.
+pub fn load(state: State, viewer: Viewer, id: Str) -> Conversion {
+  original = access.original(state, viewer, id)
+  Conversion(editions.latest_rulebook(state), Document(original.text, original.protected))
+}
 
-fn view_of(id: Str, session: Session) -> SessionView {
-  SessionView { id, title: session.title, created_at: session.created_at }
+type DocumentText = Text where it.size <= 2_000_000, "must be at most 2,000,000 bytes"
+type Passage = Text where 1 <= it.size <= 10_000, "must be 1 to 10,000 bytes"
+type Passages = List<Passage> where it.size <= 200, "must list at most 200 passages"
+
+data NewSession is Json {
+  title: Title,
+  text: DocumentText,
+  protects_quotations: Bool = true,
+  protected_passages: Passages = [],
+}
+
+data Summary is Json { id: Text, title: Text, created_at: Moment }
+
+fn summary_of(id: Str, session: Session) -> Summary {
+  Summary { id, title: session.title, created_at: session.created_at }
 }
 
 fn create(caller: SignedIn<Text>, request: Request, new: NewSession) -> Response {
+  original = request.compute(() => original_of(new))
   database.write(request, caller, (state, tx) => {
+    if state.latest_edition() == 0 {
+      fail error.conflict("no rules have been published yet", code: "no_rules")
+    }
+
     id = tx.new_id()
+    key = access.writer_for(tx).key(id)
     session = Session { title: new.title, created_at: tx.now }
-    state.sessions.insert(access.writer_for(tx).key(id), Private(tx.user_id, session))
-    Created(view_of(id, session)).respond()
+    state.sessions.insert(key, Private(tx.user_id, session))
+    state.originals.insert(key, Private(tx.user_id, original))
+    Created(summary_of(id, session)).respond()
   })
 }
 
-data SessionList is Json { sessions: List<SessionView> }
+// A passage that isn't found is refused, since a slip in it would leave the real one unprotected.
+fn original_of(new: NewSession) -> Original {
+  passages = new.protected_passages.map<Text>(passage => passage)
+  protected = quotations.protected_spans(
+    new.text, new.protects_quotations, passages,
+  ) catch missing {
+    refusal = error.bad_request("isn't in the text as whole words", code: "passage_not_found")
+    fail error.with_field(refusal, "protected_passages[{missing.index}]")
+  }
+
+  if Document(new.text, protected).has_overlong_word() {
+    refusal = error.bad_request("has a word of over 100 letters", code: "word_too_long")
+    fail error.with_field(refusal, "text")
+  }
+
+  Original { text: new.text, protected }
+}
+
+data SessionList is Json { sessions: List<Summary> }
 
 // The quota on sessions keeps this short enough to need no pages.
 fn list(caller: SignedIn<Text>, request: Request) -> SessionList {
   database.read(request, state => {
     viewer = access.viewer_for(caller)
     ids = state.sessions.all().under(viewer.editor()).keys()
-    sessions = ids.map(((_, id)) => view_of(id, access.session(state, viewer, id)))
+    sessions = ids.map(((_, id)) => summary_of(id, access.session(state, viewer, id)))
     SessionList { sessions: sessions.sorted_by(session => session.created_at) }
   })
 }
 
+data SessionView is Json {
+  id: Text,
+  title: Text,
+  created_at: Moment,
+  edition: Int,
+  occurrences: Int,
+  open: Int,
+  protected: List<Text>,
+}
+
 fn show(caller: SignedIn<Text>, request: Request, id: Str) -> SessionView {
-  database.read(request, state => view_of(id, access.session(state, access.viewer_for(caller), id)))
+  database.read(request, state => {
+    viewer = access.viewer_for(caller)
+    session = access.session(state, viewer, id)
+    original = access.original(state, viewer, id)
+    conversion = load(state, viewer, id)
+    SessionView {
+      id,
+      title: session.title,
+      created_at: session.created_at,
+      edition: state.latest_edition(),
+      occurrences: conversion.occurrences.size,
+      open: conversion.open_count(),
+      protected: original.protected.map(span => original.text[span.start..span.end]),
+    }
+  })
 }
 
 fn delete(caller: SignedIn<Text>, request: Request, id: Str) -> Response {
@@ -51,5 +128,15 @@ fn delete(caller: SignedIn<Text>, request: Request, id: Str) -> Response {
     _ = access.session(state, viewer, id)
     state.remove_session(viewer.editor(), id)
     http.empty(204)
+  })
+}
+
+data DocumentView is Json { edition: Int, is_final: Bool, open: Int, text: Text }
+
+fn show_document(caller: SignedIn<Text>, request: Request, id: Str) -> DocumentView {
+  database.read(request, state => {
+    conversion = load(state, access.viewer_for(caller), id)
+    (edition, open) = (state.latest_edition(), conversion.open_count())
+    DocumentView { edition, is_final: open == 0, open, text: conversion.text() }
   })
 }

@@ -3,6 +3,7 @@ import server/private_rows { Private }
 import server/saved_state { Tx }
 import server/store
 import ./access
+import ./quotations { Span }
 import ./rulebook { Rules }
 
 const max_sessions = 200  // for each editor
@@ -12,10 +13,14 @@ pub data Edition { published_at: Moment, rules: Rules }
 pub type Title = Text where 1 <= it.char_count() <= 200
 pub data Session { title: Title, created_at: Moment }
 
+// What's protected is settled when the session starts, so no change of rules can touch it.
+pub data Original { text: Text, protected: List<Span> }
+
 // The key of each private row begins with its editor's id and its session's id.
 pub type State {
   pub editions: store.Table<Int, Edition> = store.Table(),  // numbered from 1
   pub sessions: store.Table<(Text, Text), Private<Session>> = store.Table(),
+  pub originals: store.Table<(Text, Text), Private<Original>> = store.Table(),
 }
 
 pub State is store.Tables
@@ -26,21 +31,26 @@ pub const database = saved_state.Database<State>.new()
 pub fn State.latest_edition(self) -> Int { @editions.size() }
 
 pub fn State.remove_session(edit self, editor: Str, id: Str) {
-  State { editions: _, sessions: _ } = self  // A new table won't compile until it's listed here.
+  // A new table won't compile until it's listed here.
+  State { editions: _, sessions: _, originals: _ } = self
   @sessions.remove((editor, id))
+  @originals.remove((editor, id))
 }
 
 // Deletes a removed member's rows. The library calls it as that member.
 pub fn State.remove_member(edit self, edit tx: Tx, _member_id: Str) {
-  State { editions: _, sessions: _ } = self  // A new table won't compile until it's listed here.
+  // A new table won't compile until it's listed here.
+  State { editions: _, sessions: _, originals: _ } = self
   _ = @sessions.remove_range(:under(tx.user_id))
+  _ = @originals.remove_range(:under(tx.user_id))
 }
 
 pub State is saved_state.Stored {
   keeps_members = true
 
   fn rules(before: State, after: State, edit tx: Tx) {
-    State { editions, sessions } = after  // A new table won't compile until it's listed here.
+    // A new table won't compile until it's listed here.
+    State { editions, sessions, originals } = after
     editor = tx.user_id
 
     by_linguist = editions.all_changes(before.editions, (_, _, _) => tx.role >= access.linguist)
@@ -56,7 +66,15 @@ pub State is saved_state.Stored {
       owner == editor and is_owned_by(row, editor)
     })
 
-    tx.guard_rule("an editor changes only their own sessions", own_sessions)
+    own_originals = originals.all_changes(before.originals, ((owner, _), _, row) => {
+      owner == editor and is_owned_by(row, editor)
+    })
+
+    tx.guard_rule("an editor changes only their own sessions", own_sessions and own_originals)
+
+    is_fixed = originals.all_changes(before.originals, (_, was, now) => was is none or now is none)
+    tx.guard_rule("an original is never altered", is_fixed)
+
     tx.guard_rule(
       "an editor's sessions are within their quota",
       sessions.count_under(editor) <= max(max_sessions, before.sessions.count_under(editor)),

@@ -15,8 +15,13 @@ fn is_allowed(user_id: Str, role: Int = access.editor, make_edit: fn(edit State)
 
 const decree = Session { title: "Decree", created_at: Moment.epoch() }
 
+fn original(owner: Str, text: Str) -> Private<Original> {
+  Private(owner, Original { text, protected: [] })
+}
+
 fn add_session(edit state: State, owner: Str, number: Int) {
   state.sessions.put((owner, "{number}"), Private(owner, decree))
+  state.originals.put((owner, "{number}"), original(owner, "бір"))
 }
 
 fn publish(edit state: State, edition: Int) {
@@ -35,6 +40,11 @@ test "an editor changes only their own sessions" {
   expect not is_allowed("bo", state => add_session(edit state, "ann", 1))
   expect not is_allowed("bo", state => state.sessions.remove(("ann", "0")))
   expect not is_allowed("bo", state => state.sessions.put(("bo", "1"), Private("ann", decree)))
+  expect not is_allowed("bo", state => state.originals.remove(("ann", "0")))
+}
+
+test "an original is never altered" {
+  expect not is_allowed("ann", state => state.originals.put(("ann", "0"), original("ann", "екі")))
 }
 
 test "an editor has at most 200 sessions" {
@@ -47,4 +57,5 @@ test "a removed member's rows are deleted, and nobody else's are" {
   for owner in ["ann", "bo"] { add_session(edit state, owner, 0) }
   state.remove_member(edit tx, "ann")
   expect state.sessions.all().keys() == [("bo", "0")]
+  expect state.originals.all().keys() == [("bo", "0")]
 }
