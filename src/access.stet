@@ -4,6 +4,7 @@ import error
 import server/http
 import server/private_rows { Reader }
 import server/saved_state { Tx }
+import ./decisions { Decisions }
 import ./state { Original, Session, State }
 
 // Roles, each of which includes those below it. Everyone who signs up is an editor.
@@ -41,4 +42,13 @@ pub fn session(state: State, viewer: Viewer, id: Str) -> Session {
 pub fn original(state: State, viewer: Viewer, id: Str) -> Original {
   stored = error.found(state.originals.get(viewer.key(id)))
   error.found(stored.read(viewer.reader))
+}
+
+pub fn decisions(state: State, viewer: Viewer, id: Str) -> Decisions {
+  var found = Decisions {}
+  for row in state.answers.all().under(viewer.key(id)) {
+    found.stems[row.key().2] = error.found(row.value().read(viewer.reader))
+  }
+
+  found
 }

@@ -1,5 +1,6 @@
 // How each occurrence in a document is spelled under the current rules, and which are still open.
 import ./casing
+import ./decisions { Decisions }
 import ./document { Document, Word }
 import ./rulebook { Reading, Rulebook }
 import ./sentences
@@ -8,7 +9,7 @@ import ./sentences
 pub type Doubt = name | numeral | letters
 
 // What an occurrence's spelling comes from.
-pub type Source = exception | letter_rules | unanswered
+pub type Source = answer | exception | letter_rules | unanswered
 
 // An occurrence is open while it waits for the editor. One that's unanswered stays as written.
 pub data Verdict { spelling: Text, source: Source, is_open: Bool = false }
@@ -24,15 +25,21 @@ pub data Form {
   by_stem: Carried?,
 }
 
-fn form_of(book: Rulebook, written: Str) -> Form {
+fn form_of(book: Rulebook, decisions: Decisions, written: Str) -> Form {
   readings = book.readings(written)
-  by_stem = carry(book, written, readings)
+  by_stem = carry(book, decisions, written, readings)
   Form { written, readings, by_letters: book.alphabet.convert(written), by_stem }
 }
 
-// The most specific reading whose stem has a spelling decides.
-fn carry(book: Rulebook, written: Str, readings: [Reading]) -> Carried? {
+// The most specific reading whose stem has a spelling decides. For the same stem, the editor's
+// answer comes before an exception.
+fn carry(book: Rulebook, decisions: Decisions, written: Str, readings: [Reading]) -> Carried? {
   for rank, reading in readings {
+    if decisions.stems.get(reading.stem) is some(:spelled(decision)) {
+      spelling = book.inflect(written, decision.latin, reading)
+      return Carried { rank, verdict: Verdict { spelling, source: :answer } }
+    }
+
     if book.exception(reading.stem) is some(latin) {
       spelling = book.inflect(written, latin, reading)
       return Carried { rank, verdict: Verdict { spelling, source: :exception } }
@@ -48,21 +55,26 @@ pub data Occurrence { word: Word, form: Size, doubt: Doubt? }
 pub type Conversion {
   pub readonly book: Rulebook,
   pub readonly document: Document,
+  pub readonly decisions: Decisions,
   pub readonly forms: List<Form>,
   pub readonly occurrences: List<Occurrence>,  // one for each of the document's words
 }
 
-pub fn Conversion.new(take book: Rulebook, take document: Document) -> Conversion {
+pub fn Conversion.new(
+  take book: Rulebook,
+  take document: Document,
+  take decisions: Decisions,
+) -> Conversion {
   var forms = List<Form>(), positions = Map<Text, Size>(), occurrences = List<Occurrence>()
   for word in document.words {
     written = document.written(word)
     form = positions.get_or_insert(written, forms.size)
-    if form == forms.size { forms.push(form_of(book, written)) }
+    if form == forms.size { forms.push(form_of(book, decisions, written)) }
     occurrences.push(Occurrence { word, form, doubt: doubt_of(document, word, forms[form]) })
   }
 
   spread_names(forms, edit occurrences)
-  Conversion { book, document, forms, occurrences }
+  Conversion { book, document, decisions, forms, occurrences }
 }
 
 fn doubt_of(document: Document, word: Word, form: Form) -> Doubt? {
@@ -98,6 +110,15 @@ pub fn Conversion.verdict(self, occurrence: Occurrence) -> Verdict {
   }
 
   Verdict { spelling: form.written, source: :unanswered, is_open: true }
+}
+
+pub fn Conversion.has_stem(self, stem: Str) -> Bool {
+  @forms.any(form => form.readings.any(reading => reading.stem == stem))
+}
+
+pub fn Conversion.has_word(self, word: Str) -> Bool {
+  folded = casing.fold(word)
+  @forms.any(form => casing.fold(form.written) == folded)
 }
 
 pub fn Conversion.open_count(self) -> Int { @occurrences.count(it => @verdict(it).is_open) }

@@ -1,6 +1,11 @@
+import ./decisions { Decision }
 import ./samples { sample_rules }
 
-fn converted(text: Str) -> Conversion { Conversion(Rulebook(sample_rules()), Document(text, [])) }
+fn converted(text: Str, answers: [(Text, Text)] = []) -> Conversion {
+  var decisions = Decisions {}
+  for (stem, latin) in answers { decisions.stems[stem] = :spelled(Decision { latin }) }
+  Conversion(Rulebook(sample_rules()), Document(text, []), decisions)
+}
 
 fn doubts(text: Str) -> List<Doubt?> { converted(text).occurrences.map(it => it.doubt) }
 
@@ -27,3 +32,18 @@ test "an exception is carried to the forms that fit the tables, and no others" {
 }
 
 expect converted("").text() == ""
+
+test "an answer is carried to the forms that fit the tables, and no others" {
+  conversion = converted("Цирк ЦИРККЕ цирктерімізде циркуль цирклар циркітер", [("цирк", "sirk")])
+  expect conversion.text() == "Sirk SİRKKE sirkterımızde циркуль цирклар циркітер"
+}
+
+test "an answer about a name leaves words in small letters alone" {
+  expect converted("Розаға ал роза", [("Роза", "Rosa")]).text() == "Rosağa al roza"
+}
+
+test "a longer stem comes first, and an answer before an exception for the same stem" {
+  expect converted("цин цинге цинмен", [("цин", "qin"), ("цинге", "singe")]).text()
+    == "qin singe qinmen"
+  expect converted("компьютерге", [("компьютер", "computer")]).text() == "computerge"
+}

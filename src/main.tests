@@ -37,6 +37,16 @@ fn start_session(editor: TestClient, text: Str) -> Text {
   "/sessions/{editor.post("/sessions", body).text_at("id")}"
 }
 
+fn stem_path(session: Str, stem: Str) -> Text { "{session}/stems/{stem.percent_encode()}" }
+
+fn answer(editor: TestClient, session: Str, stem: Str, latin: Str) -> Reply {
+  editor.put(stem_path(session, stem), json.object().put("latin", latin).finish())
+}
+
+fn text_of(editor: TestClient, session: Str) -> Text {
+  editor.get("{session}/document").text_at("text")
+}
+
 test "a session is started once for each idempotency key, even across a crash" with scenarios {
   with_server(() => {
     ann = sign_up("ann").with_header("idempotency-key", "k")
@@ -97,6 +107,62 @@ test "a session needs rules, and words of at most 100 letters" with scenarios {
       body = json.object().put("title", "a").put("text", "а".repeat(size)).finish()
       expect ann.post("/sessions", body).text_at("error") == code
     }
+  })
+}
+
+test "an answer can be changed and withdrawn, and stays in its session" with scenarios {
+  with_server(() => {
+    ann = sign_up("ann")
+    (path, other) = (start_session(ann, "цирк, циркке «циркке»"), start_session(ann, "цирк"))
+    for latin in ["tsirk", "sirk"] { expect answer(ann, path, "цирк", latin).status() == 204 }
+    expect text_of(ann, path) == "sirk, sirkke «циркке»" and text_of(ann, other) == "цирк"
+
+    expect ann.delete(stem_path(path, "цирк")).status() == 204
+    expect text_of(ann, path) == "цирк, циркке «циркке»"
+    expect ann.delete(stem_path(path, "цирк")).status() == 404
+  })
+}
+
+test "an answer has to be in Latin letters, and about a stem of the document" with scenarios {
+  with_server(() => {
+    ann = sign_up("ann")
+    path = start_session(ann, "цирк циркке")
+    for latin in ["", " ", "цирк", "sirk!", "s1rk"] {
+      expect answer(ann, path, "цирк", latin).status() == 400
+    }
+
+    for stem in ["цир", "Цирк", "цех"] { expect answer(ann, path, stem, "sirk").status() == 404 }
+    expect ann.put(stem_path(path, "цирк"), `{}`).status() == 400
+    expect ann.put(stem_path(path, "цирк"), `{"not_a_stem":true}`).text_at("error") == "whole_word"
+  })
+}
+
+// This runs many times, with a crash, a power loss or a disk fault at each write and sync in turn.
+test "whatever fails, an acknowledged answer is kept" with scenarios {
+  set_time_limit(5m)
+  with_server(() => {
+    ann = sign_up("ann")
+    path = start_session(ann, "цирк цех фото")
+    answers = [("цирк", "sirk"), ("цех", "seh"), ("фото", "foto")]
+    replies = simulate(() => tasks.map_index(3, i => answer(ann, path, answers[i].0, answers[i].1)))
+
+    saved = text_of(ann, path)
+    for i, reply in replies {
+      if reply.end is :status(204) { expect saved.contains(answers[i].1) }
+    }
+  })
+}
+
+test "an answer that races its session's deletion is saved or gets 404" with scenarios {
+  with_server(() => {
+    ann = sign_up("ann")
+    path = start_session(ann, "цирк")
+    statuses = simulate(only: [], () => tasks.map_index(2, i => {
+      if i == 0 { answer(ann, path, "цирк", "sirk").status() } else { ann.delete(path).status() }
+    }))
+
+    expect statuses is [204 | 404, 204]
+    expect ann.delete(stem_path(path, "цирк")).status() == 404
   })
 }
 
@@ -161,11 +227,13 @@ fn set_up_customer(name: Str) -> Customer {
 
   body = json.object()
     .put("title", "Decree of {name}")
-    .put("text", "Цирк пен цирктер, {name} цех.")
+    .put("text", "Цирк пен цирктер, {name} цех фотоға.")
     .put("protected_passages", ["пен"])
     .finish()
 
-  expect editor.post("/sessions", body).status() == 201
+  path = "/sessions/{editor.post("/sessions", body).text_at("id")}"
+  expect answer(editor, path, "цех", name).status() == 204
+  expect editor.put(stem_path(path, "фото"), `{"not_a_stem":true}`).status() == 204
   Customer {
     people: [editor],
     leavers: [(spare, spare.new_request("POST", "/logout", ""))],

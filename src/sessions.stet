@@ -28,7 +28,8 @@ pub fn add_routes(edit router: http.Router<Text>) {
 // once, and no result can be stale.
 pub fn load(state: State, viewer: Viewer, id: Str) -> Conversion {
   original = access.original(state, viewer, id)
-  Conversion(editions.latest_rulebook(state), Document(original.text, original.protected))
+  document = Document(original.text, original.protected)
+  Conversion(editions.latest_rulebook(state), document, access.decisions(state, viewer, id))
 }
 
 type DocumentText = Text where it.size <= 2_000_000, "must be at most 2,000,000 bytes"

@@ -3,10 +3,13 @@ import server/private_rows { Private }
 import server/saved_state { Tx }
 import server/store
 import ./access
+import ./decisions { Answer }
 import ./quotations { Span }
 import ./rulebook { Rules }
 
-const max_sessions = 200  // for each editor
+// Each editor's quotas.
+const max_sessions = 200
+const max_decisions = 100_000
 
 pub data Edition { published_at: Moment, rules: Rules }
 
@@ -21,6 +24,7 @@ pub type State {
   pub editions: store.Table<Int, Edition> = store.Table(),  // numbered from 1
   pub sessions: store.Table<(Text, Text), Private<Session>> = store.Table(),
   pub originals: store.Table<(Text, Text), Private<Original>> = store.Table(),
+  pub answers: store.Table<(Text, Text, Text), Private<Answer>> = store.Table(),  // by stem
 }
 
 pub State is store.Tables
@@ -30,19 +34,23 @@ pub const database = saved_state.Database<State>.new()
 // This is 0 until rules are first published.
 pub fn State.latest_edition(self) -> Int { @editions.size() }
 
+fn State.decision_count(self, editor: Str) -> Int { @answers.count_under(editor) }
+
 pub fn State.remove_session(edit self, editor: Str, id: Str) {
   // A new table won't compile until it's listed here.
-  State { editions: _, sessions: _, originals: _ } = self
+  State { editions: _, sessions: _, originals: _, answers: _ } = self
   @sessions.remove((editor, id))
   @originals.remove((editor, id))
+  _ = @answers.remove_range(:under((editor, id)))
 }
 
 // Deletes a removed member's rows. The library calls it as that member.
 pub fn State.remove_member(edit self, edit tx: Tx, _member_id: Str) {
   // A new table won't compile until it's listed here.
-  State { editions: _, sessions: _, originals: _ } = self
+  State { editions: _, sessions: _, originals: _, answers: _ } = self
   _ = @sessions.remove_range(:under(tx.user_id))
   _ = @originals.remove_range(:under(tx.user_id))
+  _ = @answers.remove_range(:under(tx.user_id))
 }
 
 pub State is saved_state.Stored {
@@ -50,7 +58,7 @@ pub State is saved_state.Stored {
 
   fn rules(before: State, after: State, edit tx: Tx) {
     // A new table won't compile until it's listed here.
-    State { editions, sessions, originals } = after
+    State { editions, sessions, originals, answers } = after
     editor = tx.user_id
 
     by_linguist = editions.all_changes(before.editions, (_, _, _) => tx.role >= access.linguist)
@@ -72,6 +80,12 @@ pub State is saved_state.Stored {
 
     tx.guard_rule("an editor changes only their own sessions", own_sessions and own_originals)
 
+    own_answers = answers.all_changes(before.answers, ((owner, id, _), _, row) => {
+      owner == editor and is_owned_by(row, editor) and (row is none or sessions.has((owner, id)))
+    })
+
+    tx.guard_rule("an editor decides only in their own sessions", own_answers)
+
     is_fixed = originals.all_changes(before.originals, (_, was, now) => was is none or now is none)
     tx.guard_rule("an original is never altered", is_fixed)
 
@@ -79,6 +93,12 @@ pub State is saved_state.Stored {
       "an editor's sessions are within their quota",
       sessions.count_under(editor) <= max(max_sessions, before.sessions.count_under(editor)),
       message: "You have too many sessions. Delete one first.",
+    )
+
+    tx.guard_rule(
+      "an editor's decisions are within their quota",
+      after.decision_count(editor) <= max(max_decisions, before.decision_count(editor)),
+      message: "You have too many decisions. Delete a session first.",
     )
   }
 }

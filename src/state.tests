@@ -22,6 +22,11 @@ fn original(owner: Str, text: Str) -> Private<Original> {
 fn add_session(edit state: State, owner: Str, number: Int) {
   state.sessions.put((owner, "{number}"), Private(owner, decree))
   state.originals.put((owner, "{number}"), original(owner, "бір"))
+  add_answer(edit state, owner, "{number}", "бір")
+}
+
+fn add_answer(edit state: State, owner: Str, id: Str, stem: Str) {
+  state.answers.put((owner, id, stem), Private(owner, Answer.not_a_stem))
 }
 
 fn publish(edit state: State, edition: Int) {
@@ -43,6 +48,28 @@ test "an editor changes only their own sessions" {
   expect not is_allowed("bo", state => state.originals.remove(("ann", "0")))
 }
 
+test "an editor decides only in their own sessions" {
+  expect is_allowed("ann", state => add_answer(edit state, "ann", "0", "екі"))
+  expect not is_allowed("ann", state => add_answer(edit state, "ann", "missing", "екі"))
+  expect not is_allowed("bo", state => add_answer(edit state, "ann", "0", "екі"))
+}
+
+test "an editor has at most 100,000 decisions" {
+  set_time_limit(120s)
+  more = each(99_999, 100_000)
+  allowed =
+    is_allowed("ann", state => for i in 0..more { add_answer(edit state, "ann", "0", "{i}") })
+  expect allowed == (more == 99_999)
+}
+
+test "a removed session's rows are deleted, and no other's are" {
+  var state = State {}
+  for number in [1, 10] { add_session(edit state, "ann", number) }
+  state.remove_session("ann", "1")
+  expect state.originals.all().keys() == [("ann", "10")]
+  expect state.answers.all().keys() == [("ann", "10", "бір")]
+}
+
 test "an original is never altered" {
   expect not is_allowed("ann", state => state.originals.put(("ann", "0"), original("ann", "екі")))
 }
@@ -58,4 +85,5 @@ test "a removed member's rows are deleted, and nobody else's are" {
   state.remove_member(edit tx, "ann")
   expect state.sessions.all().keys() == [("bo", "0")]
   expect state.originals.all().keys() == [("bo", "0")]
+  expect state.answers.all().keys() == [("bo", "0", "бір")]
 }

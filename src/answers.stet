@@ -1,0 +1,62 @@
+// The routes by which an editor makes and withdraws decisions.
+import error
+import json { Json }
+import server/http { Request, Response, SignedIn }
+import server/private_rows { Private }
+import server/verbs { Verbs }
+import ./access
+import ./conversion { Conversion }
+import ./decisions { Answer, Decision }
+import ./rulebook { Spelling }
+import ./sessions
+import ./state { database }
+
+pub fn add_routes(edit router: http.Router<Text>) {
+  router.write("PUT /sessions/:id/stems/:stem", answer)
+  router.write("DELETE /sessions/:id/stems/:stem", withdraw_answer)
+}
+
+data NewAnswer is Json { latin: Spelling? = none, not_a_stem: Bool = false }
+
+fn answer(
+  caller: SignedIn<Text>,
+  request: Request,
+  id: Str,
+  stem: Str,
+  new: NewAnswer,
+) -> Response {
+  error.check((new.latin is none) == new.not_a_stem, "send either latin or not_a_stem")
+
+  // Reading a long document would hold up other writers, so it's done before the change.
+  checked = database.read(request, state => {
+    check_answer(sessions.load(state, access.viewer_for(caller), id), stem, new)
+  })
+
+  database.write(request, caller, (state, tx) => {
+    viewer = access.writer_for(tx)
+    _ = access.session(state, viewer, id)
+    state.answers.put((viewer.editor(), id, stem), Private(tx.user_id, checked))
+    http.empty(204)
+  })
+}
+
+fn check_answer(conversion: Conversion, stem: Str, new: NewAnswer) -> Answer {
+  if not conversion.has_stem(stem) { fail error.not_found() }
+  if new.latin is some(latin) { return :spelled(Decision { latin }) }
+
+  // So every word keeps a stem that can be asked about.
+  if conversion.has_word(stem) {
+    fail error.conflict("the document has that as a whole word", code: "whole_word")
+  }
+
+  :not_a_stem
+}
+
+fn withdraw_answer(caller: SignedIn<Text>, request: Request, id: Str, stem: Str) -> Response {
+  database.write(request, caller, (state, tx) => {
+    editor = access.writer_for(tx).editor()
+    if not state.answers.has((editor, id, stem)) { fail error.not_found() }
+    state.answers.remove((editor, id, stem))
+    http.empty(204)
+  })
+}
