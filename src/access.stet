@@ -50,5 +50,9 @@ pub fn decisions(state: State, viewer: Viewer, id: Str) -> Decisions {
     found.stems[row.key().2] = error.found(row.value().read(viewer.reader))
   }
 
+  for row in state.choices.all().under(viewer.key(id)) {
+    found.choices[row.key().2] = error.found(row.value().read(viewer.reader))
+  }
+
   found
 }

@@ -14,6 +14,8 @@ import ./state { database }
 pub fn add_routes(edit router: http.Router<Text>) {
   router.write("PUT /sessions/:id/stems/:stem", answer)
   router.write("DELETE /sessions/:id/stems/:stem", withdraw_answer)
+  router.write("PUT /sessions/:id/occurrences/:at", choose)
+  router.write("DELETE /sessions/:id/occurrences/:at", withdraw_choice)
 }
 
 data NewAnswer is Json { latin: Spelling? = none, not_a_stem: Bool = false }
@@ -57,6 +59,41 @@ fn withdraw_answer(caller: SignedIn<Text>, request: Request, id: Str, stem: Str)
     editor = access.writer_for(tx).editor()
     if not state.answers.has((editor, id, stem)) { fail error.not_found() }
     state.answers.remove((editor, id, stem))
+    http.empty(204)
+  })
+}
+
+data NewChoice is Json { latin: Text }
+
+fn choose(caller: SignedIn<Text>, request: Request, id: Str, at: Int, new: NewChoice) -> Response {
+  checked = database.read(request, state => {
+    check_choice(sessions.load(state, access.viewer_for(caller), id), at, new.latin)
+  })
+
+  database.write(request, caller, (state, tx) => {
+    viewer = access.writer_for(tx)
+    _ = access.session(state, viewer, id)
+    state.choices.put((viewer.editor(), id, at), Private(tx.user_id, checked))
+    http.empty(204)
+  })
+}
+
+// Choosing the word as it's written keeps it so, as a foreign word or a numeral may need.
+fn check_choice(conversion: Conversion, at: Int, latin: Str) -> Decision {
+  written = conversion.document.written(error.found(conversion.occurrence_at(at)).word)
+  if latin != written and not rulebook.is_spelling(latin) {
+    refusal = error.bad_request("must be 1 to 400 Latin letters, or the word as it's written")
+    fail error.with_field(refusal, "latin")
+  }
+
+  Decision { latin }
+}
+
+fn withdraw_choice(caller: SignedIn<Text>, request: Request, id: Str, at: Int) -> Response {
+  database.write(request, caller, (state, tx) => {
+    editor = access.writer_for(tx).editor()
+    if not state.choices.has((editor, id, at)) { fail error.not_found() }
+    state.choices.remove((editor, id, at))
     http.empty(204)
   })
 }

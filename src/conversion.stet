@@ -1,4 +1,5 @@
 // How each occurrence in a document is spelled under the current rules, and which are still open.
+import json { Json }
 import ./casing
 import ./decisions { Decisions }
 import ./document { Document, Word }
@@ -7,9 +8,11 @@ import ./sentences
 
 // Why the letter rules alone can't be trusted with an occurrence.
 pub type Doubt = name | numeral | letters
+pub Doubt is Json
 
 // What an occurrence's spelling comes from.
-pub type Source = answer | exception | letter_rules | unanswered
+pub type Source = choice | answer | exception | letter_rules | unanswered
+pub Source is Json
 
 // An occurrence is open while it waits for the editor. One that's unanswered stays as written.
 pub data Verdict { spelling: Text, source: Source, is_open: Bool = false }
@@ -102,7 +105,15 @@ fn spread_names(forms: [Form], edit occurrences: List<Occurrence>) {
 }
 
 pub fn Conversion.verdict(self, occurrence: Occurrence) -> Verdict {
+  claim if @decisions.choices.get(occurrence.word.start) is some(choice) {
+    result.spelling == choice.latin and result.source is :choice
+  }
+
   form = @forms[occurrence.form]
+  if @decisions.choices.get(occurrence.word.start) is some(choice) {
+    return Verdict { spelling: choice.latin, source: :choice }
+  }
+
   if form.by_stem is some(carried) { return carried.verdict }
 
   if occurrence.doubt is none and form.by_letters is some(spelling) {
@@ -112,9 +123,13 @@ pub fn Conversion.verdict(self, occurrence: Occurrence) -> Verdict {
   Verdict { spelling: form.written, source: :unanswered, is_open: true }
 }
 
-pub fn Conversion.has_stem(self, stem: Str) -> Bool {
-  @forms.any(form => form.readings.any(reading => reading.stem == stem))
+pub fn Conversion.occurrence_at(self, start: Int) -> Occurrence? {
+  @occurrences.first_where(occurrence => occurrence.word.start == start)
 }
+
+pub fn Form.has_stem(self, stem: Str) -> Bool { @readings.any(reading => reading.stem == stem) }
+
+pub fn Conversion.has_stem(self, stem: Str) -> Bool { @forms.any(form => form.has_stem(stem)) }
 
 pub fn Conversion.has_word(self, word: Str) -> Bool {
   folded = casing.fold(word)

@@ -14,6 +14,7 @@ import ./access
 import ./accounts
 import ./answers
 import ./editions
+import ./review
 import ./sessions
 import ./state { database }
 
@@ -26,6 +27,7 @@ fn add_routes(edit router: http.Router<Text>) {
   editions.add_routes(edit router)
   sessions.add_routes(edit router)
   answers.add_routes(edit router)
+  review.add_routes(edit router)
   router.health("/healthz", () => true)
 }
 

@@ -43,6 +43,10 @@ fn answer(editor: TestClient, session: Str, stem: Str, latin: Str) -> Reply {
   editor.put(stem_path(session, stem), json.object().put("latin", latin).finish())
 }
 
+fn choose(editor: TestClient, session: Str, at: Int, latin: Str) -> Reply {
+  editor.put("{session}/occurrences/{at}", json.object().put("latin", latin).finish())
+}
+
 fn text_of(editor: TestClient, session: Str) -> Text {
   editor.get("{session}/document").text_at("text")
 }
@@ -134,6 +138,46 @@ test "an answer has to be in Latin letters, and about a stem of the document" wi
     for stem in ["цир", "Цирк", "цех"] { expect answer(ann, path, stem, "sirk").status() == 404 }
     expect ann.put(stem_path(path, "цирк"), `{}`).status() == 400
     expect ann.put(stem_path(path, "цирк"), `{"not_a_stem":true}`).text_at("error") == "whole_word"
+  })
+}
+
+test "a choice outranks a later answer, an exception and the letter rules" with scenarios {
+  with_server(() => {
+    ann = sign_up("ann")
+    path = start_session(ann, "цирк цирк компьютер ел ел")
+    for (at, latin) in [(0, "circus"), (10, "PC"), (20, "ел")] {
+      expect choose(ann, path, at, latin).status() == 204
+    }
+
+    expect answer(ann, path, "цирк", "sirk").status() == 204
+    expect text_of(ann, path) == "circus sirk PC ел el"
+
+    expect ann.delete("{path}/occurrences/0").status() == 204
+    expect text_of(ann, path) == "sirk sirk PC ел el"
+    expect ann.delete("{path}/occurrences/0").status() == 404
+  })
+}
+
+test "a choice can't touch a quotation or a number, or add one" with scenarios {
+  with_server(() => {
+    ann = sign_up("ann")
+    path = start_session(ann, "ел «ел» 12")
+    for at in [-1, 1, 2, 3, 4, 8, 99] { expect choose(ann, path, at, "el").status() == 404 }
+    for latin in ["", "ат", "el!", "12", "-"] { expect choose(ann, path, 0, latin).status() == 400 }
+  })
+}
+
+test "occurrences are listed in pages, with their stems and sentences" with scenarios {
+  with_server(() => {
+    ann = sign_up("ann")
+    path = "{start_session(ann, "Ол келді. Бұл цирк пен циркке цех.")}/occurrences"
+    first = ann.get("{path}?stem={"цирк".percent_encode()}&limit=1")
+    expect first.int_at("occurrences.0.at") == 14 and first.int_at("next") == 23
+    expect first.text_at("occurrences.0.sentence") == "Бұл цирк пен циркке цех."
+
+    rest = ann.get("{path}?only_open=true&from=23")
+    expect rest.json_at("occurrences.0.stems") == `["циркке","цирк"]`
+    expect rest.int_at("occurrences.size") == 2 and rest.json_at("next") == "null"
   })
 }
 
@@ -233,6 +277,7 @@ fn set_up_customer(name: Str) -> Customer {
 
   path = "/sessions/{editor.post("/sessions", body).text_at("id")}"
   expect answer(editor, path, "цех", name).status() == 204
+  expect choose(editor, path, 0, name).status() == 204
   expect editor.put(stem_path(path, "фото"), `{"not_a_stem":true}`).status() == 204
   Customer {
     people: [editor],

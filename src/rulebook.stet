@@ -11,9 +11,14 @@ const shortest_stem_with_ending = 2
 
 pub type Label = Text where 1 <= it.char_count() <= 200
 
-pub type Spelling = Text
-  where it.char_count() <= 4 * longest_word and letters.is_latin(it) and not it.is_blank(),
-    "must be 1 to 400 Latin letters"
+pub type Spelling = Text where is_spelling(it), "must be 1 to 400 Latin letters"
+
+pub fn is_spelling(text: Str) -> Bool {
+  text.char_count() <= 4 * longest_word
+    and letters.is_latin(text)
+    and text.char_list().any(letters.is_word_char)
+    and text.trim() == text
+}
 
 type OneLetter = Text
   where it.char_count() == 1 and letters.is_latin(it), "must be one Latin letter"

@@ -3,7 +3,7 @@ import server/private_rows { Private }
 import server/saved_state { Tx }
 import server/store
 import ./access
-import ./decisions { Answer }
+import ./decisions { Answer, Decision }
 import ./quotations { Span }
 import ./rulebook { Rules }
 
@@ -24,7 +24,8 @@ pub type State {
   pub editions: store.Table<Int, Edition> = store.Table(),  // numbered from 1
   pub sessions: store.Table<(Text, Text), Private<Session>> = store.Table(),
   pub originals: store.Table<(Text, Text), Private<Original>> = store.Table(),
-  pub answers: store.Table<(Text, Text, Text), Private<Answer>> = store.Table(),  // by stem
+  pub answers: store.Table<(Text, Text, Text), Private<Answer>> = store.Table(),   // by stem
+  pub choices: store.Table<(Text, Text, Int), Private<Decision>> = store.Table(),  // by position
 }
 
 pub State is store.Tables
@@ -34,23 +35,27 @@ pub const database = saved_state.Database<State>.new()
 // This is 0 until rules are first published.
 pub fn State.latest_edition(self) -> Int { @editions.size() }
 
-fn State.decision_count(self, editor: Str) -> Int { @answers.count_under(editor) }
+fn State.decision_count(self, editor: Str) -> Int {
+  @answers.count_under(editor) + @choices.count_under(editor)
+}
 
 pub fn State.remove_session(edit self, editor: Str, id: Str) {
   // A new table won't compile until it's listed here.
-  State { editions: _, sessions: _, originals: _, answers: _ } = self
+  State { editions: _, sessions: _, originals: _, answers: _, choices: _ } = self
   @sessions.remove((editor, id))
   @originals.remove((editor, id))
   _ = @answers.remove_range(:under((editor, id)))
+  _ = @choices.remove_range(:under((editor, id)))
 }
 
 // Deletes a removed member's rows. The library calls it as that member.
 pub fn State.remove_member(edit self, edit tx: Tx, _member_id: Str) {
   // A new table won't compile until it's listed here.
-  State { editions: _, sessions: _, originals: _, answers: _ } = self
+  State { editions: _, sessions: _, originals: _, answers: _, choices: _ } = self
   _ = @sessions.remove_range(:under(tx.user_id))
   _ = @originals.remove_range(:under(tx.user_id))
   _ = @answers.remove_range(:under(tx.user_id))
+  _ = @choices.remove_range(:under(tx.user_id))
 }
 
 pub State is saved_state.Stored {
@@ -58,7 +63,7 @@ pub State is saved_state.Stored {
 
   fn rules(before: State, after: State, edit tx: Tx) {
     // A new table won't compile until it's listed here.
-    State { editions, sessions, originals, answers } = after
+    State { editions, sessions, originals, answers, choices } = after
     editor = tx.user_id
 
     by_linguist = editions.all_changes(before.editions, (_, _, _) => tx.role >= access.linguist)
@@ -84,7 +89,11 @@ pub State is saved_state.Stored {
       owner == editor and is_owned_by(row, editor) and (row is none or sessions.has((owner, id)))
     })
 
-    tx.guard_rule("an editor decides only in their own sessions", own_answers)
+    own_choices = choices.all_changes(before.choices, ((owner, id, _), _, row) => {
+      owner == editor and is_owned_by(row, editor) and (row is none or sessions.has((owner, id)))
+    })
+
+    tx.guard_rule("an editor decides only in their own sessions", own_answers and own_choices)
 
     is_fixed = originals.all_changes(before.originals, (_, was, now) => was is none or now is none)
     tx.guard_rule("an original is never altered", is_fixed)

@@ -23,6 +23,11 @@ fn add_session(edit state: State, owner: Str, number: Int) {
   state.sessions.put((owner, "{number}"), Private(owner, decree))
   state.originals.put((owner, "{number}"), original(owner, "бір"))
   add_answer(edit state, owner, "{number}", "бір")
+  add_choice(edit state, owner, "{number}", 0)
+}
+
+fn add_choice(edit state: State, owner: Str, id: Str, at: Int) {
+  state.choices.put((owner, id, at), Private(owner, Decision { latin: "bir" }))
 }
 
 fn add_answer(edit state: State, owner: Str, id: Str, stem: Str) {
@@ -52,14 +57,17 @@ test "an editor decides only in their own sessions" {
   expect is_allowed("ann", state => add_answer(edit state, "ann", "0", "екі"))
   expect not is_allowed("ann", state => add_answer(edit state, "ann", "missing", "екі"))
   expect not is_allowed("bo", state => add_answer(edit state, "ann", "0", "екі"))
+  expect is_allowed("ann", state => add_choice(edit state, "ann", "0", 1))
+  expect not is_allowed("ann", state => add_choice(edit state, "ann", "missing", 1))
+  expect not is_allowed("bo", state => add_choice(edit state, "ann", "0", 1))
 }
 
 test "an editor has at most 100,000 decisions" {
   set_time_limit(120s)
-  more = each(99_999, 100_000)
+  more = each(99_998, 99_999)  // Ann starts with two.
   allowed =
     is_allowed("ann", state => for i in 0..more { add_answer(edit state, "ann", "0", "{i}") })
-  expect allowed == (more == 99_999)
+  expect allowed == (more == 99_998)
 }
 
 test "a removed session's rows are deleted, and no other's are" {
@@ -68,6 +76,7 @@ test "a removed session's rows are deleted, and no other's are" {
   state.remove_session("ann", "1")
   expect state.originals.all().keys() == [("ann", "10")]
   expect state.answers.all().keys() == [("ann", "10", "бір")]
+  expect state.choices.all().keys() == [("ann", "10", 0)]
 }
 
 test "an original is never altered" {
@@ -86,4 +95,5 @@ test "a removed member's rows are deleted, and nobody else's are" {
   expect state.sessions.all().keys() == [("bo", "0")]
   expect state.originals.all().keys() == [("bo", "0")]
   expect state.answers.all().keys() == [("bo", "0", "бір")]
+  expect state.choices.all().keys() == [("bo", "0", 0)]
 }
