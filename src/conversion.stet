@@ -129,6 +129,12 @@ pub fn Conversion.occurrence_at(self, start: Int) -> Occurrence? {
 
 pub fn Form.has_stem(self, stem: Str) -> Bool { @readings.any(reading => reading.stem == stem) }
 
+// The stems whose answer would spell this form, since no more specific one has a spelling.
+pub fn Form.deciding_stems(self) -> List<Text> {
+  count = if @by_stem is some(carried) { carried.rank + 1 } else { @readings.size }
+  @readings[..count].map(reading => reading.stem)
+}
+
 pub fn Conversion.has_stem(self, stem: Str) -> Bool { @forms.any(form => form.has_stem(stem)) }
 
 pub fn Conversion.has_word(self, word: Str) -> Bool {

@@ -114,6 +114,29 @@ test "a session needs rules, and words of at most 100 letters" with scenarios {
   })
 }
 
+test "answering each question in turn finishes the document" with scenarios {
+  with_server(() => {
+    ann = sign_up("ann")
+    path = start_session(ann, "Цирк келді. Біз Абаймен циркке бардық. Циркте Абай «цирк» деді.")
+    first = ann.get("{path}/question")
+    expect first.int_at("open") == 5 and first.int_at("question.settles") == 3
+    expect first.text_at("question.stem") == "цирк"
+    expect first.json_at("question.suggestions") == `["sirk","tsirk"]`
+    expect first.text_at("question.forms.2.written") == "Циркте"
+    expect first.text_at("question.examples.1.sentence") == "Біз Абаймен циркке бардық."
+    expect answer(ann, path, "цирк", "sirk").status() == 204
+
+    second = ann.get("{path}/question")
+    expect second.text_at("question.stem") == "Абай" and second.int_at("question.settles") == 2
+    expect ann.get("{path}/document").json_at("is_final") == "false"
+    expect answer(ann, path, "Абай", "Abay").status() == 204
+
+    expect ann.get("{path}/question").json_at("question") == "null"
+    expect ann.get("{path}/document").json_at("is_final") == "true"
+    expect text_of(ann, path) == "Sirk keldı. Bız Abaymen sirkke bardyq. Sirkte Abay «цирк» dedı."
+  })
+}
+
 test "an answer can be changed and withdrawn, and stays in its session" with scenarios {
   with_server(() => {
     ann = sign_up("ann")

@@ -4,13 +4,17 @@ import server/http { Request, SignedIn }
 import server/verbs { Verbs }
 import ./access
 import ./conversion { Conversion, Doubt, Occurrence, Source }
+import ./questions
 import ./sentences
 import ./sessions
 import ./state { database }
 
 pub fn add_routes(edit router: http.Router<Text>) {
+  router.read("GET /sessions/:id/question", show_question)
   router.read("GET /sessions/:id/occurrences", list_occurrences)
 }
+
+const max_examples = 5
 
 // `at` and `sentence_at` count characters from the start of the document.
 data OccurrenceView is Json {
@@ -40,6 +44,58 @@ fn occurrence_view(conversion: Conversion, occurrence: Occurrence) -> Occurrence
     sentence: sentence.text,
     sentence_at: sentence.start,
   }
+}
+
+data FormCount is Json { written: Text, occurrences: Int }
+
+// `settles` counts the open occurrences. `forms` has all that the answer would spell, including any
+// that aren't in doubt.
+data QuestionView is Json {
+  stem: Text,
+  settles: Int,
+  suggestions: List<Text>,
+  forms: List<FormCount>,
+  examples: List<OccurrenceView>,
+}
+
+data NextQuestion { edition: Int, open: Int, question: QuestionView? }
+NextQuestion is Json { writes_null = true }
+
+fn show_question(caller: SignedIn<Text>, request: Request, id: Str) -> NextQuestion {
+  database.read(request, state => {
+    conversion = sessions.load(state, access.viewer_for(caller), id)
+    NextQuestion {
+      edition: state.latest_edition(),
+      open: conversion.open_count(),
+      question: questions.next_stem(conversion).map(stem => question_view(conversion, stem)),
+    }
+  })
+}
+
+fn question_view(conversion: Conversion, stem: Str) -> QuestionView {
+  reached = questions.reached_by(conversion, stem)
+  open = reached.filter(occurrence => conversion.verdict(occurrence).is_open)
+  var counts = Map<Text, Int>()
+  for occurrence in reached { counts.increment(conversion.forms[occurrence.form].written) }
+
+  QuestionView {
+    stem,
+    settles: open.size,
+    suggestions: conversion.book.alphabet.suggestions(stem),
+    forms: counts.map((written, occurrences) => FormCount { written, occurrences }),
+    examples: examples(open).map(occurrence => occurrence_view(conversion, occurrence)),
+  }
+}
+
+// Shows as many different forms as it can, since a false stem is likeliest to show in an odd one.
+fn examples(occurrences: [Occurrence]) -> List<Occurrence> {
+  var seen = Set<Size>(), firsts = List<Occurrence>(), repeats = List<Occurrence>()
+  for occurrence in occurrences {
+    if seen.has(occurrence.form) { repeats.push(occurrence) } else { firsts.push(occurrence) }
+    seen.add(occurrence.form)
+  }
+
+  (firsts + repeats).first_items(max_examples).sorted_by(occurrence => occurrence.word.start)
 }
 
 type PageSize = Int where 1 <= it <= 1000

@@ -1,0 +1,90 @@
+// Choosing what to ask the editor next.
+import ./casing
+import ./conversion { Conversion, Occurrence }
+import ./rulebook
+
+// The stem whose answer would settle the most open occurrences. It's none once nothing is open.
+pub fn next_stem(conversion: Conversion) -> Text? {
+  groups = open_groups(conversion)
+  var in_names = Set<Text>()
+  for group in groups {
+    if group.is_name { in_names.add_all(group.stems) }
+  }
+
+  // Of equals, the shortest stem makes the best glossary entry. It's asked about with a capital
+  // only if it's in a name.
+  most_settling(groups).min_by(stem => {
+    (stem.char_count(), rulebook.is_name(stem) != in_names.has(stem))
+  })
+}
+
+// Open occurrences that are written alike, and the stems that would each settle them all.
+data Group { open: Size, stems: Set<Text>, is_name: Bool }
+
+fn open_groups(conversion: Conversion) -> List<Group> {
+  var groups = Map<Size, Group>()
+  for occurrence in conversion.occurrences {
+    if not conversion.verdict(occurrence).is_open { continue }
+
+    edit group = groups.get_or_insert_by(occurrence.form, () => {
+      stems = conversion.forms[occurrence.form].deciding_stems()
+      Group {
+        open: 0,
+        stems: Set.of(stems.filter(it => not is_ruled_out(conversion, it))),
+        is_name: false,
+      }
+    })
+
+    group.open += 1
+    if occurrence.doubt is some(:name) { group.is_name = true }
+  }
+
+  groups.values()
+}
+
+// An editor who says that something isn't a stem isn't asked again with other capitals.
+fn is_ruled_out(conversion: Conversion, stem: Str) -> Bool {
+  small = casing.fold(stem)
+  [rulebook.as_name(small), small].any(
+    it => conversion.decisions.stems.get(it) is some(:not_a_stem)
+  )
+}
+
+spec fn settled_by(groups: [Group], stem: Text) -> Int {
+  groups.sum(group => if group.stems.has(stem) { group.open } else { 0 })
+}
+
+// The stems that tie for settling the most, in the order in which the document first has them.
+fn most_settling(groups: [Group]) -> List<Text> {
+  claim every stem in result {
+    every other: Text { settled_by(groups, other) <= settled_by(groups, stem) }
+  }
+
+  claim result.is_empty() == groups.all(group => group.stems.is_empty())
+
+  counts = count_by_stem(groups)
+  most = counts.values().max() else return []
+  counts.keys().filter(stem => counts.get(stem) == most)
+}
+
+fn count_by_stem(groups: [Group]) -> Map<Text, Size> {
+  claim every stem: Text { (result.get(stem) else 0) == settled_by(groups, stem) }
+  claim every stem: Text {
+    result.has(stem) == groups.any(group => group.stems.has(stem))
+  }
+
+  var counts = Map<Text, Size>()
+  for group in groups {
+    for stem in group.stems { counts.get_or_insert(stem, 0) += group.open }
+  }
+
+  counts
+}
+
+// The occurrences whose spelling an answer about this stem would set, whether they're open or not.
+pub fn reached_by(conversion: Conversion, stem: Str) -> List<Occurrence> {
+  is_reached = conversion.forms.map(form => form.deciding_stems().has(stem))
+  conversion.occurrences.filter(occurrence => {
+    is_reached[occurrence.form] and not conversion.decisions.choices.has(occurrence.word.start)
+  })
+}
