@@ -56,13 +56,16 @@ pub data Segment { size: Int, spellings: List<Text>, is_doubtful: Bool }
 pub type Alphabet {
   start_rules: Map<List<Char>, LetterRule>,
   rules: Map<List<Char>, LetterRule>,
+  latin_letters: Set<Char>,
   pub readonly capitals: Capitals,
 }
 
 pub fn Alphabet.new(rules: [LetterRule], capitals: Capitals) -> Alphabet {
+  small = rules.flat_map(rule => rule.latin.flat_map(latin => latin.char_list()))
   Alphabet {
     start_rules: by_letters(rules.filter(rule => rule.at_start)),
     rules: by_letters(rules.filter(rule => not rule.at_start)),
+    latin_letters: Set.of(small + small.map(letter => capitals.of(letter))),
     capitals,
   }
 }
@@ -99,15 +102,24 @@ fn Alphabet.rule_for(self, letters: [Char], position: Position) -> read LetterRu
   @rules.get(letters)
 }
 
-// Converts a word by the letter rules alone, keeping each capital where it was. Returns none if any
-// of its letters is in doubt.
+// Whether the letter rules can produce this Latin letter, small or as a capital.
+pub fn Alphabet.has(self, letter: Char) -> Bool { @latin_letters.has(letter) }
+
+// Converts a word by the letter rules alone. Returns none if any of its letters is in doubt.
 pub fn Alphabet.convert(self, word: Str, position: Position = :word_start) -> Text? {
+  segments = @segments(word, position)
+  if segments.any(segment => segment.is_doubtful) { none } else { @write(word, segments) }
+}
+
+// All that the letter rules allow for a word, as in "(s|ts)irk".
+pub fn Alphabet.pattern(self, word: Str) -> Text { @write(word, @segments(word)) }
+
+// Keeps each capital where it was.
+fn Alphabet.write(self, word: Str, segments: [Segment]) -> Text {
   written = unicode.nfc(word).char_list()
   is_all_capitals = casing.casing_of(word) is :all_capitals
   var latin = "", at = 0
-  for segment in @segments(word, position) {
-    if segment.is_doubtful { return none }
-
+  for segment in segments {
     case: casing.Casing = if is_all_capitals {
       :all_capitals
     } else if unicode.is_upper(written[at]) {
@@ -116,7 +128,12 @@ pub fn Alphabet.convert(self, word: Str, position: Position = :word_start) -> Te
       :small
     }
 
-    latin.add(@capitals.apply(case, segment.spellings[0]))
+    if segment.spellings is [only] {
+      latin.add(@capitals.apply(case, only))
+    } else {
+      latin.add("({segment.spellings.map(it => @capitals.apply(case, it)).sorted().join("|")})")
+    }
+
     at += segment.size
   }
 

@@ -37,6 +37,8 @@ test "a marked letter, one with several spellings and one with no rule are in do
   expect alphabet.convert(each("фа", "ца", "жа", "аl", "а\u{301}л")) is none
 }
 
+expect alphabet.pattern("Цафж") == "(S|Ts)afж"
+
 test "suggestions are few, distinct and all Latin" {
   expect alphabet.suggestions("Цац") == ["Sas", "Sats", "Tsas", "Tsats"]
   expect alphabet.suggestions("ц".repeat(60)).size == 8

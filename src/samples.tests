@@ -1,7 +1,24 @@
 // Rules for the other tests to start from.
 import json
-import ./rulebook { Rules }
+import ./letters { LetterRule, Spellings }
+import ./rulebook { Exception, Rules }
 
 pub const sample_json: [u8] = embed "../rules/sample.json"
 
 pub fn sample_rules() -> Rules { json.decode_strict<Rules>(sample_json) }
+
+// The sample rules, with one letter spelled differently.
+pub fn with_letter(cyrillic: Str, latin: Spellings) -> Rules {
+  var rules = sample_rules()
+  rules.letters = rules.letters.map(rule => {
+    if rule.cyrillic == cyrillic { LetterRule { cyrillic, latin } } else { rule }
+  })
+
+  rules
+}
+
+pub fn with_exception(cyrillic: Str, latin: Str) -> Rules {
+  var rules = sample_rules()
+  rules.exceptions.push(Exception { cyrillic, latin })
+  rules
+}

@@ -1,0 +1,58 @@
+// What the rules said when a decision was made, and whether a change to them affects it.
+import json { Json }
+import ./rulebook { Rulebook }
+
+// How the rules alone spell a word. In `by_letters`, a letter that has several spellings shows them
+// all, as in "(s|ts)irk".
+pub type Official = by_exception(Text) | by_letters(Text)
+pub Official is Json
+
+pub fn Official.spelling(self) -> Str {
+  match self {
+    :by_exception(spelling) | :by_letters(spelling) => spelling
+  }
+}
+
+// The spelling of a word's ending, after a stem of this many letters.
+pub data Ending { stem_size: Int, latin: Text }
+
+// `letters` are those of the editor's spelling that were in the Latin alphabet.
+pub data Grounds { official: Official, endings: List<Ending>, letters: List<Char> }
+
+// An answer about a stem spells no endings, so it doesn't rest on how the tables spell them.
+pub fn for_stem(book: Rulebook, stem: Str, latin: Str) -> Grounds {
+  letters = latin.char_list().filter(letter => book.alphabet.has(letter))
+  Grounds { official: official(book, stem), endings: [], letters }
+}
+
+pub fn for_word(book: Rulebook, word: Str, latin: Str) -> Grounds {
+  Grounds { ..for_stem(book, word, latin), endings: endings_of(book, word) }
+}
+
+pub fn official(book: Rulebook, word: Str) -> Official {
+  for reading in book.readings(word) {
+    if book.exception(reading.stem) is some(latin) {
+      return :by_exception(book.inflect(word, latin, reading))
+    }
+  }
+
+  :by_letters(book.alphabet.pattern(word))
+}
+
+fn endings_of(book: Rulebook, word: Str) -> List<Ending> {
+  book.readings(word).map(it => Ending { stem_size: it.stem.char_count(), latin: it.ending })
+}
+
+// Whether the decision to spell `word`, a stem or an occurrence, as `latin` has to be made again.
+pub fn is_affected(book: Rulebook, word: Str, latin: Str, grounds: Grounds) -> Bool {
+  // A decision that the rules now agree with stands, and so does one to leave a word as written.
+  now = official(book, word)
+  if now.spelling() == latin or word == latin { return false }
+
+  endings = endings_of(book, word)
+  now != grounds.official
+    or grounds.letters.any(letter => not book.alphabet.has(letter))
+    or grounds.endings.any(was => {
+      endings.any(ending => ending.stem_size == was.stem_size and ending.latin != was.latin)
+    })
+}

@@ -1,0 +1,57 @@
+import ./letters { LetterRule }
+import ./rulebook { Exception, Rules, SuffixRule }
+import ./samples { sample_rules, with_exception, with_letter }
+
+fn reopens_stem(stem: Str, latin: Str, after: Rules, before: Rules = sample_rules()) -> Bool {
+  is_affected(Rulebook(after), stem, latin, for_stem(Rulebook(before), stem, latin))
+}
+
+fn reopens_word(word: Str, latin: Str, after: Rules) -> Bool {
+  is_affected(Rulebook(after), word, latin, for_word(Rulebook(sample_rules()), word, latin))
+}
+
+test "a changed letter reopens just the stems that have it" {
+  changed = with_letter("к", ["c"])
+  expect reopens_stem("цирк", "sirk", changed) and not reopens_stem("цех", "seh", changed)
+}
+
+test "the order of a letter's spellings, and whether it's marked, change nothing" {
+  expect not reopens_stem("цирк", "sirk", with_letter("ц", ["ts", "s"]))
+  expect not reopens_stem("фото", "photo", with_letter("ф", ["f"]))
+}
+
+test "a decision that the new rules agree with stands" {
+  for rules in [with_letter("ц", ["ts"]), with_exception("цирк", "tsirk")] {
+    expect reopens_stem("цирк", "sirk", rules) and not reopens_stem("цирк", "tsirk", rules)
+  }
+}
+
+test "an exception reopens the decisions that it covers, when it comes and when it goes" {
+  listed = with_exception("Абай", "Abai")
+  expect reopens_stem("Абай", "Abay", listed) and reopens_word("Абайға", "Abayğa", listed)
+  expect reopens_stem("Абай", "Abay", sample_rules(), before: listed)
+  expect not reopens_stem("абай", "abay", listed) and not reopens_stem("Абайша", "Abayşa", listed)
+}
+
+expect not reopens_stem("компьютер", "computer", with_letter("ю", ["yu"]))
+
+test "a spelling is reopened if one of its letters leaves the alphabet" {
+  expect reopens_stem("цирк", "sürk", with_letter("ү", ["u"]))
+  expect reopens_stem("Ыбыр", "İbyr", Rules { ..sample_rules(), capitals: [] })
+}
+
+expect not reopens_word("Цирк", "Цирк", with_letter("к", ["c"]))
+
+test "a respelled suffix reopens a choice for a word that ends in it, and no stem" {
+  var rules = sample_rules()
+  for edit suffix in rules.suffix_tables[2].suffixes {
+    if suffix.cyrillic == "ке" { suffix.latin = "'ke" }
+  }
+
+  expect reopens_word("циркке", "sirkke", rules) and not reopens_word("циркте", "sirkte", rules)
+  expect not reopens_stem("цирк", "sirk", rules)
+}
+
+test "the same rules reopen nothing" (text: Text, latin: Text) {
+  expect not reopens_word(text + "циркке", latin, sample_rules())
+}
