@@ -4,12 +4,12 @@ import json { Json }
 import server/http { Request, Response, SignedIn }
 import server/private_rows { Private }
 import server/verbs { Verbs }
-import ./access
+import ./access { Viewer }
 import ./conversion { Conversion }
 import ./decisions { Answer, Decision }
 import ./rulebook { Spelling }
 import ./sessions
-import ./state { database }
+import ./state { database, State }
 
 pub fn add_routes(edit router: http.Router<Text>) {
   router.write("PUT /sessions/:id/stems/:stem", answer)
@@ -18,7 +18,19 @@ pub fn add_routes(edit router: http.Router<Text>) {
   router.write("DELETE /sessions/:id/occurrences/:at", withdraw_choice)
 }
 
-data NewAnswer is Json { latin: Spelling? = none, not_a_stem: Bool = false }
+// A decision names the edition that the editor was shown, so that it can't pass for one that was
+// made under newer rules.
+//
+// Reading a long document would hold up other writers, so a decision is checked against it before
+// the change. A document is never altered, so the change only has to repeat this check.
+fn check_session(state: State, viewer: Viewer, id: Str, edition: Int) {
+  _ = access.session(state, viewer, id)
+  if edition != state.latest_edition() {
+    fail error.conflict("that isn't the latest edition of the rules", code: "rules_changed")
+  }
+}
+
+data NewAnswer is Json { edition: Int, latin: Spelling? = none, not_a_stem: Bool = false }
 
 fn answer(
   caller: SignedIn<Text>,
@@ -29,14 +41,15 @@ fn answer(
 ) -> Response {
   error.check((new.latin is none) == new.not_a_stem, "send either latin or not_a_stem")
 
-  // Reading a long document would hold up other writers, so it's done before the change.
   checked = database.read(request, state => {
-    check_answer(sessions.load(state, access.viewer_for(caller), id), stem, new)
+    viewer = access.viewer_for(caller)
+    check_session(state, viewer, id, new.edition)
+    check_answer(sessions.load(state, viewer, id), stem, new)
   })
 
   database.write(request, caller, (state, tx) => {
     viewer = access.writer_for(tx)
-    _ = access.session(state, viewer, id)
+    check_session(state, viewer, id, new.edition)
     state.answers.put((viewer.editor(), id, stem), Private(tx.user_id, checked))
     http.empty(204)
   })
@@ -44,7 +57,9 @@ fn answer(
 
 fn check_answer(conversion: Conversion, stem: Str, new: NewAnswer) -> Answer {
   if not conversion.has_stem(stem) { fail error.not_found() }
-  if new.latin is some(latin) { return :spelled(Decision { latin }) }
+  if new.latin is some(latin) {
+    return :spelled(Decision.for_stem(conversion.book, stem, latin))
+  }
 
   // So every word keeps a stem that can be asked about.
   if conversion.has_word(stem) {
@@ -63,16 +78,18 @@ fn withdraw_answer(caller: SignedIn<Text>, request: Request, id: Str, stem: Str)
   })
 }
 
-data NewChoice is Json { latin: Text }
+data NewChoice is Json { edition: Int, latin: Text }
 
 fn choose(caller: SignedIn<Text>, request: Request, id: Str, at: Int, new: NewChoice) -> Response {
   checked = database.read(request, state => {
-    check_choice(sessions.load(state, access.viewer_for(caller), id), at, new.latin)
+    viewer = access.viewer_for(caller)
+    check_session(state, viewer, id, new.edition)
+    check_choice(sessions.load(state, viewer, id), at, new.latin)
   })
 
   database.write(request, caller, (state, tx) => {
     viewer = access.writer_for(tx)
-    _ = access.session(state, viewer, id)
+    check_session(state, viewer, id, new.edition)
     state.choices.put((viewer.editor(), id, at), Private(tx.user_id, checked))
     http.empty(204)
   })
@@ -86,7 +103,7 @@ fn check_choice(conversion: Conversion, at: Int, latin: Str) -> Decision {
     fail error.with_field(refusal, "latin")
   }
 
-  Decision { latin }
+  Decision.for_word(conversion.book, written, latin)
 }
 
 fn withdraw_choice(caller: SignedIn<Text>, request: Request, id: Str, at: Int) -> Response {

@@ -14,7 +14,8 @@ pub Doubt is Json
 pub type Source = choice | answer | exception | letter_rules | unanswered
 pub Source is Json
 
-// An occurrence is open while it waits for the editor. One that's unanswered stays as written.
+// An occurrence is open while it waits for the editor. One that's unanswered stays as written, and
+// one whose decision was reopened keeps that decision's spelling.
 pub data Verdict { spelling: Text, source: Source, is_open: Bool = false }
 
 // A stem's spelling, carried to a word by the reading at `rank` in that word's list.
@@ -40,7 +41,8 @@ fn carry(book: Rulebook, decisions: Decisions, written: Str, readings: [Reading]
   for rank, reading in readings {
     if decisions.stems.get(reading.stem) is some(:spelled(decision)) {
       spelling = book.inflect(written, decision.latin, reading)
-      return Carried { rank, verdict: Verdict { spelling, source: :answer } }
+      is_open = decision.is_reopened(book, reading.stem)
+      return Carried { rank, verdict: Verdict { spelling, source: :answer, is_open } }
     }
 
     if book.exception(reading.stem) is some(latin) {
@@ -111,7 +113,8 @@ pub fn Conversion.verdict(self, occurrence: Occurrence) -> Verdict {
 
   form = @forms[occurrence.form]
   if @decisions.choices.get(occurrence.word.start) is some(choice) {
-    return Verdict { spelling: choice.latin, source: :choice }
+    is_open = choice.is_reopened(@book, form.written)
+    return Verdict { spelling: choice.latin, source: :choice, is_open }
   }
 
   if form.by_stem is some(carried) { return carried.verdict }

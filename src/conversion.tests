@@ -2,9 +2,13 @@ import ./decisions { Decision }
 import ./samples { sample_rules }
 
 fn converted(text: Str, answers: [(Text, Text)] = []) -> Conversion {
+  book = Rulebook(sample_rules())
   var decisions = Decisions {}
-  for (stem, latin) in answers { decisions.stems[stem] = :spelled(Decision { latin }) }
-  Conversion(Rulebook(sample_rules()), Document(text, []), decisions)
+  for (stem, latin) in answers {
+    decisions.stems[stem] = :spelled(Decision.for_stem(book, stem, latin))
+  }
+
+  Conversion(book, Document(text, []), decisions)
 }
 
 fn doubts(text: Str) -> List<Doubt?> { converted(text).occurrences.map(it => it.doubt) }

@@ -1,6 +1,21 @@
 // What an editor has decided in one session.
+import ./grounds { Grounds }
+import ./rulebook { Rulebook }
 
-pub data Decision { latin: Text }
+pub data Decision { latin: Text, grounds: Grounds }
+
+pub fn Decision.for_stem(book: Rulebook, stem: Str, latin: Str) -> Decision {
+  Decision { latin, grounds: grounds.for_stem(book, stem, latin) }
+}
+
+pub fn Decision.for_word(book: Rulebook, word: Str, latin: Str) -> Decision {
+  Decision { latin, grounds: grounds.for_word(book, word, latin) }
+}
+
+// `subject` is the stem or the word that the decision is about.
+pub fn Decision.is_reopened(self, book: Rulebook, subject: Str) -> Bool {
+  grounds.is_affected(book, subject, @latin, @grounds)
+}
 
 // `not_a_stem` says that the words only look as if they ended in suffixes. It spells nothing.
 pub type Answer = spelled(Decision) | not_a_stem

@@ -1,4 +1,3 @@
-import ./letters { LetterRule }
 import ./rulebook { Exception, Rules, SuffixRule }
 import ./samples { sample_rules, with_exception, with_letter }
 

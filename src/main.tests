@@ -5,7 +5,7 @@ import server/access_test { Customer }
 import server/request_search
 import server/scenarios { Reply, TestClient, anonymous, as_user, day, kill, start, wait }
 import ./rulebook { Rules }
-import ./samples { sample_rules }
+import ./samples { sample_rules, with_letter }
 
 // Starts the server, with the sample rules published as its first edition.
 fn with_server(scene: fn()) {
@@ -39,12 +39,16 @@ fn start_session(editor: TestClient, text: Str) -> Text {
 
 fn stem_path(session: Str, stem: Str) -> Text { "{session}/stems/{stem.percent_encode()}" }
 
-fn answer(editor: TestClient, session: Str, stem: Str, latin: Str) -> Reply {
-  editor.put(stem_path(session, stem), json.object().put("latin", latin).finish())
+fn decision(latin: Str, edition: Int) -> Text {
+  json.object().put("edition", edition).put("latin", latin).finish()
 }
 
-fn choose(editor: TestClient, session: Str, at: Int, latin: Str) -> Reply {
-  editor.put("{session}/occurrences/{at}", json.object().put("latin", latin).finish())
+fn answer(editor: TestClient, session: Str, stem: Str, latin: Str, edition: Int = 1) -> Reply {
+  editor.put(stem_path(session, stem), decision(latin, edition))
+}
+
+fn choose(editor: TestClient, session: Str, at: Int, latin: Str, edition: Int = 1) -> Reply {
+  editor.put("{session}/occurrences/{at}", decision(latin, edition))
 }
 
 fn text_of(editor: TestClient, session: Str) -> Text {
@@ -159,8 +163,9 @@ test "an answer has to be in Latin letters, and about a stem of the document" wi
     }
 
     for stem in ["цир", "Цирк", "цех"] { expect answer(ann, path, stem, "sirk").status() == 404 }
-    expect ann.put(stem_path(path, "цирк"), `{}`).status() == 400
-    expect ann.put(stem_path(path, "цирк"), `{"not_a_stem":true}`).text_at("error") == "whole_word"
+    expect ann.put(stem_path(path, "цирк"), `{"edition":1}`).status() == 400
+    expect ann.put(stem_path(path, "цирк"), `{"edition":1,"not_a_stem":true}`).text_at("error")
+      == "whole_word"
   })
 }
 
@@ -201,6 +206,64 @@ test "occurrences are listed in pages, with their stems and sentences" with scen
     rest = ann.get("{path}?only_open=true&from=23")
     expect rest.json_at("occurrences.0.stems") == `["циркке","цирк"]`
     expect rest.int_at("occurrences.size") == 2 and rest.json_at("next") == "null"
+  })
+}
+
+test "new rules reopen just the decisions that they affect" with scenarios {
+  with_server(() => {
+    (ann, chief) = (sign_up("ann"), log_in("chief"))
+    path = start_session(ann, "цирк циркке цирк цехқа фото фотоға")
+    for (stem, latin) in [("цирк", "sirk"), ("цех", "seh"), ("фото", "foto")] {
+      expect answer(ann, path, stem, latin).status() == 204
+    }
+
+    expect choose(ann, path, 0, "tsirk").status() == 204
+    expect publish(chief, 2, with_letter("к", ["c"])).status() == 201
+
+    stem = ann.get("{path}/question")
+    expect stem.int_at("open") == 3 and stem.int_at("question.settles") == 2
+    expect stem.text_at("question.reopened.rules_said.by_letters") == "(s|ts)irk"
+    expect stem.text_at("question.reopened.rules_say.by_letters") == "(s|ts)irc"
+    expect answer(ann, path, "цирк", "sirc").text_at("error") == "rules_changed"
+    expect answer(ann, path, "цирк", "sirc", edition: 2).status() == 204
+
+    // The choice still outranks the new answer, and is asked about by itself.
+    expect text_of(ann, path) == "tsirk sircce sirc sehqa foto fotoğa"
+    expect ann.get("{path}/question").int_at("question.at") == 0
+    expect choose(ann, path, 0, "tsirk", edition: 2).status() == 204
+    expect ann.get("{path}/document").json_at("is_final") == "true"
+  })
+}
+
+test "a suffix that's dropped opens the forms that had it, and the answer stands" with scenarios {
+  with_server(() => {
+    (ann, chief) = (sign_up("ann"), log_in("chief"))
+    path = start_session(ann, "циркке цирктер")
+    expect answer(ann, path, "цирк", "sirk").status() == 204
+
+    var rules = sample_rules()
+    _ = rules.suffix_tables.remove(0)
+    expect publish(chief, 2, rules).status() == 201
+    expect text_of(ann, path) == "sirkke цирктер"
+    expect ann.get("{path}/question").text_at("question.stem") == "цирктер"
+  })
+}
+
+test "an answer that races new rules is refused or reopened" with scenarios {
+  with_server(() => {
+    (ann, chief) = (sign_up("ann"), log_in("chief"))
+    path = start_session(ann, "цирк")
+    rules = with_letter("к", ["c"])
+    statuses = simulate(only: [], () => tasks.map_index(2, i => {
+      if i == 0 {
+        answer(ann, path, "цирк", "sirk").status()
+      } else {
+        publish(chief, 2, rules).status()
+      }
+    }))
+
+    expect statuses is [204 | 409, 201]
+    expect ann.get("{path}/document").json_at("is_final") == "false"
   })
 }
 
@@ -299,9 +362,10 @@ fn set_up_customer(name: Str) -> Customer {
     .finish()
 
   path = "/sessions/{editor.post("/sessions", body).text_at("id")}"
-  expect answer(editor, path, "цех", name).status() == 204
+  spelled = json.object().put("edition", 1).put("latin", name).put("not_a_stem", false).finish()
+  expect editor.put(stem_path(path, "цех"), spelled).status() == 204
   expect choose(editor, path, 0, name).status() == 204
-  expect editor.put(stem_path(path, "фото"), `{"not_a_stem":true}`).status() == 204
+  expect editor.put(stem_path(path, "фото"), `{"edition":1,"not_a_stem":true}`).status() == 204
   Customer {
     people: [editor],
     leavers: [(spare, spare.new_request("POST", "/logout", ""))],

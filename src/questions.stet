@@ -1,20 +1,30 @@
 // Choosing what to ask the editor next.
 import ./casing
 import ./conversion { Conversion, Occurrence }
+import ./decisions { Decision }
 import ./rulebook
 
-// The stem whose answer would settle the most open occurrences. It's none once nothing is open.
-pub fn next_stem(conversion: Conversion) -> Text? {
+// Only a reopened choice is asked about by itself, since no answer about a stem can outrank it.
+pub type Question = stem(Text) | choice(Occurrence)
+
+// The question that settles the most open occurrences. It's none once nothing is open.
+pub fn next(conversion: Conversion) -> Question? {
+  if best_stem(conversion) is some(stem) { return :stem(stem) }
+  :choice(try conversion.occurrences.first_where(it => conversion.verdict(it).is_open))
+}
+
+fn best_stem(conversion: Conversion) -> Text? {
   groups = open_groups(conversion)
   var in_names = Set<Text>()
   for group in groups {
     if group.is_name { in_names.add_all(group.stems) }
   }
 
-  // Of equals, the shortest stem makes the best glossary entry. It's asked about with a capital
-  // only if it's in a name.
+  // Of equals, a reopened stem comes first, and then the shortest, which makes the best glossary
+  // entry. It's asked about with a capital only if it's in a name.
   most_settling(groups).min_by(stem => {
-    (stem.char_count(), rulebook.is_name(stem) != in_names.has(stem))
+    is_new = conversion.decisions.stems.get(stem) is none
+    (is_new, stem.char_count(), rulebook.is_name(stem) != in_names.has(stem))
   })
 }
 
@@ -24,7 +34,8 @@ data Group { open: Size, stems: Set<Text>, is_name: Bool }
 fn open_groups(conversion: Conversion) -> List<Group> {
   var groups = Map<Size, Group>()
   for occurrence in conversion.occurrences {
-    if not conversion.verdict(occurrence).is_open { continue }
+    verdict = conversion.verdict(occurrence)
+    if not verdict.is_open or verdict.source is :choice { continue }
 
     edit group = groups.get_or_insert_by(occurrence.form, () => {
       stems = conversion.forms[occurrence.form].deciding_stems()
@@ -81,10 +92,35 @@ fn count_by_stem(groups: [Group]) -> Map<Text, Size> {
   counts
 }
 
-// The occurrences whose spelling an answer about this stem would set, whether they're open or not.
-pub fn reached_by(conversion: Conversion, stem: Str) -> List<Occurrence> {
-  is_reached = conversion.forms.map(form => form.deciding_stems().has(stem))
-  conversion.occurrences.filter(occurrence => {
-    is_reached[occurrence.form] and not conversion.decisions.choices.has(occurrence.word.start)
-  })
+// The stem or the word that's asked about.
+pub fn Question.subject(self, conversion: Conversion) -> Text {
+  match self {
+    :stem(stem) => stem
+    :choice(occurrence) => conversion.forms[occurrence.form].written
+  }
+}
+
+// The occurrences whose spelling the answer would set, whether they're open or not.
+pub fn Question.reach(self, conversion: Conversion) -> List<Occurrence> {
+  match self {
+    :stem(stem) => {
+      is_reached = conversion.forms.map(form => form.deciding_stems().has(stem))
+      conversion.occurrences.filter(occurrence => {
+        is_reached[occurrence.form] and not conversion.decisions.choices.has(occurrence.word.start)
+      })
+    }
+    :choice(occurrence) => [occurrence]
+  }
+}
+
+// The decision that was reopened, unless the question is a new one.
+pub fn Question.earlier_decision(self, conversion: Conversion) -> Decision? {
+  match self {
+    :stem(stem) => if conversion.decisions.stems.get(stem) is some(:spelled(it)) {
+      it
+    } else {
+      none
+    }
+    :choice(occurrence) => conversion.decisions.choices.get(occurrence.word.start)
+  }
 }

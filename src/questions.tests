@@ -1,10 +1,13 @@
 import ./decisions { Answer, Decision, Decisions }
 import ./document { Document }
 import ./rulebook { Rulebook }
-import ./samples { sample_rules }
+import ./samples { sample_rules, with_letter }
 
 fn asked(text: Str, decisions: Decisions = Decisions {}) -> Text? {
-  next_stem(Conversion(Rulebook(sample_rules()), Document(text, []), decisions))
+  match try next(Conversion(Rulebook(sample_rules()), Document(text, []), decisions)) {
+    :stem(stem) => stem
+    :choice(occurrence) => "at {occurrence.word.start}"
+  }
 }
 
 test "the stem with the most open occurrences comes first, whatever their forms" {
@@ -14,7 +17,8 @@ test "the stem with the most open occurrences comes first, whatever their forms"
 }
 
 test "occurrences that have a choice don't count" {
-  choices = Map.of_pairs([(0, Decision { latin: "seh" }), (4, Decision { latin: "seh" })])
+  choice = Decision.for_word(Rulebook(sample_rules()), "цех", "seh")
+  choices = Map.of_pairs([(0, choice), (4, choice)])
   expect asked("цех цех цех цирк цирк", Decisions { choices }) == "цирк"
 }
 
@@ -34,4 +38,13 @@ test "what isn't a stem isn't asked about again" {
   expect asked("ол Сәлимге") == "Сәли"
   stems: Map<Text, Answer> = Map.of_pairs([("Сәли", :not_a_stem)])
   expect asked("ол Сәлимге", Decisions { stems }) == "Сәлим"
+}
+
+test "a reopened stem is asked about before an equal, and a reopened choice by itself" {
+  earlier = Rulebook(with_letter("е", ["é"]))
+  var decisions = Decisions {}
+  decisions.choices[0] = Decision.for_word(earlier, "цех", "séh")
+  decisions.stems["цехтер"] = :spelled(Decision.for_stem(earlier, "цехтер", "séhtér"))
+  expect asked("цех фото цехтерге", decisions) == "цехтер"
+  expect asked("цех", decisions) == "at 0"
 }

@@ -4,7 +4,8 @@ import server/http { Request, SignedIn }
 import server/verbs { Verbs }
 import ./access
 import ./conversion { Conversion, Doubt, Occurrence, Source }
-import ./questions
+import ./grounds { Official }
+import ./questions { Question }
 import ./sentences
 import ./sessions
 import ./state { database }
@@ -48,12 +49,18 @@ fn occurrence_view(conversion: Conversion, occurrence: Occurrence) -> Occurrence
 
 data FormCount is Json { written: Text, occurrences: Int }
 
-// `settles` counts the open occurrences. `forms` has all that the answer would spell, including any
-// that aren't in doubt.
+// Why a decision is being asked for again.
+data Reopened is Json { latin: Text, rules_said: Official, rules_say: Official }
+
+// It has either a `stem`, or the position of the one occurrence that it's about. `settles` counts
+// the open occurrences. `forms` has all that the answer would spell, even those that aren't in
+// doubt.
 data QuestionView is Json {
-  stem: Text,
+  stem: Text?,
+  at: Int?,
   settles: Int,
   suggestions: List<Text>,
+  reopened: Reopened?,
   forms: List<FormCount>,
   examples: List<OccurrenceView>,
 }
@@ -67,21 +74,30 @@ fn show_question(caller: SignedIn<Text>, request: Request, id: Str) -> NextQuest
     NextQuestion {
       edition: state.latest_edition(),
       open: conversion.open_count(),
-      question: questions.next_stem(conversion).map(stem => question_view(conversion, stem)),
+      question: questions.next(conversion).map(question => question_view(conversion, question)),
     }
   })
 }
 
-fn question_view(conversion: Conversion, stem: Str) -> QuestionView {
-  reached = questions.reached_by(conversion, stem)
+fn question_view(conversion: Conversion, question: Question) -> QuestionView {
+  subject = question.subject(conversion)
+  reached = question.reach(conversion)
   open = reached.filter(occurrence => conversion.verdict(occurrence).is_open)
   var counts = Map<Text, Int>()
   for occurrence in reached { counts.increment(conversion.forms[occurrence.form].written) }
 
+  rules_say = grounds.official(conversion.book, subject)
   QuestionView {
-    stem,
+    stem: if question is :stem(stem) { stem } else { none },
+    at: if question is :choice(occurrence) { occurrence.word.start } else { none },
     settles: open.size,
-    suggestions: conversion.book.alphabet.suggestions(stem),
+    suggestions: match rules_say {
+      :by_exception(spelling) => [spelling]
+      :by_letters(_) => conversion.book.alphabet.suggestions(subject)
+    },
+    reopened: question.earlier_decision(conversion).map(earlier => {
+      Reopened { latin: earlier.latin, rules_said: earlier.grounds.official, rules_say }
+    }),
     forms: counts.map((written, occurrences) => FormCount { written, occurrences }),
     examples: examples(open).map(occurrence => occurrence_view(conversion, occurrence)),
   }

@@ -1,5 +1,6 @@
 // These tests break each rule in `State.rules` on purpose. The routes never do, so nothing else
 // would notice if a rule were weakened or removed.
+import ./grounds { Grounds }
 import ./samples { sample_rules }
 
 // Returns whether the rules let `user_id` make this edit to a State in which Ann has one session.
@@ -26,8 +27,13 @@ fn add_session(edit state: State, owner: Str, number: Int) {
   add_choice(edit state, owner, "{number}", 0)
 }
 
+const choice = Decision {
+  latin: "bir",
+  grounds: Grounds { official: :by_letters("bır"), endings: [], letters: [] },
+}
+
 fn add_choice(edit state: State, owner: Str, id: Str, at: Int) {
-  state.choices.put((owner, id, at), Private(owner, Decision { latin: "bir" }))
+  state.choices.put((owner, id, at), Private(owner, choice))
 }
 
 fn add_answer(edit state: State, owner: Str, id: Str, stem: Str) {
