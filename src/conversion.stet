@@ -39,7 +39,7 @@ fn form_of(book: Rulebook, decisions: Decisions, written: Str) -> Form {
 // answer comes before an exception.
 fn carry(book: Rulebook, decisions: Decisions, written: Str, readings: [Reading]) -> Carried? {
   for rank, reading in readings {
-    if decisions.stems.get(reading.stem) is some(:spelled(decision)) {
+    if decisions.spelling_of(reading.stem) is some(decision) {
       spelling = book.inflect(written, decision.latin, reading)
       is_open = decision.is_reopened(book, reading.stem)
       return Carried { rank, verdict: Verdict { spelling, source: :answer, is_open } }

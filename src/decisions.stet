@@ -22,3 +22,7 @@ pub type Answer = spelled(Decision) | not_a_stem
 
 // A choice is for one occurrence, and is found by where that starts.
 pub data Decisions { stems: Map<Text, Answer> = Map(), choices: Map<Int, Decision> = Map() }
+
+pub fn Decisions.spelling_of(self, stem: Str) -> read Decision? {
+  if @stems.get(stem) is some(:spelled(decision)) { decision } else { none }
+}

@@ -138,6 +138,7 @@ test "answering each question in turn finishes the document" with scenarios {
     expect ann.get("{path}/question").json_at("question") == "null"
     expect ann.get("{path}/document").json_at("is_final") == "true"
     expect text_of(ann, path) == "Sirk keldı. Bız Abaymen sirkke bardyq. Sirkte Abay «цирк» dedı."
+    expect ann.get("{path}/glossary").text_at("entries.1.forms.0.latin") == "Abaymen"
   })
 }
 

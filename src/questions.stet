@@ -116,11 +116,7 @@ pub fn Question.reach(self, conversion: Conversion) -> List<Occurrence> {
 // The decision that was reopened, unless the question is a new one.
 pub fn Question.earlier_decision(self, conversion: Conversion) -> Decision? {
   match self {
-    :stem(stem) => if conversion.decisions.stems.get(stem) is some(:spelled(it)) {
-      it
-    } else {
-      none
-    }
+    :stem(stem) => conversion.decisions.spelling_of(stem)
     :choice(occurrence) => conversion.decisions.choices.get(occurrence.word.start)
   }
 }

@@ -9,6 +9,7 @@ import ./access { Viewer }
 import ./conversion { Conversion }
 import ./document { Document }
 import ./editions
+import ./glossary
 import ./quotations
 import ./state { database, Original, Session, State, Title }
 
@@ -22,6 +23,7 @@ pub fn add_routes(edit router: http.Router<Text>) {
   router.read("GET /sessions/:id", show)
   router.write("DELETE /sessions/:id", delete)
   router.read("GET /sessions/:id/document", show_document)
+  router.read("GET /sessions/:id/glossary", show_glossary)
 }
 
 // Nothing that's worked out from the rules is stored, so a new edition applies to every session at
@@ -139,5 +141,18 @@ fn show_document(caller: SignedIn<Text>, request: Request, id: Str) -> DocumentV
     conversion = load(state, access.viewer_for(caller), id)
     (edition, open) = (state.latest_edition(), conversion.open_count())
     DocumentView { edition, is_final: open == 0, open, text: conversion.text() }
+  })
+}
+
+data GlossaryView is Json { edition: Int, is_final: Bool, entries: List<glossary.Entry> }
+
+fn show_glossary(caller: SignedIn<Text>, request: Request, id: Str) -> GlossaryView {
+  database.read(request, state => {
+    conversion = load(state, access.viewer_for(caller), id)
+    GlossaryView {
+      edition: state.latest_edition(),
+      is_final: conversion.open_count() == 0,
+      entries: glossary.propose(conversion),
+    }
   })
 }

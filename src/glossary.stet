@@ -1,0 +1,34 @@
+// The glossary that a session proposes: its standing answers about stems, with the evidence for
+// each.
+import json { Json }
+import ./conversion { Conversion }
+
+pub data Usage is Json { cyrillic: Text, latin: Text, occurrences: Int }
+
+// `cyrillic` and `latin` are written as an exception in the rules is.
+pub data Entry is Json { cyrillic: Text, latin: Text, occurrences: Int, forms: List<Usage> }
+
+// The most used stems come first. A choice is about one place in one document, so it's left out, as
+// is an answer that's reopened, spells nothing or only repeats an exception.
+pub fn propose(conversion: Conversion) -> List<Entry> {
+  var counts = Map<Size, Int>(), entries = Map<Text, Entry>()
+  for occurrence in conversion.occurrences {
+    verdict = conversion.verdict(occurrence)
+    if verdict.source is :answer and not verdict.is_open { counts.increment(occurrence.form) }
+  }
+
+  for position, occurrences in counts {
+    form = conversion.forms[position]
+    carried = form.by_stem else panic("an answer spelled a word that has no stem")
+    stem = form.readings[carried.rank].stem
+    latin = (conversion.decisions.spelling_of(stem) else panic("an answer is missing")).latin
+    if conversion.book.exception(stem) == latin { continue }
+
+    edit entry =
+      entries.get_or_insert(stem, Entry { cyrillic: stem, latin, occurrences: 0, forms: [] })
+    entry.occurrences += occurrences
+    entry.forms.push(Usage { cyrillic: form.written, latin: carried.verdict.spelling, occurrences })
+  }
+
+  entries.values().sorted_by(entry => -entry.occurrences)
+}

@@ -1,0 +1,50 @@
+import ./decisions { Decision, Decisions }
+import ./document { Document }
+import ./rulebook { Exception, Rulebook, Rules }
+import ./samples { sample_rules, with_letter }
+
+const text = "фото цирк циркке циркке Абайға компьютер"
+
+fn answered() -> Decisions {
+  book = Rulebook(sample_rules())
+  var decisions = Decisions {}
+  for (stem, latin) in [
+    ("фото", "foto"),
+    ("цирк", "sirk"),
+    ("Абай", "Abay"),
+    ("компьютер", "kompiuter"),
+  ] {
+    decisions.stems[stem] = :spelled(Decision.for_stem(book, stem, latin))
+  }
+
+  decisions
+}
+
+fn converted(rules: Rules, decisions: Decisions) -> Conversion {
+  Conversion(Rulebook(rules), Document(text, []), decisions)
+}
+
+test "each answer is listed with its forms, the most used first" {
+  entries = propose(converted(sample_rules(), answered()))
+  expect entries.map(entry => entry.latin) == ["sirk", "foto", "Abay"]
+  expect entries[0].forms[1] == Usage { cyrillic: "циркке", latin: "sirkke", occurrences: 2 }
+  expect entries[0].occurrences == 3
+}
+
+test "a reopened answer is left out, and so is one that choices have overridden" {
+  rules = with_letter("к", ["c"])
+  var decisions = answered()
+  decisions.choices[0] = Decision.for_word(Rulebook(rules), "фото", "photo")
+  expect propose(converted(rules, decisions)).map(entry => entry.latin) == ["Abay"]
+}
+
+test "a glossary that's adopted as exceptions gives the same text, and reopens no answer" {
+  session = converted(sample_rules(), answered())
+  var adopted = sample_rules()
+  for entry in propose(session) {
+    adopted.exceptions.push(Exception { cyrillic: entry.cyrillic, latin: entry.latin })
+  }
+
+  later = converted(adopted, each(Decisions {}, answered()))
+  expect later.text() == session.text() and later.open_count() == 0
+}
