@@ -142,6 +142,17 @@ test "answering each question in turn finishes the document" with scenarios {
   })
 }
 
+test "a false stem is ruled out, and the next one is asked about" with scenarios {
+  with_server(() => {
+    ann = sign_up("ann")
+    path = start_session(ann, "Ол Сәлимге барды.")
+    expect ann.get("{path}/question").text_at("question.stem") == "Сәли"
+    expect ann.put(stem_path(path, "Сәли"), `{"edition":1,"not_a_stem":true}`).status() == 204
+    expect ann.get("{path}/question").text_at("question.stem") == "Сәлим"
+    expect ann.get("{path}/decisions").json_at("not_stems") == `["Сәли"]`
+  })
+}
+
 test "an answer can be changed and withdrawn, and stays in its session" with scenarios {
   with_server(() => {
     ann = sign_up("ann")
@@ -220,6 +231,12 @@ test "new rules reopen just the decisions that they affect" with scenarios {
 
     expect choose(ann, path, 0, "tsirk").status() == 204
     expect publish(chief, 2, with_letter("к", ["c"])).status() == 201
+
+    decisions = ann.get("{path}/decisions")
+    expect [0, 1, 2].map(i => decisions.json_at("answers.{i}.is_reopened"))
+      == ["false", "false", "true"]
+    expect decisions.text_at("answers.2.stem") == "цирк"
+    expect decisions.json_at("choices.0.is_reopened") == "true"
 
     stem = ann.get("{path}/question")
     expect stem.int_at("open") == 3 and stem.int_at("question.settles") == 2

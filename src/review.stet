@@ -13,6 +13,7 @@ import ./state { database }
 pub fn add_routes(edit router: http.Router<Text>) {
   router.read("GET /sessions/:id/question", show_question)
   router.read("GET /sessions/:id/occurrences", list_occurrences)
+  router.read("GET /sessions/:id/decisions", list_decisions)
 }
 
 const max_examples = 5
@@ -147,4 +148,44 @@ fn is_wanted(conversion: Conversion, occurrence: Occurrence, wanted: Wanted) -> 
   if wanted.only_open and not conversion.verdict(occurrence).is_open { return false }
   stem = wanted.stem else return true
   conversion.forms[occurrence.form].has_stem(stem)
+}
+
+data AnswerView is Json { stem: Text, latin: Text, is_reopened: Bool }
+data ChoiceView is Json { at: Int, written: Text, latin: Text, is_reopened: Bool }
+
+data DecisionList is Json {
+  edition: Int,
+  answers: List<AnswerView> = [],
+  not_stems: List<Text> = [],
+  choices: List<ChoiceView> = [],
+}
+
+fn list_decisions(caller: SignedIn<Text>, request: Request, id: Str) -> DecisionList {
+  database.read(request, state => {
+    conversion = sessions.load(state, access.viewer_for(caller), id)
+    var list = DecisionList { edition: state.latest_edition() }
+    for stem, answer in conversion.decisions.stems {
+      match answer {
+        :spelled(decision) => {
+          is_reopened = decision.is_reopened(conversion.book, stem)
+          list.answers.push(AnswerView { stem, latin: decision.latin, is_reopened })
+        }
+        :not_a_stem => list.not_stems.push(stem)
+      }
+    }
+
+    for occurrence in conversion.occurrences {
+      choice = conversion.decisions.choices.get(occurrence.word.start) else continue
+      written = conversion.forms[occurrence.form].written
+      is_reopened = choice.is_reopened(conversion.book, written)
+      list.choices.push(ChoiceView {
+        at: occurrence.word.start,
+        written,
+        latin: choice.latin,
+        is_reopened,
+      })
+    }
+
+    list
+  })
 }
