@@ -1,0 +1,209 @@
+// Runs random sessions in a tiny language, beside a slow model that calls none of the real code.
+import unicode
+import ./conversion { Conversion }
+import ./decisions { Decision, Decisions }
+import ./document { Document }
+import ./letters { LetterRule }
+import ./questions
+import ./quotations
+import ./rulebook { Exception, Rulebook, Rules, SuffixRule, SuffixTable }
+
+// ц is always in doubt. The tables have -та, and then perhaps -т, which only follows а.
+data Edition { t_is_d: Bool, has_second_table: Bool, lists_bats: Bool }
+
+fn rules_of(edition: Edition) -> Rules {
+  var rules = Rules {
+    name: "tiny",
+    letters: [
+      LetterRule { cyrillic: "а", latin: ["a"] },
+      LetterRule { cyrillic: "б", latin: ["b"] },
+      LetterRule { cyrillic: "т", latin: [if edition.t_is_d { "d" } else { "t" }] },
+      LetterRule { cyrillic: "ц", latin: ["s", "z"] },
+    ],
+    suffix_tables: [SuffixTable { name: "first", suffixes: [SuffixRule { cyrillic: "та" }] }],
+  }
+
+  second = SuffixTable { name: "second", suffixes: [SuffixRule { cyrillic: "т", after: "а" }] }
+  if edition.has_second_table { rules.suffix_tables.push(second) }
+  if edition.lists_bats {
+    rules.exceptions.push(Exception { cyrillic: "бац", latin: "baz" })
+  }
+
+  rules
+}
+
+table Root | text: Str {
+  ba       | "ба"
+  bats     | "бац"
+  tsa      | "ца"
+}
+
+table Tail | text: Str {
+  bare     | ""
+  ta       | "та"
+  t        | "т"
+  tat      | "тат"
+  tata     | "тата"
+}
+
+data Term { root: Root, tail: Tail, has_capital: Bool }
+data Token { term: Term, is_quoted: Bool }
+
+fn Term.text(self) -> Text { raised(@has_capital, "{@root.text}{@tail.text}") }
+
+fn raised(has_capital: Bool, word: Str) -> Text {
+  if not has_capital { return word }
+  first = unicode.first_graphemes(word, 1)
+  unicode.upper(first) + word[first.size..]
+}
+
+fn all_terms() -> List<Term> {
+  Root.all.flat_map(root => Tail.all.flat_map(tail => {
+    [Term { root, tail, has_capital: true }, Term { root, tail, has_capital: false }]
+  }))
+}
+
+// What the editor wrote, and under which edition. It's in letters that no edition has.
+data Made { latin: Text, edition: Edition }
+
+data Model {
+  tokens: List<Token>,
+  edition: Edition,
+  answers: Map<Text, Made> = Map(),
+  choices: Map<Int, Made> = Map(),  // by token
+}
+
+fn by_letters(edition: Edition, word: Str) -> Text {
+  word.replace("а", "a").replace("б", "b").replace("т", if edition.t_is_d { "d" } else { "t" })
+}
+
+// The ending, if the word is a form of the stem.
+fn ending_after(edition: Edition, stem: Str, word: Str) -> Text? {
+  small = unicode.lower(word)
+  if stem != unicode.lower(stem) and word == small { return none }
+
+  ending: Text = try small.strip_prefix(unicode.lower(stem))
+  takes_second = ending == "тат" or (ending == "т" and stem.ends_with("а"))
+  if ending == "" or ending == "та" or (edition.has_second_table and takes_second) {
+    ending
+  } else {
+    none
+  }
+}
+
+// All that an edition says about a stem or a word.
+fn said(edition: Edition, word: Str) -> Text {
+  if edition.lists_bats and ending_after(edition, "бац", word) is some(ending) {
+    return "listed {by_letters(edition, ending)}"
+  }
+
+  by_letters(edition, word)
+}
+
+// A token's spelling, and whether it's open.
+fn Model.outcome(self, index: Int) -> (Text, Bool) {
+  Token { term, is_quoted } = @tokens[index]
+  word = term.text()
+  if is_quoted { return ("«{word}»", false) }
+  if @choices.get(index) is some(made) {
+    return (made.latin, said(made.edition, word) != said(@edition, word))
+  }
+
+  // Capitals sort before small letters, so a name comes before the same stem without one.
+  for stem in all_terms().map(it => it.text()).sorted_by(it => (-it.size, it[..])) {
+    ending = by_letters(@edition, ending_after(@edition, stem, word) else continue)
+    if @answers.get(stem) is some(made) {
+      is_open = said(made.edition, stem) != said(@edition, stem)
+      return (raised(term.has_capital, made.latin + ending), is_open)
+    }
+
+    if @edition.lists_bats and stem == "бац" {
+      return (raised(term.has_capital, "baz" + ending), false)
+    }
+  }
+
+  if term.has_capital or word.contains("ц") {
+    (word, true)
+  } else {
+    (by_letters(@edition, word), false)
+  }
+}
+
+fn Model.open(self) -> Int {
+  List.filled_by(@tokens.size, i => @outcome(i)).count(it => it.1)
+}
+
+// Finds out how many occurrences an answer settles by giving it.
+fn Model.settled_by(self, stem: Str) -> Int {
+  var after = copy self
+  after.answers[stem] = Made { latin: "q", edition: @edition }
+  @open() - after.open()
+}
+
+// The first word keeps the others from starting the sentence, so each capital marks a name.
+fn Model.text(self, count: Int) -> Text {
+  shown = @tokens[..count].map(it => if it.is_quoted {
+    "«{it.term.text()}», "
+  } else {
+    "{it.term.text()}, "
+  })
+
+  "а 1, " + shown.join("")
+}
+
+type Step = answer_question | answer(Term) | choose(u8) | publish(Edition)
+type Tokens = List<Token> where 1 <= it.size <= 8
+type Steps = List<Step> where it.size <= 10
+
+test "a session agrees with the model" (tokens: Tokens, first: Edition, steps: Steps) {
+  set_time_limit(120s)
+  var model = Model { tokens, edition: first }, decisions = Decisions {}
+  text = model.text(tokens.size)
+  document = Document(text, quotations.protected_spans(text, true, []))
+  for number, step in steps + [Step.answer_question] {
+    book = Rulebook(rules_of(model.edition))
+    conversion = Conversion(book, document, decisions)
+    expect_same(model, conversion)
+
+    made = Made { latin: "q".repeat(number + 1), edition: model.edition }
+    var stem: Text? = none, token: Int? = none
+    match step {
+      :answer_question => match questions.next(conversion) else continue {
+        :stem(asked) => stem = asked
+        :choice(occurrence) =>
+          token = text.char_list()[..occurrence.word.start].count(it => it == ',') - 1
+      }
+      :answer(term) => stem = term.text()
+      :choose(index) => token = Int(index) % tokens.size
+      :publish(edition) => model.edition = edition
+    }
+
+    if stem is some(subject) {
+      model.answers[subject] = made
+      decisions.stems[subject] = :spelled(Decision.for_stem(book, subject, made.latin))
+    }
+
+    if token is some(index) {
+      model.choices[index] = made
+      choice = Decision.for_word(book, tokens[index].term.text(), made.latin)
+      decisions.choices[model.text(index).char_count()] = choice
+    }
+  }
+}
+
+fn expect_same(model: Model, conversion: Conversion) {
+  spellings = List.filled_by(model.tokens.size, index => "{model.outcome(index).0}, ")
+  expect conversion.text() == "a 1, " + spellings.join("")
+  expect conversion.open_count() == model.open()
+
+  question = questions.next(conversion)
+  expect (question is none) == (model.open() == 0)
+  asked = question else return
+
+  most = all_terms().map(term => model.settled_by(term.text())).max() else 0
+  settles = asked.reach(conversion).count(it => conversion.verdict(it).is_open)
+  match asked {
+    :stem(stem) => expect settles == most and model.settled_by(stem) == most
+    :choice(_) => expect most == 0 and settles == 1
+  }
+}
