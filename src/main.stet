@@ -25,9 +25,14 @@ claim never uses private_rows.read_as except [access.viewer_for, access.writer_f
 fn add_routes(edit router: http.Router<Text>) {
   accounts.add_routes(edit router)
   editions.add_routes(edit router)
-  sessions.add_routes(edit router)
-  answers.add_routes(edit router)
-  review.add_routes(edit router)
+
+  // Most of these convert the whole document, and the largest can take a second or two.
+  router.with(http.Options { slow: :finish, memory: 512 << 20 }, group => {
+    sessions.add_routes(edit group)
+    answers.add_routes(edit group)
+    review.add_routes(edit group)
+  })
+
   router.health("/healthz", () => true)
 }
 

@@ -9,8 +9,15 @@ data Login is Json { name: Text, password: Text }
 data Joined is Json { token: Text }
 data NewSession is Json { title: Text, text: Text }
 data Session is Json { id: Text }
+data Question is Json { stem: Text, settles: Int }
+data NextQuestion is Json { question: Question? }
+data Answer is Json { edition: Int, latin: Text }
+data Converted is Json { is_final: Bool, text: Text }
 
 const rules: [u8] = embed "../rules/sample.json"
+const largest_document = 2_000_000  // bytes
+const cyrillic = "Біз Абаймен циркке бардық. Цирк «цирк» емес, 12,5.\n"
+const latin = "Bız Abaymen sirkke bardyq. Sirk «цирк» emes, 12,5.\n"
 
 // Starts the server, and waits until it says that it's ready.
 fn start() -> exec.Child {
@@ -32,18 +39,37 @@ fn start() -> exec.Child {
   server
 }
 
+fn put(api: web.Client, path: Url, body: [u8]) {
+  _ = api.request(path, web.Request { method: "PUT", body: :bytes("application/json", body) })
+}
+
+// Takes the largest document through a session, with a kill before its result is read.
 fn main() {
   url = settings.url("URL") else panic("URL isn't set")
   var api = web.Client { site: web.site(url) }, server = start()
   login = Login { name: "chief", password: "a long password" }
   token = api.post_json<Joined>("/login", json.encode(login)).token
   api.auth = web.bearer_from_secret(copy token, url)
-  _ = api.request("/rules/1", web.Request {
-    method: "PUT",
-    body: :bytes("application/json", rules),
-  })
+  put(api, "/rules/1", rules)
 
-  _ = api.post_json<Session>("/sessions", json.encode(NewSession { title: "Decree", text: "ел" }))
+  lines = largest_document / cyrillic.size
+  padding = " ".repeat(largest_document % cyrillic.size)
+  new = NewSession { title: "Decree", text: cyrillic.repeat(lines) + padding }
+  id = api.post_json<Session>("/sessions", json.encode(new)).id
 
+  for (stem, spelling, per_line) in [("цирк", "sirk", 2), ("Абай", "Abay", 1)] {
+    asked = api.get_json<NextQuestion>("/sessions/{id}/question").question
+    if asked != Question { stem, settles: per_line * lines } { panic("the wrong question came") }
+    put(api, "/sessions/{id}/stems/{stem}", json.encode(Answer { edition: 1, latin: spelling }))
+  }
+
+  _ = exec.stop(server, :kill, 0s)
+  server = start()
+  converted = api.get_json<Converted>("/sessions/{id}/document")
+  if converted != Converted { is_final: true, text: latin.repeat(lines) + padding } {
+    panic("the converted document is wrong")
+  }
+
+  for route in ["glossary", "decisions", "occurrences"] { _ = api.get("/sessions/{id}/{route}") }
   if exec.stop(server, :term, 10s) is not :exited(0) { panic("the server didn't stop cleanly") }
 }
