@@ -30,6 +30,15 @@ pub data Form {
 }
 
 fn form_of(book: Rulebook, decisions: Decisions, written: Str) -> Form {
+  // An answer spells a word only if the word is a form of the stem that was answered.
+  claim if result.by_stem is some(carried) and carried.verdict.source is :answer {
+    any reading in result.readings {
+      book.is_form_of(written, reading.stem)
+        and decisions.spelling_of(reading.stem) is some(decision)
+        and carried.verdict.spelling == book.inflect(written, decision.latin, reading)
+    }
+  }
+
   readings = book.readings(written)
   by_stem = carry(book, decisions, written, readings)
   Form { written, readings, by_letters: book.alphabet.convert(written), by_stem }
@@ -38,6 +47,12 @@ fn form_of(book: Rulebook, decisions: Decisions, written: Str) -> Form {
 // The most specific reading whose stem has a spelling decides. For the same stem, the editor's
 // answer comes before an exception.
 fn carry(book: Rulebook, decisions: Decisions, written: Str, readings: [Reading]) -> Carried? {
+  claim if result is some(carried) and carried.verdict.source is :answer {
+    carried.rank < readings.size
+      and decisions.spelling_of(readings[carried.rank].stem) is some(decision)
+      and carried.verdict.spelling == book.inflect(written, decision.latin, readings[carried.rank])
+  }
+
   for rank, reading in readings {
     if decisions.spelling_of(reading.stem) is some(decision) {
       spelling = book.inflect(written, decision.latin, reading)
@@ -62,8 +77,10 @@ pub type Conversion {
   pub readonly document: Document,
   pub readonly decisions: Decisions,
   pub readonly forms: List<Form>,
-  pub readonly occurrences: List<Occurrence>,  // one for each of the document's words
+  pub readonly occurrences: List<Occurrence>,
 }
+  claim @occurrences.size == @document.words.size
+  claim every index, occurrence in @occurrences { occurrence.word == @document.words[index] }
 
 pub fn Conversion.new(
   take book: Rulebook,
@@ -95,6 +112,9 @@ fn doubt_of(document: Document, word: Word, form: Form) -> Doubt? {
 // A capital shows nothing at the start of a sentence or in a heading, so there a word is taken for
 // a name if it may have the stem of one that's elsewhere in the document.
 fn spread_names(forms: [Form], edit occurrences: List<Occurrence>) {
+  claim occurrences.size == (old occurrences).size
+  claim every index, occurrence in occurrences { occurrence.word == (old occurrences)[index].word }
+
   var names = Set<Text>()
   for form in Set.of(occurrences.filter(it => it.doubt is some(:name)).map(it => it.form)) {
     names.extend(forms[form].readings.map(reading => reading.stem).filter(rulebook.is_name))
@@ -109,6 +129,11 @@ fn spread_names(forms: [Form], edit occurrences: List<Occurrence>) {
 pub fn Conversion.verdict(self, occurrence: Occurrence) -> Verdict {
   claim if @decisions.choices.get(occurrence.word.start) is some(choice) {
     result.spelling == choice.latin and result.source is :choice
+  }
+
+  // The letter rules never settle a doubt.
+  claim if occurrence.doubt is not none and @forms[occurrence.form].by_stem is none {
+    result.is_open or result.source is :choice
   }
 
   form = @forms[occurrence.form]
@@ -147,7 +172,15 @@ pub fn Conversion.has_word(self, word: Str) -> Bool {
 
 pub fn Conversion.open_count(self) -> Int { @occurrences.count(it => @verdict(it).is_open) }
 
-pub fn Conversion.text(self) -> Text {
-  spellings = @occurrences.map(occurrence => @verdict(occurrence).spelling.char_list())
-  document.text_of(@document.rewrite(spellings))
+pub fn Conversion.text(self) -> Text { document.text_of(@document.rewrite(@spellings())) }
+
+fn Conversion.spellings(self) -> List<List<Char>> {
+  claim result.size == @document.words.size
+  claim every index, word in @document.words {
+    if @decisions.choices.get(word.start) is some(choice) {
+      result[index] == choice.latin.char_list()
+    }
+  }
+
+  @occurrences.map(occurrence => @verdict(occurrence).spelling.char_list())
 }

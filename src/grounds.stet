@@ -21,6 +21,11 @@ pub data Grounds { official: Official, endings: List<Ending>, letters: List<Char
 
 // An answer about a stem spells no endings, so it doesn't rest on how the tables spell them.
 pub fn for_stem(book: Rulebook, stem: Str, latin: Str) -> Grounds {
+  claim result.official == official(book, stem) and result.endings.is_empty()
+  claim every letter in result.letters {
+    book.alphabet.has(letter) and latin.char_list().has(letter)
+  }
+
   letters = latin.char_list().filter(letter => book.alphabet.has(letter))
   Grounds { official: official(book, stem), endings: [], letters }
 }
@@ -45,6 +50,17 @@ fn endings_of(book: Rulebook, word: Str) -> List<Ending> {
 
 // Whether the decision to spell `word`, a stem or an occurrence, as `latin` has to be made again.
 pub fn is_affected(book: Rulebook, word: Str, latin: Str, grounds: Grounds) -> Bool {
+  // Whatever else is different in the rules, an answer stands if they say the same about its stem
+  // and still have its letters.
+  claim if official(book, word) == grounds.official and grounds.endings.is_empty() {
+    not result or grounds.letters.any(letter => not book.alphabet.has(letter))
+  }
+
+  // An old decision is never passed off as current against rules that now say something else.
+  claim if official(book, word) != grounds.official {
+    result or official(book, word).spelling() == latin or word == latin
+  }
+
   // A decision that the rules now agree with stands, and so does one to leave a word as written.
   now = official(book, word)
   if now.spelling() == latin or word == latin { return false }

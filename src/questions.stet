@@ -9,6 +9,10 @@ pub type Question = stem(Text) | choice(Occurrence)
 
 // The question that settles the most open occurrences. It's none once nothing is open.
 pub fn next(conversion: Conversion) -> Question? {
+  claim if result is none {
+    conversion.occurrences.all(it => not conversion.verdict(it).is_open)
+  }
+
   if best_stem(conversion) is some(stem) { return :stem(stem) }
   :choice(try conversion.occurrences.first_where(it => conversion.verdict(it).is_open))
 }

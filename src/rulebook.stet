@@ -1,6 +1,7 @@
 // The official rules: as the linguists supply them, and made ready for use.
 import json { Json }
 import ./casing { Capitals }
+import ./document
 import ./letters { Alphabet, LatinLetters, LetterRule }
 import ./suffixes { Suffix, Table }
 
@@ -134,9 +135,23 @@ pub fn is_name(stem: Str) -> Bool { casing.casing_of(stem) is not :small }
 // One way to read a word: a stem, and the Latin spelling of what follows it.
 pub data Reading { stem: Text, ending: Text }
 
+// Whether the word is this stem, as a name or not, and then an ending that the tables allow.
+pub spec fn Rulebook.is_form_of(self, word: Str, stem: Str) -> Bool {
+  folded = casing.fold(word).char_list()
+  any size in 0..=folded.size {
+    suffixes.is_ending(@tables, 0, folded, size) and is_stem_of(folded[..size], stem)
+  }
+}
+
+spec fn is_stem_of(letters: [Char], stem: Str) -> Bool {
+  stem == document.text_of(letters) or stem == as_name(document.text_of(letters))
+}
+
 // The word's readings, from the most specific: a longer stem first, and a name before the same stem
 // in small letters. So the first is the whole word.
 pub fn Rulebook.readings(self, word: Str) -> List<Reading> {
+  claim every reading in result { @is_form_of(word, reading.stem) }
+
   folded = casing.fold(word).char_list()
   may_be_name = casing.casing_of(word) is not :small
   var readings = List<Reading>()
@@ -144,8 +159,7 @@ pub fn Rulebook.readings(self, word: Str) -> List<Reading> {
     ending = latin else continue
     if size < min(shortest_stem_with_ending, folded.size) { continue }
 
-    var stem = ""
-    for letter in folded[..size] { stem.push_char(letter) }
+    stem = document.text_of(folded[..size])
     if may_be_name and as_name(stem) != stem {
       readings.push(Reading { stem: as_name(stem), ending })
     }
