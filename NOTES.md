@@ -19,3 +19,35 @@
 5. When the official rules change, the decisions that they affect are reopened, and no others.
 6. An answer that the service acknowledged is never lost.
 7. Nobody else can read or change my documents, and only linguists can change the rules.
+
+## Other rules that a user would notice
+- A new edition applies to every session at once. Going back to the old rules restores the decisions
+  that it reopened, unless they've been made again.
+- A decision that the new rules agree with isn't reopened, and nor is a choice to keep a word as
+  written. A choice is also reopened if a suffix that its word may end in is spelled differently.
+- A change to the suffix tables reopens no answer. The answer spreads to the words that now fit, and
+  leaves those that no longer do.
+- In a draft, an unanswered word stays in Cyrillic, and a reopened one keeps its earlier spelling.
+- For the same stem, a name comes before small letters, and the editor's answer before an exception.
+- An answer also respells the stem's forms that weren't in doubt. A question lists them in `forms`, but
+  doesn't count them in `settles`.
+- Of questions that settle equally many, a reopened stem comes first, then the shortest, then the
+  earliest. Reopened choices come last.
+- A stem in a path is written as the service lists it: in small letters, or with just one capital.
+- A stem that takes an ending has at least two letters. A stem that changes before a suffix, as кітап
+  does in кітабы, counts as another stem. Vowel harmony isn't checked.
+- `not_a_stem` only stops the question, with any capitals. It's refused for a whole word of the document.
+- A word with a capital at the start of a sentence or in a heading is in doubt if it may share a stem
+  with a name elsewhere in the document. Every line starts a sentence.
+- A hyphen separates words. A word with no Cyrillic letter is left alone.
+- Quotation marks are «», “”, „“ and "". A quotation that's never closed ends with its line.
+- A protected passage matches whole words only. One that isn't in the text is refused.
+- Roman numerals that are typed with Х, І or Ү stay as written, as does the х in 3х4. One of those
+  letters alone before a full stop may be an initial, so it's asked about.
+- A spelling may have Latin letters, apostrophes, hyphens and inner spaces. A suffix with a doubtful
+  letter needs its own `latin`.
+- The glossary leaves out choices, and answers that are reopened, unused or the same as an exception.
+- A document has at most 2,000,000 bytes, 200 protected passages and 100 letters in a word, and a
+  spelling has at most 400 letters. A document that its spellings swell to tens of millions of letters
+  gets 507. An editor has at most 200 sessions and 100,000 decisions.
+- An edition has at most 1,000 letter rules, 12 tables of 200 suffixes, and 20,000 exceptions.
