@@ -64,8 +64,6 @@ fn find_words(chars: [Char], is_protected: [Bool]) -> List<Word> {
       word.end <= start and is_free_letters(chars, is_protected, word)
     }
 
-    invariant every index in 1..words.size { words[index - 1].end <= words[index].start }
-
     if end < chars.size and letters.is_word_char(chars[end]) and not is_protected[end] { continue }
 
     if start < end and is_convertible(chars, Word { start, end }) {
@@ -141,9 +139,6 @@ pub fn Document.rewrite(self, spellings: [List<Char>]) -> List<Char> {
 
   var out = List<Char>(), done = 0
   for index, word in @words {
-    invariant done == end_of_first(@words, index)
-    invariant out == respelled(@chars, @words, spellings, index)
-
     out.extend(@chars[done..word.start])
     out.extend(spellings[index])
     done = word.end

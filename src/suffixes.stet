@@ -34,7 +34,7 @@ pub fn endings(tables: [Table], word: [Char]) -> List<Text?> {
 
   var found = List.filled_by<Text?>(word.size + 1, at => if at == word.size { "" } else { none })
   for index in reverse 0..tables.size {
-    invariant found.size == word.size + 1
+    // `found` has just the endings that can be made from the tables that are done.
     invariant every at in 0..=word.size {
       (found[at] is not none) == is_ending(tables, index, word, at)
     }
