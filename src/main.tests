@@ -4,6 +4,8 @@ import tasks
 import server/access_test { Customer }
 import server/request_search
 import server/scenarios { Reply, TestClient, anonymous, as_user, day, kill, start, wait }
+import server/two_worlds
+import ./letters { LetterRule }
 import ./rulebook { Rules }
 import ./samples { sample_rules, with_letter }
 
@@ -403,4 +405,50 @@ test "each route keeps editors apart" with scenarios {
 test "no sequence of requests breaks a rule" (seed: request_search.Seed) with scenarios {
   set_time_limit(5m)
   request_search.run(with_server, seed, set_up_customer)
+}
+
+// `two_worlds` keeps every reply, and the sample rules would make that too much.
+fn few_rules(k: Str) -> Rules {
+  Rules { name: "few", letters: [LetterRule { cyrillic: "к", latin: [k] }] }
+}
+
+fn with_few_rules(scene: fn()) {
+  with_no_rules(() => {
+    expect publish(log_in("chief"), 1, few_rules("k")).status() == 201
+    scene()
+  })
+}
+
+// Ann's secret is a whole session, with an answer and a choice.
+fn work_in_secret(ann: TestClient) -> Reply {
+  created = ann.post("/sessions", `{"title":"Secret","text":"цирк цех"}`)
+  path = "/sessions/{created.text_at("id")}"
+  expect answer(ann, path, "цирк", "secret").status() == 204
+  expect choose(ann, path, 5, "hidden").status() == 204
+  created
+}
+
+test "nobody else can tell that an editor has a session, not even the admin" with scenarios {
+  set_time_limit(5m)
+  two_worlds.run(with_few_rules, worlds => {
+    (ann, bo, chief) = (sign_up("ann"), sign_up("bo"), log_in("chief"))
+    own = start_session(bo, "цирк цех")
+    secret = worlds.secretly(owner: ann, outsiders: [bo, chief, anonymous()], () => {
+      work_in_secret(ann)
+    })
+
+    // A write's edition, stem and position have to agree, so the test can't make these up.
+    for path in ["/sessions/{secret.text_at("id")}", own, start_session(bo, "цирк цех")] {
+      _ = bo.get("{path}/question")
+      for edition in [2, 1] {
+        _ = answer(bo, path, "цирк", "sirk", edition)
+        _ = choose(bo, path, 5, "sehqa", edition)
+      }
+
+      _ = bo.delete(stem_path(path, "цирк"))
+      _ = bo.delete("{path}/occurrences/5")
+    }
+
+    _ = publish(chief, 2, few_rules("c"))
+  })
 }
