@@ -452,3 +452,11 @@ test "nobody else can tell that an editor has a session, not even the admin" wit
     _ = publish(chief, 2, few_rules("c"))
   })
 }
+
+test "the ids of sessions that start together don't count each other" with scenarios {
+  with_few_rules(() => {
+    editors = ["ann", "bo", "cy"].map(name => sign_up(name))
+    paths = tasks.map_index(3, i => start_session(editors[i], "цирк"))
+    expect Set.of(paths.map<Text>(path => path.trim_prefix("/sessions/")[..8])).size == 3
+  })
+}

@@ -1,5 +1,6 @@
 // The routes that start, list and remove an editor's sessions, and that give their results. A
 // session converts one document.
+import codec
 import error
 import json { Json }
 import server/http { Created, Reply, Request, Response, SignedIn }
@@ -53,12 +54,14 @@ fn summary_of(id: Str, session: Session) -> Summary {
 
 fn create(caller: SignedIn<Text>, request: Request, new: NewSession) -> Response {
   original = request.compute(() => original_of(new))
+
+  // An id from `tx.new_id` would count the sessions that others started in the same millisecond.
+  id = codec.hex(Random.bytes(16))
   database.write(request, caller, (state, tx) => {
     if state.latest_edition() == 0 {
       fail error.conflict("no rules have been published yet", code: "no_rules")
     }
 
-    id = tx.new_id()
     key = access.writer_for(tx).key(id)
     session = Session { title: new.title, created_at: tx.now }
     state.sessions.insert(key, Private(tx.user_id, session))
