@@ -6,7 +6,7 @@ import server/request_search
 import server/scenarios { Reply, TestClient, anonymous, as_user, day, kill, start, wait }
 import server/two_worlds
 import ./letters { LetterRule }
-import ./rulebook { Rules }
+import ./rulebook { CapitalRule, Exception, Rules, SuffixRule, SuffixTable }
 import ./samples { sample_rules, with_letter }
 
 // Starts the server, with the sample rules published as its first edition.
@@ -15,6 +15,26 @@ fn with_server(scene: fn()) {
     expect publish(log_in("chief"), 1, sample_rules()).status() == 201
     scene()
   })
+}
+
+// `two_worlds` keeps every reply, and the sample rules would make that too much.
+fn with_few_rules(scene: fn()) {
+  with_no_rules(() => {
+    expect publish(log_in("chief"), 1, few_rules("k")).status() == 201
+    scene()
+  })
+}
+
+// Rules that have one of everything, and spell к as given.
+fn few_rules(k: Str) -> Rules {
+  suffixes = [SuffixRule { cyrillic: "ға", after: "о", latin: "ga" }]
+  Rules {
+    name: "few",
+    letters: [LetterRule { cyrillic: "к", latin: [k] }],
+    capitals: [CapitalRule { small: "i", capital: "İ" }],
+    suffix_tables: [SuffixTable { name: "case", suffixes }],
+    exceptions: [Exception { cyrillic: "цех", latin: "seh" }],
+  }
 }
 
 fn with_no_rules(scene: fn()) {
@@ -382,10 +402,13 @@ fn set_up_customer(name: Str) -> Customer {
     .finish()
 
   path = "/sessions/{editor.post("/sessions", body).text_at("id")}"
-  spelled = json.object().put("edition", 1).put("latin", name).put("not_a_stem", false).finish()
+  edition = editor.get(path).int_at("edition")
+  spelled =
+    json.object().put("edition", edition).put("latin", name).put("not_a_stem", false).finish()
   expect editor.put(stem_path(path, "цех"), spelled).status() == 204
-  expect choose(editor, path, 0, name).status() == 204
-  expect editor.put(stem_path(path, "фото"), `{"edition":1,"not_a_stem":true}`).status() == 204
+  expect choose(editor, path, 0, name, edition).status() == 204
+  ruled_out = json.object().put("edition", edition).put("not_a_stem", true).finish()
+  expect editor.put(stem_path(path, "фото"), ruled_out).status() == 204
   Customer {
     people: [editor],
     leavers: [(spare, spare.new_request("POST", "/logout", ""))],
@@ -402,21 +425,22 @@ test "each route keeps editors apart" with scenarios {
   ])
 }
 
+// The access test can't use this, since it would take the edition's number for a leak.
+fn set_up_with_new_rules(name: Str) -> Customer {
+  customer = set_up_customer(name)
+  (editor, chief) = (customer.people[0], customer.staff[0])
+  path = "/sessions/{editor.get("/sessions").text_at("sessions.0.id")}"
+  edition = editor.get(path).int_at("edition") + 1
+  expect publish(chief, edition, few_rules("c".repeat(edition))).status() == 201
+  expect editor.get("{path}/decisions").json_at("choices.0.is_reopened") == "true"
+  expect answer(editor, path, "цех", name, edition).status() == 204
+  expect choose(editor, path, 9, name, edition).status() == 204
+  customer
+}
+
 test "no sequence of requests breaks a rule" (seed: request_search.Seed) with scenarios {
   set_time_limit(5m)
-  request_search.run(with_server, seed, set_up_customer)
-}
-
-// `two_worlds` keeps every reply, and the sample rules would make that too much.
-fn few_rules(k: Str) -> Rules {
-  Rules { name: "few", letters: [LetterRule { cyrillic: "к", latin: [k] }] }
-}
-
-fn with_few_rules(scene: fn()) {
-  with_no_rules(() => {
-    expect publish(log_in("chief"), 1, few_rules("k")).status() == 201
-    scene()
-  })
+  request_search.run(with_server, seed, set_up_with_new_rules)
 }
 
 // Ann's secret is a whole session, with an answer and a choice.
