@@ -67,13 +67,15 @@ pub State is saved_state.Stored {
     editor = tx.user_id
 
     by_linguist = editions.all_changes(before.editions, (_, _, _) => tx.role >= access.linguist)
-    tx.guard_rule("only a linguist publishes rules", by_linguist)
+    kept_by_linguist = tx.keeps_rule("only a linguist publishes rules", by_linguist)
+    proved require kept_by_linguist
 
     only_added = editions.all_changes(before.editions, (number, _, _) => {
       number == before.latest_edition() + 1
     })
 
-    tx.guard_rule("editions are added in order, and never altered", only_added)
+    kept_only_added = tx.keeps_rule("editions are added in order, and never altered", only_added)
+    proved require kept_only_added
 
     own_sessions = sessions.all_changes(before.sessions, ((owner, _), _, row) => {
       owner == editor and is_owned_by(row, editor)
@@ -83,7 +85,9 @@ pub State is saved_state.Stored {
       owner == editor and is_owned_by(row, editor)
     })
 
-    tx.guard_rule("an editor changes only their own sessions", own_sessions and own_originals)
+    kept_own_sessions =
+      tx.keeps_rule("an editor changes only their own sessions", own_sessions and own_originals)
+    proved require kept_own_sessions
 
     own_answers = answers.all_changes(before.answers, ((owner, id, _), _, row) => {
       owner == editor and is_owned_by(row, editor) and (row is none or sessions.has((owner, id)))
@@ -93,10 +97,13 @@ pub State is saved_state.Stored {
       owner == editor and is_owned_by(row, editor) and (row is none or sessions.has((owner, id)))
     })
 
-    tx.guard_rule("an editor decides only in their own sessions", own_answers and own_choices)
+    kept_own_decisions =
+      tx.keeps_rule("an editor decides only in their own sessions", own_answers and own_choices)
+    proved require kept_own_decisions
 
     is_fixed = originals.all_changes(before.originals, (_, was, now) => was is none or now is none)
-    tx.guard_rule("an original is never altered", is_fixed)
+    kept_is_fixed = tx.keeps_rule("an original is never altered", is_fixed)
+    proved require kept_is_fixed
 
     tx.guard_rule(
       "an editor's sessions are within their quota",
