@@ -1,10 +1,10 @@
-// Who may see what. A session is its editor's alone, and handlers look inside its rows only through
-// these functions.
+// Who may see what. A session is its editor's alone, and package.stet lets handlers reach its rows
+// only through these functions.
 import error
 import server/http
-import server/private_rows { Reader }
+import server/private_rows { Private, Reader }
 import server/saved_state { Tx }
-import ./decisions { Decisions }
+import ./decisions { Answer, Decision, Decisions }
 import ./state { Original, Session, State }
 
 // Roles, each of which includes those below it. Everyone who signs up is an editor.
@@ -31,7 +31,11 @@ pub fn writer_for(tx: Tx) -> Viewer {
 // The first part of the key of each of the viewer's rows.
 pub fn Viewer.editor(self) -> Str { @reader.owner }
 
-pub fn Viewer.key(self, session_id: Str) -> (Text, Text) { (@editor(), session_id) }
+fn Viewer.key(self, session_id: Str) -> (Text, Text) { (@editor(), session_id) }
+
+pub fn session_ids(state: State, viewer: Viewer) -> List<Text> {
+  state.sessions.keys_in(:under(viewer.editor())).map(key => key.1)
+}
 
 // Someone else's session gets 404, as if it didn't exist.
 pub fn session(state: State, viewer: Viewer, id: Str) -> Session {
@@ -55,4 +59,37 @@ pub fn decisions(state: State, viewer: Viewer, id: Str) -> Decisions {
   }
 
   found
+}
+
+pub fn add_session(
+  edit state: State,
+  viewer: Viewer,
+  id: Str,
+  take new: Session,
+  take document: Original,
+) {
+  state.sessions.insert(viewer.key(id), Private(viewer.editor(), new))
+  state.originals.insert(viewer.key(id), Private(viewer.editor(), document))
+}
+
+pub fn save_answer(edit state: State, viewer: Viewer, id: Str, stem: Str, take answer: Answer) {
+  state.answers.put((viewer.editor(), id, stem), Private(viewer.editor(), answer))
+}
+
+pub fn withdraw_answer(edit state: State, viewer: Viewer, id: Str, stem: Str) {
+  claim fails == ((old state).answers.row((viewer.editor(), id, stem)) is none)
+
+  if not state.answers.has((viewer.editor(), id, stem)) { fail error.not_found() }
+  state.answers.remove((viewer.editor(), id, stem))
+}
+
+pub fn save_choice(edit state: State, viewer: Viewer, id: Str, at: Int, take choice: Decision) {
+  state.choices.put((viewer.editor(), id, at), Private(viewer.editor(), choice))
+}
+
+pub fn withdraw_choice(edit state: State, viewer: Viewer, id: Str, at: Int) {
+  claim fails == ((old state).choices.row((viewer.editor(), id, at)) is none)
+
+  if not state.choices.has((viewer.editor(), id, at)) { fail error.not_found() }
+  state.choices.remove((viewer.editor(), id, at))
 }

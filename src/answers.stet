@@ -2,7 +2,6 @@
 import error
 import json { Json }
 import server/http { Request, Response, SignedIn }
-import server/private_rows { Private }
 import server/verbs { Verbs }
 import ./access { Viewer }
 import ./conversion { Conversion }
@@ -50,7 +49,7 @@ fn answer(
   database.write(request, caller, (state, tx) => {
     viewer = access.writer_for(tx)
     check_session(state, viewer, id, new.edition)
-    state.answers.put((viewer.editor(), id, stem), Private(tx.user_id, checked))
+    access.save_answer(edit state, viewer, id, stem, checked)
     http.empty(204)
   })
 }
@@ -71,9 +70,7 @@ fn check_answer(conversion: Conversion, stem: Str, new: NewAnswer) -> Answer {
 
 fn withdraw_answer(caller: SignedIn<Text>, request: Request, id: Str, stem: Str) -> Response {
   database.write(request, caller, (state, tx) => {
-    editor = access.writer_for(tx).editor()
-    if not state.answers.has((editor, id, stem)) { fail error.not_found() }
-    state.answers.remove((editor, id, stem))
+    access.withdraw_answer(edit state, access.writer_for(tx), id, stem)
     http.empty(204)
   })
 }
@@ -90,7 +87,7 @@ fn choose(caller: SignedIn<Text>, request: Request, id: Str, at: Int, new: NewCh
   database.write(request, caller, (state, tx) => {
     viewer = access.writer_for(tx)
     check_session(state, viewer, id, new.edition)
-    state.choices.put((viewer.editor(), id, at), Private(tx.user_id, checked))
+    access.save_choice(edit state, viewer, id, at, checked)
     http.empty(204)
   })
 }
@@ -108,9 +105,7 @@ fn check_choice(conversion: Conversion, at: Int, latin: Str) -> Decision {
 
 fn withdraw_choice(caller: SignedIn<Text>, request: Request, id: Str, at: Int) -> Response {
   database.write(request, caller, (state, tx) => {
-    editor = access.writer_for(tx).editor()
-    if not state.choices.has((editor, id, at)) { fail error.not_found() }
-    state.choices.remove((editor, id, at))
+    access.withdraw_choice(edit state, access.writer_for(tx), id, at)
     http.empty(204)
   })
 }

@@ -16,14 +16,14 @@ pub fn add_routes(edit router: http.Router<Text>) {
 }
 
 pub fn latest_rulebook(state: State) -> Rulebook {
-  edition = state.editions.get(state.latest_edition()) else panic("a session came before any rules")
+  edition = state.edition(state.latest_edition()) else panic("a session came before any rules")
   Rulebook(edition.rules) catch _ { panic("bad rules were published") }
 }
 
 data EditionView is Json { edition: Int, published_at: Moment, rules: Rules }
 
 fn view_of(state: State, edition: Int) -> EditionView {
-  Edition { published_at, rules } = error.found(state.editions.get(edition))
+  Edition { published_at, rules } = error.found(state.edition(edition))
   EditionView { edition, published_at, rules }
 }
 
@@ -46,7 +46,7 @@ fn publish(linguist: Staff<Text>, request: Request, edition: Int, rules: Rules) 
       fail error.conflict("that isn't the next edition's number", code: "not_next_edition")
     }
 
-    state.editions.insert(edition, Edition { published_at: tx.now, rules })
+    state.add_edition(edition, Edition { published_at: tx.now, rules })
     Created(Published { edition, published_at: tx.now }).respond()
   })
 }

@@ -4,7 +4,6 @@ import codec
 import error
 import json { Json }
 import server/http { Created, Reply, Request, Response, SignedIn }
-import server/private_rows { Private }
 import server/verbs { Verbs }
 import ./access { Viewer }
 import ./conversion { Conversion }
@@ -62,10 +61,8 @@ fn create(caller: SignedIn<Text>, request: Request, new: NewSession) -> Response
       fail error.conflict("no rules have been published yet", code: "no_rules")
     }
 
-    key = access.writer_for(tx).key(id)
     session = Session { title: new.title, created_at: tx.now }
-    state.sessions.insert(key, Private(tx.user_id, session))
-    state.originals.insert(key, Private(tx.user_id, original))
+    access.add_session(edit state, access.writer_for(tx), id, session, original)
     Created(summary_of(id, session)).respond()
   })
 }
@@ -94,8 +91,8 @@ data SessionList is Json { sessions: List<Summary> }
 fn list(caller: SignedIn<Text>, request: Request) -> SessionList {
   database.read(request, state => {
     viewer = access.viewer_for(caller)
-    ids = state.sessions.all().under(viewer.editor()).keys()
-    sessions = ids.map(((_, id)) => summary_of(id, access.session(state, viewer, id)))
+    ids = access.session_ids(state, viewer)
+    sessions = ids.map(id => summary_of(id, access.session(state, viewer, id)))
     SessionList { sessions: sessions.sorted_by(session => session.created_at) }
   })
 }

@@ -35,6 +35,12 @@ pub const database = saved_state.Database<State>.new()
 // This is 0 until rules are first published.
 pub fn State.latest_edition(self) -> Int { @editions.size() }
 
+pub fn State.edition(self, number: Int) -> Edition? { @editions.get(number) }
+
+pub fn State.add_edition(edit self, number: Int, take edition: Edition) {
+  @editions.insert(number, edition)
+}
+
 fn State.decision_count(self, editor: Str) -> Int {
   @answers.count_under(editor) + @choices.count_under(editor)
 }
