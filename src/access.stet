@@ -49,13 +49,69 @@ pub fn original(state: State, viewer: Viewer, id: Str) -> Original {
 }
 
 pub fn decisions(state: State, viewer: Viewer, id: Str) -> Decisions {
-  var found = Decisions {}
-  for row in state.answers.all().under(viewer.key(id)) {
-    found.stems[row.key().2] = error.found(row.value().read(viewer.reader))
+  // Each decision that's saved for the session is there, as it was saved, and no other is.
+  claim if succeeds {
+    every stem: Text {
+      identical(
+        result.stems.get(stem),
+        opened(viewer, state.answers.row((viewer.editor(), id, stem))),
+      )
+    }
   }
 
-  for row in state.choices.all().under(viewer.key(id)) {
-    found.choices[row.key().2] = error.found(row.value().read(viewer.reader))
+  claim if succeeds {
+    every at: Int {
+      identical(
+        result.choices.get(at),
+        opened(viewer, state.choices.row((viewer.editor(), id, at))),
+      )
+    }
+  }
+
+  (answers, choices) = (answer_rows(state, viewer, id), choice_rows(state, viewer, id))
+  spec owner = viewer.editor()
+  prove every (stem, row) in answers { identical(row, state.answers.row((owner, id, stem))) }
+  prove every stem: Text {
+    state.answers.row((owner, id, stem)) is none or any row in answers { row.0 == stem }
+  }
+
+  prove every (at, row) in choices { identical(row, state.choices.row((owner, id, at))) }
+  prove every at: Int {
+    state.choices.row((owner, id, at)) is none or any row in choices { row.0 == at }
+  }
+
+  Decisions { stems: read_all(viewer, answers), choices: read_all(viewer, choices) }
+}
+
+pub fn answer_rows(state: State, viewer: Viewer, id: Str) -> List<(Text, Private<Answer>?)> {
+  state.answers.keys_in(:under(viewer.key(id))).map(key => (key.2, state.answers.get(key)))
+}
+
+pub fn choice_rows(state: State, viewer: Viewer, id: Str) -> List<(Int, Private<Decision>?)> {
+  state.choices.keys_in(:under(viewer.key(id))).map(key => (key.2, state.choices.get(key)))
+}
+
+fn opened<V: Copy + Owned>(viewer: Viewer, row: Private<V>?) -> V? { (try row).read(viewer.reader) }
+
+fn read_all<K: Key + Copy + Owned, V: Copy + Owned>(
+  viewer: Viewer,
+  rows: [(K, Private<V>?)],
+) -> Map<K, V> {
+  claim if succeeds {
+    every (key, _) in rows { result.has(key) }
+  }
+
+  claim if succeeds {
+    every key, value in result {
+      any row in rows {
+        row.0 == key and identical(opened(viewer, row.1), some(value))
+      }
+    }
+  }
+
+  var found = Map<K, V>()
+  for (key, row) in rows {
+    found[key] = error.found(error.found(row).read(viewer.reader))
   }
 
   found

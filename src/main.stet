@@ -14,6 +14,7 @@ import ./access
 import ./accounts
 import ./answers
 import ./editions
+import ./privacy
 import ./review
 import ./sessions
 import ./state { database }

@@ -94,6 +94,17 @@ test "an editor has at most 200 sessions" {
   expect not is_allowed("ann", state => for i in 1..201 { add_session(edit state, "ann", i) })
 }
 
+test "one editor's rows don't count against another's quotas" {
+  set_time_limit(120s)
+  var before = State {}, tx = saved_state.fake_tx("an", Moment.epoch())
+  for i in 0..200 { add_session(edit before, "ann", i) }
+  for i in 0..100_000 { add_choice(edit before, "ann", "0", i) }
+  var after = copy before
+  add_session(edit after, "an", 0)
+  saved_state.run_rules(before, after, edit tx)
+  expect tx.broken_rule is none
+}
+
 test "a removed member's rows are deleted, and nobody else's are" {
   var state = State {}, tx = saved_state.fake_tx("ann", Moment.epoch())
   for owner in ["ann", "bo"] { add_session(edit state, owner, 0) }
