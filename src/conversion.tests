@@ -25,6 +25,8 @@ test "a capital makes a name only inside a sentence" {
   expect doubts("І. тарау") == [:numeral, none]
 }
 
+expect converted("▪\u{FE0F}Жоба").text() == "▪\u{FE0F}Joba"
+
 test "a name is also in doubt at the start of a sentence and in a heading" {
   expect doubts("АБАЙ\nАбайдың үйі. Ол Абайға абай") == [:name, :name, none, none, :name, none]
 }

@@ -1,5 +1,6 @@
 // A document's words, and putting new spellings in their places. All positions here count
 // characters.
+import unicode
 import ./letters
 import ./quotations { Span }
 import ./rulebook { longest_word }
@@ -64,7 +65,10 @@ fn find_words(chars: [Char], is_protected: [Bool]) -> List<Word> {
       word.end <= start and is_free_letters(chars, is_protected, word)
     }
 
-    if end < chars.size and letters.is_word_char(chars[end]) and not is_protected[end] { continue }
+    if end < chars.size and letters.is_word_char(chars[end]) and not is_protected[end] {
+      // A mark belongs to what it follows, such as a bullet or a digit, so it can't begin a word.
+      if start < end or unicode.is_letter(chars[end]) { continue }
+    }
 
     if start < end and is_convertible(chars, Word { start, end }) {
       words.push(Word { start, end })

@@ -24,8 +24,13 @@ test "an accent or a stray Latin letter is part of its word" {
   expect starred("аи\u{306}т бiр") == "* *"
 }
 
+test "a mark that follows a symbol or a digit belongs to that, and not to the next word" {
+  sign = each("▪\u{FE0F}", "‼\u{FE0F}", "=\u{338}", "3\u{305}")
+  expect starred("{sign}жоба {sign}") == "{sign}* {sign}"
+}
+
 test "no digit, punctuation mark or space can be part of a word" {
-  for code in 0..0x3100 {
+  for code in 0..0x20000 {
     char = Char.of(u32(code)) else continue
     if char.is_space() or unicode.is_digit(char) or unicode.is_punctuation_or_symbol(char) {
       expect not letters.is_word_char(char)

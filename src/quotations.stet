@@ -38,15 +38,17 @@ fn places_of(text: Str, passage: Str) -> List<Span> {
 }
 
 fn is_inside_word(text: Str, at: Size) -> Bool {
-  if at == 0 { return false }
+  (next, _) = text.decode_char(at) else return false
+  if not letters.is_word_char(next) { return false }
 
-  var previous = at - 1
-  while text.decode_char(previous) is none { previous -= 1 }
-  is_letter_at(text, previous) and is_letter_at(text, at)
-}
+  // Accents are part of a word only if they follow a letter.
+  for before in reverse 0..at {
+    (char, _) = text.decode_char(before) else continue
+    if letters.is_accent(char) and letters.is_accent(next) { return true }
+    if not letters.is_accent(char) { return unicode.is_letter(char) }
+  }
 
-fn is_letter_at(text: Str, at: Int) -> Bool {
-  text.decode_char(at) is some((char, _)) and letters.is_word_char(char)
+  false
 }
 
 fn merged(spans: [Span]) -> List<Span> {

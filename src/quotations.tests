@@ -27,6 +27,11 @@ test "a passage is protected wherever it stands as whole words" {
   expect protected("ел", ["ел", "ат"]) fails PassageNotFound { index: 1 }
 }
 
+test "a passage may follow a symbol's mark, but not a letter's accent" {
+  expect protected("ат ▪\u{FE0F}ат", ["ат"]) == ["ат", "ат"]
+  expect protected("ат а\u{301}ат ат\u{301}", ["ат"]) == ["ат"]
+}
+
 test "spans are in order, apart, and inside any text" (text: Text) {
   var done = -1
   for span in protected_spans(text, true, []) {

@@ -1,7 +1,6 @@
 // Where sentences begin and end, for spotting names and for showing a word in its context.
 import unicode
 import ./document { Word }
-import ./letters
 
 const longest_context = 300  // characters on each side of the word
 
@@ -9,7 +8,7 @@ const longest_context = 300  // characters on each side of the word
 pub fn starts_sentence(chars: [Char], word: Word) -> Bool {
   for at in reverse 0..word.start {
     if ends_sentence(chars, at) { return true }
-    if letters.is_word_char(chars[at]) { return false }
+    if unicode.is_letter(chars[at]) { return false }
   }
 
   true
