@@ -24,8 +24,33 @@ spec fn is_free_letters(chars: [Char], is_protected: [Bool], word: Word) -> Bool
   }
 }
 
+// Whether one of the spans, which count bytes, has the character at this position.
+spec fn is_in_span(chars: [Char], at: Int, spans: [Span]) -> Bool {
+  0 <= at <= chars.size and quotations.covers(spans, chars[..at].sum(char => char.utf8_size()))
+}
+
+// A Cyrillic letter that's never part of a number.
+spec fn is_plain_letter(char: Char) -> Bool {
+  letters.is_cyrillic(char) and char is not 'х' | 'Х' | 'І' | 'Ү'
+}
+
+spec fn is_in_word(words: [Word], at: Int) -> Bool {
+  any word in words { word.start <= at < word.end }
+}
+
 pub fn Document.new(text: Str, protected: [Span]) -> Document {
   claim result.chars == text.char_list()
+
+  // No word has a protected character, and none of the rest of the Cyrillic text is overlooked.
+  claim every word in result.words {
+    every at in word.start..word.end { not is_in_span(result.chars, at, protected) }
+  }
+
+  claim every at, char in result.chars {
+    if is_plain_letter(char) {
+      is_in_span(result.chars, at, protected) or is_in_word(result.words, at)
+    }
+  }
 
   chars = text.char_list()
   is_protected = protected_chars(text, chars, protected)
@@ -34,13 +59,29 @@ pub fn Document.new(text: Str, protected: [Span]) -> Document {
 
 fn protected_chars(text: Str, chars: [Char], spans: [Span]) -> List<Bool> {
   claim result.size == chars.size
+  claim every at in 0..chars.size { result[at] == is_in_span(chars, at, spans) }
 
   var by_byte = List.filled(text.size, false), by_char = List<Bool>(), byte = 0
-  for span in spans {
-    for at in span.start..span.end { by_byte[at] = true }
+  for index, span in spans {
+    invariant by_byte.size == text.size
+    invariant every other, is_marked in by_byte {
+      is_marked == quotations.covers(spans[..index], other)
+    }
+
+    for at in span.start..span.end {
+      invariant by_byte.size == text.size
+      invariant every other, is_marked in by_byte {
+        is_marked == (quotations.covers(spans[..index], other) or span.start <= other < at)
+      }
+
+      by_byte[at] = true
+    }
   }
 
-  for char in chars {
+  for index, char in chars {
+    invariant by_char.size == index and byte == chars[..index].sum(it => it.utf8_size())
+    invariant every at in 0..index { by_char[at] == is_in_span(chars, at, spans) }
+
     by_char.push(by_byte[byte])
     byte += char.utf8_size()
   }
@@ -53,6 +94,9 @@ fn find_words(chars: [Char], is_protected: [Bool]) -> List<Word> {
   require is_protected.size == chars.size
   claim every word in result { is_free_letters(chars, is_protected, word) }
   claim every index in 1..result.size { result[index - 1].end <= result[index].start }
+  claim every at, char in chars {
+    if is_plain_letter(char) { is_protected[at] or is_in_word(result, at) }
+  }
 
   var words = List<Word>(), start = 0
   for end in 0..chars.size + 1 {
@@ -63,6 +107,10 @@ fn find_words(chars: [Char], is_protected: [Bool]) -> List<Word> {
 
     invariant every word in words {
       word.end <= start and is_free_letters(chars, is_protected, word)
+    }
+
+    invariant every at in 0..min(start, chars.size) {
+      if is_plain_letter(chars[at]) { is_protected[at] or is_in_word(words, at) }
     }
 
     if end < chars.size and letters.is_word_char(chars[end]) and not is_protected[end] {
@@ -81,6 +129,10 @@ fn find_words(chars: [Char], is_protected: [Bool]) -> List<Word> {
 }
 
 fn is_convertible(chars: [Char], run: Word) -> Bool {
+  claim every at in run.start..run.end {
+    if is_plain_letter(chars[at]) { result }
+  }
+
   is_times_sign = chars[run.start..run.end] is ['х' | 'Х']
     and is_digit_at(chars, run.start - 1)
     and is_digit_at(chars, run.end)
@@ -114,6 +166,8 @@ pub fn Document.has_overlong_word(self) -> Bool {
 }
 
 pub fn text_of(chars: [Char]) -> Text {
+  claim result.char_list() == chars
+
   var text = ""
   for char in chars { text.push_char(char) }
   text

@@ -6,6 +6,10 @@ import ./letters
 // A range of bytes in a document's text.
 pub data Span is Json { start: Size, end: Size } where start <= end
 
+pub spec fn covers(spans: [Span], byte: Int) -> Bool {
+  any span in spans { span.start <= byte < span.end }
+}
+
 pub data PassageNotFound { index: Int }
 
 // The protected parts of the text, in order and apart from each other: its quotations if
