@@ -172,10 +172,18 @@ pub fn Conversion.has_word(self, word: Str) -> Bool {
 
 pub fn Conversion.open_count(self) -> Int { @occurrences.count(it => @verdict(it).is_open) }
 
-pub fn Conversion.text(self) -> Text { document.text_of(@document.rewrite(@spellings())) }
+pub fn Conversion.text(self) -> Text {
+  claim result.char_list() == @document.respelled_as(@spellings())
+
+  document.text_of(@document.rewrite(@spellings()))
+}
 
 fn Conversion.spellings(self) -> List<List<Char>> {
   claim result.size == @document.words.size
+  claim every index, occurrence in @occurrences {
+    result[index] == @verdict(occurrence).spelling.char_list()
+  }
+
   claim every index, word in @document.words {
     if @decisions.choices.get(word.start) is some(choice) {
       result[index] == choice.latin.char_list()

@@ -12,11 +12,41 @@ pub spec fn covers(spans: [Span], byte: Int) -> Bool {
 
 pub data PassageNotFound { index: Int }
 
+spec fn covers_all(spans: [Span], others: [Span]) -> Bool {
+  every byte: Int {
+    if covers(others, byte) { covers(spans, byte) }
+  }
+}
+
+spec fn stands_at(text: Str, passage: Str, start: Size) -> Bool {
+  appears_at(text, passage, start)
+    and not is_inside_word(text, start)
+    and not is_inside_word(text, start + passage.size)
+}
+
+spec fn covers_each_place(spans: [Span], text: Str, passage: Str) -> Bool {
+  every start in 0..text.size {
+    if stands_at(text, passage, start) {
+      every byte in start..start + passage.size { covers(spans, byte) }
+    }
+  }
+}
+
 // The protected parts of the text, in order and apart from each other: its quotations if
 // `protects_quotations`, and every place where one of the passages stands.
 pub fn protected_spans(text: Str, protects_quotations: Bool, passages: [Text]) -> List<Span> {
+  claim if succeeds {
+    every passage in passages { covers_each_place(result, text, passage) }
+  }
+
+  claim if succeeds and protects_quotations { covers_all(result, quotations(text)) }
+
   var spans = if protects_quotations { merged(quotations(text)) } else { [] }
+  spec quoted = spans
   for index, passage in passages {
+    invariant covers_all(spans, quoted)
+    invariant every earlier in passages[..index] { covers_each_place(spans, text, earlier) }
+
     places = places_of(text, passage)
     if places.is_empty() { fail PassageNotFound { index } }
     spans = merged(spans + places)
@@ -27,8 +57,17 @@ pub fn protected_spans(text: Str, protects_quotations: Bool, passages: [Text]) -
 
 // Places may overlap, as those of "а а" do in "а а а", but none begins or ends inside a word.
 fn places_of(text: Str, passage: Str) -> List<Span> {
+  claim covers_each_place(result, text, passage)
+
   var places = List<Span>(), from = 0
   while from < text.size {
+    invariant 0 <= from <= text.size
+    invariant every start in 0..from {
+      if stands_at(text, passage, start) {
+        any place in places { place.start == start and place.end == start + passage.size }
+      }
+    }
+
     start = from + (text.bytes[from..].find_bytes(passage) else break)
     end = start + passage.size
     if not is_inside_word(text, start) and not is_inside_word(text, end) {
@@ -56,8 +95,16 @@ fn is_inside_word(text: Str, at: Size) -> Bool {
 }
 
 fn merged(spans: [Span]) -> List<Span> {
+  claim every byte: Int { covers(result, byte) == covers(spans, byte) }
+
   var apart = List<Span>()
-  for span in spans.sorted_by(it => it.start) {
+  sorted = spans.sorted_by(it => it.start)
+  for index, span in sorted {
+    invariant every byte: Int { covers(apart, byte) == covers(sorted[..index], byte) }
+    invariant if apart.last() is some(last) {
+      every later in sorted[index..] { last.start <= later.start }
+    }
+
     if apart.last() is some(last) and span.start <= last.end {
       apart[apart.size - 1] = Span { start: last.start, end: max(last.end, span.end) }
     } else {
