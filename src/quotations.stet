@@ -161,7 +161,11 @@ fn role_of(char: Char, previous: Char, rest: Str, open: OpenQuotations) -> Role 
     '«' => :opens(:angled)
     '»' => :closes(:angled)
     '„' => :opens(:low)
-    '“' => if is_in_low { :closes(:low) } else { :opens(:curly) }
+    '“' => if is_in_low and not opens_inner(previous, rest) {
+      :closes(:low)
+    } else {
+      :opens(:curly)
+    }
     '”' => :closes(if is_in_low { :low } else { :curly })
     '"' => straight_role(previous, rest, is_open: open.innermost(:straight) is not none)
     else => :other
@@ -175,8 +179,12 @@ fn straight_role(previous: Char, rest: Str, is_open: Bool) -> Role {
     return if previous.is_digit() { :other } else { :opens(:straight) }
   }
 
+  if opens_inner(previous, rest) { :opens(:straight) } else { :closes(:straight) }
+}
+
+// Whether a mark that could close a quotation stands as one that opens another inside it does.
+fn opens_inner(previous: Char, rest: Str) -> Bool {
   starts_word =
     rest.decode_char(0) is some((next, _)) and (unicode.is_letter(next) or next.is_digit())
-  is_nested = starts_word and (previous.is_space() or previous is '(' | '"')
-  if is_nested { :opens(:straight) } else { :closes(:straight) }
+  starts_word and (previous.is_space() or previous is '(' | '"')
 }

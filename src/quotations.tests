@@ -12,6 +12,8 @@ test "a quotation inside another doesn't end it" {
   expect protected("ол {quotation} деді") == [quotation]
 }
 
+expect protected("ол „а “б” в” деді") == ["„а “б” в”"]
+
 test "an unclosed quotation ends with its line" {
   expect protected("ол «а «б» в\nекі «үш» төрт") == ["«а «б» в", "«үш»"]
   expect protected("ол \"а\nекі \"үш\" төрт") == ["\"а", "\"үш\""]
@@ -38,4 +40,36 @@ test "spans are in order, apart, and inside any text" (text: Text) {
     expect span.start > done and text.slice(span.start, span.end) is not none
     done = span.end
   }
+}
+
+table Style    | opening: Str | closing: Str {
+  angled       | "«"          | "»"
+  curly        | "“"          | "”"
+  low          | "„"          | "“"
+  low_and_high | "„"          | "”"
+  straight     | `"`          | `"`
+}
+
+table Plain | text: Str {
+  word      | "сөз"
+  number    | "1,5"
+  dash      | "—"
+  sentence  | "Иә!"
+  paragraph | "сөз.\n\nСөз"
+}
+
+type Piece = plain(Plain) | quoted(Style, List<Piece>)
+
+fn Piece.text(self) -> Text {
+  match self {
+    :plain(plain) => plain.text
+    :quoted(style, inside) => {
+      "{style.opening}сөз{inside.map(piece => " {piece.text()}").join("")}{style.closing}"
+    }
+  }
+}
+
+test "just the quotations are protected, however they're nested" (pieces: List<Piece>) {
+  expect protected(pieces.map(piece => piece.text()).join(" "))
+    == pieces.filter(piece => piece is :quoted(_, _)).map(piece => piece.text())
 }
