@@ -5,7 +5,13 @@ import unicode
 // A single capital letter counts as capitalized.
 pub type Casing = small | capitalized | all_capitals
 
+pub spec fn has_capital(word: Str) -> Bool {
+  word.char_list().first_where(unicode.is_letter) is some(first) and unicode.is_upper(first)
+}
+
 pub fn casing_of(word: Str) -> Casing {
+  claim (result is not :small) == has_capital(word)
+
   letters = word.char_list().filter(unicode.is_letter)
   if not (letters.first() is some(first) and unicode.is_upper(first)) { return :small }
   if letters.size > 1 and letters.all(unicode.is_upper) { :all_capitals } else { :capitalized }
@@ -23,8 +29,12 @@ pub fn Capitals.of(self, letter: Char) -> Char {
 
 // Only ever raises letters, so a capital inside a spelling such as McDonald stays.
 pub fn Capitals.apply(self, casing: Casing, spelling: Str) -> Text {
+  claim result.char_list().size == spelling.char_list().size
+
   var cased = ""
   for index, letter in spelling.char_list() {
+    invariant cased.char_list().size == index
+
     is_raised = match casing {
       :small => false
       :capitalized => index == 0

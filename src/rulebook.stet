@@ -72,8 +72,21 @@ pub type Rulebook {
   exceptions: Map<Text, Text>,
 }
 
+// Whether the table has just the suffixes that were supplied, each after the same letters.
+spec fn is_table_of(supplied: SuffixTable, table: Table) -> Bool {
+  table.suffixes.size == supplied.suffixes.size and every index, suffix in table.suffixes {
+    suffix.letters == supplied.suffixes[index].cyrillic.char_list()
+      and suffix.after == supplied.suffixes[index].after.char_list()
+  }
+}
+
 // Stored rules come through here each time they're used, so a new check must pass on those too.
 pub fn Rulebook.new(rules: Rules) -> Rulebook {
+  claim if succeeds {
+    result.tables.size == rules.suffix_tables.size
+      and every index, table in result.tables { is_table_of(rules.suffix_tables[index], table) }
+  }
+
   check_distinct("letters", rules.letters.map(rule => "{rule.cyrillic} {rule.at_start}"))
   check_distinct("capitals", rules.capitals.map<Text>(rule => rule.small))
   check_distinct("exceptions", rules.exceptions.map(rule => as_stem(rule.cyrillic)))
@@ -103,6 +116,8 @@ fn check_distinct(field: Str, keys: [Text]) {
 
 // A suffix can't be in doubt, or an answer about a stem wouldn't settle the words that end in it.
 fn spell_table(alphabet: Alphabet, table: SuffixTable, field: Str) -> Table {
+  claim if succeeds { is_table_of(table, result) }
+
   var spelled = List<Suffix>()
   for index, rule in table.suffixes {
     latin: Text? = if rule.latin is some(given) {
@@ -135,31 +150,67 @@ pub fn is_name(stem: Str) -> Bool { casing.casing_of(stem) is not :small }
 // One way to read a word: a stem, and the Latin spelling of what follows it.
 pub data Reading { stem: Text, ending: Text }
 
-// Whether the word is this stem, as a name or not, and then an ending that the tables allow.
+// Whether the word is this stem and then an ending that the tables allow. A name only fits a word
+// with a capital, and a stem of one letter takes no ending.
 pub spec fn Rulebook.is_form_of(self, word: Str, stem: Str) -> Bool {
-  folded = casing.fold(word).char_list()
-  any size in 0..=folded.size {
-    suffixes.is_ending(@tables, 0, folded, size) and is_stem_of(folded[..size], stem)
-  }
+  any size in 0..=casing.fold(word).char_list().size { @splits_at(word, size, stem) }
 }
 
-spec fn is_stem_of(letters: [Char], stem: Str) -> Bool {
-  stem == document.text_of(letters) or stem == as_name(document.text_of(letters))
+spec fn Rulebook.splits_at(self, word: Str, size: Int, stem: Str) -> Bool {
+  folded = casing.fold(word).char_list()
+  0 <= size <= folded.size
+    and (size >= 2 or size == folded.size)
+    and suffixes.is_ending(@tables, 0, folded, size)
+    and (stem == document.text_of(folded[..size])
+      or (casing.has_capital(word) and stem == as_name(document.text_of(folded[..size]))))
+}
+
+// Stems of the same size have the same ending.
+pub spec fn is_longest_first(readings: [Reading]) -> Bool {
+  every later in 0..readings.size {
+    every earlier in 0..later {
+      (a, b) = (readings[earlier], readings[later])
+      a.stem.char_count() > b.stem.char_count()
+        or (a.stem.char_count() == b.stem.char_count() and a.ending == b.ending)
+    }
+  }
 }
 
 // The word's readings, from the most specific: a longer stem first, and a name before the same stem
 // in small letters. So the first is the whole word.
 pub fn Rulebook.readings(self, word: Str) -> List<Reading> {
   claim every reading in result { @is_form_of(word, reading.stem) }
+  claim every stem: Text {
+    if @is_form_of(word, stem) {
+      any reading in result { reading.stem == stem }
+    }
+  }
+
+  claim is_longest_first(result)
 
   folded = casing.fold(word).char_list()
   may_be_name = casing.casing_of(word) is not :small
   var readings = List<Reading>()
   for size, latin in reverse suffixes.endings(@tables, folded) {
+    invariant every reading in readings {
+      @is_form_of(word, reading.stem) and reading.stem.char_count() >= size
+    }
+
+    invariant is_longest_first(readings)
+    invariant every longer in size..=folded.size {
+      every stem: Text {
+        if @splits_at(word, longer, stem) {
+          any reading in readings { reading.stem == stem }
+        }
+      }
+    }
+
     ending = latin else continue
     if size < min(shortest_stem_with_ending, folded.size) { continue }
 
     stem = document.text_of(folded[..size])
+    prove stem.char_count() == size
+    prove @splits_at(word, size, stem)
     if may_be_name and as_name(stem) != stem {
       readings.push(Reading { stem: as_name(stem), ending })
     }
