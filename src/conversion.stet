@@ -29,7 +29,58 @@ pub data Form {
   by_stem: Carried?,
 }
 
+pub spec fn has_spelling(book: Rulebook, decisions: Decisions, stem: Str) -> Bool {
+  decisions.spelling_of(stem) is not none or book.exception(stem) is not none
+}
+
+// Whether the verdict spells the word by this reading: by the editor's answer, which is open if
+// it's been reopened, or else by an exception.
+pub spec fn Verdict.is_by(
+  self,
+  book: Rulebook,
+  decisions: Decisions,
+  written: Str,
+  reading: Reading,
+) -> Bool {
+  if decisions.spelling_of(reading.stem) is some(decision) {
+    @source is :answer
+      and @spelling == book.inflect(written, decision.latin, reading)
+      and @is_open == decision.is_reopened(book, reading.stem)
+  } else {
+    book.exception(reading.stem) is some(latin)
+      and @source is :exception
+      and @spelling == book.inflect(written, latin, reading)
+      and not @is_open
+  }
+}
+
+// Whether `by_stem` comes from the first of the readings that has a spelling.
+pub spec fn is_first_spelling(
+  book: Rulebook,
+  decisions: Decisions,
+  written: Str,
+  readings: [Reading],
+  by_stem: Carried?,
+) -> Bool {
+  if by_stem is some(carried) {
+    carried.rank < readings.size
+      and carried.verdict.is_by(book, decisions, written, readings[carried.rank])
+      and every rank in 0..carried.rank { not has_spelling(book, decisions, readings[rank].stem) }
+  } else {
+    every reading in readings { not has_spelling(book, decisions, reading.stem) }
+  }
+}
+
+spec fn Form.follows(self, book: Rulebook, decisions: Decisions) -> Bool {
+  book.readings(@written) returns _
+    and @readings == book.readings(@written)
+    and @by_letters == book.alphabet.convert(@written)
+    and is_first_spelling(book, decisions, @written, @readings, @by_stem)
+}
+
 fn form_of(book: Rulebook, decisions: Decisions, written: Str) -> Form {
+  claim result.written == written and result.follows(book, decisions)
+
   // An answer spells a word only if the word is a form of the stem that was answered.
   claim if result.by_stem is some(carried) and carried.verdict.source is :answer {
     any reading in result.readings {
@@ -47,11 +98,7 @@ fn form_of(book: Rulebook, decisions: Decisions, written: Str) -> Form {
 // The most specific reading whose stem has a spelling decides. For the same stem, the editor's
 // answer comes before an exception.
 fn carry(book: Rulebook, decisions: Decisions, written: Str, readings: [Reading]) -> Carried? {
-  claim if result is some(carried) and carried.verdict.source is :answer {
-    carried.rank < readings.size
-      and decisions.spelling_of(readings[carried.rank].stem) is some(decision)
-      and carried.verdict.spelling == book.inflect(written, decision.latin, readings[carried.rank])
-  }
+  claim is_first_spelling(book, decisions, written, readings, result)
 
   for rank, reading in readings {
     if decisions.spelling_of(reading.stem) is some(decision) {
@@ -81,14 +128,32 @@ pub type Conversion {
 }
   claim @occurrences.size == @document.words.size
   claim every index, occurrence in @occurrences { occurrence.word == @document.words[index] }
+  claim every form in @forms { form.follows(@book, @decisions) }
+  // Each occurrence has the form of its own word.
+  claim every occurrence in @occurrences {
+    occurrence.form < @forms.size
+      and @forms[occurrence.form].written == @document.written(occurrence.word)
+  }
 
 pub fn Conversion.new(
   take book: Rulebook,
   take document: Document,
   take decisions: Decisions,
 ) -> Conversion {
+  claim identical(result.book, old book) and identical(result.decisions, old decisions)
+  claim identical(result.document, old document)
+
   var forms = List<Form>(), positions = Map<Text, Size>(), occurrences = List<Occurrence>()
-  for word in document.words {
+  for index, word in document.words {
+    invariant occurrences.size == index
+    invariant every done, occurrence in occurrences { occurrence.word == document.words[done] }
+    invariant every form in forms { form.follows(book, decisions) }
+    invariant every text, form in positions { form < forms.size and forms[form].written == text }
+    invariant every occurrence in occurrences {
+      occurrence.form < forms.size
+        and forms[occurrence.form].written == document.written(occurrence.word)
+    }
+
     written = document.written(word)
     form = positions.get_or_insert(written, forms.size)
     if form == forms.size { forms.push(form_of(book, decisions, written)) }
@@ -113,7 +178,12 @@ fn doubt_of(document: Document, word: Word, form: Form) -> Doubt? {
 // a name if it may have the stem of one that's elsewhere in the document.
 fn spread_names(forms: [Form], edit occurrences: List<Occurrence>) {
   claim occurrences.size == (old occurrences).size
-  claim every index, occurrence in occurrences { occurrence.word == (old occurrences)[index].word }
+  claim every index, occurrence in occurrences {
+    was = (old occurrences)[index]
+    occurrence.word == was.word
+      and occurrence.form == was.form
+      and (occurrence.doubt == was.doubt or occurrence.doubt is some(:name))
+  }
 
   var names = Set<Text>()
   for form in Set.of(occurrences.filter(it => it.doubt is some(:name)).map(it => it.form)) {
@@ -128,7 +198,15 @@ fn spread_names(forms: [Form], edit occurrences: List<Occurrence>) {
 
 pub fn Conversion.verdict(self, occurrence: Occurrence) -> Verdict {
   claim if @decisions.choices.get(occurrence.word.start) is some(choice) {
-    result.spelling == choice.latin and result.source is :choice
+    result.spelling == choice.latin
+      and result.source is :choice
+      and result.is_open == choice.is_reopened(@book, @forms[occurrence.form].written)
+  } else if @forms[occurrence.form].by_stem is some(carried) {
+    result == carried.verdict
+  } else {
+    result.source is :letter_rules | :unanswered
+      and result.is_open
+        == (occurrence.doubt is not none or @forms[occurrence.form].by_letters is none)
   }
 
   // The letter rules never settle a doubt.

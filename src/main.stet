@@ -18,6 +18,7 @@ import ./privacy
 import ./review
 import ./sessions
 import ./state { database }
+import ./verdicts
 
 // A session's rows can only be read for the editor who is signed in, or whom a change is made for.
 // That takes this claim and those in access.stet.

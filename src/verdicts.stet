@@ -1,0 +1,101 @@
+// Proves how each occurrence of a document is spelled, in terms of its own word, the rules and the
+// editor's decisions. Nothing calls this code.
+import ./conversion { Conversion, Verdict, has_spelling, is_first_spelling }
+import ./rulebook
+
+// The document's word at `index` is written so, and gets this verdict.
+spec fn judges(conversion: Conversion, index: Size, written: Text, verdict: Verdict) -> Bool {
+  if index >= conversion.occurrences.size { return false }
+
+  (word, occurrence) = (conversion.document.words[index], conversion.occurrences[index])
+  conversion.document.written(word) returns _
+    and conversion.document.written(word) == written
+    and conversion.verdict(occurrence) returns _
+    and conversion.verdict(occurrence) == verdict
+}
+
+// An answer or an exception spells an occurrence only if its word is a form of that stem. The
+// occurrence is then open just if the answer has been reopened.
+pub proof fn spreads_only_to_forms(
+  conversion: Conversion,
+  index: Size,
+  written: Text,
+  verdict: Verdict,
+) {
+  require judges(conversion, index, written, verdict)
+  claim if verdict.source is :answer | :exception {
+    any reading in conversion.book.readings(written) {
+      conversion.book.is_form_of(written, reading.stem)
+        and verdict.is_by(conversion.book, conversion.decisions, written, reading)
+    }
+  }
+}
+
+// An answer or an exception reaches every form of its stem, unless the occurrence has a choice, or
+// a stem that's at least as long has a spelling too.
+pub proof fn spreads_to_every_form(
+  conversion: Conversion,
+  index: Size,
+  written: Text,
+  verdict: Verdict,
+  stem: Text,
+) {
+  require judges(conversion, index, written, verdict)
+  require not conversion.decisions.choices.has(conversion.document.words[index].start)
+  require conversion.book.is_form_of(written, stem)
+  require has_spelling(conversion.book, conversion.decisions, stem)
+  claim any reading in conversion.book.readings(written) {
+    reading.stem.char_count() >= stem.char_count()
+      and verdict.is_by(conversion.book, conversion.decisions, written, reading)
+  }
+
+  form = conversion.forms[conversion.occurrences[index].form]
+  prove form.written == written
+  prove form.readings == conversion.book.readings(written)
+  prove rulebook.is_longest_first(form.readings)
+  prove is_first_spelling(
+    conversion.book, conversion.decisions, written, form.readings, form.by_stem,
+  )
+  prove any reading in form.readings { reading.stem == stem }
+  if form.readings.find_where(reading => reading.stem == stem) is some(rank) {
+    prove form.by_stem is not none
+    if form.by_stem is some(carried) {
+      prove carried.rank <= rank
+      prove form.readings[carried.rank].stem.char_count() >= stem.char_count()
+      prove verdict.is_by(
+        conversion.book,
+        conversion.decisions,
+        written,
+        form.readings[carried.rank],
+      )
+    }
+  }
+}
+
+// An occurrence that has a choice is spelled so, and is open just if that choice has been reopened.
+pub proof fn choice_outranks_the_rest(
+  conversion: Conversion,
+  index: Size,
+  written: Text,
+  verdict: Verdict,
+) {
+  require judges(conversion, index, written, verdict)
+  claim if conversion.decisions.choices.get(conversion.document.words[index].start)
+      is some(choice) {
+    verdict.spelling == choice.latin
+      and verdict.is_open == choice.is_reopened(conversion.book, written)
+  }
+}
+
+// A word that the letter rules can't spell is open until a decision or an exception spells it.
+pub proof fn doubtful_letters_are_asked_about(
+  conversion: Conversion,
+  index: Size,
+  written: Text,
+  verdict: Verdict,
+) {
+  require judges(conversion, index, written, verdict)
+  claim if conversion.book.alphabet.convert(written) is none {
+    verdict.is_open or verdict.source is :choice | :answer | :exception
+  }
+}
