@@ -196,7 +196,16 @@ fn spread_names(forms: [Form], edit occurrences: List<Occurrence>) {
   }
 }
 
+// Whether the occurrence is open and has no choice, so that an answer about a stem could settle it.
+pub spec fn Conversion.awaits_answer(self, occurrence: Occurrence) -> Bool {
+  form = @forms.get(occurrence.form) else return false
+  if @decisions.choices.has(occurrence.word.start) { return false }
+  if form.by_stem is some(carried) { return carried.verdict.is_open }
+  occurrence.doubt is not none or form.by_letters is none
+}
+
 pub fn Conversion.verdict(self, occurrence: Occurrence) -> Verdict {
+  claim @awaits_answer(occurrence) == (result.is_open and result.source is not :choice)
   claim if @decisions.choices.get(occurrence.word.start) is some(choice) {
     result.spelling == choice.latin
       and result.source is :choice
@@ -235,8 +244,17 @@ pub fn Conversion.occurrence_at(self, start: Int) -> Occurrence? {
 
 pub fn Form.has_stem(self, stem: Str) -> Bool { @readings.any(reading => reading.stem == stem) }
 
-// The stems whose answer would spell this form, since no more specific one has a spelling.
+// Whether an answer about the stem would spell this form, since no more specific one has a
+// spelling.
+pub spec fn Form.is_decided_by(self, stem: Text) -> Bool {
+  any rank, reading in @readings {
+    reading.stem == stem and not (@by_stem is some(carried) and carried.rank < rank)
+  }
+}
+
 pub fn Form.deciding_stems(self) -> List<Text> {
+  claim every stem: Text { result.has(stem) == @is_decided_by(stem) }
+
   count = if @by_stem is some(carried) { carried.rank + 1 } else { @readings.size }
   @readings[..count].map(reading => reading.stem)
 }
@@ -248,7 +266,11 @@ pub fn Conversion.has_word(self, word: Str) -> Bool {
   @forms.any(form => casing.fold(form.written) == folded)
 }
 
-pub fn Conversion.open_count(self) -> Int { @occurrences.count(it => @verdict(it).is_open) }
+pub fn Conversion.open_count(self) -> Int {
+  claim (result == 0) == @occurrences.all(it => not @verdict(it).is_open)
+
+  @occurrences.count(it => @verdict(it).is_open)
+}
 
 pub fn Conversion.text(self) -> Text {
   claim result.char_list() == @document.respelled_as(@spellings())

@@ -7,10 +7,39 @@ import ./rulebook
 // Only a reopened choice is asked about by itself, since no answer about a stem can outrank it.
 pub type Question = stem(Text) | choice(Occurrence)
 
+spec fn would_settle(conversion: Conversion, stem: Text, occurrence: Occurrence) -> Bool {
+  conversion.awaits_answer(occurrence) and conversion.forms[occurrence.form].is_decided_by(stem)
+}
+
+// How many of the document's open occurrences an answer about the stem would settle.
+spec fn settles(conversion: Conversion, stem: Text) -> Int {
+  conversion.occurrences.count(occurrence => would_settle(conversion, stem, occurrence))
+}
+
+// Whether the stem settles something, and as much as any other that the editor hasn't ruled out.
+spec fn is_best(conversion: Conversion, stem: Text) -> Bool {
+  not is_ruled_out(conversion, stem) and settles(conversion, stem) >= 1 and every other: Text {
+    is_ruled_out(conversion, other) or settles(conversion, other) <= settles(conversion, stem)
+  }
+}
+
+spec fn has_no_useful_stem(conversion: Conversion) -> Bool {
+  every stem: Text {
+    is_ruled_out(conversion, stem) or settles(conversion, stem) == 0
+  }
+}
+
 // The question that settles the most open occurrences. It's none once nothing is open.
 pub fn next(conversion: Conversion) -> Question? {
   claim if result is none {
     conversion.occurrences.all(it => not conversion.verdict(it).is_open)
+  }
+
+  claim if result is some(:stem(stem)) { is_best(conversion, stem) }
+  claim if result is some(:choice(occurrence)) {
+    conversion.occurrences.has(occurrence)
+      and conversion.verdict(occurrence).is_open
+      and has_no_useful_stem(conversion)
   }
 
   if best_stem(conversion) is some(stem) { return :stem(stem) }
@@ -18,6 +47,12 @@ pub fn next(conversion: Conversion) -> Question? {
 }
 
 fn best_stem(conversion: Conversion) -> Text? {
+  claim if result is some(stem) {
+    is_best(conversion, stem)
+  } else {
+    has_no_useful_stem(conversion)
+  }
+
   groups = open_groups(conversion)
   var in_names = Set<Text>()
   for group in groups {
@@ -36,8 +71,30 @@ fn best_stem(conversion: Conversion) -> Text? {
 data Group { open: Size, stems: Set<Text>, is_name: Bool }
 
 fn open_groups(conversion: Conversion) -> List<Group> {
+  claim every group in result { group.open >= 1 }
+  claim every stem: Text {
+    settled_by(result, stem)
+      == if is_ruled_out(conversion, stem) { 0 } else { settles(conversion, stem) }
+  }
+
   var groups = Map<Size, Group>()
-  for occurrence in conversion.occurrences {
+  for index, occurrence in conversion.occurrences {
+    invariant every form, group in groups {
+      group.open >= 1 and form < conversion.forms.size and every stem: Text {
+        group.stems.has(stem)
+          == (conversion.forms[form].is_decided_by(stem) and not is_ruled_out(conversion, stem))
+      }
+    }
+
+    invariant every stem: Text {
+      settled_by(groups.values(), stem)
+        == if is_ruled_out(conversion, stem) {
+          0
+        } else {
+          conversion.occurrences[..index].count(done => would_settle(conversion, stem, done))
+        }
+    }
+
     verdict = conversion.verdict(occurrence)
     if not verdict.is_open or verdict.source is :choice { continue }
 

@@ -24,7 +24,7 @@ spec fn stands_at(text: Str, passage: Str, start: Size) -> Bool {
     and not is_inside_word(text, start + passage.size)
 }
 
-spec fn covers_each_place(spans: [Span], text: Str, passage: Str) -> Bool {
+pub spec fn covers_each_place(spans: [Span], text: Str, passage: Str) -> Bool {
   every start in 0..text.size {
     if stands_at(text, passage, start) {
       every byte in start..start + passage.size { covers(spans, byte) }

@@ -69,6 +69,12 @@ fn create(caller: SignedIn<Text>, request: Request, new: NewSession) -> Response
 
 // A passage that isn't found is refused, since a slip in it would leave the real one unprotected.
 fn original_of(new: NewSession) -> Original {
+  claim if succeeds {
+    result.text == new.text and every passage in new.protected_passages {
+      quotations.covers_each_place(result.protected, new.text, passage)
+    }
+  }
+
   passages = new.protected_passages.map<Text>(passage => passage)
   protected = quotations.protected_spans(
     new.text, new.protects_quotations, passages,
@@ -138,21 +144,29 @@ data DocumentView is Json { edition: Int, is_final: Bool, open: Int, text: Text 
 
 fn show_document(caller: SignedIn<Text>, request: Request, id: Str) -> DocumentView {
   database.read(request, state => {
-    conversion = load(state, access.viewer_for(caller), id)
-    (edition, open) = (state.latest_edition(), conversion.open_count())
-    DocumentView { edition, is_final: open == 0, open, text: conversion.text() }
+    document_view(load(state, access.viewer_for(caller), id), state.latest_edition())
   })
+}
+
+fn document_view(conversion: Conversion, edition: Int) -> DocumentView {
+  claim result.text == conversion.text()
+  claim result.is_final == conversion.occurrences.all(it => not conversion.verdict(it).is_open)
+
+  open = conversion.open_count()
+  DocumentView { edition, is_final: open == 0, open, text: conversion.text() }
 }
 
 data GlossaryView is Json { edition: Int, is_final: Bool, entries: List<glossary.Entry> }
 
 fn show_glossary(caller: SignedIn<Text>, request: Request, id: Str) -> GlossaryView {
   database.read(request, state => {
-    conversion = load(state, access.viewer_for(caller), id)
-    GlossaryView {
-      edition: state.latest_edition(),
-      is_final: conversion.open_count() == 0,
-      entries: glossary.propose(conversion),
-    }
+    glossary_view(load(state, access.viewer_for(caller), id), state.latest_edition())
   })
+}
+
+fn glossary_view(conversion: Conversion, edition: Int) -> GlossaryView {
+  claim result.is_final == conversion.occurrences.all(it => not conversion.verdict(it).is_open)
+
+  is_final = conversion.open_count() == 0
+  GlossaryView { edition, is_final, entries: glossary.propose(conversion) }
 }
