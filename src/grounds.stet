@@ -1,5 +1,6 @@
 // What the rules said when a decision was made, and whether a change to them affects it.
 import json { Json }
+import unicode
 import ./rulebook { Rulebook }
 
 // How the rules alone spell a word. In `by_letters`, a letter that has several spellings shows them
@@ -19,14 +20,20 @@ pub data Ending { stem_size: Int, latin: Text }
 // `letters` are those of the editor's spelling that were in the Latin alphabet.
 pub data Grounds { official: Official, endings: List<Ending>, letters: List<Char> }
 
+// A letter such as ü may be typed as one character, or as u and an accent.
+pub spec fn uses_letter(latin: Str, letter: Char) -> Bool {
+  latin.char_list().has(letter) or unicode.nfc(latin).char_list().has(letter)
+}
+
 // An answer about a stem spells no endings, so it doesn't rest on how the tables spell them.
 pub fn for_stem(book: Rulebook, stem: Str, latin: Str) -> Grounds {
   claim result.official == official(book, stem) and result.endings.is_empty()
-  claim every letter in result.letters {
-    book.alphabet.has(letter) and latin.char_list().has(letter)
+  claim every letter: Char {
+    result.letters.has(letter) == (book.alphabet.has(letter) and uses_letter(latin, letter))
   }
 
-  letters = latin.char_list().filter(letter => book.alphabet.has(letter))
+  used = Set.of(latin.char_list() + unicode.nfc(latin).char_list())
+  letters = used.keys().filter(letter => book.alphabet.has(letter))
   Grounds { official: official(book, stem), endings: [], letters }
 }
 

@@ -36,6 +36,7 @@ expect not reopens_stem("компьютер", "computer", with_letter("ю", ["yu
 
 test "a spelling is reopened if one of its letters leaves the alphabet" {
   expect reopens_stem("цирк", "sürk", with_letter("ү", ["u"]))
+  expect reopens_stem("цирк", "su\u{308}rk", with_letter("ү", ["u"]))
   expect reopens_stem("Ыбыр", "İbyr", Rules { ..sample_rules(), capitals: [] })
 }
 
