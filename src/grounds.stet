@@ -42,6 +42,15 @@ pub fn for_word(book: Rulebook, word: Str, latin: Str) -> Grounds {
 }
 
 pub fn official(book: Rulebook, word: Str) -> Official {
+  // No exception counts but those for the word's own stems.
+  claim if book.readings(word).first_where(it => book.exception(it.stem) is not none)
+      is some(reading) {
+    book.exception(reading.stem) is some(latin)
+      and result == :by_exception(book.inflect(word, latin, reading))
+  } else {
+    result == :by_letters(book.alphabet.pattern(word))
+  }
+
   for reading in book.readings(word) {
     if book.exception(reading.stem) is some(latin) {
       return :by_exception(book.inflect(word, latin, reading))
@@ -53,6 +62,12 @@ pub fn official(book: Rulebook, word: Str) -> Official {
 
 fn endings_of(book: Rulebook, word: Str) -> List<Ending> {
   book.readings(word).map(it => Ending { stem_size: it.stem.char_count(), latin: it.ending })
+}
+
+spec fn is_respelled(before: [Ending], after: [Ending]) -> Bool {
+  any was in before {
+    any now in after { now.stem_size == was.stem_size and now.latin != was.latin }
+  }
 }
 
 // Whether the decision to spell `word`, a stem or an occurrence, as `latin` has to be made again.
@@ -69,6 +84,13 @@ pub fn is_affected(book: Rulebook, word: Str, latin: Str, grounds: Grounds) -> B
   }
 
   // A decision that the rules now agree with stands, and so does one to leave a word as written.
+  claim result
+    == (official(book, word).spelling() != latin
+      and word != latin
+      and (official(book, word) != grounds.official
+        or grounds.letters.any(letter => not book.alphabet.has(letter))
+        or is_respelled(grounds.endings, endings_of(book, word))))
+
   now = official(book, word)
   if now.spelling() == latin or word == latin { return false }
 

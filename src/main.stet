@@ -15,6 +15,7 @@ import ./accounts
 import ./answers
 import ./editions
 import ./privacy
+import ./reopening
 import ./review
 import ./sessions
 import ./state { database }
