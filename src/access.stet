@@ -129,22 +129,40 @@ pub fn add_session(
 }
 
 pub fn save_answer(edit state: State, viewer: Viewer, id: Str, stem: Str, take answer: Answer) {
+  claim identical(
+    state.answers.row((viewer.editor(), id, stem)),
+    some(Private(viewer.editor(), old answer)),
+  )
+  claim state.answers.differs_only_at((old state).answers, (viewer.editor(), id, stem))
+
   state.answers.put((viewer.editor(), id, stem), Private(viewer.editor(), answer))
 }
 
 pub fn withdraw_answer(edit state: State, viewer: Viewer, id: Str, stem: Str) {
   claim fails == ((old state).answers.row((viewer.editor(), id, stem)) is none)
+  claim if succeeds {
+    state.answers.differs_only_at((old state).answers, (viewer.editor(), id, stem))
+  }
 
   if not state.answers.has((viewer.editor(), id, stem)) { fail error.not_found() }
   state.answers.remove((viewer.editor(), id, stem))
 }
 
 pub fn save_choice(edit state: State, viewer: Viewer, id: Str, at: Int, take choice: Decision) {
+  claim identical(
+    state.choices.row((viewer.editor(), id, at)),
+    some(Private(viewer.editor(), old choice)),
+  )
+  claim state.choices.differs_only_at((old state).choices, (viewer.editor(), id, at))
+
   state.choices.put((viewer.editor(), id, at), Private(viewer.editor(), choice))
 }
 
 pub fn withdraw_choice(edit state: State, viewer: Viewer, id: Str, at: Int) {
   claim fails == ((old state).choices.row((viewer.editor(), id, at)) is none)
+  claim if succeeds {
+    state.choices.differs_only_at((old state).choices, (viewer.editor(), id, at))
+  }
 
   if not state.choices.has((viewer.editor(), id, at)) { fail error.not_found() }
   state.choices.remove((viewer.editor(), id, at))

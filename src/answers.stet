@@ -55,6 +55,11 @@ fn answer(
 }
 
 fn check_answer(conversion: Conversion, stem: Str, new: NewAnswer) -> Answer {
+  // A spelling for any stem of the document is accepted, and is saved as it was sent.
+  claim if conversion.has_stem(stem) and new.latin is some(latin) {
+    succeeds and result == :spelled(Decision.for_stem(conversion.book, stem, latin))
+  }
+
   if not conversion.has_stem(stem) { fail error.not_found() }
   if new.latin is some(latin) {
     return :spelled(Decision.for_stem(conversion.book, stem, latin))
@@ -94,6 +99,14 @@ fn choose(caller: SignedIn<Text>, request: Request, id: Str, at: Int, new: NewCh
 
 // Choosing the word as it's written keeps it so, as a foreign word or a numeral may need.
 fn check_choice(conversion: Conversion, at: Int, latin: Str) -> Decision {
+  claim if succeeds {
+    result.latin == latin and conversion.document.words.any(word => word.start == at)
+  }
+
+  claim if conversion.document.words.any(word => word.start == at) and rulebook.is_spelling(latin) {
+    succeeds
+  }
+
   written = conversion.document.written(error.found(conversion.occurrence_at(at)).word)
   if latin != written and not rulebook.is_spelling(latin) {
     refusal = error.bad_request("must be 1 to 400 Latin letters, or the word as it's written")

@@ -71,7 +71,7 @@ pub spec fn is_first_spelling(
   }
 }
 
-spec fn Form.follows(self, book: Rulebook, decisions: Decisions) -> Bool {
+pub spec fn Form.follows(self, book: Rulebook, decisions: Decisions) -> Bool {
   book.readings(@written) returns _
     and @readings == book.readings(@written)
     and @by_letters == book.alphabet.convert(@written)

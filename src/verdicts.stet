@@ -1,7 +1,8 @@
 // Proves how each occurrence of a document is spelled, in terms of its own word, the rules and the
 // editor's decisions. Nothing calls this code.
-import ./conversion { Conversion, Verdict, has_spelling, is_first_spelling }
-import ./rulebook
+import ./conversion { Conversion, Form, Verdict, has_spelling, is_first_spelling }
+import ./decisions { Decisions }
+import ./rulebook { Rulebook }
 
 // The document's word at `index` is written so, and gets this verdict.
 spec fn judges(conversion: Conversion, index: Size, written: Text, verdict: Verdict) -> Bool {
@@ -98,4 +99,24 @@ pub proof fn doubtful_letters_are_asked_about(
   claim if conversion.book.alphabet.convert(written) is none {
     verdict.is_open or verdict.source is :choice | :answer | :exception
   }
+}
+
+// A question is chosen by the forms that its stem decides, and those are just the ones that its
+// answer goes on to spell.
+pub proof fn answer_spells_what_it_decides(
+  book: Rulebook,
+  before: Decisions,
+  after: Decisions,
+  stem: Text,
+  was: Form,
+  now: Form,
+) {
+  require was.written == now.written and was.follows(book, before) and now.follows(book, after)
+  require after.spelling_of(stem) is not none
+  require every other: Text {
+    other == stem or after.stems.get(other) == before.stems.get(other)
+  }
+
+  claim was.is_decided_by(stem)
+    == (now.by_stem is some(carried) and now.readings[carried.rank].stem == stem)
 }
