@@ -1,4 +1,5 @@
 // Runs random sessions in a tiny language, beside a slow model that calls none of the real code.
+// main.tests runs the whole server beside the same model.
 import unicode
 import ./conversion { Conversion }
 import ./decisions { Decision, Decisions }
@@ -9,9 +10,9 @@ import ./quotations
 import ./rulebook { Exception, Rulebook, Rules, SuffixRule, SuffixTable }
 
 // ц is always in doubt. The tables have -та, and then perhaps -т, which only follows а.
-data Edition { t_is_d: Bool, has_second_table: Bool, lists_bats: Bool }
+pub data Edition { t_is_d: Bool, has_second_table: Bool, lists_bats: Bool }
 
-fn rules_of(edition: Edition) -> Rules {
+pub fn rules_of(edition: Edition) -> Rules {
   var rules = Rules {
     name: "tiny",
     letters: [
@@ -32,24 +33,24 @@ fn rules_of(edition: Edition) -> Rules {
   rules
 }
 
-table Root | text: Str {
-  ba       | "ба"
-  bats     | "бац"
-  tsa      | "ца"
+pub table Root | text: Str {
+  ba           | "ба"
+  bats         | "бац"
+  tsa          | "ца"
 }
 
-table Tail | text: Str {
-  bare     | ""
-  ta       | "та"
-  t        | "т"
-  tat      | "тат"
-  tata     | "тата"
+pub table Tail | text: Str {
+  bare         | ""
+  ta           | "та"
+  t            | "т"
+  tat          | "тат"
+  tata         | "тата"
 }
 
-data Term { root: Root, tail: Tail, has_capital: Bool }
-data Token { term: Term, is_quoted: Bool }
+pub data Term { root: Root, tail: Tail, has_capital: Bool }
+pub data Token { term: Term, is_quoted: Bool }
 
-fn Term.text(self) -> Text { raised(@has_capital, "{@root.text}{@tail.text}") }
+pub fn Term.text(self) -> Text { raised(@has_capital, "{@root.text}{@tail.text}") }
 
 fn raised(has_capital: Bool, word: Str) -> Text {
   if not has_capital { return word }
@@ -63,13 +64,14 @@ fn all_terms() -> List<Term> {
   }))
 }
 
-// What the editor wrote, and under which edition. It's in letters that no edition has.
-data Made { latin: Text, edition: Edition }
+// What the editor wrote, and under which edition. No edition spells anything so.
+pub data Made { latin: Text, edition: Edition }
 
-data Model {
+pub data Model {
   tokens: List<Token>,
   edition: Edition,
   answers: Map<Text, Made> = Map(),
+  not_stems: Set<Text> = Set(),
   choices: Map<Int, Made> = Map(),  // by token
 }
 
@@ -100,21 +102,31 @@ fn said(edition: Edition, word: Str) -> Text {
   by_letters(edition, word)
 }
 
+pub fn Model.is_reopened(self, made: Made, word: Str) -> Bool {
+  loses_t = made.latin.contains("t") and not made.edition.t_is_d and @edition.t_is_d
+  loses_t or said(made.edition, word) != said(@edition, word)
+}
+
+pub fn Model.has_stem(self, stem: Str) -> Bool {
+  @tokens.any(it => not it.is_quoted and ending_after(@edition, stem, it.term.text()) is not none)
+}
+
+pub fn Model.has_word(self, word: Str) -> Bool {
+  @tokens.any(it => not it.is_quoted and unicode.lower(it.term.text()) == unicode.lower(word))
+}
+
 // A token's spelling, and whether it's open.
 fn Model.outcome(self, index: Int) -> (Text, Bool) {
   Token { term, is_quoted } = @tokens[index]
   word = term.text()
   if is_quoted { return ("«{word}»", false) }
-  if @choices.get(index) is some(made) {
-    return (made.latin, said(made.edition, word) != said(@edition, word))
-  }
+  if @choices.get(index) is some(made) { return (made.latin, @is_reopened(made, word)) }
 
   // Capitals sort before small letters, so a name comes before the same stem without one.
   for stem in all_terms().map(it => it.text()).sorted_by(it => (-it.size, it[..])) {
     ending = by_letters(@edition, ending_after(@edition, stem, word) else continue)
     if @answers.get(stem) is some(made) {
-      is_open = said(made.edition, stem) != said(@edition, stem)
-      return (raised(term.has_capital, made.latin + ending), is_open)
+      return (raised(term.has_capital, made.latin + ending), @is_reopened(made, stem))
     }
 
     if @edition.lists_bats and stem == "бац" {
@@ -129,19 +141,32 @@ fn Model.outcome(self, index: Int) -> (Text, Bool) {
   }
 }
 
-fn Model.open(self) -> Int {
+pub fn Model.open(self) -> Int {
   List.filled_by(@tokens.size, i => @outcome(i)).count(it => it.1)
 }
 
 // Finds out how many occurrences an answer settles by giving it.
-fn Model.settled_by(self, stem: Str) -> Int {
+pub fn Model.settled_by(self, stem: Str) -> Int {
   var after = copy self
   after.answers[stem] = Made { latin: "q", edition: @edition }
   @open() - after.open()
 }
 
+pub fn Model.is_ruled_out(self, stem: Str) -> Bool {
+  @not_stems.any(it => unicode.lower(it) == unicode.lower(stem))
+}
+
+pub fn Model.most_settled(self) -> Int {
+  stems = all_terms().map(term => term.text()).filter(stem => not @is_ruled_out(stem))
+  stems.map(stem => @settled_by(stem)).max() else 0
+}
+
+pub fn Model.converted(self) -> Text {
+  "a 1, " + List.filled_by(@tokens.size, index => "{@outcome(index).0}, ").join("")
+}
+
 // The first word keeps the others from starting the sentence, so each capital marks a name.
-fn Model.text(self, count: Int) -> Text {
+pub fn Model.text(self, count: Int) -> Text {
   shown = @tokens[..count].map(it => if it.is_quoted {
     "«{it.term.text()}», "
   } else {
@@ -152,7 +177,7 @@ fn Model.text(self, count: Int) -> Text {
 }
 
 type Step = answer_question | answer(Term) | choose(u8) | publish(Edition)
-type Tokens = List<Token> where 1 <= it.size <= 8
+pub type Tokens = List<Token> where 1 <= it.size <= 8
 type Steps = List<Step> where it.size <= 10
 
 test "a session agrees with the model" (tokens: Tokens, first: Edition, steps: Steps) {
@@ -192,15 +217,14 @@ test "a session agrees with the model" (tokens: Tokens, first: Edition, steps: S
 }
 
 fn expect_same(model: Model, conversion: Conversion) {
-  spellings = List.filled_by(model.tokens.size, index => "{model.outcome(index).0}, ")
-  expect conversion.text() == "a 1, " + spellings.join("")
+  expect conversion.text() == model.converted()
   expect conversion.open_count() == model.open()
 
   question = questions.next(conversion)
   expect (question is none) == (model.open() == 0)
   asked = question else return
 
-  most = all_terms().map(term => model.settled_by(term.text())).max() else 0
+  most = model.most_settled()
   settles = asked.reach(conversion).count(it => conversion.verdict(it).is_open)
   match asked {
     :stem(stem) => expect settles == most and model.settled_by(stem) == most
