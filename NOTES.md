@@ -25,8 +25,8 @@
   that it reopened, unless they've been made again.
 - A decision that the new rules agree with isn't reopened, and nor is a choice to keep a word as
   written. A choice is also reopened if a suffix that its word may end in is spelled differently.
-- A change to the suffix tables reopens no answer. The answer spreads to the words that now fit, and
-  leaves those that no longer do.
+- After a change to the suffix tables, an answer spreads to the words that now fit, and leaves those
+  that no longer do. It's reopened only if its own stem is, or was, a suffixed form of an exception.
 - In a draft, an unanswered word stays in Cyrillic, and a reopened one keeps its earlier spelling.
 - For the same stem, a name comes before small letters, and the editor's answer before an exception.
 - An answer also respells the stem's forms that weren't in doubt. A question lists them in `forms`, but

@@ -52,6 +52,13 @@ test "a respelled suffix reopens a choice for a word that ends in it, and no ste
   expect not reopens_stem("цирк", "sirk", rules)
 }
 
+test "a change of tables reopens an answer about a form of an exception" {
+  var rules = sample_rules()
+  _ = rules.suffix_tables.remove(0)
+  expect reopens_stem("компьютерлер", "computers", rules)
+  expect not reopens_stem("цирктер", "sirkter", rules)
+}
+
 test "the same rules reopen nothing" (text: Text, latin: Text) {
   expect not reopens_word(text + "циркке", latin, sample_rules())
 }

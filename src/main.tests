@@ -326,6 +326,23 @@ test "whatever fails, an acknowledged answer is kept" with scenarios {
   })
 }
 
+test "whatever fails, a choice is kept, and a changed answer is the old or the new" with scenarios {
+  set_time_limit(5m)
+  with_few_rules(() => {
+    ann = sign_up("ann")
+    path = start_session(ann, "цирк цирк")
+    expect answer(ann, path, "цирк", "tsirk").status() == 204
+    replies = simulate(() => tasks.map_index(2, i => {
+      if i == 0 { choose(ann, path, 0, "circus") } else { answer(ann, path, "цирк", "sirk") }
+    }))
+
+    saved = text_of(ann, path)
+    expect saved is "tsirk tsirk" | "sirk sirk" | "circus tsirk" | "circus sirk"
+    if replies[0].end is :status(204) { expect saved.starts_with("circus ") }
+    if replies[1].end is :status(204) { expect saved.ends_with(" sirk") }
+  })
+}
+
 test "an answer that races its session's deletion is saved or gets 404" with scenarios {
   with_server(() => {
     ann = sign_up("ann")
@@ -353,6 +370,22 @@ test "only those appointed as linguists publish rules" with scenarios {
     expect chief.delete("/linguists/li").status() == 204
     expect publish(li, 2, sample_rules()).status() == 403
     expect li.get("/rules").json_at("rules") == json.encode(sample_rules())
+  })
+}
+
+test "a linguist who's being dismissed publishes or is refused" with scenarios {
+  with_few_rules(() => {
+    (chief, li) = (log_in("chief"), sign_up("li"))
+    expect chief.put("/linguists/li", "").status() == 204
+    statuses = simulate(only: [], () => tasks.map_index(2, i => {
+      if i == 0 {
+        chief.delete("/linguists/li").status()
+      } else {
+        publish(li, 2, few_rules("c")).status()
+      }
+    }))
+
+    expect (statuses, chief.get("/rules").int_at("edition")) is ([204, 201], 2) | ([204, 403], 1)
   })
 }
 
@@ -389,6 +422,20 @@ test "an old login needs the password to delete the account" with scenarios {
     wait(day)
     expect ann.delete("/me").status() == 403
     expect ann.call("DELETE", "/me", `{"password":"ann password"}`).status() == 204
+  })
+}
+
+test "whoever takes a deleted account's name gets none of its sessions" with scenarios {
+  with_server(() => {
+    (ann, bo) = (sign_up("ann"), sign_up("bo"))
+    (anns, bos) = (start_session(ann, "цирк"), start_session(bo, "цирк"))
+    expect answer(bo, bos, "цирк", "sirk").status() == 204
+    expect ann.delete("/me").status() == 204
+
+    namesake = sign_up("ann")
+    expect namesake.get("/sessions").int_at("sessions.size") == 0
+    expect namesake.get(anns).status() == 404 and ann.get(anns).status() == 401
+    expect text_of(bo, bos) == "sirk"
   })
 }
 
