@@ -83,6 +83,7 @@ pub fn decisions(state: State, viewer: Viewer, id: Str) -> Decisions {
   Decisions { stems: read_all(viewer, answers), choices: read_all(viewer, choices) }
 }
 
+// These two are apart from `read_all` so that privacy.stet can compare what they fetch.
 pub fn answer_rows(state: State, viewer: Viewer, id: Str) -> List<(Text, Private<Answer>?)> {
   state.answers.keys_in(:under(viewer.key(id))).map(key => (key.2, state.answers.get(key)))
 }

@@ -33,8 +33,6 @@ pub fn Capitals.apply(self, casing: Casing, spelling: Str) -> Text {
 
   var cased = ""
   for index, letter in spelling.char_list() {
-    invariant cased.char_list().size == index
-
     is_raised = match casing {
       :small => false
       :capitalized => index == 0

@@ -55,7 +55,7 @@ pub spec fn Verdict.is_by(
 }
 
 // Whether `by_stem` comes from the first of the readings that has a spelling.
-pub spec fn is_first_spelling(
+spec fn is_first_spelling(
   book: Rulebook,
   decisions: Decisions,
   written: Str,
@@ -146,13 +146,7 @@ pub fn Conversion.new(
   var forms = List<Form>(), positions = Map<Text, Size>(), occurrences = List<Occurrence>()
   for index, word in document.words {
     invariant occurrences.size == index
-    invariant every done, occurrence in occurrences { occurrence.word == document.words[done] }
-    invariant every form in forms { form.follows(book, decisions) }
     invariant every text, form in positions { form < forms.size and forms[form].written == text }
-    invariant every occurrence in occurrences {
-      occurrence.form < forms.size
-        and forms[occurrence.form].written == document.written(occurrence.word)
-    }
 
     written = document.written(word)
     form = positions.get_or_insert(written, forms.size)

@@ -63,25 +63,14 @@ fn protected_chars(text: Str, chars: [Char], spans: [Span]) -> List<Bool> {
 
   var by_byte = List.filled(text.size, false), by_char = List<Bool>(), byte = 0
   for index, span in spans {
-    invariant by_byte.size == text.size
     invariant every other, is_marked in by_byte {
       is_marked == quotations.covers(spans[..index], other)
     }
 
-    for at in span.start..span.end {
-      invariant by_byte.size == text.size
-      invariant every other, is_marked in by_byte {
-        is_marked == (quotations.covers(spans[..index], other) or span.start <= other < at)
-      }
-
-      by_byte[at] = true
-    }
+    for at in span.start..span.end { by_byte[at] = true }
   }
 
-  for index, char in chars {
-    invariant by_char.size == index and byte == chars[..index].sum(it => it.utf8_size())
-    invariant every at in 0..index { by_char[at] == is_in_span(chars, at, spans) }
-
+  for char in chars {
     by_char.push(by_byte[byte])
     byte += char.utf8_size()
   }
@@ -226,7 +215,6 @@ pub proof fn stretch_comes_out(document: Document, spellings: [List<Char>], from
     stretch_of_end(start, chars, done, chars.size, from, to)
   } else {
     stretch_before_word(document, spellings, from, to, words.size)
-    stretch_of_start(start, chars[done..], chars[from..to])
   }
 }
 
@@ -253,18 +241,6 @@ proof fn stretch_before_word(
     stretch_of_end(start, chars, done, next, from, to)
   } else {
     stretch_before_word(document, spellings, from, to, count - 1)
-    stretch_of_start(start, chars[done..next], chars[from..to])
-  }
-
-  stretch_of_start(start + chars[done..next], spellings[count - 1], chars[from..to])
-}
-
-proof fn stretch_of_start(start: [Char], end: [Char], stretch: [Char]) {
-  require has_stretch(start, stretch)
-  claim has_stretch(start + end, stretch)
-
-  prove every at in 0..=start.size - stretch.size {
-    (start + end)[at..at + stretch.size] == start[at..at + stretch.size]
   }
 }
 

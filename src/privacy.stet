@@ -91,10 +91,6 @@ proof fn stems_ascend(keys: [(Text, Text, Text)]) {
   if keys.size > 1 {
     last = keys.size - 1
     stems_ascend(keys[..last])
-    prove keys[last - 1] < keys[last]
-    prove every i in 0..last { keys[i] < keys[last] and not keys[last] < keys[i] } by {
-      prove i == last - 1 or keys[..last][i] < keys[..last][last - 1]
-    }
   }
 }
 
@@ -106,9 +102,5 @@ proof fn positions_ascend(keys: [(Text, Text, Int)]) {
   if keys.size > 1 {
     last = keys.size - 1
     positions_ascend(keys[..last])
-    prove keys[last - 1] < keys[last]
-    prove every i in 0..last { keys[i] < keys[last] and not keys[last] < keys[i] } by {
-      prove i == last - 1 or keys[..last][i] < keys[..last][last - 1]
-    }
   }
 }

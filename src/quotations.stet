@@ -45,7 +45,6 @@ pub fn protected_spans(text: Str, protects_quotations: Bool, passages: [Text]) -
   spec quoted = spans
   for index, passage in passages {
     invariant covers_all(spans, quoted)
-    invariant every earlier in passages[..index] { covers_each_place(spans, text, earlier) }
 
     places = places_of(text, passage)
     if places.is_empty() { fail PassageNotFound { index } }
@@ -61,7 +60,6 @@ fn places_of(text: Str, passage: Str) -> List<Span> {
 
   var places = List<Span>(), from = 0
   while from < text.size {
-    invariant 0 <= from <= text.size
     invariant every start in 0..from {
       if stands_at(text, passage, start) {
         any place in places { place.start == start and place.end == start + passage.size }

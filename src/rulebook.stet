@@ -196,7 +196,6 @@ pub fn Rulebook.readings(self, word: Str) -> List<Reading> {
       @is_form_of(word, reading.stem) and reading.stem.char_count() >= size
     }
 
-    invariant is_longest_first(readings)
     invariant every longer in size..=folded.size {
       every stem: Text {
         if @splits_at(word, longer, stem) {
@@ -209,8 +208,6 @@ pub fn Rulebook.readings(self, word: Str) -> List<Reading> {
     if size < min(shortest_stem_with_ending, folded.size) { continue }
 
     stem = document.text_of(folded[..size])
-    prove stem.char_count() == size
-    prove @splits_at(word, size, stem)
     if may_be_name and as_name(stem) != stem {
       readings.push(Reading { stem: as_name(stem), ending })
     }

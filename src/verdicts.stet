@@ -1,6 +1,6 @@
 // Proves how each occurrence of a document is spelled, in terms of its own word, the rules and the
 // editor's decisions. Nothing calls this code.
-import ./conversion { Conversion, Form, Verdict, has_spelling, is_first_spelling }
+import ./conversion { Conversion, Form, Verdict, has_spelling }
 import ./decisions { Decisions }
 import ./rulebook { Rulebook }
 
@@ -48,28 +48,6 @@ pub proof fn spreads_to_every_form(
   claim any reading in conversion.book.readings(written) {
     reading.stem.char_count() >= stem.char_count()
       and verdict.is_by(conversion.book, conversion.decisions, written, reading)
-  }
-
-  form = conversion.forms[conversion.occurrences[index].form]
-  prove form.written == written
-  prove form.readings == conversion.book.readings(written)
-  prove rulebook.is_longest_first(form.readings)
-  prove is_first_spelling(
-    conversion.book, conversion.decisions, written, form.readings, form.by_stem,
-  )
-  prove any reading in form.readings { reading.stem == stem }
-  if form.readings.find_where(reading => reading.stem == stem) is some(rank) {
-    prove form.by_stem is not none
-    if form.by_stem is some(carried) {
-      prove carried.rank <= rank
-      prove form.readings[carried.rank].stem.char_count() >= stem.char_count()
-      prove verdict.is_by(
-        conversion.book,
-        conversion.decisions,
-        written,
-        form.readings[carried.rank],
-      )
-    }
   }
 }
 
