@@ -212,6 +212,11 @@ pub fn Conversion.verdict(self, occurrence: Occurrence) -> Verdict {
         == (occurrence.doubt is not none or @forms[occurrence.form].by_letters is none)
   }
 
+  claim if result.source is :letter_rules { @forms[occurrence.form].by_letters == result.spelling }
+  claim if result.source is :unanswered {
+    result.spelling == @forms[occurrence.form].written and result.is_open
+  }
+
   // The letter rules never settle a doubt.
   claim if occurrence.doubt is not none and @forms[occurrence.form].by_stem is none {
     result.is_open or result.source is :choice
