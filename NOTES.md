@@ -41,7 +41,8 @@
   with a name elsewhere in the document. Every line starts a sentence.
 - An accent or another mark belongs to the character before it, so the one in ▪️ isn't part of a word.
 - A hyphen separates words. A word with no Cyrillic letter is left alone.
-- Quotation marks are «», “”, „“ and "". A quotation that's never closed ends with its line.
+- Quotation marks are «», “”, „“ and "". A quotation that's never closed ends with its line. Inside
+  „“, a “ after a space and before a word opens an inner quotation.
 - A protected passage matches whole words only. One that isn't in the text is refused.
 - Roman numerals that are typed with Х, І or Ү stay as written, as does the х in 3х4. One of those
   letters alone before a full stop may be an initial, so it's asked about.

@@ -66,25 +66,49 @@ or exception for its longest stem that has one, and the letter rules.
 
 ## What's proved, and what's tested
 
-Proved, for calls that return:
-- Only runs of letters that aren't marked as protected are respelled, and every character between them
-  is copied as it was. Finding the quotations and passages, marking their characters, telling letters
-  from other characters, recognizing Roman numerals and turning the result into text are only tested.
-- The endings that are found are exactly those that the suffix tables allow, and an answer is carried
-  only to a word that is its stem and such an ending. Reading the tables, folding capitals and matching
-  each occurrence with its word are only tested.
-- An occurrence that has a choice is given that spelling, whatever else has been decided.
-- Given the stems that would settle each open word, no stem settles more than those that the question
-  is picked from. There's a question whenever something is open. Gathering those stems is only tested.
-- An answer stands while the rules spell its stem as they did and still have its letters. A decision is
-  reopened if they spell it differently, unless they now agree with it or it keeps the word as written.
-  Working out what the rules spell, reopening a choice for a respelled suffix, and opening a reopened
-  decision's occurrences are only tested.
-- A session's rows are read only for the editor who is signed in, or whom the change is for.
+The numbers are those of the rules in NOTES.md. The proofs cover calls that return, and take the
+store's word for how its tables behave. Apart from the rules for writing, they stop at the functions
+that the routes call. That a route passes those the right values, and sends what they give, is only
+tested.
 
-Checked on every change: only linguists publish, editions and originals are never altered, editors
-change only their own sessions, and quotas hold.
+1. **What stays as written.** Proved: every place where a listed passage stands as whole words is
+   protected, as is every quotation that was found. Only runs of unprotected letters and accents are
+   respelled, and all that's between them is in the converted text as it was. No other Cyrillic
+   letter is overlooked, apart from х, Х, І and Ү, which may be in numbers. Only tested: finding
+   quotations, telling letters from other characters and where a word ends, recognizing Roman
+   numerals, and that nothing more is protected.
+2. **Where an answer spreads.** Proved: an answer or an exception spells an occurrence only if its
+   own word is that stem and an ending from the supplied tables, and a name only if the word has a
+   capital. It spells every such occurrence, unless that has a choice, a stem at least as long has a
+   spelling, or the stem is one letter with an ending. Only tested: folding and restoring capitals,
+   the Latin spelling of an ending, and reading the list of exceptions.
+3. **Choices.** Proved: a valid spelling for any word passes the check on a choice, and an
+   occurrence that has a choice is spelled so in the converted text, whatever else has been decided.
+4. **Questions.** Proved: the stem that's asked about would spell at least one open occurrence, and
+   as many as any other that isn't ruled out. One occurrence is asked about only if no such stem is
+   left, and there's a question whenever something is open. A document or a glossary is called final
+   exactly when nothing is open. A word that the letter rules can't spell is open until a decision
+   or an exception spells it. Only tested: which letters are doubtful, spotting names and numerals,
+   which stems are ruled out, breaking ties, and the counts, suggestions and sentences that come
+   with a question.
+5. **Changes of the rules.** Proved: a decision is reopened exactly when the rules spell its stem or
+   word differently, one of its letters has left the alphabet, or, for a choice, one of the word's
+   endings is respelled, unless the rules now agree with it or it keeps the word as written. So the
+   same rules reopen nothing. The occurrences that a decision spells are open exactly when it's
+   reopened. Only tested: what the letter rules make of a word, and which letters an alphabet has.
+6. **Saved decisions.** Proved: saving or withdrawing one answer alters no other, and likewise for
+   choices, and a session is loaded with just the decisions that are saved for it. Only tested: that
+   they reach the disk, under simulated crashes, power cuts, disk faults and races.
+7. **Privacy.** Proved: no route lets an editor change another's rows, lets anyone but a linguist
+   publish, or alters an edition or an original. Those rules are also checked on every change. A
+   session's rows are read only for their editor, and what those reads give, with their order and
+   their refusals, doesn't depend on anyone else's rows. The compiler keeps handlers from calling
+   the tables any other way. Only tested: signing in, appointing linguists, and that whole replies
+   are the same whether or not another editor has a session. Nothing covers how long a reply takes,
+   and account names aren't secret.
 
-Only tested: the letter conversion, what counts as doubtful, sentences, the glossary and the routes.
-Random sessions with changes of rules are compared with a slow model, answers are saved under simulated
-crashes, disk faults and races, and the largest document goes through the built program.
+Quotas are checked on every change, and aren't proved. The glossary's entries are only tested.
+
+Random sessions with changes of the rules are compared with a slow model, both directly and through
+the routes. Generated requests meet changes of the rules too, and the largest document goes through
+the built program.
