@@ -19,6 +19,8 @@ test "an unclosed quotation ends with its line" {
   expect protected("ол \"а\nекі \"үш\" төрт") == ["\"а", "\"үш\""]
 }
 
+expect protected("ол «бір\rекі\rүш") == ["«бір"]
+
 expect protected(`5" құбыр» және 7" құбыр”`).is_empty()
 
 test "a passage is protected wherever it stands as whole words" {
