@@ -1,4 +1,5 @@
 import ./decisions { Decision }
+import ./quotations
 import ./samples { sample_rules }
 
 fn converted(text: Str, answers: [(Text, Text)] = []) -> Conversion {
@@ -52,4 +53,22 @@ test "a longer stem comes first, and an answer before an exception for the same 
   expect converted("цин цинге цинмен", [("цин", "qin"), ("цинге", "singe")]).text()
     == "qin singe qinmen"
   expect converted("компьютерге", [("компьютер", "computer")]).text() == "computerge"
+}
+
+table Line     | text: Str {
+  plain        | "Ол келді"
+  with_name    | "ол Абайға барды"
+  unclosed     | "ол «бір"
+  unclosed_too | "ол \"бір"
+}
+
+test "each line is converted as it would be alone, however lines end" (lines: List<Line>) {
+  line_end = each("\n", "\r\n", "\r", "\u{B}", "\u{C}", "\u{85}", "\u{2028}", "\u{2029}")
+  expect with_quotations(lines.map(line => line.text).join(line_end)).text()
+    == lines.map(line => with_quotations(line.text).text()).join(line_end)
+}
+
+fn with_quotations(text: Str) -> Conversion {
+  spans = quotations.protected_spans(text, true, [])
+  Conversion(Rulebook(sample_rules()), Document(text, spans), Decisions {})
 }
