@@ -39,6 +39,7 @@
 - `not_a_stem` only stops the question, with any capitals. It's refused for a whole word of the document.
 - A word with a capital at the start of a sentence or in a heading is in doubt if it may share a stem
   with a name elsewhere in the document. Every line starts a sentence.
+- A line ends at a line feed, a carriage return or any other of Unicode's line and page breaks.
 - An accent or another mark belongs to the character before it, so the one in ▪️ isn't part of a word.
 - A hyphen separates words. A word with no Cyrillic letter is left alone.
 - Quotation marks are «», “”, „“ and "". A quotation that's never closed ends with its line. Inside

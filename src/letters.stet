@@ -28,6 +28,11 @@ pub fn is_accent(char: Char) -> Bool { unicode.category(char) is :nonspacing_mar
 
 pub fn is_word_char(char: Char) -> Bool { unicode.is_letter(char) or is_accent(char) }
 
+// Word processors end a paragraph with \r alone, and break a line or a page with \u{B} or \u{C}.
+pub fn is_line_end(char: Char) -> Bool {
+  char is '\n' | '\r' | '\u{B}' | '\u{C}' | '\u{85}' | '\u{2028}' | '\u{2029}'
+}
+
 pub type Letters = Text
   where 1 <= it.char_count() <= longest_rule and is_small_cyrillic(it),
     "must be 1 to 4 small Cyrillic letters"

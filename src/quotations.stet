@@ -143,12 +143,22 @@ fn quotations(text: Str) -> List<Span> {
     var line_end = 0
     for start in unclosed {
       if start < line_end { continue }  // An earlier one already protects this line.
-      line_end = start + text.bytes[start..].find_or_end('\n')
+      line_end = start + first_line_size(text[start..])
       spans.push(Span { start, end: line_end })
     }
   }
 
   spans
+}
+
+fn first_line_size(text: Str) -> Size {
+  var size = 0
+  for char in text.chars {
+    if letters.is_line_end(char) { break }
+    size += char.utf8_size()
+  }
+
+  size
 }
 
 fn role_of(char: Char, previous: Char, rest: Str, open: OpenQuotations) -> Role {

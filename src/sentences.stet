@@ -1,6 +1,7 @@
 // Where sentences begin and end, for spotting names and for showing a word in its context.
 import unicode
 import ./document { Word }
+import ./letters
 
 const longest_context = 300  // characters on each side of the word
 
@@ -17,12 +18,12 @@ pub fn starts_sentence(chars: [Char], word: Word) -> Bool {
 // A full stop ends nothing inside a number, or after a single letter, as in "А. Ермеков" or "т.б."
 fn ends_sentence(chars: [Char], at: Size) -> Bool {
   match chars[at] {
-    '\n' | '\r' | '!' | '?' | '…' => true
+    '!' | '?' | '…' => true
     '.' => {
       follows_one_letter = is_letter_at(chars, at - 1) and not is_letter_at(chars, at - 2)
       not follows_one_letter and not document.is_digit_at(chars, at + 1)
     }
-    else => false
+    else => letters.is_line_end(chars[at])
   }
 }
 
