@@ -14,6 +14,16 @@ test "a quotation inside another doesn't end it" {
 
 expect protected("ол „а “б” в” деді") == ["„а “б” в”"]
 
+test "a name with one opening mark and two closing ones doesn't protect what follows" {
+  text = `"Темір жолы" компаниясы" қоғамы құрылсын.` + "\n" + `"Самұрық" қоры" қоғамына берілсін.`
+  expect protected(text) == [`"Темір жолы"`, `"Самұрық"`]
+}
+
+test "an inner quotation needn't begin with a letter or follow a space, and may take a suffix" {
+  quotation = each(`"бұл "№ 5 мектеп" туралы"`, `"ол айтты:"кел" деді"`, `"а "б""`)
+  expect protected("ол {quotation}ның үйі") == [quotation]
+}
+
 test "an unclosed quotation ends with its line" {
   expect protected("ол «а «б» в\nекі «үш» төрт") == ["«а «б» в", "«үш»"]
   expect protected("ол \"а\nекі \"үш\" төрт") == ["\"а", "\"үш\""]
