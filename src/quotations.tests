@@ -70,18 +70,60 @@ table Plain | text: Str {
   paragraph | "сөз.\n\nСөз"
 }
 
-type Piece = plain(Plain) | quoted(Style, List<Piece>)
+// What comes before a quotation's opening mark, what it begins with, and what follows its end.
+table Lead | text: Str {
+  space    | " "
+  colon    | " сөз:"
+  bracket  | " ("
+}
+
+table Start   | text: Str {
+  word        | "сөз"
+  digit       | "5 сөз"
+  number_sign | "№ 5 сөз"
+  dots        | "...сөз"
+  ellipsis    | "…сөз"
+  bracket     | "(сөз)"
+  dash        | "— сөз"
+  straight    | `"сөз"`
+  curly       | "“сөз”"
+}
+
+table Tail | text: Str {
+  bare     | ""
+  suffix   | "ның"
+  hyphen   | "-ның"
+  stop     | "."
+}
+
+data Quoted { lead: Lead, style: Style, start: Start, inside: List<Piece>, tail: Tail }
+type Piece = plain(Plain) | quoted(Quoted)
+
+fn Quoted.with_marks(self) -> Text {
+  "{@style.opening}{@start.text}{@inside.map(piece => piece.text()).join("")}{@style.closing}"
+}
 
 fn Piece.text(self) -> Text {
   match self {
-    :plain(plain) => plain.text
-    :quoted(style, inside) => {
-      "{style.opening}сөз{inside.map(piece => " {piece.text()}").join("")}{style.closing}"
-    }
+    :plain(plain) => " {plain.text}"
+    :quoted(quoted) => "{quoted.lead.text}{quoted.with_marks()}{quoted.tail.text}"
   }
 }
 
 test "just the quotations are protected, however they're nested" (pieces: List<Piece>) {
-  expect protected(pieces.map(piece => piece.text()).join(" "))
-    == pieces.filter(piece => piece is :quoted(_, _)).map(piece => piece.text())
+  expect protected(pieces.map(piece => piece.text()).join(""))
+    == pieces.filter_map(piece => if piece is :quoted(quoted) { quoted.with_marks() } else { none })
+}
+
+data Company { name: Quoted, after: Plain, spare_marks: SpareMarks }
+type SpareMarks = Int where 0 <= it <= 2
+
+test "a closing mark that has nothing to close protects nothing" (companies: List<Company>) {
+  (between, end) = (each("", " қоры"), each("", ",", "-ның"))
+  text = companies.map(company => {
+    spare = (between + company.name.style.closing).repeat(company.spare_marks)
+    " {company.name.with_marks()}{spare}{end} {company.after.text}"
+  })
+
+  expect protected(text.join("")) == companies.map(company => company.name.with_marks())
 }
