@@ -42,8 +42,9 @@
 - A line ends at a line feed, a carriage return or any other of Unicode's line and page breaks.
 - An accent or another mark belongs to the character before it, so the one in ▪️ isn't part of a word.
 - A hyphen separates words. A word with no Cyrillic letter is left alone.
-- Quotation marks are «», “”, „“ and "". A quotation that's never closed ends with its line. Inside
-  „“, a “ after a space and before a word opens an inner quotation.
+- Quotation marks are «», “”, „“ and "". A quotation that's never closed ends with its line. Inside a
+  quotation, a " or “ opens another if it has a space, bracket, colon or opening mark before it and
+  text right after it. A spare closing mark, as in "Темір жолы" компаниясы", protects nothing.
 - A protected passage matches whole words only. One that isn't in the text is refused.
 - Roman numerals that are typed with Х, І or Ү stay as written, as does the х in 3х4. One of those
   letters alone before a full stop may be an initial, so it's asked about.

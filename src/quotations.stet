@@ -122,13 +122,24 @@ type OpenQuotations { starts: [List<Size>; 4] = [[], [], [], []] }
 
 fn OpenQuotations.innermost(self, marks: Marks) -> Size? { @starts[Int(marks)].last() }
 
+// What comes before a mark. It `is_gap` if that's a space, a bracket, a colon or an opening mark.
+data Before { is_gap: Bool = true, is_digit: Bool = false, line_has_quotation: Bool = false }
+
+fn Before.pass(edit self, char: Char, role: Role) {
+  @is_gap = char.is_space() or char is '(' | '[' | ':' or role is :opens(_)
+  @is_digit = char.is_digit()
+  if role is :closes(_) { @line_has_quotation = true }
+  if letters.is_line_end(char) { @line_has_quotation = false }
+}
+
 // A quotation runs to the mark that closes it, even in a later paragraph. One that's never closed
 // runs to the end of its line, so a slip in typing doesn't protect the rest of the document.
 fn quotations(text: Str) -> List<Span> {
-  var spans = List<Span>(), open = OpenQuotations {}, previous = '\n'
+  var spans = List<Span>(), open = OpenQuotations {}, before = Before {}
   for (at, char) in unicode.char_indices(text) {
     end = at + char.utf8_size()
-    match role_of(char, previous, text[end..], open) {
+    role = role_of(char, before, text[end..], open)
+    match role {
       :opens(marks) => open.starts[Int(marks)].push(at)
       :closes(marks) => if open.starts[Int(marks)].pop() is some(start) {
         spans.push(Span { start, end })
@@ -136,7 +147,7 @@ fn quotations(text: Str) -> List<Span> {
       :other => {}
     }
 
-    previous = char
+    before.pass(char, role)
   }
 
   for unclosed in open.starts {
@@ -161,7 +172,8 @@ fn first_line_size(text: Str) -> Size {
   size
 }
 
-fn role_of(char: Char, previous: Char, rest: Str, open: OpenQuotations) -> Role {
+// The marks " and “ can stand at either end of a quotation, so their neighbors have to tell.
+fn role_of(char: Char, before: Before, rest: Str, open: OpenQuotations) -> Role {
   // The curly marks serve both styles, so they go with whichever was opened last.
   is_in_low = open.innermost(:low) is some(low) and low >= (open.innermost(:curly) else 0)
 
@@ -169,30 +181,39 @@ fn role_of(char: Char, previous: Char, rest: Str, open: OpenQuotations) -> Role 
     '«' => :opens(:angled)
     '»' => :closes(:angled)
     '„' => :opens(:low)
-    '“' => if is_in_low and not opens_inner(previous, rest) {
-      :closes(:low)
-    } else {
-      :opens(:curly)
-    }
     '”' => :closes(if is_in_low { :low } else { :curly })
-    '"' => straight_role(previous, rest, is_open: open.innermost(:straight) is not none)
+    '“' if is_in_low => if opens_inner(before, rest) { :opens(:curly) } else { :closes(:low) }
+    '“' => if is_spare(before, rest) { :other } else { :opens(:curly) }
+    '"' if open.innermost(:straight) is not none => if opens_inner(before, rest) {
+      :opens(:straight)
+    } else {
+      :closes(:straight)
+    }
+    // After a digit, as in 5", it stands for inches.
+    '"' => if before.is_digit or is_spare(before, rest) { :other } else { :opens(:straight) }
     else => :other
   }
 }
 
-// A straight mark looks the same at both ends, so its neighbors have to tell. After a digit, as in
-// 5", it opens nothing.
-fn straight_role(previous: Char, rest: Str, is_open: Bool) -> Role {
-  if not is_open {
-    return if previous.is_digit() { :other } else { :opens(:straight) }
+// Whether a mark that could close a quotation stands as one that opens another inside it does.
+fn opens_inner(before: Before, rest: Str) -> Bool { before.is_gap and can_begin_quotation(rest) }
+
+// Whether a mark that has nothing to close stands as a closing one all the same, as the last does
+// in "Темір жолы" компаниясы". If a line has had no quotation, a space after it is taken for a
+// slip.
+fn is_spare(before: Before, rest: Str) -> Bool {
+  if before.is_gap { return false }
+  if rest.starts_with(" ") or rest.starts_with(`"`) or rest.starts_with("“") {
+    return before.line_has_quotation
   }
 
-  if opens_inner(previous, rest) { :opens(:straight) } else { :closes(:straight) }
+  not can_begin_quotation(rest)
 }
 
-// Whether a mark that could close a quotation stands as one that opens another inside it does.
-fn opens_inner(previous: Char, rest: Str) -> Bool {
-  starts_word =
-    rest.decode_char(0) is some((next, _)) and (unicode.is_letter(next) or next.is_digit())
-  starts_word and (previous.is_space() or previous is '(' | '"')
+// What follows a closing mark, such as a space, a comma or a suffix's hyphen, can't begin one.
+fn can_begin_quotation(rest: Str) -> Bool {
+  (next, _) = rest.decode_char(0) else return false
+  follows_closing_mark =
+    next.is_space() or next is '.' | ',' | ';' | ':' | '!' | '?' | '-' | ')' | ']' | '»' | '”'
+  rest.starts_with("...") or not follows_closing_mark
 }

@@ -31,6 +31,8 @@ test "an unclosed quotation ends with its line" {
 
 expect protected("ол «бір\rекі\rүш") == ["«бір"]
 
+expect protected(`ол" Абай жолы" деді`) == [`" Абай жолы"`]
+
 expect protected(`5" құбыр» және 7" құбыр”`).is_empty()
 
 test "a passage is protected wherever it stands as whole words" {
