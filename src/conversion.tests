@@ -26,6 +26,9 @@ test "a capital makes a name only inside a sentence" {
   expect doubts("І. тарау") == [:numeral, none]
 }
 
+expect converted("ХУІІІ ғасыр, ІУ тарау, хіх ғасыр").text() == "ХУІІІ ğasyr, ІУ tarau, хіх ğasyr"
+expect converted("210 х 297 мм, 10 см х 20 см").text() == "210 х 297 mm, 10 sm х 20 sm"
+
 expect converted("▪\u{FE0F}Жоба").text() == "▪\u{FE0F}Joba"
 
 test "a name is also in doubt at the start of a sentence and in a heading" {
