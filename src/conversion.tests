@@ -1,3 +1,4 @@
+import unicode
 import ./decisions { Decision }
 import ./quotations
 import ./samples { sample_rules }
@@ -30,6 +31,33 @@ expect converted("ХУІІІ ғасыр, ІУ тарау, хіх ғасыр").te
 expect converted("210 х 297 мм, 10 см х 20 см").text() == "210 х 297 mm, 10 sm х 20 sm"
 
 expect converted("▪\u{FE0F}Жоба").text() == "▪\u{FE0F}Joba"
+
+test "the letter rules never respell a Roman numeral, however it's typed" {
+  units = ["", "I", "II", "III", "IV", "V", "VI", "VII", "VIII", "IX"]
+  numerals = List.filled_by(39, i => "X".repeat((i + 1) / 10) + units[(i + 1) % 10])
+  (ten, five, one) = (each("X", "Х"), each("V", "Ү", "У"), each("I", "І"))
+  (three, two) = (each("III", "Ш"), each("II", "П"))
+  typed = numerals.map(numeral => {
+    joined = numeral.replace("III", three).replace("II", two)
+    joined.replace("X", ten).replace("V", five).replace("I", one)
+  })
+
+  // A small letter by itself, and үш, are words.
+  small = typed.map(it => unicode.lower(it)).filter(it => {
+    it.char_count() > 1 and not it.contains("ш") and not it.contains("п")
+  })
+
+  text = (typed + small).join(each(", ", ". "))
+  expect converted(text).text() == text
+}
+
+test "a times sign stays, however it's spaced" {
+  (before, after) = (each("3", "3 ", "3,5\u{A0}", "3 mm "), each("4", " 4", "\u{A0} 4"))
+  text = "{before}{each("х", "Х")}{after}"
+  expect converted(text).text() == text and converted(text).open_count() == 0
+}
+
+expect converted("үш у іш уу ІС СУ 5-і").text() == "üş u ış uu IS SU 5-ı"
 
 test "a name is also in doubt at the start of a sentence and in a heading" {
   expect doubts("АБАЙ\nАбайдың үйі. Ол Абайға абай") == [:name, :name, none, none, :name, none]
