@@ -46,8 +46,9 @@
   quotation, a " or “ opens another if it has a space, bracket, colon or opening mark before it and
   text right after it. A spare closing mark, as in "Темір жолы" компаниясы", protects nothing.
 - A protected passage matches whole words only. One that isn't in the text is refused.
-- Roman numerals that are typed with Х, І or Ү stay as written, as does the х in 3х4. One of those
-  letters alone before a full stop may be an initial, so it's asked about.
+- Roman numerals that are typed with Х, І or Ү stay as written, as does an х before a number.
+  One of those letters alone before a full stop may be an initial, so it's asked about. So is a numeral
+  that's typed with У for V, П for II or Ш for III, or with two or more of the small х, і, ү and у.
 - A spelling may have Latin letters, apostrophes, hyphens and inner spaces. A suffix with a doubtful
   letter needs its own `latin`.
 - The glossary leaves out choices, and answers that are reopened, unused or the same as an exception.

@@ -122,12 +122,15 @@ fn is_convertible(chars: [Char], run: Word) -> Bool {
     if is_plain_letter(chars[at]) { result }
   }
 
-  is_times_sign = chars[run.start..run.end] is ['х' | 'Х']
-    and is_digit_at(chars, run.start - 1)
-    and is_digit_at(chars, run.end)
+  is_times_sign = chars[run.start..run.end] is ['х' | 'Х'] and starts_number(chars[run.end..])
 
   is_number = is_times_sign or (looks_roman(chars, run) and not looks_initial(chars, run))
   chars[run.start..run.end].any(letters.is_cyrillic) and not is_number
+}
+
+fn starts_number(rest: [Char]) -> Bool {
+  rest.first_where(char => not char.is_space() or letters.is_line_end(char)) is some(next)
+    and next.is_digit()
 }
 
 // Kazakh typists often write Roman numerals with the Cyrillic Х, І and Ү, as in ХҮІІІ ғасыр.
@@ -145,8 +148,32 @@ pub fn is_digit_at(chars: [Char], at: Int) -> Bool {
   chars.get(at) is some(char) and char.is_digit()
 }
 
-// Only an editor can tell whether "І." numbers a chapter or is someone's initial.
-pub fn Document.may_be_numeral(self, word: Word) -> Bool { looks_roman(@chars, word) }
+// Only an editor can tell whether "І." numbers a chapter or is someone's initial, and whether ҮШ is
+// VIII or the word for three.
+pub fn Document.may_be_numeral(self, word: Word) -> Bool {
+  looks_roman(@chars, word) or resembles_numeral(@chars[word.start..word.end])
+}
+
+// Small ш and п are left out, or үш would always be in doubt.
+table as_roman(letter: Char) -> Str? {
+  'Х' or 'х'               => "X"
+  'Ү' or 'ү' or 'У' or 'у' => "V"
+  'І' or 'і'               => "I"
+  'П'                      => "II"
+  'Ш'                      => "III"
+  else                     => none
+}
+
+// Whether the letters look like a well-formed Roman numeral. One small letter is a word or a
+// suffix.
+fn resembles_numeral(word: [Char]) -> Bool {
+  if word is [only] and not unicode.is_upper(only) { return false }
+
+  var roman = ""
+  for letter in word { roman.add(as_roman(letter) else return false) }
+  units = roman[roman.bytes.skip(0, "X")..]
+  units is "" | "I" | "II" | "III" | "IV" | "V" | "VI" | "VII" | "VIII" | "IX"
+}
 
 pub fn Document.written(self, word: Word) -> Text { text_of(@chars[word.start..word.end]) }
 
