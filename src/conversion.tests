@@ -76,6 +76,11 @@ test "an answer is carried to the forms that fit the tables, and no others" {
   expect conversion.text() == "Sirk SİRKKE sirkterımızde циркуль цирклар циркітер"
 }
 
+test "a soft hyphen neither lets an answer into another word nor keeps it from a form" {
+  expect converted("цирк\u{AD}ач цир\u{AD}кке цирк\u{AD}ус", [("цирк", "circ")]).text()
+    == "цирк\u{AD}ач circke цирк\u{AD}ус"
+}
+
 test "an answer about a name leaves words in small letters alone" {
   expect converted("Розаға ал роза", [("Роза", "Rosa")]).text() == "Rosağa al roza"
 }
