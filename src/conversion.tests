@@ -108,3 +108,18 @@ fn with_quotations(text: Str) -> Conversion {
   spans = quotations.protected_spans(text, true, [])
   Conversion(Rulebook(sample_rules()), Document(text, spans), Decisions {})
 }
+
+test "an invisible character inside a word changes nothing about it" {
+  invisible = each("\u{AD}", "\u{AD}\u{AD}", "\u{200C}", "\u{200D}", "\u{2060}", "\u{FEFF}")
+  chars = "Цирк келді. Ол Абайға циркуль, ЦИРКТЕР алия компьютерге ХУІ".char_list()
+  at = each(1..chars.size)
+  if not chars[at - 1..at + 1].all(unicode.is_letter) { return }
+
+  answers: List<(Text, Text)> = [("цирк", "circ")]
+  plain = converted(document.text_of(chars), answers)
+  broken =
+    converted(document.text_of(chars[..at]) + invisible + document.text_of(chars[at..]), answers)
+  expect broken.text().replace(invisible, "") == plain.text()
+  expect broken.occurrences.map(it => it.doubt) == plain.occurrences.map(it => it.doubt)
+  expect broken.forms.map(it => it.readings) == plain.forms.map(it => it.readings)
+}

@@ -29,6 +29,8 @@ test "a mark that follows a symbol or a digit belongs to that, and not to the ne
   expect starred("{sign}жоба {sign}") == "{sign}* {sign}"
 }
 
+expect starred("\u{FEFF}сөз\u{AD}\n\u{AD}сөз\u{200B}сөз") == "\u{FEFF}*\u{AD}\n\u{AD}*\u{200B}*"
+
 test "no digit, punctuation mark or space can be part of a word" {
   for code in 0..0x20000 {
     char = Char.of(u32(code)) else continue

@@ -48,6 +48,10 @@ test "a passage may follow a symbol's mark, but not a letter's accent" {
   expect protected("ат а\u{301}ат ат\u{301}", ["ат"]) == ["ат"]
 }
 
+test "a passage isn't part of a word that has a soft hyphen" {
+  expect protected("ат\u{AD}а қа\u{AD}ат \u{AD}ат ат\u{AD}\n", ["ат"]) == ["ат", "ат"]
+}
+
 test "spans are in order, apart, and inside any text" (text: Text) {
   var done = -1
   for span in protected_spans(text, true, []) {
