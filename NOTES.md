@@ -41,7 +41,9 @@
   with a name elsewhere in the document. Every line starts a sentence.
 - A line ends at a line feed, a carriage return or any other of Unicode's line and page breaks.
 - An accent or another mark belongs to the character before it, so the one in ▪️ isn't part of a word.
-- A hyphen separates words. A word with no Cyrillic letter is left alone.
+- A hyphen separates words. A soft hyphen or an invisible joiner inside a word doesn't, and is dropped
+  when the word is respelled.
+- A word with no Cyrillic letter is left alone.
 - Quotation marks are «», “”, „“ and "". A quotation that's never closed ends with its line. Inside a
   quotation, a " or “ opens another if it has a space, bracket, colon or opening mark before it and
   text right after it. A spare closing mark, as in "Темір жолы" компаниясы", protects nothing.

@@ -17,8 +17,23 @@ pub fn casing_of(word: Str) -> Casing {
   if letters.size > 1 and letters.all(unicode.is_upper) { :all_capitals } else { :capitalized }
 }
 
-// The form in which Cyrillic text is compared: small letters, with й and ё as one character each.
-pub fn fold(text: Str) -> Text { unicode.lower_simple(unicode.nfc(text)) }
+// A soft hyphen, or another invisible character that typesetting leaves inside a word.
+pub fn is_joiner(char: Char) -> Bool {
+  char is '\u{AD}' | '\u{200C}' | '\u{200D}' | '\u{2060}' | '\u{FEFF}'
+}
+
+// A word as a reader sees it: without joiners, and with й and ё as one character each.
+pub fn as_read(word: Str) -> Text {
+  var visible = ""
+  for char in word.chars {
+    if not is_joiner(char) { visible.push_char(char) }
+  }
+
+  unicode.nfc(visible)
+}
+
+// The form in which Cyrillic text is compared.
+pub fn fold(text: Str) -> Text { unicode.lower_simple(as_read(text)) }
 
 // The capital of each small letter for which Unicode's isn't right, as İ is of i in Kazakh.
 pub data Capitals { special: Map<Char, Char> = Map() }

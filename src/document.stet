@@ -1,6 +1,7 @@
 // A document's words, and putting new spellings in their places. All positions here count
 // characters.
 import unicode
+import ./casing
 import ./letters
 import ./quotations { Span }
 import ./rulebook { longest_word }
@@ -104,7 +105,8 @@ fn find_words(chars: [Char], is_protected: [Bool]) -> List<Word> {
 
     if end < chars.size and letters.is_word_char(chars[end]) and not is_protected[end] {
       // A mark belongs to what it follows, such as a bullet or a digit, so it can't begin a word.
-      if start < end or unicode.is_letter(chars[end]) { continue }
+      if unicode.is_letter(chars[end]) { continue }
+      if start < end and letters.continues_word(chars[end], chars.get(end + 1)) { continue }
     }
 
     if start < end and is_convertible(chars, Word { start, end }) {
@@ -170,7 +172,10 @@ fn resembles_numeral(word: [Char]) -> Bool {
   if word is [only] and not unicode.is_upper(only) { return false }
 
   var roman = ""
-  for letter in word { roman.add(as_roman(letter) else return false) }
+  for letter in word {
+    if not casing.is_joiner(letter) { roman.add(as_roman(letter) else return false) }
+  }
+
   units = roman[roman.bytes.skip(0, "X")..]
   units is "" | "I" | "II" | "III" | "IV" | "V" | "VI" | "VII" | "VIII" | "IX"
 }

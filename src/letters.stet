@@ -26,7 +26,19 @@ pub fn is_latin(text: Str) -> Bool {
 
 pub fn is_accent(char: Char) -> Bool { unicode.category(char) is :nonspacing_mark }
 
-pub fn is_word_char(char: Char) -> Bool { unicode.is_letter(char) or is_accent(char) }
+pub fn is_word_char(char: Char) -> Bool {
+  unicode.is_letter(char) or is_accent(char) or casing.is_joiner(char)
+}
+
+// Whether a word goes on with `char`. A soft hyphen at the end of a line shows, so it's left
+// outside.
+pub fn continues_word(char: Char, next: Char?) -> Bool {
+  if casing.is_joiner(char) {
+    next is some(after) and is_word_char(after)
+  } else {
+    is_word_char(char)
+  }
+}
 
 // Word processors end a paragraph with \r alone, and break a line or a page with \u{B} or \u{C}.
 pub fn is_line_end(char: Char) -> Bool {
@@ -121,7 +133,7 @@ pub fn Alphabet.pattern(self, word: Str) -> Text { @write(word, @segments(word))
 
 // Keeps each capital where it was.
 fn Alphabet.write(self, word: Str, segments: [Segment]) -> Text {
-  written = unicode.nfc(word).char_list()
+  written = casing.as_read(word).char_list()
   is_all_capitals = casing.casing_of(word) is :all_capitals
   var latin = "", at = 0
   for segment in segments {

@@ -79,14 +79,15 @@ fn places_of(text: Str, passage: Str) -> List<Span> {
 }
 
 fn is_inside_word(text: Str, at: Size) -> Bool {
-  (next, _) = text.decode_char(at) else return false
-  if not letters.is_word_char(next) { return false }
+  (next, size) = text.decode_char(at) else return false
+  if not letters.continues_word(next, text.decode_char(at + size)?.0) { return false }
 
-  // Accents are part of a word only if they follow a letter.
+  // Accents and joiners are part of a word only if they follow a letter.
   for before in reverse 0..at {
     (char, _) = text.decode_char(before) else continue
-    if letters.is_accent(char) and letters.is_accent(next) { return true }
-    if not letters.is_accent(char) { return unicode.is_letter(char) }
+    if unicode.is_letter(char) { return true }
+    if not letters.is_word_char(char) { return false }
+    if not unicode.is_letter(next) { return true }
   }
 
   false
