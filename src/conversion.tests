@@ -76,6 +76,10 @@ test "an answer is carried to the forms that fit the tables, and no others" {
   expect conversion.text() == "Sirk SİRKKE sirkterımızde циркуль цирклар циркітер"
 }
 
+test "a stem in capitals keeps them before a suffix in small letters" {
+  expect converted("ЕҰФ ЕҰФқа ҚАЗАҚСТАНның", [("еұф", "eūf")]).text() == "EŪF EŪFqa QAZAQSTANnyñ"
+}
+
 test "a soft hyphen neither lets an answer into another word nor keeps it from a form" {
   expect converted("цирк\u{AD}ач цир\u{AD}кке цирк\u{AD}ус", [("цирк", "circ")]).text()
     == "цирк\u{AD}ач circke цирк\u{AD}ус"
