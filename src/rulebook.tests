@@ -1,3 +1,4 @@
+import unicode
 import ./samples { sample_rules }
 
 fn readings_of(word: Str) -> List<Text> {
@@ -19,6 +20,21 @@ test "an inflected word takes its own capitals" {
   reading = Reading { stem: "цирк", ending: "tı" }
   expect book.inflect("Циркті", "sirk", reading) == "Sirktı"
   expect book.inflect("ЦИРКТІ", "sirk", reading) == "SİRKTI"
+}
+
+test "a stem's spelling gives a word the capitals that the letter rules would" {
+  book = Rulebook(sample_rules())
+  (stem, latin) = each(("ел", "el"), ("шикізат", "şikızat"), ("ай", "ai"))
+  ending = each("", "ы", "ымызда")
+  word = each(
+    stem + ending,
+    as_name(stem) + ending,
+    unicode.upper(stem) + ending,
+    unicode.upper(stem + ending),
+  )
+
+  reading = book.readings(word).first_where(it => it.stem == stem) else panic("it has no such stem")
+  expect book.inflect(word, latin, reading) == book.alphabet.convert(word)
 }
 
 test "a repeated letter or exception is refused" {
