@@ -33,6 +33,8 @@
   doesn't count them in `settles`.
 - Of questions that settle equally many, a reopened stem comes first, then the shortest, then the
   earliest. Reopened choices come last.
+- A word keeps a first capital, or a stem that's all in capitals, when an answer or an exception spells
+  it. Any other capital, as in ҚазМұнайГаз, has to be in the spelling.
 - A stem in a path is written as the service lists it: in small letters, or with just one capital.
 - A stem that takes an ending has at least two letters. A stem that changes before a suffix, as кітап
   does in кітабы, counts as another stem. Vowel harmony isn't checked.

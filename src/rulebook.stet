@@ -220,7 +220,12 @@ pub fn Rulebook.readings(self, word: Str) -> List<Reading> {
 
 pub fn Rulebook.exception(self, stem: Str) -> read Text? { @exceptions.get(stem) }
 
-// Spells a word by one of its readings, given the stem's spelling.
+// Spells a word by one of its readings, given the stem's spelling. A stem may be in capitals when
+// its ending isn't, as in АҚШтың.
 pub fn Rulebook.inflect(self, word: Str, stem_spelling: Str, reading: Reading) -> Text {
-  @alphabet.capitals.apply(casing.casing_of(word), stem_spelling + reading.ending)
+  written_stem = casing.as_read(word).char_list().first_items(reading.stem.char_count())
+  is_in_capitals = casing.casing_of(document.text_of(written_stem)) is :all_capitals
+  stem =
+    @alphabet.capitals.apply(if is_in_capitals { :all_capitals } else { :small }, stem_spelling)
+  @alphabet.capitals.apply(casing.casing_of(word), stem + reading.ending)
 }
