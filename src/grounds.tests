@@ -25,6 +25,16 @@ test "a decision that the new rules agree with stands" {
   }
 }
 
+test "an answer stands when it's adopted, even if it was typed another way" {
+  expect not reopens_stem("Абай", "abay", with_exception("Абай", "abay"))
+  expect not reopens_stem("цирк", "su\u{308}rk", with_exception("цирк", "sürk"))
+}
+
+test "a spelling is reopened when it loses a letter that the rules had as a base and an accent" {
+  before = with_letter("ү", ["u\u{308}"])
+  expect reopens_stem("цирк", "sürk", with_letter("ү", ["u"]), before)
+}
+
 test "an exception reopens the decisions that it covers, when it comes and when it goes" {
   listed = with_exception("Абай", "Abai")
   expect reopens_stem("Абай", "Abay", listed) and reopens_word("Абайға", "Abayğa", listed)
