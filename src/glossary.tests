@@ -1,7 +1,7 @@
 import ./decisions { Decision, Decisions }
 import ./document { Document }
 import ./rulebook { Exception, Rulebook, Rules }
-import ./samples { sample_rules, with_letter }
+import ./samples { sample_rules, with_exception, with_letter }
 
 const text = "фото цирк циркке циркке Абайға компьютер"
 
@@ -47,4 +47,11 @@ test "a glossary that's adopted as exceptions gives the same text, and reopens n
 
   later = converted(adopted, each(Decisions {}, answered()))
   expect later.text() == session.text() and later.open_count() == 0
+}
+
+test "an answer that only repeats an exception is left out, however it was typed" {
+  rules = with_exception("Абай", each("Äbay", "äbay", "A\u{308}bay"))
+  answer = Decision.for_stem(Rulebook(rules), "Абай", each("Äbay", "äbay", "A\u{308}bay"))
+  decisions = Decisions { stems: Map.of_pairs([("Абай", :spelled(answer))]) }
+  expect propose(converted(rules, decisions)).is_empty()
 }

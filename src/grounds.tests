@@ -1,3 +1,5 @@
+import json
+import unicode
 import ./rulebook { Exception, Rules, SuffixRule }
 import ./samples { sample_rules, with_exception, with_letter }
 
@@ -72,3 +74,48 @@ test "a change of tables reopens an answer about a form of an exception" {
 test "the same rules reopen nothing" (text: Text, latin: Text) {
   expect not reopens_word(text + "циркке", latin, sample_rules())
 }
+
+// Each is a change to the sample rules.
+type Change = nothing | drops_u_umlaut | drops_u | lists_name | lists_other_spelling
+
+fn changed(change: Change, is_decomposed: Bool) -> Rulebook {
+  var rules = match change {
+    :nothing => sample_rules()
+    :drops_u_umlaut => with_letter("ү", ["y"])
+    :drops_u => with_letter("у", ["w"])
+    :lists_name => with_exception("Цөк", "sük")
+    :lists_other_spelling => with_exception("Цөк", "Tsök")
+  }
+
+  rules.letters.retain(rule => rule.cyrillic != "ю")  // so that only у is spelled with a u
+  rules.suffix_tables[2].suffixes.push(SuffixRule { cyrillic: "ү", latin: "ü" })
+
+  var text = json.encode(rules)
+  for letter in ["ö", "ü", "ū"] { text = text.replace(letter, typed(letter, is_decomposed)) }
+  Rulebook(json.decode_strict<Rules>(text))
+}
+
+fn typed(latin: Str, is_decomposed: Bool) -> Text {
+  if is_decomposed { unicode.nfd(latin) } else { latin }
+}
+
+test "how accents are typed, or an answer's first letter for a name, never matters" {
+  set_time_limit(120s)
+  (from, to) = (each(Change.all), each(Change.all))
+  (plain_before, plain_after) = (changed(from, false), changed(to, false))
+  answer = is_affected(plain_after, "Цөк", "Sük", for_stem(plain_before, "Цөк", "Sük"))
+  choice = is_affected(plain_after, "Цөкү", "Sükü", for_word(plain_before, "Цөкү", "Sükü"))
+
+  (before, after) = (changed(from, each(false, true)), changed(to, each(false, true)))
+  for is_decomposed in [false, true] {
+    for latin in [typed("Sük", is_decomposed), typed("sük", is_decomposed)] {
+      expect is_affected(after, "Цөк", latin, for_stem(before, "Цөк", latin)) == answer
+    }
+
+    chosen = typed("Sükü", is_decomposed)
+    expect is_affected(after, "Цөкү", chosen, for_word(before, "Цөкү", chosen)) == choice
+  }
+}
+
+// A choice is written just as it was typed, so a small letter there isn't what the rules say.
+expect reopens_word("Абай", "abay", with_exception("Абай", "Abay"))
