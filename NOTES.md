@@ -25,6 +25,7 @@
   that it reopened, unless they've been made again.
 - A decision that the new rules agree with isn't reopened, and nor is a choice to keep a word as
   written. A choice is also reopened if a suffix that its word may end in is spelled differently.
+- Spellings are compared as they read: ü equals u with an accent, and abay equals Abay for a name.
 - After a change to the suffix tables, an answer spreads to the words that now fit, and leaves those
   that no longer do. It's reopened only if its own stem is, or was, a suffixed form of an exception.
 - In a draft, an unanswered word stays in Cyrillic, and a reopened one keeps its earlier spelling.

@@ -2,6 +2,8 @@
 // each.
 import json { Json }
 import ./conversion { Conversion }
+import ./grounds
+import ./rulebook { Rulebook }
 
 pub data Usage is Json { cyrillic: Text, latin: Text, occurrences: Int }
 
@@ -22,7 +24,7 @@ pub fn propose(conversion: Conversion) -> List<Entry> {
     carried = form.by_stem else panic("an answer spelled a word that has no stem")
     stem = form.readings[carried.rank].stem
     latin = (conversion.decisions.spelling_of(stem) else panic("an answer is missing")).latin
-    if conversion.book.exception(stem) == latin { continue }
+    if repeats_exception(conversion.book, stem, latin) { continue }
 
     edit entry =
       entries.get_or_insert(stem, Entry { cyrillic: stem, latin, occurrences: 0, forms: [] })
@@ -31,4 +33,9 @@ pub fn propose(conversion: Conversion) -> List<Entry> {
   }
 
   entries.values().sorted_by(entry => -entry.occurrences)
+}
+
+fn repeats_exception(book: Rulebook, stem: Str, latin: Str) -> Bool {
+  book.exception(stem) is some(listed)
+    and grounds.as_answered(book, stem, listed) == grounds.as_answered(book, stem, latin)
 }

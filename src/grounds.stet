@@ -1,6 +1,7 @@
 // What the rules said when a decision was made, and whether a change to them affects it.
 import json { Json }
 import unicode
+import ./casing
 import ./rulebook { Rulebook }
 
 // How the rules alone spell a word. In `by_letters`, a letter that has several spellings shows them
@@ -17,12 +18,13 @@ pub fn Official.spelling(self) -> Str {
 // The spelling of a word's ending, after a stem of this many letters.
 pub data Ending { stem_size: Int, latin: Text }
 
-// `letters` are those of the editor's spelling that were in the Latin alphabet.
+// `letters` are those of the editor's spelling that were in the Latin alphabet. `endings` is empty
+// just for an answer about a stem, since a word always has the empty ending.
 pub data Grounds { official: Official, endings: List<Ending>, letters: List<Char> }
 
 // A letter such as ü may be typed as one character, or as u and an accent.
 pub spec fn uses_letter(latin: Str, letter: Char) -> Bool {
-  latin.char_list().has(letter) or unicode.nfc(latin).char_list().has(letter)
+  unicode.nfc(latin).char_list().has(letter)
 }
 
 // An answer about a stem spells no endings, so it doesn't rest on how the tables spell them.
@@ -32,12 +34,14 @@ pub fn for_stem(book: Rulebook, stem: Str, latin: Str) -> Grounds {
     result.letters.has(letter) == (book.alphabet.has(letter) and uses_letter(latin, letter))
   }
 
-  used = Set.of(latin.char_list() + unicode.nfc(latin).char_list())
+  used = Set.of(unicode.nfc(latin).char_list())
   letters = used.keys().filter(letter => book.alphabet.has(letter))
   Grounds { official: official(book, stem), endings: [], letters }
 }
 
 pub fn for_word(book: Rulebook, word: Str, latin: Str) -> Grounds {
+  claim not result.endings.is_empty()
+
   Grounds { ..for_stem(book, word, latin), endings: endings_of(book, word) }
 }
 
@@ -70,6 +74,22 @@ spec fn is_respelled(before: [Ending], after: [Ending]) -> Bool {
   }
 }
 
+// How an answer spells its own stem. A name gets a capital, whether or not one was typed.
+pub fn as_answered(book: Rulebook, stem: Str, latin: Str) -> Text {
+  book.alphabet.capitals.apply(casing.casing_of(stem), unicode.nfc(latin))
+}
+
+// Whether the rules spell the stem or the word just as the decision does.
+fn rules_agree(book: Rulebook, word: Str, latin: Str, grounds: Grounds) -> Bool {
+  decided = if grounds.endings.is_empty() {
+    as_answered(book, word, latin)
+  } else {
+    unicode.nfc(latin)
+  }
+
+  official(book, word).spelling() == decided
+}
+
 // Whether the decision to spell `word`, a stem or an occurrence, as `latin` has to be made again.
 pub fn is_affected(book: Rulebook, word: Str, latin: Str, grounds: Grounds) -> Bool {
   // Whatever else is different in the rules, an answer stands if they say the same about its stem
@@ -80,22 +100,21 @@ pub fn is_affected(book: Rulebook, word: Str, latin: Str, grounds: Grounds) -> B
 
   // An old decision is never passed off as current against rules that now say something else.
   claim if official(book, word) != grounds.official {
-    result or official(book, word).spelling() == latin or word == latin
+    result or rules_agree(book, word, latin, grounds) or word == latin
   }
 
   // A decision that the rules now agree with stands, and so does one to leave a word as written.
   claim result
-    == (official(book, word).spelling() != latin
+    == (not rules_agree(book, word, latin, grounds)
       and word != latin
       and (official(book, word) != grounds.official
         or grounds.letters.any(letter => not book.alphabet.has(letter))
         or is_respelled(grounds.endings, endings_of(book, word))))
 
-  now = official(book, word)
-  if now.spelling() == latin or word == latin { return false }
+  if rules_agree(book, word, latin, grounds) or word == latin { return false }
 
   endings = endings_of(book, word)
-  now != grounds.official
+  official(book, word) != grounds.official
     or grounds.letters.any(letter => not book.alphabet.has(letter))
     or grounds.endings.any(was => {
       endings.any(ending => ending.stem_size == was.stem_size and ending.latin != was.latin)

@@ -78,7 +78,7 @@ pub type Alphabet {
 }
 
 pub fn Alphabet.new(rules: [LetterRule], capitals: Capitals) -> Alphabet {
-  small = rules.flat_map(rule => rule.latin.flat_map(latin => latin.char_list()))
+  small = rules.flat_map(rule => rule.latin.flat_map(latin => unicode.nfc(latin).char_list()))
   Alphabet {
     start_rules: by_letters(rules.filter(rule => rule.at_start)),
     rules: by_letters(rules.filter(rule => not rule.at_start)),
@@ -107,7 +107,7 @@ pub fn Alphabet.segments(self, word: Str, position: Position = :word_start) -> L
 fn Alphabet.first_segment(self, letters: [Char], position: Position) -> Segment {
   for size in reverse 1..=min(longest_rule, letters.size) {
     rule = @rule_for(letters[..size], position) else continue
-    spellings = rule.latin.map<Text>(latin => latin)
+    spellings = rule.latin.map(latin => unicode.nfc(latin))
     return Segment { size, spellings, is_doubtful: rule.is_doubtful or spellings.size > 1 }
   }
 

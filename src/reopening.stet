@@ -1,5 +1,7 @@
 // Proves which decisions are reopened, when they were made under the rules `before` and the rules
 // are now `after`. Nothing calls this code.
+import unicode
+import ./casing
 import ./decisions { Decision }
 import ./grounds { official, uses_letter }
 import ./rulebook { Rulebook }
@@ -20,15 +22,17 @@ spec fn respells_an_ending(before: Rulebook, after: Rulebook, word: Str) -> Bool
   }
 }
 
-// Whether the rules now agree with the decision, or it leaves the word as written.
-spec fn needs_no_review(after: Rulebook, word: Str, latin: Str) -> Bool {
-  official(after, word).spelling() == latin or word == latin
+// Whether the rules now give the word what the decision has `spelled` it as, or the decision leaves
+// it as written.
+spec fn needs_no_review(after: Rulebook, word: Str, latin: Str, spelled: Str) -> Bool {
+  official(after, word).spelling() == spelled or word == latin
 }
 
 pub fn reopens_answer(before: Rulebook, after: Rulebook, stem: Str, latin: Str) -> Bool {
   spec is_changed =
     official(after, stem) != official(before, stem) or loses_a_letter(before, after, latin)
-  claim result == (is_changed and not needs_no_review(after, stem, latin))
+  spec spelled = after.alphabet.capitals.apply(casing.casing_of(stem), unicode.nfc(latin))
+  claim result == (is_changed and not needs_no_review(after, stem, latin, spelled))
 
   // So an editor is never asked again about what they've just decided.
   claim if identical(before, after) { not result }
@@ -40,7 +44,7 @@ pub fn reopens_choice(before: Rulebook, after: Rulebook, word: Str, latin: Str) 
   spec is_changed = official(after, word) != official(before, word)
     or loses_a_letter(before, after, latin)
     or respells_an_ending(before, after, word)
-  claim result == (is_changed and not needs_no_review(after, word, latin))
+  claim result == (is_changed and not needs_no_review(after, word, latin, unicode.nfc(latin)))
   claim if identical(before, after) { not result }
 
   Decision.for_word(before, word, latin).is_reopened(after, word)

@@ -1,5 +1,6 @@
 // The official rules: as the linguists supply them, and made ready for use.
 import json { Json }
+import unicode
 import ./casing { Capitals }
 import ./document
 import ./letters { Alphabet, LatinLetters, LetterRule }
@@ -66,6 +67,7 @@ pub data Rules is Json {
 pub data BadRules { field: Text, fault: Fault }
 pub type Fault = repeated | doubtful_suffix
 
+// Its spellings have a letter such as ü as one character, however the linguists typed it.
 pub type Rulebook {
   pub readonly alphabet: Alphabet,
   tables: List<Table>,
@@ -98,7 +100,9 @@ pub fn Rulebook.new(rules: Rules) -> Rulebook {
     tables.push(spell_table(alphabet, table, "suffix_tables[{index}]"))
   }
 
-  for exception in rules.exceptions { exceptions[as_stem(exception.cyrillic)] = exception.latin }
+  for exception in rules.exceptions {
+    exceptions[as_stem(exception.cyrillic)] = unicode.nfc(exception.latin)
+  }
 
   Rulebook { alphabet, tables, exceptions }
 }
@@ -121,7 +125,7 @@ fn spell_table(alphabet: Alphabet, table: SuffixTable, field: Str) -> Table {
   var spelled = List<Suffix>()
   for index, rule in table.suffixes {
     latin: Text? = if rule.latin is some(given) {
-      given
+      unicode.nfc(given)
     } else {
       alphabet.convert(rule.cyrillic, :inside_word)
     }
@@ -187,6 +191,7 @@ pub fn Rulebook.readings(self, word: Str) -> List<Reading> {
   }
 
   claim is_longest_first(result)
+  claim not result.is_empty()
 
   folded = casing.fold(word).char_list()
   may_be_name = casing.casing_of(word) is not :small
@@ -215,6 +220,8 @@ pub fn Rulebook.readings(self, word: Str) -> List<Reading> {
     readings.push(Reading { stem, ending })
   }
 
+  proof suffixes.ending_may_be_empty(@tables, 0, folded)
+  prove @splits_at(word, folded.size, document.text_of(folded[..folded.size]))
   readings
 }
 

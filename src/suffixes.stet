@@ -26,6 +26,13 @@ pub spec fn is_ending(tables: [Table], first: Int, word: [Char], at: Int) -> Boo
   }
 }
 
+pub proof fn ending_may_be_empty(tables: [Table], first: Size, word: [Char]) {
+  claim is_ending(tables, first, word, word.size)
+  decreases tables.size - first
+
+  if first < tables.size { ending_may_be_empty(tables, first + 1, word) }
+}
+
 // For each size of stem, the Latin spelling of the rest of the word, or none if the rest isn't an
 // ending. Of several ways to make an ending, the one that starts in the latest table spells it.
 pub fn endings(tables: [Table], word: [Char]) -> List<Text?> {
