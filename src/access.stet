@@ -141,6 +141,7 @@ pub fn save_answer(edit state: State, viewer: Viewer, id: Str, stem: Str, take a
 
 pub fn withdraw_answer(edit state: State, viewer: Viewer, id: Str, stem: Str) {
   claim fails == ((old state).answers.row((viewer.editor(), id, stem)) is none)
+  claim state.answers.row((viewer.editor(), id, stem)) is none
   claim if succeeds {
     state.answers.differs_only_at((old state).answers, (viewer.editor(), id, stem))
   }
@@ -161,6 +162,7 @@ pub fn save_choice(edit state: State, viewer: Viewer, id: Str, at: Int, take cho
 
 pub fn withdraw_choice(edit state: State, viewer: Viewer, id: Str, at: Int) {
   claim fails == ((old state).choices.row((viewer.editor(), id, at)) is none)
+  claim state.choices.row((viewer.editor(), id, at)) is none
   claim if succeeds {
     state.choices.differs_only_at((old state).choices, (viewer.editor(), id, at))
   }

@@ -99,8 +99,12 @@ fn choose(caller: SignedIn<Text>, request: Request, id: Str, at: Int, new: NewCh
 
 // Choosing the word as it's written keeps it so, as a foreign word or a numeral may need.
 fn check_choice(conversion: Conversion, at: Int, latin: Str) -> Decision {
+  // It's saved with what the rules say of its own word, which is what reopening goes by.
   claim if succeeds {
-    result.latin == latin and conversion.document.words.any(word => word.start == at)
+    result.latin == latin and any word in conversion.document.words {
+      word.start == at
+        and result == Decision.for_word(conversion.book, conversion.document.written(word), latin)
+    }
   }
 
   claim if conversion.document.words.any(word => word.start == at) and rulebook.is_spelling(latin) {

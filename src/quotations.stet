@@ -18,6 +18,10 @@ spec fn covers_all(spans: [Span], others: [Span]) -> Bool {
   }
 }
 
+pub spec fn covers_quotations(spans: [Span], text: Str) -> Bool {
+  covers_all(spans, quotations(text))
+}
+
 spec fn stands_at(text: Str, passage: Str, start: Size) -> Bool {
   appears_at(text, passage, start)
     and not is_inside_word(text, start)
@@ -39,7 +43,7 @@ pub fn protected_spans(text: Str, protects_quotations: Bool, passages: [Text]) -
     every passage in passages { covers_each_place(result, text, passage) }
   }
 
-  claim if succeeds and protects_quotations { covers_all(result, quotations(text)) }
+  claim if succeeds and protects_quotations { covers_quotations(result, text) }
 
   var spans = if protects_quotations { merged(quotations(text)) } else { [] }
   spec quoted = spans

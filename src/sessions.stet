@@ -75,6 +75,10 @@ fn original_of(new: NewSession) -> Original {
     }
   }
 
+  claim if succeeds and new.protects_quotations {
+    quotations.covers_quotations(result.protected, new.text)
+  }
+
   passages = new.protected_passages.map<Text>(passage => passage)
   protected = quotations.protected_spans(
     new.text, new.protects_quotations, passages,
