@@ -3,12 +3,29 @@
 ## Open questions about the spec
 - **Which quotations are protected?** The spec doesn't say how one is marked. Here everything in
   quotation marks is, unless a session turns that off, and a session can list other passages.
+  - Should ‘single’ and ‹angled› marks count? They don't, so what's in them is converted.
+  - Should a quotation end with its paragraph? It doesn't, so marks that don't balance can mislead. An
+    unclosed « pairs with a spare » paragraphs later, and all between stays in Cyrillic. A spare closing
+    mark inside a quotation ends it early. Neither stops a document from being final.
+  - Should a passage match loosely? It's exact, so a place that has it with a no-break space or a soft
+    hyphen is converted.
 - **What makes a word doubtful?** Here it's a letter that the linguists marked as doubtful, gave
   several spellings or gave no rule, or a capital in the middle of a sentence, which suggests a name.
+  - Should more be asked? The letter rules spell, unasked, a name that only starts sentences or follows
+    an abbreviation (акад. Ермек), letters in units, codes and addresses (10°С, 5А, мектеп.қаз), and a
+    Roman numeral with a Cyrillic С or М.
+- **How much grammar should the tables have?** Here they know only the letter before a suffix. So an
+  answer reaches циркқа, against vowel harmony, and one about кітап doesn't reach кітабы. A suffix after
+  a hyphen or a quotation is a word of its own, so `at_start` rules apply to it.
 - **Which decisions does a change of rules affect?** Here it's those whose own stem or word the new
-  rules spell differently, and those that use a Latin letter which has left the alphabet.
+  rules spell differently, and those that use a Latin letter which has left the alphabet. So
+  when ш goes from sh to ş, "shek" for чек stands, since s and h remain.
+- **What may an exception or a spelling have?** An exception's stem is Cyrillic letters alone, so a
+  glossary's entry with a stress mark or a Latin letter (бiр) is refused as one. A spelling may be in any
+  script but Cyrillic, so that αсәуле can keep its α, and a Greek ο for o isn't caught.
 - **Who may use the service?** Here anyone who can reach it may sign up as an editor, and a session
-  is its editor's alone. So the editor has to hand a proposed glossary to the linguists.
+  is its editor's alone. So the editor has to hand a proposed glossary to the linguists. Each
+  account can store 400 MB, and spend 20 s of CPU on one request, so should signing up need approval?
 
 ## Rules that must always hold
 1. Protected quotations, numbers and punctuation come out exactly as I wrote them.
@@ -37,8 +54,7 @@
 - A word keeps a first capital, or a stem that's all in capitals, when an answer or an exception spells
   it. Any other capital, as in ҚазМұнайГаз, has to be in the spelling.
 - A stem in a path is written as the service lists it: in small letters, or with just one capital.
-- A stem that takes an ending has at least two letters. A stem that changes before a suffix, as кітап
-  does in кітабы, counts as another stem. Vowel harmony isn't checked.
+- A stem that takes an ending has at least two letters.
 - `not_a_stem` only stops the question, with any capitals. It's refused for a whole word of the document.
 - A word with a capital at the start of a sentence or in a heading is in doubt if it may share a stem
   with a name elsewhere in the document. Every line starts a sentence.
@@ -54,8 +70,8 @@
 - Roman numerals that are typed with Х, І or Ү stay as written, as does an х before a number.
   One of those letters alone before a full stop may be an initial, so it's asked about. So is a numeral
   that's typed with У for V, П for II or Ш for III, or with two or more of the small х, і, ү and у.
-- A spelling may have Latin letters, apostrophes, hyphens and inner spaces. A suffix with a doubtful
-  letter needs its own `latin`.
+- A spelling may have letters that aren't Cyrillic, accents, apostrophes, hyphens and inner spaces. A
+  suffix with a doubtful letter needs its own `latin`.
 - The glossary leaves out choices, and answers that are reopened, unused or the same as an exception.
 - A document has at most 2,000,000 bytes, 200 protected passages and 100 letters in a word, and a
   spelling has at most 400 letters. A document that its spellings swell to tens of millions of letters

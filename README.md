@@ -58,7 +58,7 @@ there is one. A decision for any edition but the latest gets 409 `rules_changed`
 - `capitals`: `{small, capital}`, where Unicode's capital isn't right, as for i and İ.
 - `suffix_tables`: in the order in which they follow a stem. An ending is at most one suffix from
   each. A suffix may list the letters that it comes `after`, and may have its own `latin`.
-- `exceptions`: `{cyrillic, latin}` for a stem, as in a glossary's entries.
+- `exceptions`: `{cyrillic, latin}` for a stem of Cyrillic letters, as in a glossary's entries.
 
 A stem with a capital is a name, and fits only words that begin with a capital. One in small letters
 fits any. A word is spelled by the first of these that it has: a choice for that occurrence, an answer
@@ -72,16 +72,16 @@ that the routes call. That a route passes those the right values, and sends what
 tested.
 
 1. **What stays as written.** Proved: every place where a listed passage stands as whole words is
-   protected, as is every quotation that was found. Only runs of unprotected letters and accents are
-   respelled, and all that's between them is in the converted text as it was. No other Cyrillic
-   letter is overlooked, apart from х, Х, І and Ү, which may be in numbers. Only tested: finding
-   quotations, telling letters from other characters and where a word ends, recognizing Roman
-   numerals, and that nothing more is protected.
+   protected, as is every quotation that was found. Only runs of unprotected letters, with their
+   accents and soft hyphens, are respelled, and all that's between them is in the converted text as
+   it was. No other Cyrillic letter is overlooked, apart from х, Х, І and Ү, which may be in numbers.
+   Only tested: finding quotations, telling letters from other characters and where a word ends,
+   recognizing numbers that are typed with letters, and that nothing more is protected.
 2. **Where an answer spreads.** Proved: an answer or an exception spells an occurrence only if its
    own word is that stem and an ending from the supplied tables, and a name only if the word has a
    capital. It spells every such occurrence, unless that has a choice, a stem at least as long has a
    spelling, or the stem is one letter with an ending. Only tested: folding and restoring capitals,
-   the Latin spelling of an ending, and reading the list of exceptions.
+   ignoring soft hyphens, the Latin spelling of an ending, and reading the list of exceptions.
 3. **Choices.** Proved: a valid spelling for any word passes the check on a choice, and an
    occurrence that has a choice is spelled so in the converted text, whatever else has been decided.
 4. **Questions.** Proved: the stem that's asked about would spell at least one open occurrence, and
@@ -95,10 +95,11 @@ tested.
    word differently, one of its letters has left the alphabet, or, for a choice, one of the word's
    endings is respelled, unless the rules now agree with it or it keeps the word as written. So the
    same rules reopen nothing. The occurrences that a decision spells are open exactly when it's
-   reopened. Only tested: what the letter rules make of a word, and which letters an alphabet has.
-6. **Saved decisions.** Proved: saving or withdrawing one answer alters no other, and likewise for
-   choices, and a session is loaded with just the decisions that are saved for it. Only tested: that
-   they reach the disk, under simulated crashes, power cuts, disk faults and races.
+   reopened. Only tested: what the letter rules make of a word, which letters an alphabet has, and
+   that it doesn't matter how an accent or a name's capital was typed.
+6. **Saved decisions.** Proved: saving or withdrawing one answer does that and alters no other, and
+   likewise for choices. A session is loaded with just the decisions that are saved for it. Only
+   tested: that they reach the disk, under simulated crashes, power cuts, disk faults and races.
 7. **Privacy.** Proved: no route lets an editor change another's rows, lets anyone but a linguist
    publish, or alters an edition or an original. Those rules are also checked on every change. A
    session's rows are read only for their editor, and what those reads give, with their order and
