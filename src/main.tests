@@ -62,6 +62,30 @@ fn start_session(editor: TestClient, text: Str) -> Text {
   "/sessions/{editor.post("/sessions", body).text_at("id")}"
 }
 
+fn post_session(
+  editor: TestClient,
+  text: Str,
+  passages: List<Text>,
+  protects_quotations: Bool = true,
+) -> Reply {
+  body = json.object()
+    .put("title", "Decree")
+    .put("text", text)
+    .put("protected_passages", passages)
+    .put("protects_quotations", protects_quotations)
+    .finish()
+
+  editor.post("/sessions", body)
+}
+
+// The text of a session that has just started, and is final with no question asked.
+fn final_text(editor: TestClient, started: Reply) -> Text {
+  path = "/sessions/{started.text_at("id")}"
+  expect editor.get("{path}/question").json_at("question") == "null"
+  expect editor.get("{path}/document").json_at("is_final") == "true"
+  text_of(editor, path)
+}
+
 fn stem_path(session: Str, stem: Str) -> Text { "{session}/stems/{stem.percent_encode()}" }
 
 fn decision(latin: Str, edition: Int) -> Text {
@@ -130,6 +154,21 @@ test "a session can protect passages in place of quotations" with scenarios {
 
     refused = ann.post("/sessions", body.replace(`["ата"]`, `["ат"]`))
     expect refused.status() == 400 and refused.text_at("field") == "protected_passages[0]"
+  })
+}
+
+test "a passage is protected wherever it reads the same" with scenarios {
+  with_server(() => {
+    ann = sign_up("ann")
+    law = "Ата заң бар. Ата\u{A0}заң бар. Ата  за\u{AD}ң бар. Ата\nзаң бар. Ол ата заң."
+    expect final_text(ann, post_session(ann, law, ["Ата заң"]))
+      == "Ата заң bar. Ата\u{A0}заң bar. Ата  за\u{AD}ң bar. Ата\nзаң bar. Ol ata zañ."
+
+    school = "№\u{A0}5 мектеп ашылды. № 5 мектепке барды."
+    expect final_text(ann, post_session(ann, school, ["№ 5 мектеп"]))
+      == "№\u{A0}5 мектеп aşyldy. № 5 mektepke bardy."
+    expect post_session(ann, "№ 5 мектеп\u{AD}ке барды.", ["№ 5 мектеп"]).text_at("error")
+      == "passage_not_found"
   })
 }
 
