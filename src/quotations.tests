@@ -133,3 +133,84 @@ test "a closing mark that has nothing to close protects nothing" (companies: Lis
 
   expect protected(text.join("")) == companies.map(company => company.name.with_marks())
 }
+
+// What a reader sees, and the ways of typing it.
+table Sign | is_letter: Bool | ways: List<Text> {
+  space    | false           | [" ", "\u{A0}", "\t", "\n", "\r\n", "  ", "\u{202F}", " \u{AD}\u{2028}"]
+  i        | true            | ["и"]
+  short_i  | true            | ["й", "и\u{306}", "и\u{AD}\u{306}"]
+  capital  | true            | ["Й", "И\u{306}"]
+  dotted   | true            | ["й\u{323}", "и\u{323}\u{306}", "и\u{306}\u{323}"]
+  latin    | true            | ["ü", "u\u{308}"]
+  digit    | false           | ["5"]
+  stop     | false           | ["."]
+}
+
+const invisibles: List<Text> = [
+  "",
+  "",
+  "\u{AD}",
+  "\u{200C}",
+  "\u{200D}",
+  "\u{2060}",
+  "\u{FEFF}\u{AD}",
+]
+
+data Typing { way: u8, before: u8, after: u8 }
+data Typed { sign: Sign, in_text: Typing, in_passage: Typing }
+
+fn pick(ways: [Text], way: u8) -> Text { ways[Int(way) % ways.size] }
+
+fn Typing.of(self, sign: Sign) -> Text {
+  pick(invisibles, @before) + pick(sign.ways, @way) + pick(invisibles, @after)
+}
+
+// Checks `protected_spans` against a search of what a reader sees, which knows nothing of typing.
+fn expect_places(document: [Typed], passage: [Typed]) {
+  (seen, wanted) = (one_space_at_a_time(document), one_space_at_a_time(passage))
+  signs = seen.map(it => it.sign)
+  var expected = List.filled(seen.size, false)
+  for end in wanted.size..=seen.size {
+    start = end - wanted.size
+    splits_word = [start, end].any(at => {
+      0 < at < signs.size and signs[at - 1].is_letter and signs[at].is_letter
+    })
+
+    if signs[start..end] == wanted.map(it => it.sign) and not splits_word {
+      for at in start..end { expected[at] = true }
+    }
+  }
+
+  text = seen.map(it => it.in_text.of(it.sign)).join("")
+  passages: List<Text> = [wanted.map(it => it.in_passage.of(it.sign)).join("")]
+  if not expected.has(true) {
+    expect protected_spans(text, false, passages) fails PassageNotFound { index: 0 }
+    return
+  }
+
+  spans = protected_spans(text, false, passages)
+  var done = 0
+  for index, typed in seen {
+    start = done + pick(invisibles, typed.in_text.before).size
+    for byte in start..start + pick(typed.sign.ways, typed.in_text.way).size {
+      expect spans.any(span => span.start <= byte < span.end) == expected[index]
+    }
+
+    done += typed.in_text.of(typed.sign).size
+  }
+}
+
+fn one_space_at_a_time(typed: [Typed]) -> List<Typed> {
+  typed.chunks_by(it => it.sign).flat_map(run => {
+    copy if run[0].sign is :space { run[..1] } else { run }
+  })
+}
+
+type Passage = List<Typed> where 1 <= it.size <= 5
+
+test "a passage matches just where it reads the same" (
+  passage: Passage,
+  between: List<List<Typed>>,
+) {
+  expect_places(between.join(passage), passage)
+}
