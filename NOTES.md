@@ -7,8 +7,6 @@
   - Should a quotation end with its paragraph? It doesn't, so marks that don't balance can mislead. An
     unclosed « pairs with a spare » paragraphs later, and all between stays in Cyrillic. A spare closing
     mark inside a quotation ends it early. Neither stops a document from being final.
-  - Should a passage match loosely? It's exact, so a place that has it with a no-break space or a soft
-    hyphen is converted.
 - **What makes a word doubtful?** Here it's a letter that the linguists marked as doubtful, gave
   several spellings or gave no rule, or a capital in the middle of a sentence, which suggests a name.
   - Should more be asked? The letter rules spell, unasked, a name that only starts sentences or follows
@@ -36,6 +34,7 @@
 5. When the official rules change, the decisions that they affect are reopened, and no others.
 6. An answer that the service acknowledged is never lost.
 7. Nobody else can read or change my documents, and only linguists can change the rules.
+8. A passage that I protect stays as written wherever it reads the same, however it was typed.
 
 ## Other rules that a user would notice
 - A new edition applies to every session at once. Going back to the old rules restores the decisions
@@ -66,7 +65,10 @@
 - Quotation marks are «», “”, „“ and "". A quotation that's never closed ends with its line. Inside a
   quotation, a " or “ opens another if it has a space, bracket, colon or opening mark before it and
   text right after it. A spare closing mark, as in "Темір жолы" компаниясы", protects nothing.
-- A protected passage matches whole words only. One that isn't in the text is refused.
+- A protected passage matches whole words only, with the same capitals. In it and in the document, any
+  run of white space equals any other, soft hyphens and invisible joiners are ignored, and a base and
+  its accent equal that letter. One that matches nowhere, or has only joiners, is refused.
+- What a session protects is settled when it starts, and a newer version of the service doesn't add to it.
 - Roman numerals that are typed with Х, І or Ү stay as written, as does an х before a number.
   One of those letters alone before a full stop may be an initial, so it's asked about. So is a numeral
   that's typed with У for V, П for II or Ш for III, or with two or more of the small х, і, ү and у.

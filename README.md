@@ -36,7 +36,7 @@ The document comes back as `Sirk keldı. Bız sirkke bardyq, «цирк» dedık
 | `PUT`, `DELETE /linguists/:name` | A linguist appoints another. Only the admin dismisses one |
 | `PUT /rules/:edition` | A linguist publishes the next edition, counting from 1 |
 | `GET /rules`, `GET /rules/:edition` | The latest edition, or any other |
-| `POST /sessions` | Takes `{title, text}`, and optionally `protects_quotations` (true) and `protected_passages`, a list of exact texts |
+| `POST /sessions` | Takes `{title, text}`, and optionally `protects_quotations` (true) and `protected_passages`, a list of texts that match as they read |
 | `GET /sessions`, `GET`, `DELETE /sessions/:id` | The editor's sessions. One session shows its counts, and what's protected |
 | `GET /sessions/:id/question` | The next `question` with suggestions and sentences, or null, and the `edition` to answer under. It has a `stem`, or `at` if it's about one occurrence |
 | `PUT`, `DELETE /sessions/:id/stems/:stem` | Answers with `{edition, latin}`, or with `{edition, "not_a_stem": true}` for a false split, or withdraws that |
@@ -71,8 +71,7 @@ store's word for how its tables behave. Apart from the rules for writing, they s
 that the routes call. That a route passes those the right values, and sends what they give, is only
 tested.
 
-1. **What stays as written.** Proved: every place where a listed passage stands as whole words is
-   protected, as is every quotation that was found. Only runs of unprotected letters, with their
+1. **What stays as written.** Proved: every quotation that was found is protected. Only runs of unprotected letters, with their
    accents and soft hyphens, are respelled, and all that's between them is in the converted text as
    it was. No other Cyrillic letter is overlooked, apart from х, Х, І and Ү, which may be in numbers.
    Only tested: finding quotations, telling letters from other characters and where a word ends,
@@ -107,6 +106,9 @@ tested.
    the tables any other way. Only tested: signing in, appointing linguists, and that whole replies
    are the same whether or not another editor has a session. Nothing covers how long a reply takes,
    and account names aren't secret.
+8. **Passages.** Proved: every place whose words, spaces and other characters read, one by one, as
+   a listed passage's do is protected. Only tested: cutting a text into those, how each of them
+   reads, and refusing a passage that matches nowhere.
 
 Quotas are checked on every change, and aren't proved. The glossary's entries are only tested.
 

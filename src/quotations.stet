@@ -2,6 +2,7 @@
 import json { Json }
 import unicode
 import ./letters
+import ./passages { AsRead, covers_each_place }
 
 // A range of bytes in a document's text.
 pub data Span is Json { start: Size, end: Size } where start <= end
@@ -22,20 +23,6 @@ pub spec fn covers_quotations(spans: [Span], text: Str) -> Bool {
   covers_all(spans, quotations(text))
 }
 
-spec fn stands_at(text: Str, passage: Str, start: Size) -> Bool {
-  appears_at(text, passage, start)
-    and not is_inside_word(text, start)
-    and not is_inside_word(text, start + passage.size)
-}
-
-pub spec fn covers_each_place(spans: [Span], text: Str, passage: Str) -> Bool {
-  every start in 0..text.size {
-    if stands_at(text, passage, start) {
-      every byte in start..start + passage.size { covers(spans, byte) }
-    }
-  }
-}
-
 // The protected parts of the text, in order and apart from each other: its quotations if
 // `protects_quotations`, and every place where one of the passages stands.
 pub fn protected_spans(text: Str, protects_quotations: Bool, passages: [Text]) -> List<Span> {
@@ -46,55 +33,19 @@ pub fn protected_spans(text: Str, protects_quotations: Bool, passages: [Text]) -
   claim if succeeds and protects_quotations { covers_quotations(result, text) }
 
   var spans = if protects_quotations { merged(quotations(text)) } else { [] }
+  if passages.is_empty() { return spans }
+
+  document = AsRead(text)
   spec quoted = spans
   for index, passage in passages {
     invariant covers_all(spans, quoted)
 
-    places = places_of(text, passage)
+    places = document.places_of(AsRead(passage))
     if places.is_empty() { fail PassageNotFound { index } }
     spans = merged(spans + places)
   }
 
   spans
-}
-
-// Places may overlap, as those of "а а" do in "а а а", but none begins or ends inside a word.
-fn places_of(text: Str, passage: Str) -> List<Span> {
-  claim covers_each_place(result, text, passage)
-
-  var places = List<Span>(), from = 0
-  while from < text.size {
-    invariant every start in 0..from {
-      if stands_at(text, passage, start) {
-        any place in places { place.start == start and place.end == start + passage.size }
-      }
-    }
-
-    start = from + (text.bytes[from..].find_bytes(passage) else break)
-    end = start + passage.size
-    if not is_inside_word(text, start) and not is_inside_word(text, end) {
-      places.push(Span { start, end })
-    }
-
-    from = start + 1
-  }
-
-  places
-}
-
-fn is_inside_word(text: Str, at: Size) -> Bool {
-  (next, size) = text.decode_char(at) else return false
-  if not letters.continues_word(next, text.decode_char(at + size)?.0) { return false }
-
-  // Accents and joiners are part of a word only if they follow a letter.
-  for before in reverse 0..at {
-    (char, _) = text.decode_char(before) else continue
-    if unicode.is_letter(char) { return true }
-    if not letters.is_word_char(char) { return false }
-    if not unicode.is_letter(next) { return true }
-  }
-
-  false
 }
 
 fn merged(spans: [Span]) -> List<Span> {

@@ -52,6 +52,8 @@ test "a passage isn't part of a word that has a soft hyphen" {
   expect protected("ат\u{AD}а қа\u{AD}ат \u{AD}ат ат\u{AD}\n", ["ат"]) == ["ат", "ат"]
 }
 
+expect protected("ат \u{AD} ат", ["\u{AD}"]) fails PassageNotFound { index: 0 }
+
 test "spans are in order, apart, and inside any text" (text: Text) {
   var done = -1
   for span in protected_spans(text, true, []) {
@@ -143,6 +145,7 @@ table Sign | is_letter: Bool | ways: List<Text> {
   dotted   | true            | ["й\u{323}", "и\u{323}\u{306}", "и\u{306}\u{323}"]
   latin    | true            | ["ü", "u\u{308}"]
   digit    | false           | ["5"]
+  unequal  | false           | ["≠", "=\u{338}"]
   stop     | false           | ["."]
 }
 

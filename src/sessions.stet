@@ -10,6 +10,7 @@ import ./conversion { Conversion }
 import ./document { Document }
 import ./editions
 import ./glossary
+import ./passages { covers_each_place }
 import ./quotations
 import ./state { database, Original, Session, State, Title }
 
@@ -71,7 +72,7 @@ fn create(caller: SignedIn<Text>, request: Request, new: NewSession) -> Response
 fn original_of(new: NewSession) -> Original {
   claim if succeeds {
     result.text == new.text and every passage in new.protected_passages {
-      quotations.covers_each_place(result.protected, new.text, passage)
+      covers_each_place(result.protected, new.text, passage)
     }
   }
 

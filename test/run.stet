@@ -7,7 +7,7 @@ import web
 
 data Login is Json { name: Text, password: Text }
 data Joined is Json { token: Text }
-data NewSession is Json { title: Text, text: Text }
+data NewSession is Json { title: Text, text: Text, protected_passages: List<Text> }
 data Session is Json { id: Text }
 data Question is Json { stem: Text, settles: Int }
 data NextQuestion is Json { question: Question? }
@@ -16,6 +16,7 @@ data Converted is Json { is_final: Bool, text: Text }
 
 const rules: [u8] = embed "../rules/sample.json"
 const largest_document = 2_000_000  // bytes
+const most_passages = 200
 const cyrillic = "Біз Абаймен циркке бардық. Цирк «цирк» емес, 12,5.\n"
 const latin = "Bız Abaymen sirkke bardyq. Sirk «цирк» emes, 12,5.\n"
 
@@ -52,9 +53,12 @@ fn main() {
   api.auth = web.bearer_from_secret(copy token, url)
   put(api, "/rules/1", rules)
 
-  lines = largest_document / cyrillic.size
-  padding = " ".repeat(largest_document % cyrillic.size)
-  new = NewSession { title: "Decree", text: cyrillic.repeat(lines) + padding }
+  // It ends with as many passages as a session may list, each typed another way.
+  protected_passages = List.filled_by(most_passages, number => "Ата заң {number}.")
+  passages = protected_passages.join("\n").replace("Ата заң", "Ата\u{A0}за\u{AD}ң")
+  room = largest_document - passages.size
+  (lines, ending) = (room / cyrillic.size, passages + " ".repeat(room % cyrillic.size))
+  new = NewSession { title: "Decree", text: cyrillic.repeat(lines) + ending, protected_passages }
   id = api.post_json<Session>("/sessions", json.encode(new)).id
 
   for (stem, spelling, per_line) in [("цирк", "sirk", 2), ("Абай", "Abay", 1)] {
@@ -66,7 +70,7 @@ fn main() {
   _ = exec.stop(server, :kill, 0s)
   server = start()
   converted = api.get_json<Converted>("/sessions/{id}/document")
-  if converted != Converted { is_final: true, text: latin.repeat(lines) + padding } {
+  if converted != Converted { is_final: true, text: latin.repeat(lines) + ending } {
     panic("the converted document is wrong")
   }
 
