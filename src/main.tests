@@ -172,6 +172,26 @@ test "a passage is protected wherever it reads the same" with scenarios {
   })
 }
 
+test "a name with two opening marks and one closing mark ends at that mark" with scenarios {
+  with_server(() => {
+    ann = sign_up("ann")
+    (opening, closing) = each(("«", "»"), (`"`, `"`))
+    text = "«Ұлттық компания «Қазақстан темір жолы» қоғамы «Нұр» тобына жол салады."
+    expected = "«Ұлттық компания «Қазақстан темір жолы» qoğamy «Нұр» tobyna jol salady."
+    started = post_session(ann, text.replace("«", opening).replace("»", closing), [])
+    expect final_text(ann, started) == expected.replace("«", opening).replace("»", closing)
+  })
+}
+
+test "a quotation runs across lines only if it's closed" with scenarios {
+  with_server(() => {
+    ann = sign_up("ann")
+    text = "«Бірінші «Нұр» жолы.\nЕкінші жол.» деді.\n«Соңғы жол\nбітті."
+    expect final_text(ann, post_session(ann, text, []))
+      == "«Бірінші «Нұр» жолы.\nЕкінші жол.» dedı.\n«Соңғы жол\nbıttı."
+  })
+}
+
 test "a session needs rules, and words of at most 100 letters" with scenarios {
   with_no_rules(() => {
     ann = sign_up("ann")
