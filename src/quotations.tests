@@ -136,6 +136,69 @@ test "a closing mark that has nothing to close protects nothing" (companies: Lis
   expect protected(text.join("")) == companies.map(company => company.name.with_marks())
 }
 
+// Each of these is one word. Marks face it, so there's no doubt about which way they go.
+type Token = opening(Kind) | closing(Kind) | bare | line_start
+type Kind = angled | straight | raised
+
+fn Token.text(self, raised: Style) -> Text {
+  match self {
+    :opening(kind) => " {kind.style(raised).opening}сөз"
+    :closing(kind) => " сөз{kind.style(raised).closing}"
+    :bare => " сөз"
+    :line_start => "\nсөз"
+  }
+}
+
+fn Kind.style(self, raised: Style) -> Style {
+  match self {
+    :angled => :angled
+    :straight => :straight
+    :raised => raised
+  }
+}
+
+fn depth(tokens: [Token], kind: Kind) -> Int {
+  tokens.count(it => it == :opening(kind)) - tokens.count(it => it == :closing(kind))
+}
+
+// The last word of the quotation that opens at `first`.
+fn last_quoted(tokens: [Token], first: Int, kind: Kind) -> Int {
+  for last in first..tokens.size {
+    if depth(tokens[first..last + 1], kind) == 0 { return last }
+  }
+
+  for last in first + 1..tokens.size {
+    if tokens[last] == :closing(kind) { return last }
+    if tokens[last] is :line_start { return last - 1 }
+  }
+
+  tokens.size - 1
+}
+
+type Tokens = List<Token> where 12 <= it.size <= 40
+
+test "just the quoted words are protected, whichever closing marks are missing" (drawn: Tokens) {
+  raised: Style = each(:curly, :low, :low_and_high)
+  var tokens = List<Token>()
+  for token in drawn {
+    // Spare closing marks have their own test, so here one opens a quotation instead.
+    tokens.push(
+      if token is :closing(kind) and depth(tokens, kind) == 0 { :opening(kind) } else { token }
+    )
+  }
+
+  var expected = List.filled(tokens.size, false)
+  for first, token in tokens {
+    :opening(kind) = token else continue
+    for at in first..=last_quoted(tokens, first, kind) { expected[at] = true }
+  }
+
+  text = tokens.map(token => token.text(raised)).join("")
+  spans = protected_spans(text, true, [])
+  words = unicode.char_indices(text).filter(it => it.1 == 'ө')
+  expect words.map(word => spans.any(span => span.start <= word.0 < span.end)) == expected
+}
+
 // What a reader sees, and the ways of typing it.
 table Sign | is_letter: Bool | ways: List<Text> {
   space    | false           | [" ", "\u{A0}", "\t", "\n", "\r\n", "  ", "\u{202F}", " \u{AD}\u{2028}"]
