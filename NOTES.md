@@ -1,12 +1,6 @@
 # Notes
 
 ## Open questions about the spec
-- **Which quotations are protected?** The spec doesn't say how one is marked. Here everything in
-  quotation marks is, unless a session turns that off, and a session can list other passages.
-  - Should ‘single’ and ‹angled› marks count? They don't, so what's in them is converted.
-  - Should a quotation end with its paragraph? It doesn't, so marks that don't balance can mislead. An
-    unclosed « pairs with a spare » paragraphs later, and all between stays in Cyrillic. A spare closing
-    mark inside a quotation ends it early. Neither stops a document from being final.
 - **What makes a word doubtful?** Here it's a letter that the linguists marked as doubtful, gave
   several spellings or gave no rule, or a capital in the middle of a sentence, which suggests a name.
   - Should more be asked? The letter rules spell, unasked, a name that only starts sentences or follows
@@ -62,9 +56,11 @@
 - A hyphen separates words. A soft hyphen or an invisible joiner inside a word doesn't, and is dropped
   when the word is respelled.
 - A word with no Cyrillic letter is left alone.
-- Quotation marks are «», “”, „“ and "". A quotation that's never closed ends with its line. Inside a
+- Quotation marks are «», “”, „“ and "". ‘Single’ and ‹single angled› marks don't count. Inside a
   quotation, a " or “ opens another if it has a space, bracket, colon or opening mark before it and
   text right after it. A spare closing mark, as in "Темір жолы" компаниясы", protects nothing.
+- A quotation runs to the mark that closes it, even in a later paragraph. One that's never closed ends
+  at the first closing mark of its own kind that follows on its line, or with the line if there's none.
 - A protected passage matches whole words only, with the same capitals. In it and in the document, any
   run of white space equals any other, soft hyphens and invisible joiners are ignored, and a base and
   its accent equal that letter. One that matches nowhere, or has only joiners, is refused.

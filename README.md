@@ -64,6 +64,15 @@ A stem with a capital is a name, and fits only words that begin with a capital. 
 fits any. A word is spelled by the first of these that it has: a choice for that occurrence, an answer
 or exception for its longest stem that has one, and the letter rules.
 
+## What stays as written
+
+Numbers and punctuation stay, and so do the passages that a session lists. So does all that's in
+quotation marks, unless `protects_quotations` is false.
+
+Quotation marks that don't balance can still protect too much or too little, in a document that's
+called final. An unclosed « pairs with a spare » paragraphs later, and a spare closing mark inside a
+quotation ends it early. The session's `protected` list shows what happened.
+
 ## What's proved, and what's tested
 
 The numbers are those of the rules in NOTES.md. The proofs cover calls that return, and take the

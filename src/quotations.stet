@@ -89,9 +89,11 @@ fn Before.pass(edit self, char: Char, role: Role) {
 }
 
 // A quotation runs to the mark that closes it, even in a later paragraph. One that's never closed
-// runs to the end of its line, so a slip in typing doesn't protect the rest of the document.
+// shares the first closing mark of its kind on its line, as in «Компания «Темір жолы». If there's
+// none it ends with the line, so a slip in typing doesn't protect the rest of the document.
 fn quotations(text: Str) -> List<Span> {
   var spans = List<Span>(), open = OpenQuotations {}, before = Before {}
+  var ends: [List<Size>; 4] = [[], [], [], []]  // of the closed ones, for each kind of marks
   for (at, char) in unicode.char_indices(text) {
     end = at + char.utf8_size()
     role = role_of(char, before, text[end..], open)
@@ -99,6 +101,7 @@ fn quotations(text: Str) -> List<Span> {
       :opens(marks) => open.starts[Int(marks)].push(at)
       :closes(marks) => if open.starts[Int(marks)].pop() is some(start) {
         spans.push(Span { start, end })
+        ends[Int(marks)].push(end)
       }
       :other => {}
     }
@@ -106,12 +109,13 @@ fn quotations(text: Str) -> List<Span> {
     before.pass(char, role)
   }
 
-  for unclosed in open.starts {
-    var line_end = 0
+  for kind, unclosed in open.starts {
+    var end = 0
     for start in unclosed {
-      if start < line_end { continue }  // An earlier one already protects this line.
-      line_end = start + first_line_size(text[start..])
-      spans.push(Span { start, end: line_end })
+      if start < end { continue }  // An earlier one ends where this would.
+      next_closed = ends[kind].get(ends[kind].partition_point(it => it <= start)) else text.size
+      end = start + first_line_size(text[start..next_closed])
+      spans.push(Span { start, end })
     }
   }
 

@@ -24,8 +24,11 @@ test "an inner quotation needn't begin with a letter or follow a space, and may 
   expect protected("ол {quotation}ның үйі") == [quotation]
 }
 
-test "an unclosed quotation ends with its line" {
-  expect protected("ол «а «б» в\nекі «үш» төрт") == ["«а «б» в", "«үш»"]
+test "an unclosed quotation ends at the next closing mark of its kind, or with its line" {
+  expect protected("ол «а «б» в\nекі «үш» төрт") == ["«а «б»", "«үш»"]
+  expect protected("ол “а “б” в") == ["“а “б”"]
+  expect protected("ол «а “б” в\nекі «үш» төрт") == ["«а “б” в", "«үш»"]
+  expect protected("ол „а “б” в „г“ д") == ["„а “б” в „г“"]
   expect protected("ол \"а\nекі \"үш\" төрт") == ["\"а", "\"үш\""]
 }
 
