@@ -192,6 +192,19 @@ test "a quotation runs across lines only if it's closed" with scenarios {
   })
 }
 
+test "an address stays as written, and its suffix is converted" with scenarios {
+  with_server(() => {
+    ann = sign_up("ann")
+    page = "https://kk.wikipedia.org/wiki/Нұр-Сұлтан"
+    text = "Мәтін {page} бетінде (www.үкімет.қаз) және www.egov.kz-те бар, хат: ал@пошта.қаз"
+    started = post_session(ann, text, [], protects_quotations: each(true, false))
+    expect final_text(ann, started)
+      == "Mätın {page} betınde (www.үкімет.қаз) jäne www.egov.kz-te bar, hat: ал@пошта.қаз"
+    expect ann.get("/sessions/{started.text_at("id")}").json_at("protected")
+      == json.encode([page, "(www.үкімет.қаз)", "www.egov.kz", "ал@пошта.қаз"])
+  })
+}
+
 test "a session needs rules, and words of at most 100 letters" with scenarios {
   with_no_rules(() => {
     ann = sign_up("ann")
