@@ -1,10 +1,13 @@
 # Notes
 
 ## Open questions about the spec
+- **Where does an address end?** Here a suffix's hyphen has the Latin letter before it and the Cyrillic
+  one after, so www.үкімет-gov.kz stays whole. All that follows that hyphen is converted, even a second
+  address with no space before it. And `www.` counts only in small letters. Should WWW. and Www. count?
 - **What makes a word doubtful?** Here it's a letter that the linguists marked as doubtful, gave
   several spellings or gave no rule, or a capital in the middle of a sentence, which suggests a name.
   - Should more be asked? The letter rules spell, unasked, a name that only starts sentences or follows
-    an abbreviation (акад. Ермек), letters in units, codes and addresses (10°С, 5А, мектеп.қаз), and a
+    an abbreviation (акад. Ермек), letters in units and codes (10°С, 5А), and a
     Roman numeral with a Cyrillic С or М.
 - **How much grammar should the tables have?** Here they know only the letter before a suffix. So an
   answer reaches циркқа, against vowel harmony, and one about кітап doesn't reach кітабы. A suffix after
@@ -65,6 +68,7 @@
   run of white space equals any other, soft hyphens and invisible joiners are ignored, and a base and
   its accent equal that letter. One that matches nowhere, or has only joiners, is refused.
 - What a session protects is settled when it starts, and a newer version of the service doesn't add to it.
+- The hyphen before an address's suffix may be a no-break one. An accent or a joiner beside it is ignored.
 - Roman numerals that are typed with Х, І or Ү stay as written, as does an х before a number.
   One of those letters alone before a full stop may be an initial, so it's asked about. So is a numeral
   that's typed with У for V, П for II or Ш for III, or with two or more of the small х, і, ү and у.

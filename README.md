@@ -69,6 +69,11 @@ or exception for its longest stem that has one, and the letter rules.
 Numbers and punctuation stay, and so do the passages that a session lists. So does all that's in
 quotation marks, unless `protects_quotations` is false.
 
+A stretch of text between white space that contains `://`, `www.` or `@` is an address. It always
+stays, is never asked about, and shows in `protected`. It ends before the first hyphen after that sign
+that has a Latin letter before it and a Cyrillic one after it, so `www.egov.kz-те` becomes
+`www.egov.kz-te`. A bare `мектеп.қаз` isn't an address, and has to be listed as a passage.
+
 Quotation marks that don't balance can still protect too much or too little, in a document that's
 called final. An unclosed « pairs with a spare » paragraphs later, and a spare closing mark inside a
 quotation ends it early. The session's `protected` list shows what happened.
@@ -80,10 +85,10 @@ store's word for how its tables behave. Apart from the rules for writing, they s
 that the routes call. That a route passes those the right values, and sends what they give, is only
 tested.
 
-1. **What stays as written.** Proved: every quotation that was found is protected. Only runs of unprotected letters, with their
+1. **What stays as written.** Proved: every quotation and address that was found is protected. Only runs of unprotected letters, with their
    accents and soft hyphens, are respelled, and all that's between them is in the converted text as
    it was. No other Cyrillic letter is overlooked, apart from х, Х, І and Ү, which may be in numbers.
-   Only tested: finding quotations, telling letters from other characters and where a word ends,
+   Only tested: finding quotations and addresses, telling letters from other characters and where a word ends,
    recognizing numbers that are typed with letters, and that nothing more is protected.
 2. **Where an answer spreads.** Proved: an answer or an exception spells an occurrence only if its
    own word is that stem and an ending from the supplied tables, and a name only if the word has a

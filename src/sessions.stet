@@ -80,6 +80,8 @@ fn original_of(new: NewSession) -> Original {
     quotations.covers_quotations(result.protected, new.text)
   }
 
+  claim if succeeds { quotations.covers_addresses(result.protected, new.text) }
+
   passages = new.protected_passages.map<Text>(passage => passage)
   protected = quotations.protected_spans(
     new.text, new.protects_quotations, passages,
