@@ -205,6 +205,14 @@ test "an address stays as written, and its suffix is converted" with scenarios {
   })
 }
 
+test "the С of degrees Celsius stays as written" with scenarios {
+  with_server(() => {
+    ann = sign_up("ann")
+    expect final_text(ann, post_session(ann, "Ауа 10°С, су 4 °С-қа жетті.", []))
+      == "Aua 10°С, su 4 °С-qa jettı."
+  })
+}
+
 test "a session needs rules, and words of at most 100 letters" with scenarios {
   with_no_rules(() => {
     ann = sign_up("ann")
