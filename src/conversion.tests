@@ -57,6 +57,17 @@ test "a times sign stays, however it's spaced" {
   expect converted(text).text() == text and converted(text).open_count() == 0
 }
 
+test "a temperature stays, whatever is around it and whatever is answered about С" {
+  number = each("10", "-4,5 ", "+3\u{A0}", "(", "")
+  (after, converted_after) =
+    each(("", ""), (".", "."), ("/сағ", "/sağ"), ("-қа", "-qa"), ("\n", "\n"))
+  answers: List<(Text, Text)> = each([], [("С", "Z")], [("с", "z")])
+  conversion = converted("{number}°С{after}", answers)
+  expect conversion.text() == "{number}°С{converted_after}" and conversion.open_count() == 0
+}
+
+expect converted("С 5° С 5°с 5°СУ 5°С\u{AD}У 5°К").text() == "S 5° S 5°s 5°SU 5°SU 5°K"
+
 expect converted("үш у іш уу ІС СУ 5-і").text() == "üş u ış uu IS SU 5-ı"
 
 test "a name is also in doubt at the start of a sentence and in a heading" {
