@@ -4,11 +4,6 @@
 - **Where does an address end?** Here a suffix's hyphen has the Latin letter before it and the Cyrillic
   one after, so www.үкімет-gov.kz stays whole. All that follows that hyphen is converted, even a second
   address with no space before it. And `www.` counts only in small letters. Should WWW. and Www. count?
-- **What makes a word doubtful?** Here it's a letter that the linguists marked as doubtful, gave
-  several spellings or gave no rule, or a capital in the middle of a sentence, which suggests a name.
-  - Should more be asked? The letter rules spell, unasked, a name that only starts sentences or follows
-    an abbreviation (акад. Ермек), letters in units and codes (10°С, 5А), and a
-    Roman numeral with a Cyrillic С or М.
 - **How much grammar should the tables have?** Here they know only the letter before a suffix. So an
   answer reaches циркқа, against vowel harmony, and one about кітап doesn't reach кітабы. A suffix after
   a hyphen or a quotation is a word of its own, so `at_start` rules apply to it.
@@ -52,6 +47,10 @@
 - A stem in a path is written as the service lists it: in small letters, or with just one capital.
 - A stem that takes an ending has at least two letters.
 - `not_a_stem` only stops the question, with any capitals. It's refused for a whole word of the document.
+- A word is in doubt if it has a letter that the linguists marked as doubtful, gave several spellings
+  or gave no rule, or if it begins with a capital in the middle of a sentence, which suggests a name.
+- The letter rules spell, unasked, a name that only starts sentences or follows an abbreviation
+  (акад. Ермек), letters in units and codes (5А), and a Roman numeral with a Cyrillic С or М.
 - A word with a capital at the start of a sentence or in a heading is in doubt if it may share a stem
   with a name elsewhere in the document. Every line starts a sentence.
 - A line ends at a line feed, a carriage return or any other of Unicode's line and page breaks.
@@ -72,6 +71,8 @@
 - Roman numerals that are typed with Х, І or Ү stay as written, as does an х before a number.
   One of those letters alone before a full stop may be an initial, so it's asked about. So is a numeral
   that's typed with У for V, П for II or Ш for III, or with two or more of the small х, і, ү and у.
+- A Cyrillic С that's a word of its own directly after ° is part of the number, so no answer reaches
+  it. If an older session has a choice for one, that stands until it's withdrawn.
 - A spelling may have letters that aren't Cyrillic, accents, apostrophes, hyphens and inner spaces. A
   suffix with a doubtful letter needs its own `latin`.
 - The glossary leaves out choices, and answers that are reopened, unused or the same as an exception.

@@ -87,7 +87,7 @@ tested.
 
 1. **What stays as written.** Proved: every quotation and address that was found is protected. Only runs of unprotected letters, with their
    accents and soft hyphens, are respelled, and all that's between them is in the converted text as
-   it was. No other Cyrillic letter is overlooked, apart from х, Х, І and Ү, which may be in numbers.
+   it was. No other Cyrillic letter is overlooked, apart from х, Х, І, Ү and a С after °, which may be in numbers.
    Only tested: finding quotations and addresses, telling letters from other characters and where a word ends,
    recognizing numbers that are typed with letters, and that nothing more is protected.
 2. **Where an answer spreads.** Proved: an answer or an exception spells an occurrence only if its

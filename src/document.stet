@@ -30,16 +30,20 @@ spec fn is_in_span(chars: [Char], at: Int, spans: [Span]) -> Bool {
   0 <= at <= chars.size and quotations.covers(spans, chars[..at].sum(char => char.utf8_size()))
 }
 
-// A Cyrillic letter that's never part of a number.
-spec fn is_plain_letter(char: Char) -> Bool {
-  letters.is_cyrillic(char) and char is not 'х' | 'Х' | 'І' | 'Ү'
+// Whether there's a Cyrillic letter at this position that can't be part of a number.
+spec fn is_plain_letter(chars: [Char], at: Int, chosen: Set<Int>) -> Bool {
+  char = chars.get(at) else return false
+  letters.is_cyrillic(char)
+    and char is not 'х' | 'Х' | 'І' | 'Ү'
+    and (char != 'С' or chars.get(at - 1) != '°' or chosen.has(at))
 }
 
 spec fn is_in_word(words: [Word], at: Int) -> Bool {
   any word in words { word.start <= at < word.end }
 }
 
-pub fn Document.new(text: Str, protected: [Span]) -> Document {
+// `chosen` has the positions for which the editor has made a choice.
+pub fn Document.new(text: Str, protected: [Span], chosen: Set<Int> = Set()) -> Document {
   claim result.chars == text.char_list()
 
   // No word has a protected character, and none of the rest of the Cyrillic text is overlooked.
@@ -47,15 +51,15 @@ pub fn Document.new(text: Str, protected: [Span]) -> Document {
     every at in word.start..word.end { not is_in_span(result.chars, at, protected) }
   }
 
-  claim every at, char in result.chars {
-    if is_plain_letter(char) {
+  claim every at in 0..result.chars.size {
+    if is_plain_letter(result.chars, at, chosen) {
       is_in_span(result.chars, at, protected) or is_in_word(result.words, at)
     }
   }
 
   chars = text.char_list()
   is_protected = protected_chars(text, chars, protected)
-  Document { words: find_words(chars, is_protected), chars, is_protected }
+  Document { words: find_words(chars, is_protected, chosen), chars, is_protected }
 }
 
 fn protected_chars(text: Str, chars: [Char], spans: [Span]) -> List<Bool> {
@@ -80,12 +84,12 @@ fn protected_chars(text: Str, chars: [Char], spans: [Span]) -> List<Bool> {
 }
 
 // A word is a run of letters with a Cyrillic one among them, unless it's part of a number.
-fn find_words(chars: [Char], is_protected: [Bool]) -> List<Word> {
+fn find_words(chars: [Char], is_protected: [Bool], chosen: Set<Int>) -> List<Word> {
   require is_protected.size == chars.size
   claim every word in result { is_free_letters(chars, is_protected, word) }
   claim every index in 1..result.size { result[index - 1].end <= result[index].start }
-  claim every at, char in chars {
-    if is_plain_letter(char) { is_protected[at] or is_in_word(result, at) }
+  claim every at in 0..chars.size {
+    if is_plain_letter(chars, at, chosen) { is_protected[at] or is_in_word(result, at) }
   }
 
   var words = List<Word>(), start = 0
@@ -100,7 +104,7 @@ fn find_words(chars: [Char], is_protected: [Bool]) -> List<Word> {
     }
 
     invariant every at in 0..min(start, chars.size) {
-      if is_plain_letter(chars[at]) { is_protected[at] or is_in_word(words, at) }
+      if is_plain_letter(chars, at, chosen) { is_protected[at] or is_in_word(words, at) }
     }
 
     if end < chars.size and letters.is_word_char(chars[end]) and not is_protected[end] {
@@ -109,7 +113,7 @@ fn find_words(chars: [Char], is_protected: [Bool]) -> List<Word> {
       if start < end and letters.continues_word(chars[end], chars.get(end + 1)) { continue }
     }
 
-    if start < end and is_convertible(chars, Word { start, end }) {
+    if start < end and is_convertible(chars, Word { start, end }, chosen) {
       words.push(Word { start, end })
     }
 
@@ -119,14 +123,20 @@ fn find_words(chars: [Char], is_protected: [Bool]) -> List<Word> {
   words
 }
 
-fn is_convertible(chars: [Char], run: Word) -> Bool {
+fn is_convertible(chars: [Char], run: Word, chosen: Set<Int>) -> Bool {
   claim every at in run.start..run.end {
-    if is_plain_letter(chars[at]) { result }
+    if is_plain_letter(chars, at, chosen) { result }
   }
 
   is_times_sign = chars[run.start..run.end] is ['х' | 'Х'] and starts_number(chars[run.end..])
 
-  is_number = is_times_sign or (looks_roman(chars, run) and not looks_initial(chars, run))
+  // A session from before °С was left alone may have a choice for its С, which has to stand.
+  is_celsius = chars[run.start..run.end] is ['С']
+    and chars.get(run.start - 1) == '°'
+    and not chosen.has(run.start)
+
+  is_number =
+    is_times_sign or is_celsius or (looks_roman(chars, run) and not looks_initial(chars, run))
   chars[run.start..run.end].any(letters.is_cyrillic) and not is_number
 }
 

@@ -31,8 +31,9 @@ pub fn add_routes(edit router: http.Router<Text>) {
 // once, and no result can be stale.
 pub fn load(state: State, viewer: Viewer, id: Str) -> Conversion {
   original = access.original(state, viewer, id)
-  document = Document(original.text, original.protected)
-  Conversion(editions.latest_rulebook(state), document, access.decisions(state, viewer, id))
+  decisions = access.decisions(state, viewer, id)
+  document = Document(original.text, original.protected, Set.of(decisions.choices.keys()))
+  Conversion(editions.latest_rulebook(state), document, decisions)
 }
 
 type DocumentText = Text where it.size <= 2_000_000, "must be at most 2,000,000 bytes"
