@@ -10,7 +10,7 @@ import server/two_worlds
 import ./letters { LetterRule }
 import ./model { Edition, Made, Model, Term, Tokens }
 import ./rulebook { CapitalRule, Exception, Rules, SuffixRule, SuffixTable }
-import ./samples { sample_rules, with_letter }
+import ./samples { sample_rules, with_exception, with_letter }
 
 // Starts the server, with the sample rules published as its first edition.
 fn with_server(scene: fn()) {
@@ -244,6 +244,25 @@ test "answering each question in turn finishes the document" with scenarios {
     expect ann.get("{path}/document").json_at("is_final") == "true"
     expect text_of(ann, path) == "Sirk keldı. Bız Abaymen sirkke bardyq. Sirkte Abay «цирк» dedı."
     expect ann.get("{path}/glossary").text_at("entries.1.forms.0.latin") == "Abaymen"
+  })
+}
+
+test "an answer that can't be an exception spells its words, but isn't proposed" with scenarios {
+  with_server(() => {
+    ann = sign_up("ann")
+    path = start_session(ann, "бiр цирк")  // The i is Latin.
+    for (stem, latin) in [("бiр", "bır"), ("цирк", "sirk")] {
+      expect answer(ann, path, stem, latin).status() == 204
+    }
+
+    expect text_of(ann, path) == "bır sirk"
+    expect ann.get("{path}/document").json_at("is_final") == "true"
+
+    glossary = ann.get("{path}/glossary")
+    (cyrillic, latin) =
+      (glossary.text_at("entries.0.cyrillic"), glossary.text_at("entries.0.latin"))
+    expect glossary.int_at("entries.size") == 1 and cyrillic == "цирк"
+    expect publish(log_in("chief"), 2, with_exception(cyrillic, latin)).status() == 201
   })
 }
 
