@@ -3,12 +3,17 @@
 import json { Json }
 import ./conversion { Conversion }
 import ./grounds
-import ./rulebook { Rulebook }
+import ./rulebook { CyrillicStem, Rulebook, Spelling }
 
 pub data Usage is Json { cyrillic: Text, latin: Text, occurrences: Int }
 
-// `cyrillic` and `latin` are written as an exception in the rules is.
-pub data Entry is Json { cyrillic: Text, latin: Text, occurrences: Int, forms: List<Usage> }
+// `cyrillic` and `latin` have the types of an exception's, so that the entry can be published.
+pub data Entry is Json {
+  cyrillic: CyrillicStem,
+  latin: Spelling,
+  occurrences: Int,
+  forms: List<Usage>,
+}
 
 // The most used stems come first. A choice is about one place in one document, so it's left out, as
 // is an answer that's reopened, spells nothing or only repeats an exception.

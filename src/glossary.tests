@@ -1,3 +1,4 @@
+import json
 import ./decisions { Decision, Decisions }
 import ./document { Document }
 import ./rulebook { Exception, Rulebook, Rules }
@@ -54,4 +55,39 @@ test "an answer that only repeats an exception is left out, however it was typed
   answer = Decision.for_stem(Rulebook(rules), "Абай", each("Äbay", "äbay", "A\u{308}bay"))
   decisions = Decisions { stems: Map.of_pairs([("Абай", :spelled(answer))]) }
   expect propose(converted(rules, decisions)).is_empty()
+}
+
+table Letter | typed: Str | is_cyrillic: Bool {
+  small      | "ц"        | true
+  capital    | "Ц"        | true
+  composed   | "и\u{306}" | true
+  hyphenated | "т\u{AD}"  | true
+  stressed   | "а\u{301}" | false
+  latin      | "i"        | false
+  greek      | "α"        | false
+  apostrophe | "ʼ"        | false
+}
+
+type Letters = List<Letter> where it.size <= 3
+
+test "the glossary has just the answers that the rules accept as exceptions" (
+  words: List<Letters>,
+) {
+  book = Rulebook(sample_rules())
+  var typed = "", decisions = Decisions {}, expected = Set<Text>()
+  for letters in words {
+    word = letters.map(letter => letter.typed).join("") + "ц"
+    stem = rulebook.as_stem(word)
+    typed.add("{word} ")
+    decisions.stems[stem] = :spelled(Decision.for_stem(book, stem, "q"))
+    if letters.all(letter => letter.is_cyrillic) { expected.add(stem) }
+  }
+
+  // A linguist copies them from one reply to another request, where they're checked as they're
+  // read.
+  entries = propose(Conversion(book, Document(typed, []), decisions))
+  var adopted = sample_rules()
+  adopted.exceptions = json.decode<List<Exception>>(json.encode(entries))
+  _ = Rulebook(adopted)
+  expect Set.of(entries.map<Text>(entry => entry.cyrillic)) == expected
 }

@@ -33,7 +33,7 @@ type LetterSet = Text
   where it.char_count() <= 100 and letters.is_small_cyrillic(it),
     "must be at most 100 small Cyrillic letters"
 
-type CyrillicStem = Text
+pub type CyrillicStem = Text
   where 1 <= it.char_count() <= longest_word and it.char_list().all(letters.is_cyrillic),
     "must be 1 to 100 Cyrillic letters"
 
