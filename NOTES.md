@@ -1,6 +1,8 @@
 # Notes
 
 ## Open questions about the spec
+- **Should the glossary propose a correction to an exception?** Here it does, since that can be published
+  in place of the old one. An edition that lists both gets 400 `repeated_rule`.
 - **Where does an address end?** Here a suffix's hyphen has the Latin letter before it and the Cyrillic
   one after, so www.үкімет-gov.kz stays whole. All that follows that hyphen is converted, even a second
   address with no space before it. And `www.` counts only in small letters. Should WWW. and Www. count?
@@ -10,9 +12,6 @@
 - **Which decisions does a change of rules affect?** Here it's those whose own stem or word the new
   rules spell differently, and those that use a Latin letter which has left the alphabet. So
   when ш goes from sh to ş, "shek" for чек stands, since s and h remain.
-- **What may an exception or a spelling have?** An exception's stem is Cyrillic letters alone, so a
-  glossary's entry with a stress mark or a Latin letter (бiр) is refused as one. A spelling may be in any
-  script but Cyrillic, so that αсәуле can keep its α, and a Greek ο for o isn't caught.
 - **Who may use the service?** Here anyone who can reach it may sign up as an editor, and a session
   is its editor's alone. So the editor has to hand a proposed glossary to the linguists. Each
   account can store 400 MB, and spend 20 s of CPU on one request, so should signing up need approval?
@@ -27,6 +26,7 @@
 6. An answer that the service acknowledged is never lost.
 7. Nobody else can read or change my documents, and only linguists can change the rules.
 8. A passage that I protect stays as written wherever it reads the same, however it was typed.
+9. Every entry of a glossary can be published as an exception.
 
 ## Other rules that a user would notice
 - A new edition applies to every session at once. Going back to the old rules restores the decisions
@@ -73,9 +73,11 @@
   that's typed with У for V, П for II or Ш for III, or with two or more of the small х, і, ү and у.
 - A Cyrillic С that's a word of its own directly after ° is part of the number, so no answer reaches
   it. If an older session has a choice for one, that stands until it's withdrawn.
-- A spelling may have letters that aren't Cyrillic, accents, apostrophes, hyphens and inner spaces. A
-  suffix with a doubtful letter needs its own `latin`.
+- A spelling may have letters that aren't Cyrillic, accents, apostrophes, hyphens and inner spaces. So
+  αсәуле can keep its α, and a Greek ο for o isn't caught. A suffix with a doubtful letter needs its own `latin`.
 - The glossary leaves out choices, and answers that are reopened, unused or the same as an exception.
+  It also leaves out a stem that isn't all Cyrillic letters, such as one with a stress mark or a Latin i,
+  though its answer still spells its words.
 - A document has at most 2,000,000 bytes, 200 protected passages and 100 letters in a word, and a
   spelling has at most 400 letters. A document that its spellings swell to tens of millions of letters
   gets 507. An editor has at most 200 sessions and 100,000 decisions.

@@ -58,7 +58,8 @@ there is one. A decision for any edition but the latest gets 409 `rules_changed`
 - `capitals`: `{small, capital}`, where Unicode's capital isn't right, as for i and İ.
 - `suffix_tables`: in the order in which they follow a stem. An ending is at most one suffix from
   each. A suffix may list the letters that it comes `after`, and may have its own `latin`.
-- `exceptions`: `{cyrillic, latin}` for a stem of Cyrillic letters, as in a glossary's entries.
+- `exceptions`: `{cyrillic, latin}` for a stem of Cyrillic letters. To adopt a glossary's entry, copy
+  those two fields, in place of any exception that its stem already has.
 
 A stem with a capital is a name, and fits only words that begin with a capital. One in small letters
 fits any. A word is spelled by the first of these that it has: a choice for that occurrence, an answer
@@ -123,8 +124,10 @@ tested.
 8. **Passages.** Proved: every place whose words, spaces and other characters read, one by one, as
    a listed passage's do is protected. Only tested: cutting a text into those, how each of them
    reads, and refusing a passage that matches nowhere.
+9. **The glossary.** An entry's stem and spelling have the types of an exception's, which is checked
+   as each entry is made. Which answers are listed, and their forms and counts, are only tested.
 
-Quotas are checked on every change, and aren't proved. The glossary's entries are only tested.
+Quotas are checked on every change, and aren't proved.
 
 Random sessions with changes of the rules are compared with a slow model, both directly and through
 the routes. Generated requests meet changes of the rules too, and the largest document goes through

@@ -16,7 +16,7 @@ pub data Entry is Json {
 }
 
 // The most used stems come first. A choice is about one place in one document, so it's left out, as
-// is an answer that's reopened, spells nothing or only repeats an exception.
+// is an answer that's reopened, spells nothing, only repeats an exception or couldn't be one.
 pub fn propose(conversion: Conversion) -> List<Entry> {
   var counts = Map<Size, Int>(), entries = Map<Text, Entry>()
   for occurrence in conversion.occurrences {
@@ -28,11 +28,12 @@ pub fn propose(conversion: Conversion) -> List<Entry> {
     form = conversion.forms[position]
     carried = form.by_stem else panic("an answer spelled a word that has no stem")
     stem = form.readings[carried.rank].stem
-    latin = (conversion.decisions.spelling_of(stem) else panic("an answer is missing")).latin
+    answer = conversion.decisions.spelling_of(stem) else panic("an answer is missing")
+    cyrillic = CyrillicStem.of(stem) else continue
+    latin = Spelling.of(answer.latin) else continue
     if repeats_exception(conversion.book, stem, latin) { continue }
 
-    edit entry =
-      entries.get_or_insert(stem, Entry { cyrillic: stem, latin, occurrences: 0, forms: [] })
+    edit entry = entries.get_or_insert(stem, Entry { cyrillic, latin, occurrences: 0, forms: [] })
     entry.occurrences += occurrences
     entry.forms.push(Usage { cyrillic: form.written, latin: carried.verdict.spelling, occurrences })
   }

@@ -46,6 +46,18 @@ test "a repeated letter or exception is refused" {
   expect Rulebook(rules) fails BadRules { field: "letters[1]", fault: :repeated }
 }
 
+test "no two stems that an editor can answer count as the same exception" {
+  book = Rulebook(sample_rules())
+  for code in 0..0x20000 {
+    letter = Char.of(u32(code)) else continue
+    if not letters.is_cyrillic(letter) { continue }
+
+    for reading in book.readings("{letter}{letter}") {
+      expect as_stem(reading.stem) == reading.stem
+    }
+  }
+}
+
 test "a suffix with a doubtful letter needs a spelling of its own" {
   var rules = sample_rules()
   rules.suffix_tables = [SuffixTable { name: "surname", suffixes: [SuffixRule { cyrillic: "ов" }] }]
