@@ -6,15 +6,6 @@
 - **Where does an address end?** Here a suffix's hyphen has the Latin letter before it and the Cyrillic
   one after, so www.үкімет-gov.kz stays whole. All that follows that hyphen is converted, even a second
   address with no space before it. And `www.` counts only in small letters. Should WWW. and Www. count?
-- **How much grammar should the tables have?** Here they know only the letter before a suffix. So an
-  answer reaches циркқа, against vowel harmony, and one about кітап doesn't reach кітабы. A suffix after
-  a hyphen or a quotation is a word of its own, so `at_start` rules apply to it.
-- **Which decisions does a change of rules affect?** Here it's those whose own stem or word the new
-  rules spell differently, and those that use a Latin letter which has left the alphabet. So
-  when ш goes from sh to ş, "shek" for чек stands, since s and h remain.
-- **Who may use the service?** Here anyone who can reach it may sign up as an editor, and a session
-  is its editor's alone. So the editor has to hand a proposed glossary to the linguists. Each
-  account can store 400 MB, and spend 20 s of CPU on one request, so should signing up need approval?
 
 ## Rules that must always hold
 1. Protected quotations, numbers and punctuation come out exactly as I wrote them.
@@ -33,6 +24,8 @@
   that it reopened, unless they've been made again.
 - A decision that the new rules agree with isn't reopened, and nor is a choice to keep a word as
   written. A choice is also reopened if a suffix that its word may end in is spelled differently.
+- A change of rules affects a decision if it spells that stem or word differently, or drops a Latin
+  letter that the decision uses. So when ш goes from sh to ş, "shek" for чек stands, as s and h remain.
 - Spellings are compared as they read: ü equals u with an accent, and abay equals Abay for a name.
 - After a change to the suffix tables, an answer spreads to the words that now fit, and leaves those
   that no longer do. It's reopened only if its own stem is, or was, a suffixed form of an exception.
@@ -45,6 +38,9 @@
 - A word keeps a first capital, or a stem that's all in capitals, when an answer or an exception spells
   it. Any other capital, as in ҚазМұнайГаз, has to be in the spelling.
 - A stem in a path is written as the service lists it: in small letters, or with just one capital.
+- The tables know only the letter before a suffix. So an answer reaches циркқа, against vowel harmony,
+  and one about кітап doesn't reach кітабы. A suffix after a hyphen or a quotation is a word of its own,
+  so `at_start` rules apply to it.
 - A stem that takes an ending has at least two letters.
 - `not_a_stem` only stops the question, with any capitals. It's refused for a whole word of the document.
 - A word is in doubt if it has a letter that the linguists marked as doubtful, gave several spellings
@@ -78,6 +74,7 @@
 - The glossary leaves out choices, and answers that are reopened, unused or the same as an exception.
   It also leaves out a stem that isn't all Cyrillic letters, such as one with a stress mark or a Latin i,
   though its answer still spells its words.
+- A session is its editor's alone, so the editor has to hand a proposed glossary to the linguists.
 - A document has at most 2,000,000 bytes, 200 protected passages and 100 letters in a word, and a
   spelling has at most 400 letters. A document that its spellings swell to tens of millions of letters
   gets 507. An editor has at most 200 sessions and 100,000 decisions.

@@ -11,6 +11,9 @@ change, only the decisions that they affect are asked for again.
     stet build
     ADMIN_NAME=chief ADMIN_PASSWORD='a long password' tmp/main
 
+Anyone who can reach the service may sign up as an editor, store 400 MB and spend 20 s of CPU on one
+request. It therefore belongs on the ministry's own network.
+
 It listens on `HOST` and `PORT` (127.0.0.1:8080) and keeps its data in `DATA` (data/). The admin is
 the first linguist. In another shell:
 
