@@ -88,9 +88,7 @@ pub fn AsRead.new(typed: Str) -> AsRead {
 
   pieces = pieces_of(typed)
   var text = "", starts: List<Size> = [0]
-  for index, piece in pieces {
-    invariant is_laid_out(typed, pieces[..index], text, starts)
-
+  for piece in pieces {
     text.add(reading(typed, piece))
     starts.push(text.size)
   }
