@@ -70,7 +70,8 @@
 - A Cyrillic С that's a word of its own directly after ° is part of the number, so no answer reaches
   it. If an older session has a choice for one, that stands until it's withdrawn.
 - A spelling may have letters that aren't Cyrillic, accents, apostrophes, hyphens and inner spaces. So
-  αсәуле can keep its α, and a Greek ο for o isn't caught. A suffix with a doubtful letter needs its own `latin`.
+  αсәуле can keep its α, and a Greek ο for o isn't caught.
+- A suffix with a doubtful letter needs its own `latin`.
 - The glossary leaves out choices, and answers that are reopened, unused or the same as an exception.
   It also leaves out a stem that isn't all Cyrillic letters, such as one with a stress mark or a Latin i,
   though its answer still spells its words.

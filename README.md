@@ -89,11 +89,12 @@ store's word for how its tables behave. Apart from the rules for writing, they s
 that the routes call. That a route passes those the right values, and sends what they give, is only
 tested.
 
-1. **What stays as written.** Proved: every quotation and address that was found is protected. Only runs of unprotected letters, with their
-   accents and soft hyphens, are respelled, and all that's between them is in the converted text as
-   it was. No other Cyrillic letter is overlooked, apart from х, Х, І, Ү and a С after °, which may be in numbers.
-   Only tested: finding quotations and addresses, telling letters from other characters and where a word ends,
-   recognizing numbers that are typed with letters, and that nothing more is protected.
+1. **What stays as written.** Proved: every quotation and address that was found is protected. Only
+   runs of unprotected letters, with their accents and soft hyphens, are respelled, and all that's
+   between them is in the converted text as it was. No other Cyrillic letter is overlooked, apart
+   from х, Х, І, Ү and a С after °, which may be in numbers. Only tested: finding quotations and
+   addresses, telling letters from other characters and where a word ends, recognizing numbers that
+   are typed with letters, such as 10°С, and that nothing more is protected.
 2. **Where an answer spreads.** Proved: an answer or an exception spells an occurrence only if its
    own word is that stem and an ending from the supplied tables, and a name only if the word has a
    capital. It spells every such occurrence, unless that has a choice, a stem at least as long has a
@@ -124,9 +125,9 @@ tested.
    the tables any other way. Only tested: signing in, appointing linguists, and that whole replies
    are the same whether or not another editor has a session. Nothing covers how long a reply takes,
    and account names aren't secret.
-8. **Passages.** Proved: every place whose words, spaces and other characters read, one by one, as
-   a listed passage's do is protected. Only tested: cutting a text into those, how each of them
-   reads, and refusing a passage that matches nowhere.
+8. **Passages.** Proved: a place is protected if its words, spaces and other characters read, one by
+   one, as a listed passage's do. Only tested: cutting a text into those, how each of them reads,
+   and refusing a passage that matches nowhere.
 9. **The glossary.** An entry's stem and spelling have the types of an exception's, which is checked
    as each entry is made. Which answers are listed, and their forms and counts, are only tested.
 
@@ -134,4 +135,4 @@ Quotas are checked on every change, and aren't proved.
 
 Random sessions with changes of the rules are compared with a slow model, both directly and through
 the routes. Generated requests meet changes of the rules too, and the largest document goes through
-the built program.
+the built program with 200 passages.
