@@ -1,11 +1,11 @@
 # Notes
 
 ## Open questions about the spec
-- **Should the glossary propose a correction to an exception?** Here it does, since that can be published
-  in place of the old one. An edition that lists both gets 400 `repeated_rule`.
-- **Where does an address end?** Here a suffix's hyphen has the Latin letter before it and the Cyrillic
-  one after, so www.үкімет-gov.kz stays whole. All that follows that hyphen is converted, even a second
-  address with no space before it. And `www.` counts only in small letters. Should WWW. and Www. count?
+- **Should a page of proposals keep its place across a ruling?** Here `from` is a number, as it is for
+  occurrences, and counts stems from 0 in the list as it is now. A ruling takes stems out of the list,
+  so a linguist who has ruled starts again from 0, or would skip some.
+- **Can a decline be undone?** Here it can't. Publishing that exception by hand makes the entry
+  `adopted`, and it's `declined` again if a later edition drops the exception.
 
 ## Rules that must always hold
 1. Protected quotations, numbers and punctuation come out exactly as I wrote them.
@@ -18,6 +18,11 @@
 7. Nobody else can read or change my documents, and only linguists can change the rules.
 8. A passage that I protect stays as written wherever it reads the same, however it was typed.
 9. Every entry of a glossary can be published as an exception.
+10. Linguists see only the entries that I sent and haven't taken back, and never my name, title, text,
+    sentences or other answers.
+11. A ruling takes effect whole or not at all, and changes nothing in the rules but the exceptions that
+    it adopts.
+12. A proposal or a ruling that the service acknowledged is never lost.
 
 ## Other rules that a user would notice
 - A new edition applies to every session at once. Going back to the old rules restores the decisions
@@ -64,6 +69,8 @@
   its accent equal that letter. One that matches nowhere, or has only joiners, is refused.
 - What a session protects is settled when it starts, and a newer version of the service doesn't add to it.
 - The hyphen before an address's suffix may be a no-break one. An accent or a joiner beside it is ignored.
+  All that follows that hyphen is converted, even a second address with no space before it.
+- `www.` marks an address in any capitals.
 - Roman numerals that are typed with Х, І or Ү stay as written, as does an х before a number.
   One of those letters alone before a full stop may be an initial, so it's asked about. So is a numeral
   that's typed with У for V, П for II or Ш for III, or with two or more of the small х, і, ү and у.
@@ -75,7 +82,20 @@
 - The glossary leaves out choices, and answers that are reopened, unused or the same as an exception.
   It also leaves out a stem that isn't all Cyrillic letters, such as one with a stress mark or a Latin i,
   though its answer still spells its words.
-- A session is its editor's alone, so the editor has to hand a proposed glossary to the linguists.
+- The glossary proposes a correction to an exception, since that can be published in place of the old
+  one. An edition that lists both gets 400 `repeated_rule`.
+- A sent entry keeps the forms and counts that it was sent with, whatever is chosen or published later.
+  The editor sees their entries in the glossary's order, spelled as they typed them.
+- Any new answer about a stem takes back its entry, even the same spelling or `not_a_stem`. So does one
+  that's made while the glossary is being sent.
+- `"stems": null` gets 400, since some clients write an empty list so, and it mustn't send everything.
+- A stem in `stems` or in a ruling is written as the service lists it.
+- Pooled forms are one if they're written alike and their spellings read the same. So a form that was
+  sent before and after its suffix was respelled is listed twice.
+- A ruling's pairs are all judged by the rules and the list as they were before it. A body that can't be
+  read, as with a reason that's too long or a spelling in Cyrillic, gets 400 whatever its edition.
+- Before any rules are published, the list of proposals is empty and has edition 0, and a ruling gets
+  409 `rules_changed`.
 - A document has at most 2,000,000 bytes, 200 protected passages and 100 letters in a word, and a
   spelling has at most 400 letters. A document that its spellings swell to tens of millions of letters
   gets 507. An editor has at most 200 sessions and 100,000 decisions.
