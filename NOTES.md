@@ -70,7 +70,6 @@
 - What a session protects is settled when it starts, and a newer version of the service doesn't add to it.
 - The hyphen before an address's suffix may be a no-break one. An accent or a joiner beside it is ignored.
   All that follows that hyphen is converted, even a second address with no space before it.
-- `www.` marks an address in any capitals.
 - Roman numerals that are typed with Х, І or Ү stay as written, as does an х before a number.
   One of those letters alone before a full stop may be an initial, so it's asked about. So is a numeral
   that's typed with У for V, П for II or Ш for III, or with two or more of the small х, і, ү and у.

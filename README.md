@@ -73,10 +73,11 @@ or exception for its longest stem that has one, and the letter rules.
 Numbers and punctuation stay, and so do the passages that a session lists. So does all that's in
 quotation marks, unless `protects_quotations` is false.
 
-A stretch of text between white space that contains `://`, `www.` or `@` is an address. It always
-stays, is never asked about, and shows in `protected`. It ends before the first hyphen after that sign
-that has a Latin letter before it and a Cyrillic one after it, so `www.egov.kz-те` becomes
-`www.egov.kz-te`. A bare `мектеп.қаз` isn't an address, and has to be listed as a passage.
+A stretch of text between white space that contains `://`, `@` or `www.` in any capitals is an
+address. It always stays, is never asked about, and shows in `protected`. It ends before the first
+hyphen after that sign that has a Latin letter before it and a Cyrillic one after it, so
+`www.egov.kz-те` becomes `www.egov.kz-te`. A bare `мектеп.қаз` isn't an address, and has to be listed
+as a passage.
 
 Quotation marks that don't balance can still protect too much or too little, in a document that's
 called final. An unclosed « pairs with a spare » paragraphs later, and a spare closing mark inside a

@@ -7,9 +7,11 @@ import ./quotations { Span }
 
 const signs: List<Text> = ["://", "www.", "@"]
 
-// An address is a stretch between white space that has one of the signs, less any suffix.
+// An address is a stretch between white space that has one of the signs, in any capitals, less any
+// suffix.
 pub fn find(text: Str) -> List<Span> {
-  var spans = List<Span>(), rest = text
+  lowered = text.lower_ascii()  // Each character stays at its own position.
+  var spans = List<Span>(), rest = lowered[..]
   while not rest.is_empty() {
     start = text.size - rest.size
     (stretch, after) = unicode.split_prefix_where(rest, char => not char.is_space())

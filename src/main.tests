@@ -205,6 +205,14 @@ test "an address stays as written, and its suffix is converted" with scenarios {
   })
 }
 
+test "www. marks an address in any capitals" with scenarios {
+  with_server(() => {
+    ann = sign_up("ann")
+    expect final_text(ann, post_session(ann, "Www.үкімет.қаз бар. WWW.ҮКІМЕТ.ҚАЗ бар.", []))
+      == "Www.үкімет.қаз bar. WWW.ҮКІМЕТ.ҚАЗ bar."
+  })
+}
+
 test "the С of degrees Celsius stays as written" with scenarios {
   with_server(() => {
     ann = sign_up("ann")

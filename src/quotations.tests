@@ -218,6 +218,9 @@ table Part | text: Str {
 table AddressSign | text: Str {
   scheme          | "://"
   web             | "www."
+  capitalized_web | "Www."
+  capital_web     | "WWW."
+  mixed_web       | "wWw."
   mail            | "@"
 }
 
