@@ -5,6 +5,7 @@ import server/http
 import server/private_rows { Private, Reader }
 import server/saved_state { Tx }
 import ./decisions { Answer, Decision, Decisions }
+import ./proposals { Sent }
 import ./state { Original, Session, State }
 
 // Roles, each of which includes those below it. Everyone who signs up is an editor.
@@ -137,6 +138,7 @@ pub fn save_answer(edit state: State, viewer: Viewer, id: Str, stem: Str, take a
   claim state.answers.differs_only_at((old state).answers, (viewer.editor(), id, stem))
 
   state.answers.put((viewer.editor(), id, stem), Private(viewer.editor(), answer))
+  state.sent.remove((viewer.editor(), id, stem))
 }
 
 pub fn withdraw_answer(edit state: State, viewer: Viewer, id: Str, stem: Str) {
@@ -148,6 +150,7 @@ pub fn withdraw_answer(edit state: State, viewer: Viewer, id: Str, stem: Str) {
 
   if not state.answers.has((viewer.editor(), id, stem)) { fail error.not_found() }
   state.answers.remove((viewer.editor(), id, stem))
+  state.sent.remove((viewer.editor(), id, stem))
 }
 
 pub fn save_choice(edit state: State, viewer: Viewer, id: Str, at: Int, take choice: Decision) {
@@ -169,4 +172,22 @@ pub fn withdraw_choice(edit state: State, viewer: Viewer, id: Str, at: Int) {
 
   if not state.choices.has((viewer.editor(), id, at)) { fail error.not_found() }
   state.choices.remove((viewer.editor(), id, at))
+}
+
+// What the session has sent and hasn't taken back, by stem.
+pub fn proposal(state: State, viewer: Viewer, id: Str) -> List<(Text, Sent)> {
+  keys = state.sent.keys_in(:under(viewer.key(id)))
+  keys.map(key => (key.2, state.sent.get(key) else panic("a key has no row")))
+}
+
+// Replaces what the session has sent. The entries were made before this change began, so one whose
+// answer has since been changed or withdrawn has already been taken back.
+pub fn save_proposal(edit state: State, viewer: Viewer, id: Str, entries: Map<Text, Sent>) {
+  _ = state.sent.remove_range(:under(viewer.key(id)))
+  for stem, sent in entries {
+    key: (Text, Text, Text) = (viewer.editor(), id, stem)
+    if opened(viewer, state.answers.get(key)) == Answer.spelled(sent.decision()) {
+      state.sent.put(key, sent)
+    }
+  }
 }

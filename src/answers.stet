@@ -3,30 +3,18 @@ import error
 import json { Json }
 import server/http { Request, Response, SignedIn }
 import server/verbs { Verbs }
-import ./access { Viewer }
+import ./access
 import ./conversion { Conversion }
 import ./decisions { Answer, Decision }
 import ./rulebook { Spelling }
 import ./sessions
-import ./state { database, State }
+import ./state { database }
 
 pub fn add_routes(edit router: http.Router<Text>) {
   router.write("PUT /sessions/:id/stems/:stem", answer)
   router.write("DELETE /sessions/:id/stems/:stem", withdraw_answer)
   router.write("PUT /sessions/:id/occurrences/:at", choose)
   router.write("DELETE /sessions/:id/occurrences/:at", withdraw_choice)
-}
-
-// A decision names the edition that the editor was shown, so that it can't pass for one that was
-// made under newer rules.
-//
-// Reading a long document would hold up other writers, so a decision is checked against it before
-// the change. A document is never altered, so the change only has to repeat this check.
-fn check_session(state: State, viewer: Viewer, id: Str, edition: Int) {
-  _ = access.session(state, viewer, id)
-  if edition != state.latest_edition() {
-    fail error.conflict("that isn't the latest edition of the rules", code: "rules_changed")
-  }
 }
 
 data NewAnswer is Json { edition: Int, latin: Spelling? = none, not_a_stem: Bool = false }
@@ -42,13 +30,13 @@ fn answer(
 
   checked = database.read(request, state => {
     viewer = access.viewer_for(caller)
-    check_session(state, viewer, id, new.edition)
+    sessions.check_current(state, viewer, id, new.edition)
     check_answer(sessions.load(state, viewer, id), stem, new)
   })
 
   database.write(request, caller, (state, tx) => {
     viewer = access.writer_for(tx)
-    check_session(state, viewer, id, new.edition)
+    sessions.check_current(state, viewer, id, new.edition)
     access.save_answer(edit state, viewer, id, stem, checked)
     http.empty(204)
   })
@@ -85,13 +73,13 @@ data NewChoice is Json { edition: Int, latin: Text }
 fn choose(caller: SignedIn<Text>, request: Request, id: Str, at: Int, new: NewChoice) -> Response {
   checked = database.read(request, state => {
     viewer = access.viewer_for(caller)
-    check_session(state, viewer, id, new.edition)
+    sessions.check_current(state, viewer, id, new.edition)
     check_choice(sessions.load(state, viewer, id), at, new.latin)
   })
 
   database.write(request, caller, (state, tx) => {
     viewer = access.writer_for(tx)
-    check_session(state, viewer, id, new.edition)
+    sessions.check_current(state, viewer, id, new.edition)
     access.save_choice(edit state, viewer, id, at, checked)
     http.empty(204)
   })

@@ -17,6 +17,7 @@ import ./editions
 import ./privacy
 import ./reopening
 import ./review
+import ./sending
 import ./sessions
 import ./state { database }
 import ./verdicts
@@ -34,6 +35,7 @@ fn add_routes(edit router: http.Router<Text>) {
     sessions.add_routes(edit group)
     answers.add_routes(edit group)
     review.add_routes(edit group)
+    sending.add_routes(edit group)
   })
 
   router.health("/healthz", () => true)

@@ -546,6 +546,113 @@ test "whoever takes a deleted account's name gets none of its sessions" with sce
   })
 }
 
+fn send(editor: TestClient, session: Str, stems: List<Text>? = none, edition: Int = 1) -> Reply {
+  body = json.object().put("edition", edition)
+  with_stems = if stems is some(listed) { body.put("stems", listed) } else { body }
+  editor.put("{session}/proposal", with_stems.finish())
+}
+
+// A session's entries, as in "цирк sirk waiting".
+fn followed(editor: TestClient, session: Str) -> List<Text> {
+  reply = editor.get("{session}/proposal")
+  List.filled_by(reply.int_at("entries.size"), index => {
+    ["cyrillic", "latin", "status"].map(field => reply.text_at("entries.{index}.{field}")).join(" ")
+  })
+}
+
+// Two editors who have each sent entries from one session, and a linguist.
+data Senders { ann: TestClient, anns: Text, bo: TestClient, bos: Text, chief: TestClient }
+
+fn with_proposals(scene: fn(Senders)) {
+  with_server(() => {
+    (ann, bo) = (sign_up("ann"), sign_up("bo"))
+    anns = start_session(ann, "Цирк келді. Біз циркке бардық. Ол Ермековке цех берді.")
+    answer_each(ann, anns, [("цирк", "sirk"), ("цех", "seh"), ("Ермеков", "Ermekov")])
+    expect send(ann, anns, ["цирк", "цех"]).status() == 204
+
+    bos = start_session(bo, "цирк пен цех")
+    answer_each(bo, bos, [("цирк", "tsirk"), ("цех", "seh")])
+    expect send(bo, bos).status() == 204
+    scene(Senders { ann, anns, bo, bos, chief: log_in("chief") })
+  })
+}
+
+fn answer_each(editor: TestClient, session: Str, answers: [(Str, Str)]) {
+  for (stem, latin) in answers { expect answer(editor, session, stem, latin).status() == 204 }
+}
+
+test "what a session sends replaces what it sent before, in the glossary's order" with scenarios {
+  with_proposals(Senders { ann, anns, bo, bos, .. } => {
+    expect followed(ann, anns) == ["цирк sirk waiting", "цех seh waiting"]
+    expect send(ann, anns, ["цех", "Ермеков", "цех"]).status() == 204
+    expect followed(ann, anns) == ["Ермеков Ermekov waiting", "цех seh waiting"]
+
+    expect send(ann, anns, List<Text>()).status() == 204
+    expect ann.get("{anns}/proposal").body == `{"edition":1,"entries":[]}`
+    expect followed(bo, bos) == ["цирк tsirk waiting", "цех seh waiting"]
+  })
+}
+
+test "a proposal that's refused changes nothing" with scenarios {
+  with_proposals(Senders { ann, anns, bo, chief, .. } => {
+    refused = send(ann, anns, ["Ермеков", "вагон"])
+    expect refused.status() == 400 and refused.text_at("error") == "not_in_glossary"
+    expect refused.text_at("field") == "stems[1]"
+
+    stale = send(ann, anns, ["вагон"], edition: 2)
+    expect stale.status() == 409 and stale.text_at("error") == "rules_changed"
+    expect ann.put("{anns}/proposal", `{"edition":1,"stems":null}`).status() == 400
+    for other in [bo, chief] {
+      expect send(other, anns).status() == 404 and other.get("{anns}/proposal").status() == 404
+    }
+
+    expect followed(ann, anns) == ["цирк sirk waiting", "цех seh waiting"]
+  })
+}
+
+test "answering a stem again or withdrawing its answer takes back its entry" with scenarios {
+  with_server(() => {
+    ann = sign_up("ann")
+    path = start_session(ann, "циркке цех фото")
+    answer_each(ann, path, [("цирк", "sirk"), ("цех", "seh")])
+    expect send(ann, path).status() == 204  // It's a draft, since фото is open.
+
+    body = each<Text?>(decision("sirk", 1), `{"edition":1,"not_a_stem":true}`, none)
+    stem = stem_path(path, "цирк")
+    reply = if body is some(again) { ann.put(stem, again) } else { ann.delete(stem) }
+    expect reply.status() == 204 and followed(ann, path) == ["цех seh waiting"]
+  })
+}
+
+test "a proposal that races a new answer never keeps the old one" with scenarios {
+  with_few_rules(() => {
+    ann = sign_up("ann")
+    path = start_session(ann, "цирк")
+    expect answer(ann, path, "цирк", "sirk").status() == 204
+    statuses = simulate(only: [], () => tasks.map_index(2, i => {
+      if i == 0 { send(ann, path).status() } else { answer(ann, path, "цирк", "tsirk").status() }
+    }))
+
+    expect statuses == [204, 204] and followed(ann, path) is [] | ["цирк tsirk waiting"]
+  })
+}
+
+test "entries are reopened, restored and adopted as the rules change" with scenarios {
+  with_proposals(Senders { ann, anns, bo, bos, chief } => {
+    expect publish(chief, 2, with_letter("ц", ["c"])).status() == 201
+    expect followed(ann, anns) == ["цирк sirk reopened", "цех seh reopened"]
+    expect followed(bo, bos) == ["цирк tsirk reopened", "цех seh reopened"]
+
+    expect publish(chief, 3, sample_rules()).status() == 201
+    expect followed(ann, anns) == ["цирк sirk waiting", "цех seh waiting"]
+
+    expect publish(chief, 4, with_exception("цех", "seh")).status() == 201
+    expect followed(ann, anns) == ["цирк sirk waiting", "цех seh adopted"]
+    expect followed(bo, bos) == ["цирк tsirk waiting", "цех seh adopted"]
+    expect ann.get("{anns}/proposal").int_at("edition") == 4
+  })
+}
+
 // The tests below find each route by themselves, and copy the requests that this sends.
 fn set_up_customer(name: Str) -> Customer {
   (editor, spare, chief) = (sign_up(name), log_in(name), log_in("chief"))
@@ -566,6 +673,7 @@ fn set_up_customer(name: Str) -> Customer {
   expect choose(editor, path, 0, name, edition).status() == 204
   ruled_out = json.object().put("edition", edition).put("not_a_stem", true).finish()
   expect editor.put(stem_path(path, "фото"), ruled_out).status() == 204
+  expect send(editor, path, ["цех"], edition).status() == 204
   Customer {
     people: [editor],
     leavers: [(spare, spare.new_request("POST", "/logout", ""))],

@@ -36,6 +36,18 @@ pub fn load(state: State, viewer: Viewer, id: Str) -> Conversion {
   Conversion(editions.latest_rulebook(state), document, decisions)
 }
 
+// A decision or a proposal names the edition that the editor was shown, so that it can't pass for
+// one that was made under newer rules.
+//
+// Reading a long document would hold up other writers, so a request is checked against it before
+// the change. A document is never altered, so the change only has to repeat this check.
+pub fn check_current(state: State, viewer: Viewer, id: Str, edition: Int) {
+  _ = access.session(state, viewer, id)
+  if edition != state.latest_edition() {
+    fail error.conflict("that isn't the latest edition of the rules", code: "rules_changed")
+  }
+}
+
 type DocumentText = Text where it.size <= 2_000_000, "must be at most 2,000,000 bytes"
 type Passage = Text where 1 <= it.size <= 10_000, "must be 1 to 10,000 bytes"
 type Passages = List<Passage> where it.size <= 200, "must list at most 200 passages"

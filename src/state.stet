@@ -4,6 +4,7 @@ import server/saved_state { Tx }
 import server/store
 import ./access
 import ./decisions { Answer, Decision }
+import ./proposals { Sent }
 import ./quotations { Span }
 import ./rulebook { Rules }
 
@@ -26,6 +27,8 @@ pub type State {
   pub originals: store.Table<(Text, Text), Private<Original>> = store.Table(),
   pub answers: store.Table<(Text, Text, Text), Private<Answer>> = store.Table(),   // by stem
   pub choices: store.Table<(Text, Text, Int), Private<Decision>> = store.Table(),  // by position
+  // These have the keys of their answers. They aren't private, since they're for the linguists.
+  pub sent: store.Table<(Text, Text, Text), Sent> = store.Table(),
 }
 
 pub State is store.Tables
@@ -47,21 +50,23 @@ fn State.decision_count(self, editor: Str) -> Int {
 
 pub fn State.remove_session(edit self, editor: Str, id: Str) {
   // A new table won't compile until it's listed here.
-  State { editions: _, sessions: _, originals: _, answers: _, choices: _ } = self
+  State { editions: _, sessions: _, originals: _, answers: _, choices: _, sent: _ } = self
   @sessions.remove((editor, id))
   @originals.remove((editor, id))
   _ = @answers.remove_range(:under((editor, id)))
   _ = @choices.remove_range(:under((editor, id)))
+  _ = @sent.remove_range(:under((editor, id)))
 }
 
 // Deletes a removed member's rows. The library calls it as that member.
 pub fn State.remove_member(edit self, edit tx: Tx, _member_id: Str) {
   // A new table won't compile until it's listed here.
-  State { editions: _, sessions: _, originals: _, answers: _, choices: _ } = self
+  State { editions: _, sessions: _, originals: _, answers: _, choices: _, sent: _ } = self
   _ = @sessions.remove_range(:under(tx.user_id))
   _ = @originals.remove_range(:under(tx.user_id))
   _ = @answers.remove_range(:under(tx.user_id))
   _ = @choices.remove_range(:under(tx.user_id))
+  _ = @sent.remove_range(:under(tx.user_id))
 }
 
 pub State is saved_state.Stored {
@@ -69,7 +74,7 @@ pub State is saved_state.Stored {
 
   fn rules(before: State, after: State, edit tx: Tx) {
     // A new table won't compile until it's listed here.
-    State { editions, sessions, originals, answers, choices } = after
+    State { editions, sessions, originals, answers, choices, sent } = after
     editor = tx.user_id
 
     by_linguist = editions.all_changes(before.editions, (_, _, _) => tx.role >= access.linguist)
@@ -106,6 +111,17 @@ pub State is saved_state.Stored {
     kept_own_decisions =
       tx.keeps_rule("an editor decides only in their own sessions", own_answers and own_choices)
     proved require kept_own_decisions
+
+    own_entries = sent.all_changes(before.sent, (key, _, row) => {
+      key.0 == editor and (row is none or answers.has(key))
+    })
+
+    kept_own_entries = tx.keeps_rule("an editor sends only their own answers", own_entries)
+    proved require kept_own_entries
+
+    is_taken_back = answers.all_changes(before.answers, (key, _, _) => not sent.has(key))
+    kept_is_taken_back = tx.keeps_rule("an entry doesn't outlast its answer", is_taken_back)
+    proved require kept_is_taken_back
 
     is_fixed = originals.all_changes(before.originals, (_, was, now) => was is none or now is none)
     kept_is_fixed = tx.keeps_rule("an original is never altered", is_fixed)

@@ -3,11 +3,13 @@
 import ./grounds { Grounds }
 import ./samples { sample_rules }
 
-// Returns whether the rules let `user_id` make this edit to a State in which Ann has one session.
+// Returns whether the rules let `user_id` make this edit to a State in which Ann has one session,
+// and has sent its one answer.
 fn is_allowed(user_id: Str, role: Int = access.editor, make_edit: fn(edit State)) -> Bool {
   var before = State {}
   publish(edit before, 1)
   add_session(edit before, "ann", 0)
+  add_entry(edit before, "ann", "0", "бір")
   var after = copy before, tx = saved_state.fake_tx(user_id, Moment.epoch(), role: role)
   make_edit(edit after)
   saved_state.run_rules(before, after, edit tx)
@@ -25,6 +27,11 @@ fn add_session(edit state: State, owner: Str, number: Int) {
   state.originals.put((owner, "{number}"), original(owner, "бір"))
   add_answer(edit state, owner, "{number}", "бір")
   add_choice(edit state, owner, "{number}", 0)
+}
+
+fn add_entry(edit state: State, owner: Str, id: Str, stem: Str) {
+  sent = Sent { latin: "bir", grounds: choice.grounds, forms: [], rank: 0 }
+  state.sent.put((owner, id, stem), sent)
 }
 
 const choice = Decision {
@@ -68,6 +75,19 @@ test "an editor decides only in their own sessions" {
   expect not is_allowed("bo", state => add_choice(edit state, "ann", "0", 1))
 }
 
+test "an editor sends only their own answers" {
+  expect is_allowed("ann", state => state.sent.remove(("ann", "0", "бір")))
+  expect not is_allowed("li", access.linguist, state => state.sent.remove(("ann", "0", "бір")))
+  expect not is_allowed("ann", state => add_entry(edit state, "ann", "0", "екі"))
+}
+
+test "an entry doesn't outlast its answer" {
+  key: (Text, Text, Text) = ("ann", "0", "бір")
+  expect is_allowed("ann", state => state.remove_session("ann", "0"))
+  expect not is_allowed("ann", state => state.answers.remove(key))
+  expect not is_allowed("ann", state => state.answers.put(key, Private("ann", :spelled(choice))))
+}
+
 test "an editor has at most 100,000 decisions" {
   set_time_limit(120s)
   more = each(99_998, 99_999)  // Ann starts with two.
@@ -78,11 +98,16 @@ test "an editor has at most 100,000 decisions" {
 
 test "a removed session's rows are deleted, and no other's are" {
   var state = State {}
-  for number in [1, 10] { add_session(edit state, "ann", number) }
+  for number in [1, 10] {
+    add_session(edit state, "ann", number)
+    add_entry(edit state, "ann", "{number}", "бір")
+  }
+
   state.remove_session("ann", "1")
   expect state.originals.all().keys() == [("ann", "10")]
   expect state.answers.all().keys() == [("ann", "10", "бір")]
   expect state.choices.all().keys() == [("ann", "10", 0)]
+  expect state.sent.all().keys() == [("ann", "10", "бір")]
 }
 
 test "an original is never altered" {
@@ -107,10 +132,15 @@ test "one editor's rows don't count against another's quotas" {
 
 test "a removed member's rows are deleted, and nobody else's are" {
   var state = State {}, tx = saved_state.fake_tx("ann", Moment.epoch())
-  for owner in ["ann", "bo"] { add_session(edit state, owner, 0) }
+  for owner in ["ann", "bo"] {
+    add_session(edit state, owner, 0)
+    add_entry(edit state, owner, "0", "бір")
+  }
+
   state.remove_member(edit tx, "ann")
   expect state.sessions.all().keys() == [("bo", "0")]
   expect state.originals.all().keys() == [("bo", "0")]
   expect state.answers.all().keys() == [("bo", "0", "бір")]
   expect state.choices.all().keys() == [("bo", "0", 0)]
+  expect state.sent.all().keys() == [("bo", "0", "бір")]
 }

@@ -1,0 +1,57 @@
+// The entries of a glossary that an editor has sent to the linguists, and how each of them stands.
+import json { Json }
+import unicode
+import ./conversion { Conversion }
+import ./decisions { Decision }
+import ./glossary { Usage }
+import ./grounds { Grounds }
+import ./rulebook { Rulebook, Spelling }
+
+// A stem's entry as it was when it was sent. `rank` is its place in the glossary. It has its own
+// copy of the answer's `grounds`, so that nothing private is read to tell whether it's reopened.
+pub data Sent { latin: Spelling, grounds: Grounds, forms: List<Usage>, rank: Int }
+
+pub fn Sent.decision(self) -> Decision { Decision { latin: @latin, grounds: @grounds } }
+
+pub data NotInGlossary { index: Int }
+
+// The glossary's entries for these stems, or all of them if there's no list.
+pub fn select(conversion: Conversion, stems: List<Text>?) -> Map<Text, Sent> {
+  var entries = Map<Text, Sent>()
+  for rank, entry in glossary.propose(conversion) {
+    answer = conversion.decisions.spelling_of(entry.cyrillic) else panic("an answer is missing")
+    entries[entry.cyrillic] = Sent {
+      latin: entry.latin,
+      grounds: answer.grounds,
+      forms: entry.forms,
+      rank,
+    }
+  }
+
+  listed = stems else return entries
+  var selected = Map<Text, Sent>()
+  for index, stem in listed {
+    selected[stem] = entries.get(stem) else fail NotInGlossary { index }
+  }
+
+  selected
+}
+
+// How a spelling reads: with a capital for a name, and accents composed. A capital may combine with
+// an accent that its small letter doesn't.
+fn composed(book: Rulebook, stem: Str, latin: Str) -> Text {
+  unicode.nfc(grounds.as_answered(book, stem, latin))
+}
+
+pub type Status = adopted | reopened | waiting
+pub Status is Json
+
+pub fn Sent.status(self, book: Rulebook, stem: Str) -> Status {
+  if is_exception(book, stem, @latin) { return :adopted }
+  if @decision().is_reopened(book, stem) { :reopened } else { :waiting }
+}
+
+fn is_exception(book: Rulebook, stem: Str, latin: Str) -> Bool {
+  book.exception(stem) is some(listed)
+    and composed(book, stem, listed) == composed(book, stem, latin)
+}
