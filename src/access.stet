@@ -1,10 +1,12 @@
-// Who may see what. A session is its editor's alone, and package.stet lets handlers reach its rows
-// only through these functions.
+// Who may see what. A session is its editor's alone, apart from the entries that they send to the
+// linguists, and package.stet lets handlers reach its rows only through these functions.
 import error
 import server/http
+import server/members { Members }
 import server/private_rows { Private, Reader }
 import server/saved_state { Tx }
 import ./decisions { Answer, Decision, Decisions }
+import ./pool { Offer }
 import ./proposals { Sent }
 import ./state { Original, Session, State }
 
@@ -190,4 +192,24 @@ pub fn save_proposal(edit state: State, viewer: Viewer, id: Str, entries: Map<Te
       state.sent.put(key, sent)
     }
   }
+}
+
+// What a linguist may read: every session's sent entries, and no other row of a session.
+pub type Inbox { state: read State, members: read Members }
+
+pub fn inbox_for(state: State, members: Members, _linguist: http.Staff<Text>) -> Inbox {
+  Inbox { state, members }
+}
+
+pub fn Inbox.stems(self) -> Set<Text> {
+  var stems = Set<Text>()
+  for row in @state.sent.all() { stems.add(row.key().2) }
+  stems
+}
+
+// A deleted account's rows are removed a little later, but its entries are taken back at once.
+pub fn Inbox.offers(self, stem: Str) -> List<Offer> {
+  rows = @state.sent.all_with_key(it => it.stem, stem).to_list()
+  offers = rows.map(((key, sent)) => Offer { editor: key.0, sent })
+  offers.filter(offer => @members.get(offer.editor) is not none)
 }

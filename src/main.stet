@@ -14,6 +14,7 @@ import ./access
 import ./accounts
 import ./answers
 import ./editions
+import ./linguists
 import ./privacy
 import ./reopening
 import ./review
@@ -30,12 +31,13 @@ fn add_routes(edit router: http.Router<Text>) {
   accounts.add_routes(edit router)
   editions.add_routes(edit router)
 
-  // Most of these convert the whole document, and the largest can take a second or two.
+  // Most of these convert a whole document or go through every proposal, which can take seconds.
   router.with(http.Options { slow: :finish, memory: 512 << 20 }, group => {
     sessions.add_routes(edit group)
     answers.add_routes(edit group)
     review.add_routes(edit group)
     sending.add_routes(edit group)
+    linguists.add_routes(edit group)
   })
 
   router.health("/healthz", () => true)

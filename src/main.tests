@@ -9,6 +9,7 @@ import server/scenarios {
 import server/two_worlds
 import ./letters { LetterRule }
 import ./model { Edition, Made, Model, Term, Tokens }
+import ./pool { PooledStem }
 import ./rulebook { CapitalRule, Exception, Rules, SuffixRule, SuffixTable }
 import ./samples { sample_rules, with_exception, with_letter }
 
@@ -653,6 +654,95 @@ test "entries are reopened, restored and adopted as the rules change" with scena
   })
 }
 
+// The list's spellings, each with its editors and its occurrences, as in "цирк sirk 1 2".
+fn listed(linguist: TestClient, query: Str = "") -> List<Text> {
+  stems = json.decode<List<PooledStem>>(linguist.get("/proposals{query}").json_at("stems"))
+  stems.flat_map(stem => {
+    stem.spellings.map(it => "{stem.cyrillic} {it.latin} {it.editors} {it.occurrences}")
+  })
+}
+
+const first_list: List<Text> = ["цирк sirk 1 2", "цирк tsirk 1 1", "цех seh 2 2"]
+
+test "linguists see the sent entries pooled by stem, and nothing else" with scenarios {
+  with_proposals(Senders { ann, chief, .. } => {
+    expected = """
+      \{"edition":1,"stems":[
+      \{"cyrillic":"цирк","exception":null,"occurrences":3,"spellings":[
+      \{"latin":"sirk","editors":1,"occurrences":2,"forms":[
+      \{"cyrillic":"Цирк","latin":"Sirk","occurrences":1},
+      \{"cyrillic":"циркке","latin":"sirkke","occurrences":1}]},
+      \{"latin":"tsirk","editors":1,"occurrences":1,"forms":[
+      \{"cyrillic":"цирк","latin":"tsirk","occurrences":1}]}]},
+      \{"cyrillic":"цех","exception":null,"occurrences":2,"spellings":[
+      \{"latin":"seh","editors":2,"occurrences":2,"forms":[
+      \{"cyrillic":"цех","latin":"seh","occurrences":2}]}]}],"next":null}
+      """
+    expect chief.get("/proposals").body == expected.replace("\n", "")
+    expect ann.get("/proposals").status() == 403
+  })
+}
+
+test "the list has just the entries that wait under the latest rules" with scenarios {
+  with_proposals(Senders { chief, .. } => {
+    expect publish(chief, 2, with_letter("ц", ["c"])).status() == 201
+    expect chief.get("/proposals").body == `{"edition":2,"stems":[],"next":null}`
+    expect publish(chief, 3, sample_rules()).status() == 201
+    expect listed(chief) == first_list
+    expect publish(chief, 4, with_exception("цех", "seh")).status() == 201
+    expect listed(chief) == first_list[..2]
+  })
+}
+
+test "the list is empty before there are any rules" with scenarios {
+  with_no_rules(() => {
+    expect log_in("chief").get("/proposals").body == `{"edition":0,"stems":[],"next":null}`
+  })
+}
+
+test "deleting a session or an account takes back its entries" with scenarios {
+  with_proposals(Senders { ann, anns, chief, .. } => {
+    expect ann.delete(each(anns, "/me")).status() == 204
+    expect listed(chief) == ["цех seh 1 1", "цирк tsirk 1 1"]
+  })
+}
+
+// Ann sends all of her glossary, and Bo that of a second session, whose path this returns.
+fn send_more(senders: Senders) -> Text {
+  Senders { ann, anns, bo, .. } = senders
+  second = start_session(bo, "Ол Ермековтен компьютерді алды.")
+  answer_each(bo, second, [("Ермеков", "ermekov"), ("компьютер", "kompu\u{308}ter")])
+  expect send(ann, anns).status() == 204 and send(bo, second).status() == 204
+  second
+}
+
+test "spellings that read the same are one, and stems come in pages" with scenarios {
+  with_proposals(senders => {
+    _ = send_more(senders)
+    chief = senders.chief
+    expect listed(chief, "?limit=2") == ["цирк sirk 1 2", "цирк tsirk 1 1", "Ермеков Ermekov 2 2"]
+
+    rest = "?limit=2&from={chief.get("/proposals?limit=2").int_at("next")}"
+    expect listed(chief, rest) == ["цех seh 2 2", "компьютер komp\u{FC}ter 1 1"]
+    last = chief.get("/proposals{rest}")
+    expect last.json_at("next") == "null" and last.text_at("stems.1.exception") == "kompiuter"
+    expect last.text_at("stems.1.spellings.0.forms.0.latin") == "komp\u{FC}terdı"
+
+    expect listed(chief, "?from={Int.max_value()}").is_empty()
+    for limit in [0, 1001] { expect chief.get("/proposals?limit={limit}").status() == 400 }
+  })
+}
+
+test "a name is a stem of its own, and an editor counts once for all their sessions"
+    with scenarios {
+  with_proposals(Senders { bo, chief, .. } => {
+    second = start_session(bo, "цех Цирк")
+    answer_each(bo, second, [("цех", "seh"), ("Цирк", "sirk")])
+    expect send(bo, second).status() == 204
+    expect listed(chief) == ["цех seh 2 3", "цирк sirk 1 2", "цирк tsirk 1 1", "Цирк Sirk 1 1"]
+  })
+}
+
 // The tests below find each route by themselves, and copy the requests that this sends.
 fn set_up_customer(name: Str) -> Customer {
   (editor, spare, chief) = (sign_up(name), log_in(name), log_in("chief"))
@@ -678,7 +768,7 @@ fn set_up_customer(name: Str) -> Customer {
     people: [editor],
     leavers: [(spare, spare.new_request("POST", "/logout", ""))],
     staff: [chief],
-    staff_only: ["PUT /rules/:edition", "/linguists/*"],
+    staff_only: ["PUT /rules/:edition", "/linguists/*", "GET /proposals"],
   }
 }
 

@@ -39,8 +39,14 @@ pub fn select(conversion: Conversion, stems: List<Text>?) -> Map<Text, Sent> {
 
 // How a spelling reads: with a capital for a name, and accents composed. A capital may combine with
 // an accent that its small letter doesn't.
-fn composed(book: Rulebook, stem: Str, latin: Str) -> Text {
+pub fn composed(book: Rulebook, stem: Str, latin: Str) -> Text {
   unicode.nfc(grounds.as_answered(book, stem, latin))
+}
+
+// The one form in which linguists see all the spellings that read the same. A few accents compose
+// to two, and a spelling that they'd make too long for an exception stays as it is.
+pub fn standard(book: Rulebook, stem: Str, latin: Spelling) -> Spelling {
+  Spelling.of(composed(book, stem, latin)) else latin
 }
 
 pub type Status = adopted | reopened | waiting

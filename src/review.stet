@@ -115,7 +115,7 @@ fn examples(occurrences: [Occurrence]) -> List<Occurrence> {
   (firsts + repeats).first_items(max_examples).sorted_by(occurrence => occurrence.word.start)
 }
 
-type PageSize = Int where 1 <= it <= 1000
+pub type PageSize = Int where 1 <= it <= 1000
 
 data Wanted is http.Query {
   stem: Text? = none,

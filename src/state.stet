@@ -20,6 +20,12 @@ pub data Session { title: Title, created_at: Moment }
 // What's protected is settled when the session starts, so no change of rules can touch it.
 pub data Original { text: Text, protected: List<Span> }
 
+pub data SentIndexes { stem: store.Index<Text> }
+
+pub SentIndexes is store.Indexes<(Text, Text, Text), Sent> {
+  fn add_keys(edit self, key: (Text, Text, Text), _sent: Sent) { @stem.add(key.2) }
+}
+
 // The key of each private row begins with its editor's id and its session's id.
 pub type State {
   pub editions: store.Table<Int, Edition> = store.Table(),  // numbered from 1
@@ -28,7 +34,7 @@ pub type State {
   pub answers: store.Table<(Text, Text, Text), Private<Answer>> = store.Table(),   // by stem
   pub choices: store.Table<(Text, Text, Int), Private<Decision>> = store.Table(),  // by position
   // These have the keys of their answers. They aren't private, since they're for the linguists.
-  pub sent: store.Table<(Text, Text, Text), Sent> = store.Table(),
+  pub sent: store.Table<(Text, Text, Text), Sent, store.InMemory, SentIndexes> = store.Table(),
 }
 
 pub State is store.Tables
