@@ -15,9 +15,20 @@ pub fn add_routes(edit router: http.Router<Text>) {
   })
 }
 
-pub fn latest_rulebook(state: State) -> Rulebook {
+pub fn latest_rules(state: State) -> Rules {
   edition = state.edition(state.latest_edition()) else panic("a session came before any rules")
-  Rulebook(edition.rules) catch _ { panic("bad rules were published") }
+  edition.rules
+}
+
+pub fn latest_rulebook(state: State) -> Rulebook {
+  Rulebook(latest_rules(state)) catch _ { panic("bad rules were published") }
+}
+
+// Until rules are first published, no edition is the latest.
+pub fn check_latest(state: State, edition: Int) {
+  if edition != state.latest_edition() or edition == 0 {
+    fail error.conflict("that isn't the latest edition of the rules", code: "rules_changed")
+  }
 }
 
 data EditionView is Json { edition: Int, published_at: Moment, rules: Rules }

@@ -1,15 +1,25 @@
-// The routes by which linguists read the entries that editors have sent.
+// The routes by which linguists read the entries that editors have sent, and rule on them.
+import error
 import json { Json }
-import server/http { Request, Staff }
+import server/http { Request, Response, Staff }
 import server/verbs { Verbs }
 import ./access { Inbox }
 import ./editions
 import ./pool { Offer, PooledStem }
+import ./proposals
 import ./review { PageSize }
 import ./rulebook { Rulebook }
-import ./state { database, State }
+import ./rulings { Pair, Ruling }
+import ./state { database, Edition, State }
 
-pub fn add_routes(edit router: http.Router<Text>) { router.read("GET /proposals", list) }
+pub fn add_routes(edit router: http.Router<Text>) {
+  router.read("GET /proposals", list)
+
+  // This leaves room for the largest ruling, with each letter as a \u escape.
+  router.with(http.Options { max_body: 12 << 20, cpu: 2s }, group => {
+    group.write("POST /rulings", rule)
+  })
+}
 
 fn waiting_offers(inbox: Inbox, book: Rulebook, stem: Str) -> List<Offer> {
   inbox.offers(stem).filter(offer => offer.sent.status(book, stem) is :waiting)
@@ -51,4 +61,37 @@ fn waiting_stems(inbox: Inbox, book: Rulebook) -> List<Text> {
   }
 
   totals.keys().sorted_by(stem => (-totals[stem], stem[..]))
+}
+
+data Ruled is Json { edition: Int }
+
+// It's checked and saved in one change, so no entry can be taken back or ruled on in between.
+fn rule(linguist: Staff<Text>, request: Request, new: Ruling) -> Response {
+  database.write(request, linguist, (state, tx) => {
+    editions.check_latest(state, new.edition)
+    book = editions.latest_rulebook(state)
+    ruling = new.standard(book)
+    ruling.check()
+    check_waiting(access.inbox_for(state, tx.members, linguist), book, ruling.pairs())
+
+    apply(edit state, ruling, tx.now)
+    http.json_of(200, Ruled { edition: state.latest_edition() })
+  })
+}
+
+fn check_waiting(inbox: Inbox, book: Rulebook, pairs: [Pair]) {
+  for pair in pairs {
+    offers = waiting_offers(inbox, book, pair.cyrillic)
+    if not offers.any(it => proposals.standard(book, pair.cyrillic, it.sent.latin) == pair.latin) {
+      refusal = error.conflict("isn't waiting for a ruling", code: "not_waiting")
+      fail error.with_field(refusal, pair.field)
+    }
+  }
+}
+
+fn apply(edit state: State, ruling: Ruling, now: Moment) {
+  rules = rulings.with_adopted(editions.latest_rules(state), ruling.adopt)
+    else fail error.conflict("that would make over 20,000 exceptions", code: "too_many_exceptions")
+
+  state.add_edition(state.latest_edition() + 1, Edition { published_at: now, rules })
 }

@@ -743,6 +743,103 @@ test "a name is a stem of its own, and an editor counts once for all their sessi
   })
 }
 
+data Pair is json.Json { cyrillic: Text, latin: Text }
+
+// Each pair is written as in "цирк sirk".
+fn rule(linguist: TestClient, adopt: [Str] = [], edition: Int = 1) -> Reply {
+  body = json.object().put("edition", edition).put("adopt", adopt.map(text => pair_of(text)))
+  linguist.post("/rulings", body.finish())
+}
+
+fn pair_of(text: Str) -> Pair {
+  (cyrillic, latin) = text.cut(' ')
+  Pair { cyrillic, latin: latin else panic("a pair has no spelling") }
+}
+
+fn refusal_of(reply: Reply) -> Text { "{reply.status()} {reply.text_at("error")}" }
+
+test "a ruling that's refused changes nothing" with scenarios {
+  with_proposals(Senders { ann, chief, .. } => {
+    expect rule(ann, ["цирк sirk"]).status() == 403
+    expect rule(chief).status() == 400
+    expect refusal_of(rule(chief, ["цирк sirk", "цирк tsirk"])) == "400 repeated_stem"
+    for adopt in [["цирк sirk", "цех seh"], ["цирк sirk", "цирк sirk"], ["вагон vagon", "ат at"]] {
+      expect refusal_of(rule(chief, adopt, edition: 2)) == "409 rules_changed"
+    }
+
+    for unsent in ["Ермеков Ermekov", "цех tseh", "цех Seh", "Цех Seh"] {
+      refused = rule(chief, ["цирк sirk", unsent])
+      expect refusal_of(refused) == "409 not_waiting" and refused.text_at("field") == "adopt[1]"
+    }
+
+    expect chief.get("/rules").int_at("edition") == 1 and listed(chief) == first_list
+  })
+}
+
+test "a ruling needs rules" with scenarios {
+  with_no_rules(() => {
+    expect refusal_of(rule(log_in("chief"), ["цирк sirk"], each(0, 1))) == "409 rules_changed"
+  })
+}
+
+test "an entry that's reopened or taken back can't be adopted" with scenarios {
+  with_proposals(Senders { ann, chief, .. } => {
+    expect ann.delete("/me").status() == 204
+    expect refusal_of(rule(chief, ["цирк sirk"])) == "409 not_waiting"
+    expect publish(chief, 2, with_letter("ц", ["c"])).status() == 201
+    expect refusal_of(rule(chief, ["цирк tsirk"], edition: 2)) == "409 not_waiting"
+  })
+}
+
+test "an entry keeps its counts until it's sent again, and an exception outlasts it"
+    with scenarios {
+  with_proposals(Senders { ann, anns, chief, .. } => {
+    expect choose(ann, anns, 0, "Tsirk").status() == 204 and listed(chief) == first_list
+    expect send(ann, anns, ["цирк", "цех"]).status() == 204
+    expect listed(chief) == ["цех seh 2 2", "цирк sirk 1 1", "цирк tsirk 1 1"]
+
+    expect rule(chief, ["цирк sirk"]).status() == 200
+    expect text_of(ann, anns).starts_with("Tsirk keldı. Bız sirkke")
+    expect ann.get("{anns}/document").json_at("is_final") == "false"
+
+    expect ann.delete(anns).status() == 204 and listed(chief) == ["цех seh 1 1"]
+    expect chief.get("/rules").json_at("rules") == json.encode(with_exception("цирк", "sirk"))
+  })
+}
+
+test "pairs are adopted as they read, in their stems' places or at the end" with scenarios {
+  with_proposals(senders => {
+    Senders { ann, anns, bo, chief, .. } = senders
+    second = send_more(senders)
+    (name, word) = each(("Ermekov", "komp\u{FC}ter"), ("ermekov", "kompu\u{308}ter"))
+    expect rule(chief, ["Ермеков {name}", "компьютер {word}"]).body == `{"edition":2}`
+
+    var expected = with_exception("Ермеков", "Ermekov")
+    expected.exceptions[0] = Exception { cyrillic: "компьютер", latin: "komp\u{FC}ter" }
+    expect chief.get("/rules").json_at("rules") == json.encode(expected)
+    expect followed(ann, anns)[1] == "Ермеков Ermekov adopted"
+    expect followed(bo, second) == ["Ермеков ermekov adopted", "компьютер kompu\u{308}ter adopted"]
+  })
+}
+
+test "a spelling that's too long with its accents composed can still be adopted" with scenarios {
+  with_few_rules(() => {
+    (ann, chief) = (sign_up("ann"), log_in("chief"))
+    (path, latin) = (start_session(ann, "цирк"), "q" + "\u{344}".repeat(399))
+    expect answer(ann, path, "цирк", latin).status() == 204 and send(ann, path).status() == 204
+    expect listed(chief) == ["цирк {latin} 1 1"]
+    expect rule(chief, ["цирк {latin}"]).status() == 200
+    expect followed(ann, path) == ["цирк {latin} adopted"]
+  })
+}
+
+test "a ruling that's repeated with its idempotency key gets the first reply" with scenarios {
+  with_proposals(Senders { chief, .. } => {
+    retrying = chief.with_header("idempotency-key", "k")
+    for _ in 0..2 { expect rule(retrying, ["цирк sirk"]).body == `{"edition":2}` }
+  })
+}
+
 // The tests below find each route by themselves, and copy the requests that this sends.
 fn set_up_customer(name: Str) -> Customer {
   (editor, spare, chief) = (sign_up(name), log_in(name), log_in("chief"))
@@ -768,7 +865,7 @@ fn set_up_customer(name: Str) -> Customer {
     people: [editor],
     leavers: [(spare, spare.new_request("POST", "/logout", ""))],
     staff: [chief],
-    staff_only: ["PUT /rules/:edition", "/linguists/*", "GET /proposals"],
+    staff_only: ["PUT /rules/:edition", "/linguists/*", "GET /proposals", "POST /rulings"],
   }
 }
 
@@ -785,11 +882,13 @@ fn set_up_with_new_rules(name: Str) -> Customer {
   customer = set_up_customer(name)
   (editor, chief) = (customer.people[0], customer.staff[0])
   path = "/sessions/{editor.get("/sessions").text_at("sessions.0.id")}"
-  edition = editor.get(path).int_at("edition") + 1
+  ruled = rule(chief, ["цех {name}"], editor.get(path).int_at("edition"))
+  edition = ruled.int_at("edition") + 1
   expect publish(chief, edition, few_rules("c".repeat(edition))).status() == 201
   expect editor.get("{path}/decisions").json_at("choices.0.is_reopened") == "true"
   expect answer(editor, path, "цех", name, edition).status() == 204
   expect choose(editor, path, 9, name, edition).status() == 204
+  expect send(editor, path, edition: edition).status() == 204
   customer
 }
 
@@ -824,10 +923,13 @@ test "nobody else can tell that an editor has a session, not even the admin" wit
         _ = choose(bo, path, 5, "sehqa", edition)
       }
 
+      _ = send(bo, path)
+      _ = rule(bo, ["цирк secret"])
       _ = bo.delete(stem_path(path, "цирк"))
       _ = bo.delete("{path}/occurrences/5")
     }
 
+    _ = rule(chief, ["цирк secret"])
     _ = publish(chief, 2, few_rules("c"))
   })
 }

@@ -53,7 +53,7 @@ pub data Exception is Json { cyrillic: CyrillicStem, latin: Spelling }
 type LetterRules = List<LetterRule> where 1 <= it.size <= 1000, "must have 1 to 1,000 rules"
 type CapitalRules = List<CapitalRule> where it.size <= 100, "must have at most 100 letters"
 type SuffixTables = List<SuffixTable> where it.size <= 12, "must have at most 12 tables"
-type Exceptions = List<Exception> where it.size <= 20_000, "must have at most 20,000 stems"
+pub type Exceptions = List<Exception> where it.size <= 20_000, "must have at most 20,000 stems"
 
 pub data Rules is Json {
   name: Label,

@@ -43,9 +43,7 @@ pub fn load(state: State, viewer: Viewer, id: Str) -> Conversion {
 // the change. A document is never altered, so the change only has to repeat this check.
 pub fn check_current(state: State, viewer: Viewer, id: Str, edition: Int) {
   _ = access.session(state, viewer, id)
-  if edition != state.latest_edition() {
-    fail error.conflict("that isn't the latest edition of the rules", code: "rules_changed")
-  }
+  editions.check_latest(state, edition)
 }
 
 type DocumentText = Text where it.size <= 2_000_000, "must be at most 2,000,000 bytes"

@@ -1,0 +1,32 @@
+import ./letters
+import ./samples { sample_rules, with_exception }
+
+fn pair(cyrillic: Str, latin: Str) -> Exception { Exception { cyrillic, latin } }
+
+test "an adopted pair replaces its stem's exception, however that was typed" {
+  rules = with_exception(each("Абай", "АБАЙ", "АбаЙ"), "Abai")
+  expect with_adopted(rules, [pair("Абай", "Abay")]) == with_exception("Абай", "Abay")
+
+  small = pair("абай", "abay")
+  expect with_adopted(rules, [small])?.exceptions == rules.exceptions + [small]
+}
+
+test "a ruling may fill the exceptions and still correct one, but not add another" {
+  var rules = sample_rules()
+  rules.exceptions = List.filled(19_999, pair("цех", "seh"))
+  full = with_adopted(rules, [pair("цирк", "sirk")]) else panic("20,000 were refused")
+  expect with_adopted(full, [pair("цирк", "tsirk")])?.exceptions.size == 20_000
+  expect with_adopted(full, [pair("фото", "foto")]) is none
+}
+
+// Otherwise a ruling could publish two exceptions for one stem, and no session could be opened.
+test "a word's stems are written as the rules find their exceptions" {
+  book = Rulebook(sample_rules())
+  for code in 0..0x20000 {
+    letter = Char.of(u32(code)) else continue
+    if not letters.is_cyrillic(letter) { continue }
+    for word in ["{letter}", "{letter}{letter}", "Ц{letter}ке"] {
+      expect book.readings(word).all(reading => as_stem(reading.stem) == reading.stem)
+    }
+  }
+}
