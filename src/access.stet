@@ -7,7 +7,7 @@ import server/private_rows { Private, Reader }
 import server/saved_state { Tx }
 import ./decisions { Answer, Decision, Decisions }
 import ./pool { Offer }
-import ./proposals { Sent }
+import ./proposals { Reasons, Sent }
 import ./state { Original, Session, State }
 
 // Roles, each of which includes those below it. Everyone who signs up is an editor.
@@ -206,6 +206,8 @@ pub fn Inbox.stems(self) -> Set<Text> {
   for row in @state.sent.all() { stems.add(row.key().2) }
   stems
 }
+
+pub fn Inbox.reasons(self, stem: Str) -> Reasons { @state.reasons(stem) }
 
 // A deleted account's rows are removed a little later, but its entries are taken back at once.
 pub fn Inbox.offers(self, stem: Str) -> List<Offer> {

@@ -22,7 +22,8 @@ pub fn add_routes(edit router: http.Router<Text>) {
 }
 
 fn waiting_offers(inbox: Inbox, book: Rulebook, stem: Str) -> List<Offer> {
-  inbox.offers(stem).filter(offer => offer.sent.status(book, stem) is :waiting)
+  reasons = inbox.reasons(stem)
+  inbox.offers(stem).filter(offer => offer.sent.status(book, stem, reasons) is :waiting)
 }
 
 data Wanted is http.Query { from: Int = 0, limit: PageSize = 100 }
@@ -90,6 +91,9 @@ fn check_waiting(inbox: Inbox, book: Rulebook, pairs: [Pair]) {
 }
 
 fn apply(edit state: State, ruling: Ruling, now: Moment) {
+  for pair in ruling.decline { state.decline(pair.cyrillic, pair.latin, pair.reason) }
+  if ruling.adopt.is_empty() { return }
+
   rules = rulings.with_adopted(editions.latest_rules(state), ruling.adopt)
     else fail error.conflict("that would make over 20,000 exceptions", code: "too_many_exceptions")
 

@@ -11,7 +11,7 @@ import ./letters { LetterRule }
 import ./model { Edition, Made, Model, Term, Tokens }
 import ./pool { PooledStem }
 import ./rulebook { CapitalRule, Exception, Rules, SuffixRule, SuffixTable }
-import ./samples { sample_rules, with_exception, with_letter }
+import ./samples { numbered_stem, sample_rules, with_exception, with_letter }
 
 // Starts the server, with the sample rules published as its first edition.
 fn with_server(scene: fn()) {
@@ -743,12 +743,17 @@ test "a name is a stem of its own, and an editor counts once for all their sessi
   })
 }
 
-data Pair is json.Json { cyrillic: Text, latin: Text }
+data Pair is json.Json { cyrillic: Text, latin: Text, reason: Text? = none }
 
-// Each pair is written as in "цирк sirk".
-fn rule(linguist: TestClient, adopt: [Str] = [], edition: Int = 1) -> Reply {
-  body = json.object().put("edition", edition).put("adopt", adopt.map(text => pair_of(text)))
-  linguist.post("/rulings", body.finish())
+// Each pair is written as in "цирк sirk", and is declined for the reason "Write tseh."
+fn rule(linguist: TestClient, adopt: [Str] = [], decline: [Str] = [], edition: Int = 1) -> Reply {
+  body = json.object()
+    .put("edition", edition)
+    .put("adopt", adopt.map(text => pair_of(text)))
+    .put("decline", decline.map(text => Pair { ..pair_of(text), reason: "Write tseh." }))
+    .finish()
+
+  linguist.post("/rulings", body)
 }
 
 fn pair_of(text: Str) -> Pair {
@@ -770,7 +775,12 @@ test "a ruling that's refused changes nothing" with scenarios {
     for unsent in ["Ермеков Ermekov", "цех tseh", "цех Seh", "Цех Seh"] {
       refused = rule(chief, ["цирк sirk", unsent])
       expect refusal_of(refused) == "409 not_waiting" and refused.text_at("field") == "adopt[1]"
+      declined = rule(chief, ["цирк sirk"], [unsent])
+      expect refusal_of(declined) == "409 not_waiting" and declined.text_at("field") == "decline[0]"
     }
+
+    expect refusal_of(rule(chief, ["цех seh"], ["цех seh"])) == "400 repeated_pair"
+    expect refusal_of(rule(chief, decline: ["Абай abay", "Абай Abay"])) == "400 repeated_pair"
 
     expect chief.get("/rules").int_at("edition") == 1 and listed(chief) == first_list
   })
@@ -778,7 +788,8 @@ test "a ruling that's refused changes nothing" with scenarios {
 
 test "a ruling needs rules" with scenarios {
   with_no_rules(() => {
-    expect refusal_of(rule(log_in("chief"), ["цирк sirk"], each(0, 1))) == "409 rules_changed"
+    expect refusal_of(rule(log_in("chief"), ["цирк sirk"], edition: each(0, 1)))
+      == "409 rules_changed"
   })
 }
 
@@ -840,6 +851,80 @@ test "a ruling that's repeated with its idempotency key gets the first reply" wi
   })
 }
 
+test "a ruling adopts one pair and declines another, and outlasts a power cut" with scenarios {
+  with_proposals(Senders { ann, anns, bo, bos, chief } => {
+    ruled = rule(chief, ["цирк sirk"], ["цех seh"])
+    expect ruled.status() == 200 and ruled.body == `{"edition":2}`
+    if each(false, true) {
+      power_loss()
+      start([])
+    }
+
+    expect chief.get("/rules/2").json_at("rules") == json.encode(with_exception("цирк", "sirk"))
+    expect listed(chief).is_empty()
+
+    entries = ann.get("{anns}/proposal")
+    expect entries.json_at("entries.0") == `{"cyrillic":"цирк","latin":"sirk","status":"adopted"}`
+    expect entries.json_at("entries.1")
+      == `{"cyrillic":"цех","latin":"seh","status":"declined","reason":"Write tseh."}`
+    expect text_of(ann, anns) == "Sirk keldı. Bız sirkke bardyq. Ol Ermekovke seh berdı."
+    expect ann.get("{anns}/document").json_at("is_final") == "true"
+
+    expect followed(bo, bos) == ["цирк tsirk reopened", "цех seh declined"]
+    expect bo.get("{bos}/question").text_at("question.stem") == "цирк"
+    expect final_text(bo, post_session(bo, "циркте", [])) == "sirkte"
+  })
+}
+
+test "declining publishes nothing, and holds until another spelling is sent" with scenarios {
+  with_proposals(Senders { ann, anns, bo, bos, chief } => {
+    expect rule(chief, decline: ["цех seh"]).body == `{"edition":1}`
+    expect refusal_of(rule(chief, ["цех seh"])) == "409 not_waiting"
+    expect ann.delete(anns).status() == 204 and send(bo, bos, List<Text>()).status() == 204
+    expect send(bo, bos).status() == 204
+    expect followed(bo, bos) == ["цирк tsirk waiting", "цех seh declined"]
+
+    expect answer(bo, bos, "цех", "tseh").status() == 204
+    expect followed(bo, bos) == ["цирк tsirk waiting"]
+    expect send(bo, bos).status() == 204
+    expect listed(chief) == ["цех tseh 1 1", "цирк tsirk 1 1"]
+  })
+}
+
+test "a decline comes after an exception, and before a reopened answer" with scenarios {
+  with_proposals(Senders { ann, anns, chief, .. } => {
+    expect rule(chief, decline: ["цех seh"]).status() == 200
+    expect publish(chief, 2, with_exception("цех", "seh")).status() == 201
+    expect followed(ann, anns)[1] == "цех seh adopted"
+    expect publish(chief, 3, with_letter("ц", ["c"])).status() == 201
+    expect followed(ann, anns) == ["цирк sirk reopened", "цех seh declined"]
+  })
+}
+
+test "a reason has 1 to 500 characters" with scenarios {
+  with_proposals(Senders { chief, .. } => {
+    for (size, status) in [(0, 400), (501, 400), (500, 200)] {
+      pairs = [Pair { cyrillic: "цех", latin: "seh", reason: "ж".repeat(size) }]
+      body = json.object().put("edition", 1).put("decline", pairs).finish()
+      expect chief.post("/rulings", body).status() == status
+    }
+  })
+}
+
+test "a ruling that would make too many exceptions declines nothing either" with scenarios {
+  set_time_limit(120s)
+  with_proposals(Senders { chief, .. } => {
+    var rules = sample_rules()
+    rules.exceptions = List.filled_by(20_000, number => {
+      Exception { cyrillic: numbered_stem(number), latin: "q" }
+    })
+
+    expect publish(chief, 2, rules).status() == 201
+    expect refusal_of(rule(chief, ["цирк sirk"], ["цех seh"], 2)) == "409 too_many_exceptions"
+    expect chief.get("/proposals").int_at("edition") == 2 and listed(chief) == first_list
+  })
+}
+
 // The tests below find each route by themselves, and copy the requests that this sends.
 fn set_up_customer(name: Str) -> Customer {
   (editor, spare, chief) = (sign_up(name), log_in(name), log_in("chief"))
@@ -882,12 +967,14 @@ fn set_up_with_new_rules(name: Str) -> Customer {
   customer = set_up_customer(name)
   (editor, chief) = (customer.people[0], customer.staff[0])
   path = "/sessions/{editor.get("/sessions").text_at("sessions.0.id")}"
-  ruled = rule(chief, ["цех {name}"], editor.get(path).int_at("edition"))
-  edition = ruled.int_at("edition") + 1
+  edition = editor.get(path).int_at("edition") + 1
   expect publish(chief, edition, few_rules("c".repeat(edition))).status() == 201
   expect editor.get("{path}/decisions").json_at("choices.0.is_reopened") == "true"
   expect answer(editor, path, "цех", name, edition).status() == 204
   expect choose(editor, path, 9, name, edition).status() == 204
+  expect send(editor, path, edition: edition).status() == 204
+  expect rule(chief, decline: ["цех {name}"], edition: edition).status() == 200
+  expect answer(editor, path, "цех", "{name}s", edition).status() == 204
   expect send(editor, path, edition: edition).status() == 204
   customer
 }

@@ -1,5 +1,4 @@
 // The entries of a glossary that an editor has sent to the linguists, and how each of them stands.
-import json { Json }
 import unicode
 import ./conversion { Conversion }
 import ./decisions { Decision }
@@ -49,11 +48,16 @@ pub fn standard(book: Rulebook, stem: Str, latin: Spelling) -> Spelling {
   Spelling.of(composed(book, stem, latin)) else latin
 }
 
-pub type Status = adopted | reopened | waiting
-pub Status is Json
+pub type Reason = Text where 1 <= it.char_count() <= 500, "must be 1 to 500 characters"
 
-pub fn Sent.status(self, book: Rulebook, stem: Str) -> Status {
+// Why each of one stem's spellings was declined, by the spelling's standard form.
+pub type Reasons = Map<Text, Reason>
+
+pub type Status = adopted | declined(Reason) | reopened | waiting
+
+pub fn Sent.status(self, book: Rulebook, stem: Str, reasons: Reasons) -> Status {
   if is_exception(book, stem, @latin) { return :adopted }
+  if reasons.get(standard(book, stem, @latin)) is some(reason) { return :declined(reason) }
   if @decision().is_reopened(book, stem) { :reopened } else { :waiting }
 }
 

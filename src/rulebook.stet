@@ -108,14 +108,20 @@ pub fn Rulebook.new(rules: Rules) -> Rulebook {
 }
 
 fn check_distinct(field: Str, keys: [Text]) {
+  if first_repeat(keys) is some(index) {
+    fail BadRules { field: "{field}[{index}]", fault: :repeated }
+  }
+}
+
+// The position of the first key that's the same as an earlier one.
+pub fn first_repeat(keys: [Text]) -> Size? {
   var seen = Set<Text>()
   for index, key in keys {
-    if seen.has(key) {
-      fail BadRules { field: "{field}[{index}]", fault: :repeated }
-    }
-
+    if seen.has(key) { return index }
     seen.add(key)
   }
+
+  none
 }
 
 // A suffix can't be in doubt, or an answer about a stem wouldn't settle the words that end in it.

@@ -1,23 +1,23 @@
 // A linguist's ruling on the pairs of a stem and a spelling that wait, and the rules that it makes.
 import error
 import json { Json }
-import ./proposals
-import ./rulebook { as_stem, Exception, Exceptions, Rulebook, Rules }
+import ./proposals { Reason }
+import ./rulebook { as_stem, CyrillicStem, Exception, Exceptions, Rulebook, Rules, Spelling }
 
 const max_pairs = 1000
 
-pub data Ruling is Json { edition: Int, adopt: List<Exception> = [] }
+pub data Decline is Json { cyrillic: CyrillicStem, latin: Spelling, reason: Reason }
+pub data Ruling is Json { edition: Int, adopt: List<Exception> = [], decline: List<Decline> = [] }
 
 // `field` is where the ruling lists it, such as `adopt[3]`.
 pub data Pair { field: Text, cyrillic: Text, latin: Text }
 
 // The same ruling, with each spelling in its standard form.
 pub fn Ruling.standard(self, book: Rulebook) -> Ruling {
-  adopt = @adopt.map(it => {
-    Exception { ..it, latin: proposals.standard(book, it.cyrillic, it.latin) }
-  })
-
-  Ruling { ..self, adopt }
+  var ruling = copy self
+  for edit it in ruling.adopt { it.latin = proposals.standard(book, it.cyrillic, it.latin) }
+  for edit it in ruling.decline { it.latin = proposals.standard(book, it.cyrillic, it.latin) }
+  ruling
 }
 
 pub fn Ruling.pairs(self) -> List<Pair> {
@@ -26,21 +26,27 @@ pub fn Ruling.pairs(self) -> List<Pair> {
     pairs.push(Pair { field: "adopt[{index}]", cyrillic: it.cyrillic, latin: it.latin })
   }
 
+  for index, it in @decline {
+    pairs.push(Pair { field: "decline[{index}]", cyrillic: it.cyrillic, latin: it.latin })
+  }
+
   pairs
 }
 
 // Refuses a ruling that's wrong whatever is waiting.
 pub fn Ruling.check(self) {
-  error.check(1 <= @adopt.size <= max_pairs, "a ruling must have 1 to 1,000 pairs")
+  count = @adopt.size + @decline.size
+  error.check(1 <= count <= max_pairs, "a ruling must have 1 to 1,000 pairs")
 
-  var stems = Set<Text>()
-  for index, it in @adopt {
-    if stems.has(it.cyrillic) {
-      refusal = error.bad_request("adopts a stem for the second time", code: "repeated_stem")
-      fail error.with_field(refusal, "adopt[{index}]")
-    }
+  pairs = @pairs()
+  if rulebook.first_repeat(pairs.map(it => "{it.cyrillic} {it.latin}")) is some(index) {
+    refusal = error.bad_request("repeats an earlier pair", code: "repeated_pair")
+    fail error.with_field(refusal, pairs[index].field)
+  }
 
-    stems.add(it.cyrillic)
+  if rulebook.first_repeat(@adopt.map<Text>(it => it.cyrillic)) is some(index) {
+    refusal = error.bad_request("adopts a second spelling for its stem", code: "repeated_stem")
+    fail error.with_field(refusal, "adopt[{index}]")
   }
 }
 

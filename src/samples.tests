@@ -22,3 +22,9 @@ pub fn with_exception(cyrillic: Str, latin: Str) -> Rules {
   rules.exceptions.push(Exception { cyrillic, latin })
   rules
 }
+
+// A different stem for each number.
+pub fn numbered_stem(number: Int) -> Text {
+  digits = "абвгдежзик".char_list()
+  "{number}".bytes.map(digit => "{digits[Int(digit - '0')]}").join("")
+}

@@ -45,7 +45,13 @@ fn select(conversion: Conversion, stems: List<Text>?) -> Map<Text, Sent> {
   }
 }
 
-data EntryView is Json { cyrillic: Text, latin: Text, status: Status }
+data EntryView is Json { cyrillic: Text, latin: Text, status: Text, reason: Text? }
+
+fn entry_view(cyrillic: Str, latin: Str, status: Status) -> EntryView {
+  reason: Text? = if status is :declined(given) { given } else { none }
+  EntryView { cyrillic, latin, status: status.name, reason }
+}
+
 data ProposalView is Json { edition: Int, entries: List<EntryView> }
 
 fn show(caller: SignedIn<Text>, request: Request, id: Str) -> ProposalView {
@@ -55,7 +61,7 @@ fn show(caller: SignedIn<Text>, request: Request, id: Str) -> ProposalView {
     book = editions.latest_rulebook(state)
     in_order = access.proposal(state, viewer, id).sorted_by(((_, sent)) => sent.rank)
     entries = in_order.map(((stem, sent)) => {
-      EntryView { cyrillic: stem, latin: sent.latin, status: sent.status(book, stem) }
+      entry_view(stem, sent.latin, sent.status(book, stem, state.reasons(stem)))
     })
 
     ProposalView { edition: state.latest_edition(), entries }

@@ -4,7 +4,7 @@ import server/saved_state { Tx }
 import server/store
 import ./access
 import ./decisions { Answer, Decision }
-import ./proposals { Sent }
+import ./proposals { Reason, Reasons, Sent }
 import ./quotations { Span }
 import ./rulebook { Rules }
 
@@ -35,6 +35,7 @@ pub type State {
   pub choices: store.Table<(Text, Text, Int), Private<Decision>> = store.Table(),  // by position
   // These have the keys of their answers. They aren't private, since they're for the linguists.
   pub sent: store.Table<(Text, Text, Text), Sent, store.InMemory, SentIndexes> = store.Table(),
+  pub declined: store.Table<(Text, Text), Reason> = store.Table(),  // by stem and spelling
 }
 
 pub State is store.Tables
@@ -50,13 +51,22 @@ pub fn State.add_edition(edit self, number: Int, take edition: Edition) {
   @editions.insert(number, edition)
 }
 
+pub fn State.reasons(self, stem: Str) -> Reasons {
+  Map.of(@declined.all().under(stem).to_list(), ((key, reason)) => (key.1, reason))
+}
+
+pub fn State.decline(edit self, stem: Str, latin: Str, reason: Reason) {
+  @declined.put((stem, latin), reason)
+}
+
 fn State.decision_count(self, editor: Str) -> Int {
   @answers.count_under(editor) + @choices.count_under(editor)
 }
 
 pub fn State.remove_session(edit self, editor: Str, id: Str) {
   // A new table won't compile until it's listed here.
-  State { editions: _, sessions: _, originals: _, answers: _, choices: _, sent: _ } = self
+  State { editions: _, sessions: _, originals: _, answers: _, choices: _, sent: _, declined: _ } =
+    self
   @sessions.remove((editor, id))
   @originals.remove((editor, id))
   _ = @answers.remove_range(:under((editor, id)))
@@ -67,7 +77,8 @@ pub fn State.remove_session(edit self, editor: Str, id: Str) {
 // Deletes a removed member's rows. The library calls it as that member.
 pub fn State.remove_member(edit self, edit tx: Tx, _member_id: Str) {
   // A new table won't compile until it's listed here.
-  State { editions: _, sessions: _, originals: _, answers: _, choices: _, sent: _ } = self
+  State { editions: _, sessions: _, originals: _, answers: _, choices: _, sent: _, declined: _ } =
+    self
   _ = @sessions.remove_range(:under(tx.user_id))
   _ = @originals.remove_range(:under(tx.user_id))
   _ = @answers.remove_range(:under(tx.user_id))
@@ -80,7 +91,7 @@ pub State is saved_state.Stored {
 
   fn rules(before: State, after: State, edit tx: Tx) {
     // A new table won't compile until it's listed here.
-    State { editions, sessions, originals, answers, choices, sent } = after
+    State { editions, sessions, originals, answers, choices, sent, declined } = after
     editor = tx.user_id
 
     by_linguist = editions.all_changes(before.editions, (_, _, _) => tx.role >= access.linguist)
@@ -93,6 +104,13 @@ pub State is saved_state.Stored {
 
     kept_only_added = tx.keeps_rule("editions are added in order, and never altered", only_added)
     proved require kept_only_added
+
+    declined_by_linguist = declined.all_changes(before.declined, (_, _, now) => {
+      tx.role >= access.linguist and now is not none
+    })
+
+    kept_declined = tx.keeps_rule("only a linguist declines, and for good", declined_by_linguist)
+    proved require kept_declined
 
     own_sessions = sessions.all_changes(before.sessions, ((owner, _), _, row) => {
       owner == editor and is_owned_by(row, editor)

@@ -8,6 +8,7 @@ import ./samples { sample_rules }
 fn is_allowed(user_id: Str, role: Int = access.editor, make_edit: fn(edit State)) -> Bool {
   var before = State {}
   publish(edit before, 1)
+  before.decline("цех", "seh", "Write tseh.")
   add_session(edit before, "ann", 0)
   add_entry(edit before, "ann", "0", "бір")
   var after = copy before, tx = saved_state.fake_tx(user_id, Moment.epoch(), role: role)
@@ -56,6 +57,12 @@ test "only a linguist publishes, and only the next edition" {
   expect not is_allowed("ann", state => publish(edit state, 2))
   expect not is_allowed("li", access.linguist, state => publish(edit state, 3))
   expect not is_allowed("li", access.linguist, state => state.editions.remove(1))
+}
+
+test "only a linguist declines, and for good" {
+  expect is_allowed("li", access.linguist, state => state.decline("бір", "bir", "No."))
+  expect not is_allowed("ann", state => state.decline("бір", "bir", "No."))
+  expect not is_allowed("li", access.linguist, state => state.declined.remove(("цех", "seh")))
 }
 
 test "an editor changes only their own sessions" {
