@@ -211,7 +211,11 @@ pub fn Inbox.reasons(self, stem: Str) -> Reasons { @state.reasons(stem) }
 
 // A deleted account's rows are removed a little later, but its entries are taken back at once.
 pub fn Inbox.offers(self, stem: Str) -> List<Offer> {
-  rows = @state.sent.all_with_key(it => it.stem, stem).to_list()
-  offers = rows.map(((key, sent)) => Offer { editor: key.0, sent })
-  offers.filter(offer => @members.get(offer.editor) is not none)
+  var offers = List<Offer>()
+  for row in @state.sent.all_with_key(it => it.stem, stem) {
+    sender = row.key().0
+    if @members.get(sender) is not none { offers.push(Offer { editor: sender, sent: row.value() }) }
+  }
+
+  offers
 }

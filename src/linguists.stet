@@ -4,9 +4,10 @@ import json { Json }
 import server/http { Request, Response, Staff }
 import server/verbs { Verbs }
 import ./access { Inbox }
+import ./decisions { Decision }
 import ./editions
 import ./pool { Offer, PooledStem }
-import ./proposals
+import ./proposals { Status }
 import ./review { PageSize }
 import ./rulebook { Rulebook }
 import ./rulings { Pair, Ruling }
@@ -16,14 +17,20 @@ pub fn add_routes(edit router: http.Router<Text>) {
   router.read("GET /proposals", list)
 
   // This leaves room for the largest ruling, with each letter as a \u escape.
-  router.with(http.Options { max_body: 12 << 20, cpu: 2s }, group => {
+  router.with(http.Options { max_body: 12 << 20, cpu: 5s }, group => {
     group.write("POST /rulings", rule)
   })
 }
 
+// Many sessions send the same answer for a common stem, so each different one is judged just once.
 fn waiting_offers(inbox: Inbox, book: Rulebook, stem: Str) -> List<Offer> {
   reasons = inbox.reasons(stem)
-  inbox.offers(stem).filter(offer => offer.sent.status(book, stem, reasons) is :waiting)
+  var offers = inbox.offers(stem), judged = Map<Decision, Status>()
+  offers.retain(Offer { sent, .. } => {
+    judged.get_or_insert_by(sent.decision(), () => sent.status(book, stem, reasons)) is :waiting
+  })
+
+  offers
 }
 
 data Wanted is http.Query { from: Int = 0, limit: PageSize = 100 }

@@ -12,7 +12,7 @@ import ./state { database }
 
 pub fn add_routes(edit router: http.Router<Text>) {
   // This leaves room for the stems of the largest document, with each letter as a \u escape.
-  router.with(http.Options { max_body: 8 << 20, cpu: 2s }, group => {
+  router.with(http.Options { max_body: 8 << 20, cpu: 5s }, group => {
     group.write("PUT /sessions/:id/proposal", send)
   })
 

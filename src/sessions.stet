@@ -20,9 +20,11 @@ pub fn add_routes(edit router: http.Router<Text>) {
     group.write("POST /sessions", create)
   })
 
+  // A session may have 100,000 answers, and an entry for each.
+  router.with(http.Options { cpu: 5s }, group => { group.write("DELETE /sessions/:id", delete) })
+
   router.read("GET /sessions", list)
   router.read("GET /sessions/:id", show)
-  router.write("DELETE /sessions/:id", delete)
   router.read("GET /sessions/:id/document", show_document)
   router.read("GET /sessions/:id/glossary", show_glossary)
 }
