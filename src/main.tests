@@ -925,6 +925,81 @@ test "a ruling that would make too many exceptions declines nothing either" with
   })
 }
 
+// Ann has sent цирк and фото, under rules that are small enough to run many times.
+fn with_two_entries(scene: fn(TestClient, Text, TestClient)) {
+  with_few_rules(() => {
+    ann = sign_up("ann")
+    path = start_session(ann, "цирк фото")
+    answer_each(ann, path, [("цирк", "sirk"), ("фото", "foto")])
+    expect send(ann, path).status() == 204
+    scene(ann, path, log_in("chief"))
+  })
+}
+
+const unruled: List<Text> = ["цирк sirk waiting", "фото foto waiting"]
+const ruled_on: List<Text> = ["цирк sirk adopted", "фото foto declined"]
+
+test "whatever fails, a ruling is whole or absent, and kept once acknowledged" with scenarios {
+  set_time_limit(5m)
+  with_two_entries((ann, path, chief) => {
+    reply = simulate(() => rule(chief, ["цирк sirk"], ["фото foto"]))
+    outcome = (chief.get("/rules").int_at("edition"), followed(ann, path))
+    expect outcome == (2, ruled_on) or (outcome == (1, unruled) and reply.end is not :status(200))
+  })
+}
+
+test "whatever fails, a proposal is the old or the new, and kept once acknowledged" with scenarios {
+  set_time_limit(5m)
+  with_two_entries((ann, path, _) => {
+    expect send(ann, path, ["цирк"]).status() == 204
+    reply = simulate(() => send(ann, path, ["фото"]))
+    saved = followed(ann, path)
+    expect saved == unruled[1..] or (saved == unruled[..1] and reply.end is not :status(204))
+  })
+}
+
+test "of two rulings at once on the same pair, just one takes effect" with scenarios {
+  with_two_entries((ann, path, chief) => {
+    statuses = simulate(only: [], () => tasks.map_index(2, i => {
+      reply = if i == 0 { rule(chief, ["цирк sirk"]) } else { rule(chief, decline: ["цирк sirk"]) }
+      reply.status()
+    }))
+
+    expect (statuses, followed(ann, path)[0], chief.get("/rules").int_at("edition")) is (
+      [200, 409],
+      "цирк sirk adopted",
+      2,
+    ) | ([409, 200], "цирк sirk declined", 1)
+  })
+}
+
+test "a ruling that races an edition or a withdrawal is whole or refused" with scenarios {
+  with_two_entries((ann, path, chief) => {
+    statuses = simulate(only: [], () => tasks.map_index(3, i => match i {
+      0 => rule(chief, ["цирк sirk"], ["фото foto"]).status()
+      1 => publish(chief, 2, few_rules("k")).status()
+      else => ann.delete(stem_path(path, "цирк")).status()
+    }))
+
+    has_adopted = chief.get("/rules/2").contains("sirk")
+    expect (statuses, has_adopted, followed(ann, path)) is (
+      [200, 409, 204],
+      true,
+      ["фото foto declined"],
+    ) | ([409, 201, 204], false, ["фото foto waiting"])
+  })
+}
+
+test "a proposal that races its session's deletion leaves nothing behind" with scenarios {
+  with_two_entries((ann, path, chief) => {
+    statuses = simulate(only: [], () => tasks.map_index(2, i => {
+      if i == 0 { send(ann, path).status() } else { ann.delete(path).status() }
+    }))
+
+    expect statuses is [204 | 404, 204] and listed(chief).is_empty()
+  })
+}
+
 // The tests below find each route by themselves, and copy the requests that this sends.
 fn set_up_customer(name: Str) -> Customer {
   (editor, spare, chief) = (sign_up(name), log_in(name), log_in("chief"))
@@ -946,6 +1021,7 @@ fn set_up_customer(name: Str) -> Customer {
   ruled_out = json.object().put("edition", edition).put("not_a_stem", true).finish()
   expect editor.put(stem_path(path, "фото"), ruled_out).status() == 204
   expect send(editor, path, ["цех"], edition).status() == 204
+  expect rule(chief, decline: ["цех {name}"], edition: edition).status() == 200
   Customer {
     people: [editor],
     leavers: [(spare, spare.new_request("POST", "/logout", ""))],
@@ -970,11 +1046,8 @@ fn set_up_with_new_rules(name: Str) -> Customer {
   edition = editor.get(path).int_at("edition") + 1
   expect publish(chief, edition, few_rules("c".repeat(edition))).status() == 201
   expect editor.get("{path}/decisions").json_at("choices.0.is_reopened") == "true"
-  expect answer(editor, path, "цех", name, edition).status() == 204
-  expect choose(editor, path, 9, name, edition).status() == 204
-  expect send(editor, path, edition: edition).status() == 204
-  expect rule(chief, decline: ["цех {name}"], edition: edition).status() == 200
   expect answer(editor, path, "цех", "{name}s", edition).status() == 204
+  expect choose(editor, path, 9, name, edition).status() == 204
   expect send(editor, path, edition: edition).status() == 204
   customer
 }
@@ -1018,6 +1091,33 @@ test "nobody else can tell that an editor has a session, not even the admin" wit
 
     _ = rule(chief, ["цирк secret"])
     _ = publish(chief, 2, few_rules("c"))
+  })
+}
+
+// The entry for цирк is the same whatever `secret` is, and nothing else in the session is.
+fn send_one_entry(ann: TestClient, secret: Str, word: Str) -> Reply {
+  body = json.object().put("title", secret).put("text", "{word} цирк, {secret} фото").finish()
+  created = ann.post("/sessions", body)
+  path = "/sessions/{created.text_at("id")}"
+  answer_each(ann, path, [("цирк", "sirk"), (word, secret), ("фото", secret)])
+  expect send(ann, path).status() == 204 and choose(ann, path, 0, secret).status() == 204
+  expect send(ann, path, ["цирк"]).status() == 204
+  created
+}
+
+test "a linguist learns nothing of a session but the entries that stay sent" with scenarios {
+  set_time_limit(5m)
+  two_worlds.run(with_few_rules, worlds => {
+    (ann, chief) = (sign_up("ann"), log_in("chief"))
+    _ = worlds.secretly_either(
+      owner: ann,
+      outsiders: [chief],
+      () => send_one_entry(ann, "secret", "вагон"),
+      () => send_one_entry(ann, "hidden", "ат"),
+    )
+
+    expect listed(chief) == ["цирк sirk 1 1"]
+    for pair in ["фото secret", "вагон secret"] { _ = rule(chief, [pair]) }
   })
 }
 
