@@ -138,6 +138,8 @@ pub fn save_answer(edit state: State, viewer: Viewer, id: Str, stem: Str, take a
     some(Private(viewer.editor(), old answer)),
   )
   claim state.answers.differs_only_at((old state).answers, (viewer.editor(), id, stem))
+  claim state.sent.row((viewer.editor(), id, stem)) is none
+  claim state.sent.differs_only_at((old state).sent, (viewer.editor(), id, stem))
 
   state.answers.put((viewer.editor(), id, stem), Private(viewer.editor(), answer))
   state.sent.remove((viewer.editor(), id, stem))
@@ -148,6 +150,8 @@ pub fn withdraw_answer(edit state: State, viewer: Viewer, id: Str, stem: Str) {
   claim state.answers.row((viewer.editor(), id, stem)) is none
   claim if succeeds {
     state.answers.differs_only_at((old state).answers, (viewer.editor(), id, stem))
+      and state.sent.differs_only_at((old state).sent, (viewer.editor(), id, stem))
+      and state.sent.row((viewer.editor(), id, stem)) is none
   }
 
   if not state.answers.has((viewer.editor(), id, stem)) { fail error.not_found() }
@@ -185,13 +189,29 @@ pub fn proposal(state: State, viewer: Viewer, id: Str) -> List<(Text, Sent)> {
 // Replaces what the session has sent. The entries were made before this change began, so one whose
 // answer has since been changed or withdrawn has already been taken back.
 pub fn save_proposal(edit state: State, viewer: Viewer, id: Str, entries: Map<Text, Sent>) {
+  claim every stem: Text {
+    key: (Text, Text, Text) = (viewer.editor(), id, stem)
+    if entries.get(stem) is some(sent) and is_answer(viewer, state.answers.row(key), sent) {
+      identical(state.sent.row(key), some(sent))
+    } else {
+      state.sent.row(key) is none
+    }
+  }
+
+  claim every key: (Text, Text, Text) {
+    (key.0 == viewer.editor() and key.1 == id)
+      or identical(state.sent.row(key), (old state).sent.row(key))
+  }
+
   _ = state.sent.remove_range(:under(viewer.key(id)))
   for stem, sent in entries {
     key: (Text, Text, Text) = (viewer.editor(), id, stem)
-    if opened(viewer, state.answers.get(key)) == Answer.spelled(sent.decision()) {
-      state.sent.put(key, sent)
-    }
+    if is_answer(viewer, state.answers.get(key), sent) { state.sent.put(key, sent) }
   }
+}
+
+fn is_answer(viewer: Viewer, row: Private<Answer>?, sent: Sent) -> Bool {
+  opened(viewer, row) == Answer.spelled(sent.decision())
 }
 
 // What a linguist may read: every session's sent entries, and no other row of a session.
@@ -202,6 +222,10 @@ pub fn inbox_for(state: State, members: Members, _linguist: http.Staff<Text>) ->
 }
 
 pub fn Inbox.stems(self) -> Set<Text> {
+  claim every stem in result {
+    any key: (Text, Text, Text) { key.2 == stem and @state.sent.row(key) is not none }
+  }
+
   var stems = Set<Text>()
   for row in @state.sent.all() { stems.add(row.key().2) }
   stems
@@ -211,6 +235,12 @@ pub fn Inbox.reasons(self, stem: Str) -> Reasons { @state.reasons(stem) }
 
 // A deleted account's rows are removed a little later, but its entries are taken back at once.
 pub fn Inbox.offers(self, stem: Str) -> List<Offer> {
+  claim every offer in result {
+    @members.get(offer.editor) is not none and any id: Text {
+      identical(@state.sent.row((offer.editor, id, stem)), some(offer.sent))
+    }
+  }
+
   var offers = List<Offer>()
   for row in @state.sent.all_with_key(it => it.stem, stem) {
     sender = row.key().0

@@ -2,6 +2,7 @@
 import error
 import json { Json }
 import server/http { Request, Response, Staff }
+import server/private_rows
 import server/verbs { Verbs }
 import ./access { Inbox }
 import ./decisions { Decision }
@@ -14,6 +15,9 @@ import ./rulings { Pair, Ruling }
 import ./state { database, Edition, State }
 
 pub fn add_routes(edit router: http.Router<Text>) {
+  // So no title, text, answer or choice can be read here.
+  claim never uses private_rows.read_as
+
   router.read("GET /proposals", list)
 
   // This leaves room for the largest ruling, with each letter as a \u escape.
@@ -98,6 +102,18 @@ fn check_waiting(inbox: Inbox, book: Rulebook, pairs: [Pair]) {
 }
 
 fn apply(edit state: State, ruling: Ruling, now: Moment) {
+  claim if ruling.adopt.is_empty() { succeeds and identical(state.editions, (old state).editions) }
+  claim if succeeds and not ruling.adopt.is_empty() {
+    latest = (old state).latest_edition()
+    (old state).editions.row(latest) is some(before)
+      and state.editions.row(latest + 1) is some(after)
+      and rulings.adopts(before.rules, ruling.adopt, after.rules)
+  }
+
+  claim if succeeds {
+    every pair in ruling.decline { state.declined.row((pair.cyrillic, pair.latin)) is not none }
+  }
+
   for pair in ruling.decline { state.decline(pair.cyrillic, pair.latin, pair.reason) }
   if ruling.adopt.is_empty() { return }
 

@@ -11,6 +11,7 @@ spec fn agree_about(a: State, b: State, editor: Str) -> Bool {
       and identical(a.originals.row((editor, id)), b.originals.row((editor, id)))
       and every stem: Text {
         identical(a.answers.row((editor, id, stem)), b.answers.row((editor, id, stem)))
+          and identical(a.sent.row((editor, id, stem)), b.sent.row((editor, id, stem)))
       }
       and every at: Int {
         identical(a.choices.row((editor, id, at)), b.choices.row((editor, id, at)))
@@ -57,6 +58,17 @@ pub proof fn others_change_no_decisions(a: State, b: State, viewer: Viewer, id: 
 
   same_answers(a, b, viewer, id)
   same_choices(a, b, viewer, id)
+}
+
+pub proof fn others_change_no_proposal(a: State, b: State, viewer: Viewer, id: Str) {
+  require agree_about(a, b, viewer.editor())
+  claim identical(access.proposal(a, viewer, id), access.proposal(b, viewer, id))
+
+  key: (Text, Text) = (viewer.editor(), id)
+  (in_a, in_b) = (a.sent.keys_in(:under(key)), b.sent.keys_in(:under(key)))
+  stems_ascend(in_a)
+  stems_ascend(in_b)
+  same_members_sorted(in_a, in_b, (x, y) => x < y)
 }
 
 proof fn same_answers(a: State, b: State, viewer: Viewer, id: Str) {

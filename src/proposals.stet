@@ -16,6 +16,10 @@ pub data NotInGlossary { index: Int }
 
 // The glossary's entries for these stems, or all of them if there's no list.
 pub fn select(conversion: Conversion, stems: List<Text>?) -> Map<Text, Sent> {
+  claim if succeeds and stems is some(listed) {
+    every stem: Text { result.has(stem) == listed.has(stem) }
+  }
+
   var entries = Map<Text, Sent>()
   for rank, entry in glossary.propose(conversion) {
     answer = conversion.decisions.spelling_of(entry.cyrillic) else panic("an answer is missing")

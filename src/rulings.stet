@@ -50,9 +50,28 @@ pub fn Ruling.check(self) {
   }
 }
 
+// Whether `after` is `before` with an exception for each adopted stem, and no other change.
+pub spec fn adopts(before: Rules, adopted: [Exception], after: Rules) -> Bool {
+  (was, now) = (before.exceptions, after.exceptions)
+  identical(after, Rules { ..before, exceptions: now })
+    and now.size >= was.size
+    and every index, listed in was {
+      if adopted.any(pair => pair.cyrillic == as_stem(listed.cyrillic)) {
+        adopted.has(now[index]) and now[index].cyrillic == as_stem(listed.cyrillic)
+      } else {
+        now[index] == listed
+      }
+    }
+    and every index in was.size..now.size { adopted.has(now[index]) }
+    and every pair in adopted { now.any(listed => listed.cyrillic == pair.cyrillic) }
+}
+
 // Each adopted pair takes the place of its stem's exception, or else is added at the end. Returns
 // none if that makes too many.
 pub fn with_adopted(rules: Rules, adopted: [Exception]) -> Rules? {
+  claim if result is some(after) { adopts(rules, adopted, after) }
+  claim result is not none or rules.exceptions.size + adopted.size > 20_000
+
   by_stem: Map<Text, Exception> = Map.of(adopted, pair => (pair.cyrillic, pair))
   stems = Set.of(rules.exceptions.map(listed => as_stem(listed.cyrillic)))
   kept = rules.exceptions.map(listed => by_stem.get(as_stem(listed.cyrillic)) else listed)
