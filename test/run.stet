@@ -13,10 +13,17 @@ data Question is Json { stem: Text, settles: Int }
 data NextQuestion is Json { question: Question? }
 data Answer is Json { edition: Int, latin: Text }
 data Converted is Json { is_final: Bool, text: Text }
+data NewProposal is Json { edition: Int }
+data Ruled is Json { edition: Int }
+data Pooled is Json { cyrillic: Text, occurrences: Int }
+data Proposals is Json { edition: Int, stems: List<Pooled> }
+data Pair is Json { cyrillic: Text, latin: Text, reason: Text? = none }
+data Ruling is Json { edition: Int, adopt: List<Pair>, decline: List<Pair> }
 
 const rules: [u8] = embed "../rules/sample.json"
 const largest_document = 2_000_000  // bytes
 const most_passages = 200
+const most_pairs = 1000
 const cyrillic = "Біз Абаймен циркке бардық. Цирк «цирк» емес, 12,5.\n"
 const latin = "Bız Abaymen sirkke bardyq. Sirk «цирк» emes, 12,5.\n"
 
@@ -44,7 +51,37 @@ fn put(api: web.Client, path: Url, body: [u8]) {
   _ = api.request(path, web.Request { method: "PUT", body: :bytes("application/json", body) })
 }
 
-// Takes the largest document through a session, with a kill before its result is read.
+fn send_glossary(api: web.Client, id: Str) {
+  put(api, "/sessions/{id}/proposal", json.encode(NewProposal { edition: 1 }))
+}
+
+// Sends as many entries as a ruling may have, each as long as it may be, and rules on them all.
+fn make_largest_ruling(api: web.Client) {
+  digits = "бгджзклмпр".char_list()
+  stems = List.filled_by(most_pairs, number => {
+    number.zero_pad(3).bytes.map(digit => "{digits[Int(digit - '0')]}").join("") + "ц".repeat(97)
+  })
+
+  // Each answer converts its whole document, so small sessions make this much quicker.
+  spelling = "ü".repeat(400)
+  for some_stems in stems.chunks(10) {
+    new = NewSession { title: "Terms", text: some_stems.join(" "), protected_passages: [] }
+    id = api.post_json<Session>("/sessions", json.encode(new)).id
+    for stem in some_stems {
+      put(api, "/sessions/{id}/stems/{stem}", json.encode(Answer { edition: 1, latin: spelling }))
+    }
+
+    send_glossary(api, id)
+  }
+
+  pairs = stems.map(stem => Pair { cyrillic: stem, latin: spelling })
+  decline = pairs[500..].map(pair => Pair { ..pair, reason: "ж".repeat(500) })
+  ruling = Ruling { edition: 1, adopt: pairs[..500], decline }
+  _ = api.post_json<Ruled>("/rulings", json.encode(ruling))
+}
+
+// Takes the largest document through a session and a proposal, and makes the largest ruling, with a
+// kill before the results are read.
 fn main() {
   url = settings.url("URL") else panic("URL isn't set")
   var api = web.Client { site: web.site(url) }, server = start()
@@ -67,6 +104,8 @@ fn main() {
     put(api, "/sessions/{id}/stems/{stem}", json.encode(Answer { edition: 1, latin: spelling }))
   }
 
+  send_glossary(api, id)
+  make_largest_ruling(api)
   _ = exec.stop(server, :kill, 0s)
   server = start()
   converted = api.get_json<Converted>("/sessions/{id}/document")
@@ -74,6 +113,18 @@ fn main() {
     panic("the converted document is wrong")
   }
 
-  for route in ["glossary", "decisions", "occurrences"] { _ = api.get("/sessions/{id}/{route}") }
+  stems = [
+    Pooled { cyrillic: "цирк", occurrences: 2 * lines },
+    Pooled { cyrillic: "Абай", occurrences: lines },
+  ]
+
+  if api.get_json<Proposals>("/proposals") != Proposals { edition: 2, stems } {
+    panic("the wrong entries are waiting")
+  }
+
+  for route in ["glossary", "decisions", "occurrences", "proposal"] {
+    _ = api.get("/sessions/{id}/{route}")
+  }
+
   if exec.stop(server, :term, 10s) is not :exited(0) { panic("the server didn't stop cleanly") }
 }
