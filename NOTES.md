@@ -85,8 +85,8 @@
   one. An edition that lists both gets 400 `repeated_rule`.
 - A sent entry keeps the forms and counts that it was sent with, whatever is chosen or published later.
   The editor sees their entries in the glossary's order, spelled as they typed them.
-- Any new answer about a stem takes back its entry, even the same spelling or `not_a_stem`. So does one
-  that's made while the glossary is being sent.
+- Any new answer about a stem takes back its entry, even the same spelling or `not_a_stem`. If an answer
+  changes while the glossary is being sent, the other entries are sent without its own.
 - `"stems": null` gets 400, since some clients write an empty list so, and it mustn't send everything.
 - A stem in `stems` or in a ruling is written as the service lists it.
 - Pooled forms are one if they're written alike and their spellings read the same. So a form that was
@@ -99,3 +99,4 @@
   spelling has at most 400 letters. A document that its spellings swell to tens of millions of letters
   gets 507. An editor has at most 200 sessions and 100,000 decisions.
 - An edition has at most 1,000 letter rules, 12 tables of 200 suffixes, and 20,000 exceptions.
+- A proposal whose entries and forms come to over 64 MiB gets 413, and changes nothing.

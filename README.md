@@ -3,16 +3,17 @@
 An HTTP service, written in Stet, that converts Kazakh documents from Cyrillic to Latin letters.
 Linguists publish the rules. An editor starts a session with a document, and is asked about its
 doubtful stems, the one that settles the most occurrences first. Each answer is carried through the
-stem's suffixed forms. The results are the converted document and a proposed glossary. When the rules
-change, only the decisions that they affect are asked for again.
+stem's suffixed forms. The results are the converted document and a proposed glossary, which the editor
+can send to the linguists to adopt or decline. When the rules change, only the decisions that they
+affect are asked for again.
 
 ## Running it
 
     stet build
     ADMIN_NAME=chief ADMIN_PASSWORD='a long password' tmp/main
 
-Anyone who can reach the service may sign up as an editor, store 400 MB and spend 20 s of CPU on one
-request. It therefore belongs on the ministry's own network.
+Anyone who can reach the service may sign up as an editor, store 400 MB of documents and more in
+proposals, and spend 20 s of CPU on one request. It therefore belongs on the ministry's own network.
 
 It listens on `HOST` and `PORT` (127.0.0.1:8080) and keeps its data in `DATA` (data/). The admin is
 the first linguist. In another shell:
@@ -27,8 +28,12 @@ the first linguist. In another shell:
     api /sessions/$ID/stems/цирк -X PUT --json '{"edition":1,"latin":"sirk"}'
     api /sessions/$ID/document
     api /sessions/$ID/glossary
+    api /sessions/$ID/proposal -X PUT --json '{"edition":1}'
+    api /proposals
+    api /rulings --json '{"edition":1,"adopt":[{"cyrillic":"цирк","latin":"sirk"}]}'
 
-The document comes back as `Sirk keldı. Bız sirkke bardyq, «цирк» dedık.`
+The document comes back as `Sirk keldı. Bız sirkke bardyq, «цирк» dedık.` After the ruling, no
+session asks about цирк.
 
 ## Routes
 
@@ -48,9 +53,14 @@ The document comes back as `Sirk keldı. Bız sirkke bardyq, «цирк» dedık
 | `GET /sessions/:id/decisions` | Every decision, and whether it's reopened |
 | `GET /sessions/:id/document` | The converted `text`. It's a draft unless `is_final` |
 | `GET /sessions/:id/glossary` | The stems that were answered, with their forms and counts |
+| `PUT /sessions/:id/proposal` | Takes `{edition}`, and optionally `stems`. Sends those entries of the glossary, or all of them, in place of what the session sent before |
+| `GET /sessions/:id/proposal` | The sent `entries`, each with its `status` |
+| `GET /proposals` | For linguists: the waiting entries of all sessions, pooled as `stems`. Takes `limit` and `from`, the last page's `next` |
+| `POST /rulings` | A linguist sends `{edition, adopt, decline}`, and gets the `edition` that's now the latest |
 
 Positions count Unicode characters from 0. An error is `{error, message}`, with the `field` at fault if
-there is one. A decision for any edition but the latest gets 409 `rules_changed`.
+there is one. A decision, a proposal or a ruling for any edition but the latest gets 409
+`rules_changed`.
 
 ## The rules
 
@@ -61,12 +71,35 @@ there is one. A decision for any edition but the latest gets 409 `rules_changed`
 - `capitals`: `{small, capital}`, where Unicode's capital isn't right, as for i and İ.
 - `suffix_tables`: in the order in which they follow a stem. An ending is at most one suffix from
   each. A suffix may list the letters that it comes `after`, and may have its own `latin`.
-- `exceptions`: `{cyrillic, latin}` for a stem of Cyrillic letters. To adopt a glossary's entry, copy
-  those two fields, in place of any exception that its stem already has.
+- `exceptions`: `{cyrillic, latin}` for a stem of Cyrillic letters. A ruling adopts them from the
+  glossaries that editors send.
 
 A stem with a capital is a name, and fits only words that begin with a capital. One in small letters
 fits any. A word is spelled by the first of these that it has: a choice for that occurrence, an answer
 or exception for its longest stem that has one, and the letter rules.
+
+## Proposals and rulings
+
+A glossary can be sent before its document is final. A stem that it lacks gets 400 `not_in_glossary`.
+`stems: []` takes everything back, as does deleting the session or the account, and answering a stem
+again or withdrawing its answer takes back its entry. An entry's `status` is the first that fits:
+
+- `adopted`: the latest rules have that exception, however it got there.
+- `declined`: a linguist has declined that spelling for that stem, whoever sent it and whenever. The
+  entry shows the `reason`, and the answer still spells the editor's words.
+- `reopened`: its answer is reopened.
+- `waiting`.
+
+In the linguists' list, a stem has `cyrillic`, its present `exception` or null, its `occurrences` and its
+`spellings`. Each of those has `latin`, the number of different `editors` who sent it, `occurrences` and
+`forms`. Spellings that read the same are one, and are shown and adopted with accents composed and a
+capital for a name. At every level the most occurrences come first, and ties go by code points.
+
+A ruling's two lists hold 1 to 1,000 pairs `{cyrillic, latin}` together, and a declined pair has a
+`reason` of 1 to 500 characters. If it adopts any, it publishes one edition, in which each takes the
+place of its stem's exception, or else is added at the end. It's refused whole with 400
+`repeated_pair`, 400 `repeated_stem` for two adopted spellings of a stem, 409 `not_waiting` or 409
+`too_many_exceptions`. What was adopted or declined stays so when its entry is taken back.
 
 ## What stays as written
 
@@ -121,19 +154,34 @@ tested.
    tested: that they reach the disk, under simulated crashes, power cuts, disk faults and races.
 7. **Privacy.** Proved: no route lets an editor change another's rows, lets anyone but a linguist
    publish, or alters an edition or an original. Those rules are also checked on every change. A
-   session's rows are read only for their editor, and what those reads give, with their order and
-   their refusals, doesn't depend on anyone else's rows. The compiler keeps handlers from calling
-   the tables any other way. Only tested: signing in, appointing linguists, and that whole replies
-   are the same whether or not another editor has a session. Nothing covers how long a reply takes,
-   and account names aren't secret.
+   session's rows, apart from its sent entries, are read only for their editor. What an editor's
+   reads of their rows give, with their order and their refusals, doesn't depend on anyone else's
+   rows. The compiler keeps handlers from calling the tables any other way. Only tested: signing in,
+   appointing linguists, and that whole replies are the same whether or not another editor has a
+   session. Nothing covers how long a reply takes, and account names aren't secret.
 8. **Passages.** Proved: a place is protected if its words, spaces and other characters read, one by
    one, as a listed passage's do. Only tested: cutting a text into those, how each of them reads,
    and refusing a passage that matches nowhere.
 9. **The glossary.** An entry's stem and spelling have the types of an exception's, which is checked
    as each entry is made. Which answers are listed, and their forms and counts, are only tested.
+10. **What linguists see.** Proved: their two routes open no session's title, text, answers or
+    choices. Each entry that they read is one that's saved as sent, by an account that still exists.
+    Given a list of stems, just those are selected. Only its editor saves or removes an entry, and it's
+    gone once its answer is saved again or removed. Only tested: what an entry holds, its status,
+    pooling, order and pages, that editors are only counted, and that an editor gets 403.
+11. **Rulings.** Proved: a ruling that adopts nothing publishes nothing. Otherwise the next edition has
+    an exception for each adopted stem, and differs from the last only by adopted pairs, each in its
+    stem's place or at the end. Each declined pair is saved, only a linguist declines, and no decline
+    is removed. Only tested: which rulings are refused, that a refused or interrupted one leaves
+    nothing behind, the order of added exceptions, and which stems and spellings count as the same.
+12. **Saved proposals and rulings.** Proved: sending leaves the session with just the selected entries
+    whose answers still stand, and alters no other session's. Saving or withdrawing an answer takes
+    back no entry but its own. Only tested: that proposals and rulings reach the disk, under simulated
+    crashes, power cuts, disk faults and races.
 
 Quotas are checked on every change, and aren't proved.
 
 Random sessions with changes of the rules are compared with a slow model, both directly and through
-the routes. Generated requests meet changes of the rules too, and the largest document goes through
-the built program with 200 passages.
+the routes, and random proposals and rulings with another. Generated requests meet changes of the rules
+too. The largest document goes through the built program with 200 passages, and so does a ruling on
+1,000 pairs.
