@@ -173,7 +173,8 @@ tested.
     an exception for each adopted stem, and differs from the last only by adopted pairs, each in its
     stem's place or at the end. Each declined pair is saved, only a linguist declines, and no decline
     is removed. Only tested: which rulings are refused, that a refused or interrupted one leaves
-    nothing behind, the order of added exceptions, and which stems and spellings count as the same.
+    nothing behind, the reasons, the order of added exceptions, and which stems and spellings count as
+    the same.
 12. **Saved proposals and rulings.** Proved: sending leaves the session with just the selected entries
     whose answers still stand, and alters no other session's. Saving or withdrawing an answer takes
     back no entry but its own. Only tested: that proposals and rulings reach the disk, under simulated
