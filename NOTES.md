@@ -1,11 +1,11 @@
 # Notes
 
 ## Open questions about the spec
-- **Should a page of proposals keep its place across a ruling?** Here `from` is a number, as it is for
-  occurrences, and counts stems from 0 in the list as it is now. A ruling takes stems out of the list,
-  so a linguist who has ruled starts again from 0, or would skip some.
-- **Can a decline be undone?** Here it can't. Publishing that exception by hand makes the entry
-  `adopted`, and it's `declined` again if a later edition drops the exception.
+- **Should a Latin i count as і where an address ends?** Here it doesn't, since in an address they're
+  different letters. So www.egov.kz-іне stays whole if its suffix is typed with a Latin i.
+- **Should an answer from before a Latin i was taken for і reach words that have the Cyrillic letter?**
+  Here it does, as any answer would. So if an editor took the wrong `bir` for бір with a Latin i, their
+  other бір is now `bir` too, until they answer again.
 
 ## Rules that must always hold
 1. Protected quotations, numbers and punctuation come out exactly as I wrote them.
@@ -23,6 +23,8 @@
 11. A ruling takes effect whole or not at all, and changes nothing in the rules but the exceptions that
     it adopts.
 12. A proposal or a ruling that the service acknowledged is never lost.
+13. My answer about a stem reaches the same words, whether they were typed with і or with a Latin i.
+14. A word with no Cyrillic letter comes out as I typed it.
 
 ## Other rules that a user would notice
 - A new edition applies to every session at once. Going back to the old rules restores the decisions
@@ -58,28 +60,34 @@
 - An accent or another mark belongs to the character before it, so the one in ▪️ isn't part of a word.
 - A hyphen separates words. A soft hyphen or an invisible joiner inside a word doesn't, and is dropped
   when the word is respelled.
-- A word with no Cyrillic letter is left alone.
+- A Latin i that makes another letter with its accent, as í, is that letter, and isn't taken for і.
+- A decision from before a Latin i was taken for і isn't reopened by that. It counts as made under the
+  rules that its session started with, or under the latest if it doesn't fit those.
+- Such an answer is listed and withdrawn by its stem as it was typed, and isn't in the glossary. If
+  the stem was answered in several typings, each keeps its own words. A new answer outranks them all.
 - Quotation marks are «», “”, „“ and "". ‘Single’ and ‹single angled› marks don't count. Inside a
   quotation, a " or “ opens another if it has a space, bracket, colon or opening mark before it and
   text right after it. A spare closing mark, as in "Темір жолы" компаниясы", protects nothing.
 - A quotation runs to the mark that closes it, even in a later paragraph. One that's never closed ends
   at the first closing mark of its own kind that follows on its line, or with the line if there's none.
 - A protected passage matches whole words only, with the same capitals. In it and in the document, any
-  run of white space equals any other, soft hyphens and invisible joiners are ignored, and a base and
-  its accent equal that letter. One that matches nowhere, or has only joiners, is refused.
+  run of white space equals any other, soft hyphens and invisible joiners are ignored, a base and its
+  accent equal that letter, and a Latin i that's taken for і equals it. One that matches nowhere, or
+  has only joiners, is refused.
 - What a session protects is settled when it starts, and a newer version of the service doesn't add to it.
 - The hyphen before an address's suffix may be a no-break one. An accent or a joiner beside it is ignored.
   All that follows that hyphen is converted, even a second address with no space before it.
 - Roman numerals that are typed with Х, І or Ү stay as written, as does an х before a number.
   One of those letters alone before a full stop may be an initial, so it's asked about. So is a numeral
   that's typed with У for V, П for II or Ш for III, or with two or more of the small х, і, ү and у.
+  A Latin i or I among those letters counts as the Cyrillic one.
 - A Cyrillic С that's a word of its own directly after ° is part of the number, so no answer reaches
   it. If an older session has a choice for one, that stands until it's withdrawn.
 - A spelling may have letters that aren't Cyrillic, accents, apostrophes, hyphens and inner spaces. So
   αсәуле can keep its α, and a Greek ο for o isn't caught.
 - A suffix with a doubtful letter needs its own `latin`.
 - The glossary leaves out choices, and answers that are reopened, unused or the same as an exception.
-  It also leaves out a stem that isn't all Cyrillic letters, such as one with a stress mark or a Latin i,
+  It also leaves out a stem that isn't all Cyrillic letters, such as one with a stress mark or a Latin a,
   though its answer still spells its words.
 - The glossary proposes a correction to an exception, since that can be published in place of the old
   one. An edition that lists both gets 400 `repeated_rule`.
@@ -93,6 +101,10 @@
   sent before and after its suffix was respelled is listed twice.
 - A ruling's pairs are all judged by the rules and the list as they were before it. A body that can't be
   read, as with a reason that's too long or a spelling in Cyrillic, gets 400 whatever its edition.
+- `from` counts stems from 0 in the list of proposals as it is now. A ruling takes stems out of the
+  list, so a linguist who has ruled starts again from 0, or would skip some.
+- A decline can't be undone. Publishing that exception by hand makes the entry `adopted`, and it's
+  `declined` again if a later edition drops the exception.
 - Before any rules are published, the list of proposals is empty and has edition 0, and a ruling gets
   409 `rules_changed`.
 - A document has at most 2,000,000 bytes, 200 protected passages and 100 letters in a word, and a
