@@ -1,5 +1,6 @@
 // Capital and small letters, in both alphabets.
 import unicode
+import ./letters { is_cyrillic }
 
 // `capitalized` is any word that begins with a capital and isn't all capitals, such as ҚазМұнайГаз.
 // A single capital letter counts as capitalized.
@@ -22,8 +23,8 @@ pub fn is_joiner(char: Char) -> Bool {
   char is '\u{AD}' | '\u{200C}' | '\u{200D}' | '\u{2060}' | '\u{FEFF}'
 }
 
-// A word as a reader sees it: without joiners, and with й and ё as one character each.
-pub fn as_read(word: Str) -> Text {
+// A word without joiners, and with й and ё as one character each.
+fn as_typed(word: Str) -> Text {
   var visible = ""
   for char in word.chars {
     if not is_joiner(char) { visible.push_char(char) }
@@ -32,7 +33,26 @@ pub fn as_read(word: Str) -> Text {
   unicode.nfc(visible)
 }
 
-// The form in which Cyrillic text is compared.
+// A word as a reader sees it. Many documents have the Latin i and I for the Cyrillic letters that
+// look the same, but beside any other Latin letter they may be meant.
+pub fn as_read(word: Str) -> Text {
+  typed = as_typed(word)
+  if not typed.has('i') and not typed.has('I') { return typed }
+
+  chars = typed.char_list()
+  if chars.any(is_cyrillic) and not chars.any(is_other_latin) {
+    typed.replace("i", "\u{456}").replace("I", "\u{406}")
+  } else {
+    typed
+  }
+}
+
+fn is_other_latin(char: Char) -> Bool {
+  unicode.is_letter(char) and unicode.script(char) is :latin and char is not 'i' | 'I'
+}
+
+// The form in which Cyrillic text is compared. Don't fold a stem again, since it may have an i that
+// was İ.
 pub fn fold(text: Str) -> Text { unicode.lower_simple(as_read(text)) }
 
 // The capital of each small letter for which Unicode's isn't right, as İ is of i in Kazakh.

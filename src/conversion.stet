@@ -1,5 +1,6 @@
 // How each occurrence in a document is spelled under the current rules, and which are still open.
 import json { Json }
+import unicode
 import ./casing
 import ./decisions { Decisions }
 import ./document { Document, Word }
@@ -260,9 +261,9 @@ pub fn Form.deciding_stems(self) -> List<Text> {
 
 pub fn Conversion.has_stem(self, stem: Str) -> Bool { @forms.any(form => form.has_stem(stem)) }
 
-pub fn Conversion.has_word(self, word: Str) -> Bool {
-  folded = casing.fold(word)
-  @forms.any(form => casing.fold(form.written) == folded)
+pub fn Conversion.has_word(self, stem: Str) -> Bool {
+  small = unicode.lower_simple(stem)
+  @forms.any(form => casing.fold(form.written) == small)
 }
 
 pub fn Conversion.open_count(self) -> Int {

@@ -171,6 +171,7 @@ table as_roman(letter: Char) -> Str? {
   'Х' or 'х'               => "X"
   'Ү' or 'ү' or 'У' or 'у' => "V"
   'І' or 'і'               => "I"
+  'I' or 'i'               => "I"  // the Latin letters
   'П'                      => "II"
   'Ш'                      => "III"
   else                     => none

@@ -63,7 +63,8 @@ table Letter | typed: Str | is_cyrillic: Bool {
   composed   | "и\u{306}" | true
   hyphenated | "т\u{AD}"  | true
   stressed   | "а\u{301}" | false
-  latin      | "i"        | false
+  latin_i    | "i"        | true
+  latin      | "a"        | false
   greek      | "α"        | false
   apostrophe | "ʼ"        | false
 }

@@ -1,5 +1,5 @@
 // Choosing what to ask the editor next.
-import ./casing
+import unicode
 import ./conversion { Conversion, Occurrence }
 import ./decisions { Decision }
 import ./rulebook
@@ -116,7 +116,7 @@ fn open_groups(conversion: Conversion) -> List<Group> {
 
 // An editor who says that something isn't a stem isn't asked again with other capitals.
 fn is_ruled_out(conversion: Conversion, stem: Str) -> Bool {
-  small = casing.fold(stem)
+  small = unicode.lower_simple(stem)
   [rulebook.as_name(small), small].any(
     it => conversion.decisions.stems.get(it) is some(:not_a_stem)
   )

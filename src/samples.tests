@@ -28,3 +28,6 @@ pub fn numbered_stem(number: Int) -> Text {
   digits = "абвгдежзик".char_list()
   "{number}".bytes.map(digit => "{digits[Int(digit - '0')]}").join("")
 }
+
+// The text with the Latin letters that it has as [i] and [I], which would look just like і and І.
+pub fn latin_i(text: Str) -> Text { text.replace("[i]", "i").replace("[I]", "I") }
