@@ -1,7 +1,7 @@
 import unicode
 import ./decisions { Decision }
 import ./quotations
-import ./samples { sample_rules }
+import ./samples { latin_i, sample_rules }
 
 fn converted(text: Str, answers: [(Text, Text)] = []) -> Conversion {
   book = Rulebook(sample_rules())
@@ -137,4 +137,53 @@ test "an invisible character inside a word changes nothing about it" {
   expect broken.text().replace(invisible, "") == plain.text()
   expect broken.occurrences.map(it => it.doubt) == plain.occurrences.map(it => it.doubt)
   expect broken.forms.map(it => it.readings) == plain.forms.map(it => it.readings)
+}
+
+test "it never matters which of a word's і are typed as a Latin i" {
+  word = each(
+    "білімі",
+    "ІС",
+    "Ісі",
+    "ЦИРКІМІЗДІ",
+    "циркіміз",
+    "Әлібекті",
+    "ӘЛІБЕКті",
+    "компьютерлерің",
+    "кі\u{AD}тапті",
+    "αсі",
+    "ба\u{301}сі",
+    "ХІІ",
+    "ХУІІ",
+    "хіх",
+    "ІУ",
+    "іш",
+  )
+
+  latin_bits = each(0..8)  // one for each і
+  var typed = "", seen = 0
+  for char in word.chars {
+    is_latin = char is 'і' | 'І' and (latin_bits >> seen) & 1 == 1
+    typed.push_char(if not is_latin { char } else if char == 'і' { 'i' } else { 'I' })
+    if char is 'і' | 'І' { seen += 1 }
+  }
+
+  answers: List<(Text, Text)> = each([], [("цирк", "sirk"), ("Әлібек", "Älibek"), ("αсі", "q")])
+  (plain, mixed) = (converted("{word} {word}", answers), converted("{typed} {typed}", answers))
+  expect mixed.text() == plain.text().replace(word, typed)
+  expect mixed.occurrences == plain.occurrences and mixed.open_count() == plain.open_count()
+  expect mixed.forms.map(it => it.readings) == plain.forms.map(it => it.readings)
+}
+
+test "a word with no Cyrillic letter comes out as it was typed, whatever is answered" {
+  text = each("i", "I", "ii", "II.", "Iii", "5-i", "i\u{AD}i", "αi", "Wi-Fi")
+  conversion = converted("ел {text} ел-{text}", [("і", "q"), ("іі", "q"), ("i", "q"), ("ii", "q")])
+  expect conversion.text() == "el {text} el-{text}" and conversion.open_count() == 0
+}
+
+test "no other Latin letter is taken for a Cyrillic one, and beside one an i stays too" {
+  other = each("a", "c", "e", "o", "p", "x", "y", "H", "ə", "ı", "İ", "í", "i\u{301}", "ï")
+  word = latin_i("б[i]р{other}қ")
+  conversion = converted(word, [("бір", "q")])
+  expect conversion.text() == word and conversion.open_count() == 1
+  expect conversion.forms[0].readings.all(it => it.stem.starts_with(latin_i("б[i]р")))
 }

@@ -9,19 +9,21 @@ import ./questions
 import ./quotations
 import ./rulebook { Exception, Rulebook, Rules, SuffixRule, SuffixTable }
 
-// ц is always in doubt. The tables have -та, and then perhaps -т, which only follows а.
+// ц is always in doubt. The tables have -та or -ті, and then perhaps -т, which only follows а.
 pub data Edition { t_is_d: Bool, has_second_table: Bool, lists_bats: Bool }
 
 pub fn rules_of(edition: Edition) -> Rules {
+  first = [SuffixRule { cyrillic: "та" }, SuffixRule { cyrillic: "ті" }]
   var rules = Rules {
     name: "tiny",
     letters: [
       LetterRule { cyrillic: "а", latin: ["a"] },
       LetterRule { cyrillic: "б", latin: ["b"] },
+      LetterRule { cyrillic: "і", latin: ["y"] },
       LetterRule { cyrillic: "т", latin: [if edition.t_is_d { "d" } else { "t" }] },
       LetterRule { cyrillic: "ц", latin: ["s", "z"] },
     ],
-    suffix_tables: [SuffixTable { name: "first", suffixes: [SuffixRule { cyrillic: "та" }] }],
+    suffix_tables: [SuffixTable { name: "first", suffixes: first }],
   }
 
   second = SuffixTable { name: "second", suffixes: [SuffixRule { cyrillic: "т", after: "а" }] }
@@ -37,6 +39,7 @@ pub table Root | text: Str {
   ba           | "ба"
   bats         | "бац"
   tsa          | "ца"
+  iba          | "іба"
 }
 
 pub table Tail | text: Str {
@@ -45,10 +48,18 @@ pub table Tail | text: Str {
   t            | "т"
   tat          | "тат"
   tata         | "тата"
+  ti           | "ті"
 }
 
 pub data Term { root: Root, tail: Tail, has_capital: Bool }
-pub data Token { term: Term, is_quoted: Bool }
+pub data Token { term: Term, is_quoted: Bool, has_latin_i: Bool }
+
+// The model goes by a token's term. How it's typed only shows where it stays as written.
+fn Token.typed(self) -> Text {
+  word = @term.text()
+  typed = if @has_latin_i { word.replace("і", "i").replace("І", "I") } else { word }
+  if @is_quoted { "«{typed}»" } else { typed }
+}
 
 pub fn Term.text(self) -> Text { raised(@has_capital, "{@root.text}{@tail.text}") }
 
@@ -76,7 +87,8 @@ pub data Model {
 }
 
 fn by_letters(edition: Edition, word: Str) -> Text {
-  word.replace("а", "a").replace("б", "b").replace("т", if edition.t_is_d { "d" } else { "t" })
+  t = if edition.t_is_d { "d" } else { "t" }
+  word.replace("а", "a").replace("б", "b").replace("і", "y").replace("т", t)
 }
 
 // The ending, if the word is a form of the stem.
@@ -86,7 +98,7 @@ fn ending_after(edition: Edition, stem: Str, word: Str) -> Text? {
 
   ending: Text = try small.strip_prefix(unicode.lower(stem))
   takes_second = ending == "тат" or (ending == "т" and stem.ends_with("а"))
-  if ending == "" or ending == "та" or (edition.has_second_table and takes_second) {
+  if ending is "" | "та" | "ті" or (edition.has_second_table and takes_second) {
     ending
   } else {
     none
@@ -117,9 +129,9 @@ pub fn Model.has_word(self, word: Str) -> Bool {
 
 // A token's spelling, and whether it's open.
 fn Model.outcome(self, index: Int) -> (Text, Bool) {
-  Token { term, is_quoted } = @tokens[index]
-  word = term.text()
-  if is_quoted { return ("«{word}»", false) }
+  Token { term, is_quoted, .. } = @tokens[index]
+  (word, typed) = (term.text(), @tokens[index].typed())
+  if is_quoted { return (typed, false) }
   if @choices.get(index) is some(made) { return (made.latin, @is_reopened(made, word)) }
 
   // Capitals sort before small letters, so a name comes before the same stem without one.
@@ -135,7 +147,7 @@ fn Model.outcome(self, index: Int) -> (Text, Bool) {
   }
 
   if term.has_capital or word.contains("ц") {
-    (word, true)
+    (typed, true)
   } else {
     (by_letters(@edition, word), false)
   }
@@ -167,13 +179,7 @@ pub fn Model.converted(self) -> Text {
 
 // The first word keeps the others from starting the sentence, so each capital marks a name.
 pub fn Model.text(self, count: Int) -> Text {
-  shown = @tokens[..count].map(it => if it.is_quoted {
-    "«{it.term.text()}», "
-  } else {
-    "{it.term.text()}, "
-  })
-
-  "а 1, " + shown.join("")
+  "а 1, " + @tokens[..count].map(token => "{token.typed()}, ").join("")
 }
 
 type Step = answer_question | answer(Term) | choose(u8) | publish(Edition)
@@ -210,7 +216,7 @@ test "a session agrees with the model" (tokens: Tokens, first: Edition, steps: S
 
     if token is some(index) {
       model.choices[index] = made
-      choice = Decision.for_word(book, tokens[index].term.text(), made.latin)
+      choice = Decision.for_word(book, tokens[index].typed(), made.latin)
       decisions.choices[model.text(index).char_count()] = choice
     }
   }
