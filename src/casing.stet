@@ -24,7 +24,7 @@ pub fn is_joiner(char: Char) -> Bool {
 }
 
 // A word without joiners, and with й and ё as one character each.
-fn as_typed(word: Str) -> Text {
+pub fn as_typed(word: Str) -> Text {
   var visible = ""
   for char in word.chars {
     if not is_joiner(char) { visible.push_char(char) }
@@ -46,6 +46,9 @@ pub fn as_read(word: Str) -> Text {
     typed
   }
 }
+
+// Whether the word has a Latin i that's taken for і.
+pub fn has_latin_i(word: Str) -> Bool { as_read(word) != as_typed(word) }
 
 fn is_other_latin(char: Char) -> Bool {
   unicode.is_letter(char) and unicode.script(char) is :latin and char is not 'i' | 'I'

@@ -15,13 +15,23 @@ pub fn add_routes(edit router: http.Router<Text>) {
   })
 }
 
-pub fn latest_rules(state: State) -> Rules {
-  edition = state.edition(state.latest_edition()) else panic("a session came before any rules")
-  edition.rules
+fn published(state: State, number: Int) -> Edition {
+  state.edition(number) else panic("a session came before any rules")
 }
 
-pub fn latest_rulebook(state: State) -> Rulebook {
-  Rulebook(latest_rules(state)) catch _ { panic("bad rules were published") }
+pub fn latest_rules(state: State) -> Rules { published(state, state.latest_edition()).rules }
+
+pub fn latest_rulebook(state: State) -> Rulebook { rulebook_of(latest_rules(state)) }
+
+// The rules that were in force at that time, or the first if a clock was set back.
+pub fn rulebook_at(state: State, time: Moment) -> Rulebook {
+  later = List.filled_by(state.latest_edition() - 1, index => index + 2)
+  number = 1 + later.partition_point(it => published(state, it).published_at <= time)
+  rulebook_of(published(state, number).rules)
+}
+
+fn rulebook_of(rules: Rules) -> Rulebook {
+  Rulebook(rules) catch _ { panic("bad rules were published") }
 }
 
 // Until rules are first published, no edition is the latest.

@@ -20,7 +20,12 @@ pub data Ending { stem_size: Int, latin: Text }
 
 // `letters` are those of the editor's spelling that were in the Latin alphabet. `endings` is empty
 // just for an answer about a stem, since a word always has the empty ending.
-pub data Grounds { official: Official, endings: List<Ending>, letters: List<Char> }
+pub data Grounds {
+  official: Official,
+  endings: List<Ending>,
+  letters: List<Char>,
+  takes_latin_i: Bool = false,  // false if it was saved before a Latin i was taken for і
+}
 
 // A letter such as ü may be typed as one character, or as u and an accent.
 pub spec fn uses_letter(latin: Str, letter: Char) -> Bool {
@@ -36,7 +41,7 @@ pub fn for_stem(book: Rulebook, stem: Str, latin: Str) -> Grounds {
 
   used = Set.of(unicode.nfc(latin).char_list())
   letters = used.keys().filter(letter => book.alphabet.has(letter))
-  Grounds { official: official(book, stem), endings: [], letters }
+  Grounds { official: official(book, stem), endings: [], letters, takes_latin_i: true }
 }
 
 pub fn for_word(book: Rulebook, word: Str, latin: Str) -> Grounds {

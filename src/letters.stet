@@ -93,7 +93,10 @@ fn by_letters(rules: [LetterRule]) -> Map<List<Char>, LetterRule> {
 
 // Cuts a word into segments from the left, each time by the longest rule that matches.
 pub fn Alphabet.segments(self, word: Str, position: Position = :word_start) -> List<Segment> {
-  letters = casing.fold(word).char_list()
+  @cut(casing.fold(word).char_list(), position)
+}
+
+fn Alphabet.cut(self, letters: [Char], position: Position) -> List<Segment> {
   var segments = List<Segment>(), at = 0
   while at < letters.size {
     segment = @first_segment(letters[at..], if at == 0 { position } else { :inside_word })
@@ -130,6 +133,11 @@ pub fn Alphabet.convert(self, word: Str, position: Position = :word_start) -> Te
 
 // All that the letter rules allow for a word, as in "(s|ts)irk".
 pub fn Alphabet.pattern(self, word: Str) -> Text { @write(word, @segments(word)) }
+
+// The pattern that the word had before a Latin i was taken for і.
+pub fn Alphabet.pattern_as_typed(self, word: Str) -> Text {
+  @write(word, @cut(unicode.lower_simple(casing.as_typed(word)).char_list(), :word_start))
+}
 
 // Keeps each capital where it was.
 fn Alphabet.write(self, word: Str, segments: [Segment]) -> Text {

@@ -10,6 +10,7 @@ import ./conversion { Conversion }
 import ./document { Document }
 import ./editions
 import ./glossary
+import ./older
 import ./passages { covers_each_place }
 import ./quotations
 import ./state { database, Original, Session, State, Title }
@@ -33,8 +34,13 @@ pub fn add_routes(edit router: http.Router<Text>) {
 // once, and no result can be stale.
 pub fn load(state: State, viewer: Viewer, id: Str) -> Conversion {
   original = access.original(state, viewer, id)
-  decisions = access.decisions(state, viewer, id)
+  started_at = access.session(state, viewer, id).created_at
+  var decisions = access.decisions(state, viewer, id)
   document = Document(original.text, original.protected, Set.of(decisions.choices.keys()))
+  older.carry_over(edit decisions, document, () => {
+    [editions.rulebook_at(state, started_at), editions.latest_rulebook(state)]
+  })
+
   Conversion(editions.latest_rulebook(state), document, decisions)
 }
 
