@@ -33,18 +33,17 @@ pub fn as_typed(word: Str) -> Text {
   unicode.nfc(visible)
 }
 
-// A word as a reader sees it. Many documents have the Latin i and I for the Cyrillic letters that
-// look the same, but beside any other Latin letter they may be meant.
+// A word as a reader sees it.
 pub fn as_read(word: Str) -> Text {
   typed = as_typed(word)
-  if not typed.has('i') and not typed.has('I') { return typed }
+  if typed.chars.any(is_cyrillic) { with_cyrillic_i(typed) } else { typed }
+}
 
-  chars = typed.char_list()
-  if chars.any(is_cyrillic) and not chars.any(is_other_latin) {
-    typed.replace("i", "\u{456}").replace("I", "\u{406}")
-  } else {
-    typed
-  }
+// Many documents have the Latin i and I for the Cyrillic letters that look the same, but beside any
+// other Latin letter they may be meant.
+pub fn with_cyrillic_i(text: Str) -> Text {
+  if not (text.has('i') or text.has('I')) or text.chars.any(is_other_latin) { return text }
+  text.replace("i", "\u{456}").replace("I", "\u{406}")
 }
 
 // Whether the word has a Latin i that's taken for і.

@@ -30,8 +30,8 @@ pub data Form {
   by_stem: Carried?,
 }
 
-pub spec fn has_spelling(book: Rulebook, decisions: Decisions, stem: Str) -> Bool {
-  decisions.spelling_of(stem) is not none or book.exception(stem) is not none
+pub spec fn has_spelling(book: Rulebook, decisions: Decisions, written: Str, stem: Str) -> Bool {
+  decisions.spelling_for(written, stem) is not none or book.exception(stem) is not none
 }
 
 // Whether the verdict spells the word by this reading: by the editor's answer, which is open if
@@ -43,7 +43,7 @@ pub spec fn Verdict.is_by(
   written: Str,
   reading: Reading,
 ) -> Bool {
-  if decisions.spelling_of(reading.stem) is some(decision) {
+  if decisions.spelling_for(written, reading.stem) is some(decision) {
     @source is :answer
       and @spelling == book.inflect(written, decision.latin, reading)
       and @is_open == decision.is_reopened(book, reading.stem)
@@ -66,9 +66,11 @@ spec fn is_first_spelling(
   if by_stem is some(carried) {
     carried.rank < readings.size
       and carried.verdict.is_by(book, decisions, written, readings[carried.rank])
-      and every rank in 0..carried.rank { not has_spelling(book, decisions, readings[rank].stem) }
+      and every rank in 0..carried.rank {
+        not has_spelling(book, decisions, written, readings[rank].stem)
+      }
   } else {
-    every reading in readings { not has_spelling(book, decisions, reading.stem) }
+    every reading in readings { not has_spelling(book, decisions, written, reading.stem) }
   }
 }
 
@@ -86,7 +88,7 @@ fn form_of(book: Rulebook, decisions: Decisions, written: Str) -> Form {
   claim if result.by_stem is some(carried) and carried.verdict.source is :answer {
     any reading in result.readings {
       book.is_form_of(written, reading.stem)
-        and decisions.spelling_of(reading.stem) is some(decision)
+        and decisions.spelling_for(written, reading.stem) is some(decision)
         and carried.verdict.spelling == book.inflect(written, decision.latin, reading)
     }
   }
@@ -102,7 +104,7 @@ fn carry(book: Rulebook, decisions: Decisions, written: Str, readings: [Reading]
   claim is_first_spelling(book, decisions, written, readings, result)
 
   for rank, reading in readings {
-    if decisions.spelling_of(reading.stem) is some(decision) {
+    if decisions.spelling_for(written, reading.stem) is some(decision) {
       spelling = book.inflect(written, decision.latin, reading)
       is_open = decision.is_reopened(book, reading.stem)
       return Carried { rank, verdict: Verdict { spelling, source: :answer, is_open } }

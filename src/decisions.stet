@@ -1,4 +1,6 @@
 // What an editor has decided in one session.
+import unicode
+import ./casing
 import ./grounds { Grounds }
 import ./rulebook { Rulebook }
 
@@ -20,9 +22,37 @@ pub fn Decision.is_reopened(self, book: Rulebook, subject: Str) -> Bool {
 // `not_a_stem` says that the words only look as if they ended in suffixes. It spells nothing.
 pub type Answer = spelled(Decision) | not_a_stem
 
-// A choice is for one occurrence, and is found by where that starts.
-pub data Decisions { stems: Map<Text, Answer> = Map(), choices: Map<Int, Decision> = Map() }
+// A choice is for one occurrence, and is found by where that starts. `typings` has the ways in
+// which a stem was typed in answers from before a Latin i was taken for і, until it's answered
+// again.
+pub data Decisions {
+  stems: Map<Text, Answer> = Map(),
+  choices: Map<Int, Decision> = Map(),
+  typings: Map<Text, List<Text>> = Map(),
+}
 
 pub fn Decisions.spelling_of(self, stem: Str) -> read Decision? {
   if @stems.get(stem) is some(:spelled(decision)) { decision } else { none }
+}
+
+// The key in `stems` of the answer about this word's stem. Older answers about one stem may differ,
+// so each keeps the words that are typed as it was.
+pub fn Decisions.key_for(self, word: Str, stem: Str) -> Text {
+  typings = @typings.get(stem) else return stem
+  small = unicode.lower_simple(casing.as_typed(word))
+  spelled = typings.filter(typed => @spelling_of(typed) is not none)
+  if spelled.first_where(it => small.starts_with(unicode.lower_simple(it))) is some(typed) {
+    return typed
+  }
+
+  if @spelling_of(stem) is not none { stem } else { spelled.first() else stem }
+}
+
+pub fn Decisions.spelling_for(self, word: Str, stem: Str) -> read Decision? {
+  @spelling_of(@key_for(word, stem))
+}
+
+pub fn Decisions.rules_out(self, stem: Str) -> Bool {
+  if @stems.get(stem) is some(answer) { return answer is :not_a_stem }
+  @typings.get(stem) is some(typings) and typings.all(typed => @spelling_of(typed) is none)
 }

@@ -27,7 +27,7 @@ pub fn propose(conversion: Conversion) -> List<Entry> {
   for position, occurrences in counts {
     form = conversion.forms[position]
     carried = form.by_stem else panic("an answer spelled a word that has no stem")
-    stem = form.readings[carried.rank].stem
+    stem = conversion.decisions.key_for(form.written, form.readings[carried.rank].stem)
     answer = conversion.decisions.spelling_of(stem) else panic("an answer is missing")
     cyrillic = CyrillicStem.of(stem) else continue
     latin = Spelling.of(answer.latin) else continue

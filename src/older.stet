@@ -14,19 +14,37 @@ pub fn carry_over(edit decisions: Decisions, document: Document, books: fn() -> 
       and casing.has_latin_i(document.written(word))
   })
 
-  if words.is_empty() { return }
+  stems = decisions.stems.keys().filter(stem => {
+    casing.with_cyrillic_i(stem) != stem and not is_new(decisions, stem)
+  })
+
+  if words.is_empty() and stems.is_empty() { return }
 
   candidates = books()
   for word in words {
-    reground(edit decisions.choices[word.start], document.written(word), candidates)
+    written = document.written(word)
+    reground(edit decisions.choices[word.start], written, written, candidates)
   }
+
+  for typed in stems {
+    stem = casing.with_cyrillic_i(typed)
+    if edit decisions.stems[typed] is :spelled(answer) {
+      reground(edit answer, typed, stem, candidates)
+    }
+
+    if not is_new(decisions, stem) { decisions.typings.get_or_insert(stem, []).push(typed) }
+  }
+}
+
+fn is_new(decisions: Decisions, stem: Str) -> Bool {
+  decisions.spelling_of(stem) is some(answer) and answer.grounds.takes_latin_i
 }
 
 // The rules haven't changed just because they now read the word another way. So this records what
 // the rules that it was made under say of it with і, and only a real change reopens it.
-fn reground(edit decision: Decision, subject: Str, books: [Rulebook]) {
+fn reground(edit decision: Decision, typed: Str, subject: Str, books: [Rulebook]) {
   said = decision.grounds.official
-  book = books.first_where(it => Official.by_letters(it.alphabet.pattern_as_typed(subject)) == said)
+  book = books.first_where(it => Official.by_letters(it.alphabet.pattern_as_typed(typed)) == said)
     else return
 
   decision.grounds.official = grounds.official(book, subject)

@@ -2,7 +2,9 @@ import server/saved_state
 import ./access { Viewer }
 import ./conversion { Conversion }
 import ./editions
+import ./glossary
 import ./grounds { Grounds }
+import ./questions
 import ./rulebook { Rules }
 import ./samples { latin_i, sample_rules, with_exception, with_letter }
 import ./sessions
@@ -80,4 +82,56 @@ test "a new choice isn't taken for an older one where the rules spell і as i" {
 
   stored.publish(sample_rules())
   expect stored.shown() == ("q", 1)
+}
+
+fn Stored.answered(edit self, stem: Str, latin: Str, said: Str) {
+  answer = as_older(Decision.for_stem(@book(), latin_i(stem), latin), said)
+  access.save_answer(edit @state, ann(), "1", latin_i(stem), :spelled(answer))
+}
+
+fn Stored.asked(self) -> Text? { (try questions.next(@load())).subject(@load()) }
+
+test "an older answer reaches its stem however it's typed, until it's withdrawn" {
+  var stored = started("ол Әл[i]бекке, Әлібектен, Әл[i]бект[i]")
+  stored.answered("Әл[i]бек", "Älibek", said: "Älibek")
+  expect stored.shown() == ("ol Älibekke, Älibekten, Älibektı", 0)
+  expect glossary.propose(stored.load()).is_empty()
+
+  access.withdraw_answer(edit stored.state, ann(), "1", latin_i("Әл[i]бек"))
+  expect stored.shown().1 == 3 and stored.asked() == "Әлібек"
+}
+
+test "an older answer is reopened by new rules, and is then asked about with і" {
+  var stored = started("ол цех Әл[i]бекке")
+  stored.answered("Әл[i]бек", "Älibek", said: "Älibek")
+  stored.publish(each(with_letter("і", ["í"]), with_exception("Әлібек", "Alibek")))
+  expect stored.shown() == ("ol цех Älibekke", 2) and stored.asked() == "Әлібек"
+  expect questions.next(stored.load())?.earlier_decision(stored.load()) is not none
+}
+
+test "older answers about one stem keep their own words, until it's answered again" {
+  var stored = started("білім б[i]лім біл[i]м б[i]л[i]м")
+  stored.answered("б[i]лім", "x", said: "bilım")
+  stored.answered("біл[i]м", "y", said: "bılim")
+  expect stored.shown() == ("x x y x", 0)
+  stored.answered("білім", "z", said: "bılım")
+  expect stored.shown() == ("z x y z", 0)
+
+  answer = Decision.for_stem(stored.book(), "білім", "q")
+  access.save_answer(edit stored.state, ann(), "1", "білім", :spelled(answer))
+  expect stored.shown() == ("q q q q", 0)
+  expect glossary.propose(stored.load()).map(it => it.occurrences) == [4]
+}
+
+test "a stem that was ruled out with a Latin i isn't asked about again" {
+  var stored = started("ол Д[i]ламға")
+  expect stored.asked() == "Діла"
+  access.save_answer(edit stored.state, ann(), "1", latin_i("Д[i]ла"), :not_a_stem)
+  expect stored.asked() == "Ділам"
+}
+
+test "an older answer about a word with another Latin letter reaches no new word" {
+  var stored = started("б[i]рaқ бірaқ")  // The a is Latin.
+  stored.answered("б[i]рaқ", "q", said: "biraq")
+  expect stored.shown() == ("q бірaқ", 1)
 }

@@ -62,7 +62,7 @@ fn best_stem(conversion: Conversion) -> Text? {
   // Of equals, a reopened stem comes first, and then the shortest, which makes the best glossary
   // entry. It's asked about with a capital only if it's in a name.
   most_settling(groups).min_by(stem => {
-    is_new = conversion.decisions.stems.get(stem) is none
+    is_new = conversion.decisions.spelling_for(stem, stem) is none
     (is_new, stem.char_count(), rulebook.is_name(stem) != in_names.has(stem))
   })
 }
@@ -117,9 +117,7 @@ fn open_groups(conversion: Conversion) -> List<Group> {
 // An editor who says that something isn't a stem isn't asked again with other capitals.
 fn is_ruled_out(conversion: Conversion, stem: Str) -> Bool {
   small = unicode.lower_simple(stem)
-  [rulebook.as_name(small), small].any(
-    it => conversion.decisions.stems.get(it) is some(:not_a_stem)
-  )
+  [rulebook.as_name(small), small].any(it => conversion.decisions.rules_out(it))
 }
 
 spec fn settled_by(groups: [Group], stem: Text) -> Int {
@@ -177,7 +175,7 @@ pub fn Question.reach(self, conversion: Conversion) -> List<Occurrence> {
 // The decision that was reopened, unless the question is a new one.
 pub fn Question.earlier_decision(self, conversion: Conversion) -> Decision? {
   match self {
-    :stem(stem) => conversion.decisions.spelling_of(stem)
+    :stem(stem) => conversion.decisions.spelling_for(stem, stem)
     :choice(occurrence) => conversion.decisions.choices.get(occurrence.word.start)
   }
 }

@@ -44,7 +44,7 @@ pub proof fn spreads_to_every_form(
   require judges(conversion, index, written, verdict)
   require not conversion.decisions.choices.has(conversion.document.words[index].start)
   require conversion.book.is_form_of(written, stem)
-  require has_spelling(conversion.book, conversion.decisions, stem)
+  require has_spelling(conversion.book, conversion.decisions, written, stem)
   claim any reading in conversion.book.readings(written) {
     reading.stem.char_count() >= stem.char_count()
       and verdict.is_by(conversion.book, conversion.decisions, written, reading)
@@ -90,9 +90,10 @@ pub proof fn answer_spells_what_it_decides(
   now: Form,
 ) {
   require was.written == now.written and was.follows(book, before) and now.follows(book, after)
-  require after.spelling_of(stem) is not none
+  require after.spelling_for(now.written, stem) is not none
   require every other: Text {
-    other == stem or after.stems.get(other) == before.stems.get(other)
+    other == stem
+      or after.spelling_for(now.written, other) == before.spelling_for(now.written, other)
   }
 
   claim was.is_decided_by(stem)
