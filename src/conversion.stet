@@ -86,11 +86,10 @@ fn form_of(book: Rulebook, decisions: Decisions, written: Str) -> Form {
 
   // An answer spells a word only if the word is a form of the stem that was answered.
   claim if result.by_stem is some(carried) and carried.verdict.source is :answer {
-    any reading in result.readings {
-      book.is_form_of(written, reading.stem)
-        and decisions.spelling_for(written, reading.stem) is some(decision)
-        and carried.verdict.spelling == book.inflect(written, decision.latin, reading)
-    }
+    reading = result.readings[carried.rank]
+    book.is_form_of(written, reading.stem)
+      and decisions.spelling_for(written, reading.stem) is some(decision)
+      and carried.verdict.spelling == book.inflect(written, decision.latin, reading)
   }
 
   readings = book.readings(written)

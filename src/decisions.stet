@@ -38,6 +38,13 @@ pub fn Decisions.spelling_of(self, stem: Str) -> read Decision? {
 // The key in `stems` of the answer about this word's stem. Older answers about one stem may differ,
 // so each keeps the words that are typed as it was.
 pub fn Decisions.key_for(self, word: Str, stem: Str) -> Text {
+  // It's the stem itself or one of its typings, and whether it has a spelling never depends on the
+  // word.
+  claim result == stem or (@typings.get(stem) is some(older) and older.has(result))
+  claim (@spelling_of(result) is not none)
+    == (@spelling_of(stem) is not none
+      or (@typings.get(stem) is some(older) and older.any(it => @spelling_of(it) is not none)))
+
   typings = @typings.get(stem) else return stem
   small = unicode.lower_simple(casing.as_typed(word))
   spelled = typings.filter(typed => @spelling_of(typed) is not none)
@@ -49,10 +56,14 @@ pub fn Decisions.key_for(self, word: Str, stem: Str) -> Text {
 }
 
 pub fn Decisions.spelling_for(self, word: Str, stem: Str) -> read Decision? {
+  claim if not @typings.has(stem) { result == @spelling_of(stem) }
+
   @spelling_of(@key_for(word, stem))
 }
 
 pub fn Decisions.rules_out(self, stem: Str) -> Bool {
+  claim if not @typings.has(stem) { result == (@stems.get(stem) is some(:not_a_stem)) }
+
   if @stems.get(stem) is some(answer) { return answer is :not_a_stem }
   @typings.get(stem) is some(typings) and typings.all(typed => @spelling_of(typed) is none)
 }

@@ -38,6 +38,10 @@ spec fn is_plain_letter(chars: [Char], at: Int, chosen: Set<Int>) -> Bool {
     and (char != 'С' or chars.get(at - 1) != '°' or chosen.has(at))
 }
 
+spec fn has_cyrillic(chars: [Char], word: Word) -> Bool {
+  word.end <= chars.size and chars[word.start..word.end].any(letters.is_cyrillic)
+}
+
 spec fn is_in_word(words: [Word], at: Int) -> Bool {
   any word in words { word.start <= at < word.end }
 }
@@ -45,6 +49,9 @@ spec fn is_in_word(words: [Word], at: Int) -> Bool {
 // `chosen` has the positions for which the editor has made a choice.
 pub fn Document.new(text: Str, protected: [Span], chosen: Set<Int> = Set()) -> Document {
   claim result.chars == text.char_list()
+
+  // So a run of letters with no Cyrillic one among them is never respelled.
+  claim every word in result.words { has_cyrillic(result.chars, word) }
 
   // No word has a protected character, and none of the rest of the Cyrillic text is overlooked.
   claim every word in result.words {
@@ -87,6 +94,7 @@ fn protected_chars(text: Str, chars: [Char], spans: [Span]) -> List<Bool> {
 fn find_words(chars: [Char], is_protected: [Bool], chosen: Set<Int>) -> List<Word> {
   require is_protected.size == chars.size
   claim every word in result { is_free_letters(chars, is_protected, word) }
+  claim every word in result { has_cyrillic(chars, word) }
   claim every index in 1..result.size { result[index - 1].end <= result[index].start }
   claim every at in 0..chars.size {
     if is_plain_letter(chars, at, chosen) { is_protected[at] or is_in_word(result, at) }
@@ -100,7 +108,7 @@ fn find_words(chars: [Char], is_protected: [Bool], chosen: Set<Int>) -> List<Wor
     }
 
     invariant every word in words {
-      word.end <= start and is_free_letters(chars, is_protected, word)
+      word.end <= start and is_free_letters(chars, is_protected, word) and has_cyrillic(chars, word)
     }
 
     invariant every at in 0..min(start, chars.size) {

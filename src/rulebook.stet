@@ -175,6 +175,13 @@ spec fn Rulebook.splits_at(self, word: Str, size: Int, stem: Str) -> Bool {
       or (casing.has_capital(word) and stem == as_name(document.text_of(folded[..size]))))
 }
 
+// Words that read the same, as they do with і and with a Latin i, are forms of the same stems.
+pub proof fn typing_changes_no_stem(book: Rulebook, word: Str, retyped: Str, stem: Str) {
+  require casing.as_read(word) == casing.as_read(retyped)
+  require casing.has_capital(word) == casing.has_capital(retyped)
+  claim book.is_form_of(word, stem) == book.is_form_of(retyped, stem)
+}
+
 // Stems of the same size have the same ending.
 pub spec fn is_longest_first(readings: [Reading]) -> Bool {
   every later in 0..readings.size {
