@@ -24,8 +24,10 @@ const rules: [u8] = embed "../rules/sample.json"
 const largest_document = 2_000_000  // bytes
 const most_passages = 200
 const most_pairs = 1000
-const cyrillic = "Біз Абаймен циркке бардық. Цирк «цирк» емес, 12,5.\n"
-const latin = "Bız Abaymen sirkke bardyq. Sirk «цирк» emes, 12,5.\n"
+
+// The i of the last word is Latin.
+const cyrillic = "Біз Абаймен циркке бардық. Цирк «цирк» емес, 12,5 кісi.\n"
+const latin = "Bız Abaymen sirkke bardyq. Sirk «цирк» emes, 12,5 kısı.\n"
 
 // Starts the server, and waits until it says that it's ready.
 fn start() -> exec.Child {
