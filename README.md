@@ -78,6 +78,18 @@ A stem with a capital is a name, and fits only words that begin with a capital. 
 fits any. A word is spelled by the first of these that it has: a choice for that occurrence, an answer
 or exception for its longest stem that has one, and the letter rules.
 
+## A Latin i for і
+
+Many documents have the Latin i and I in place of the Cyrillic і and І. In a word that has a Cyrillic
+letter and no other Latin one, they're taken for those. The word has the stems, endings, suggestions and
+spelling that it would have with і, and matches the same protected passages. Its stems are listed,
+answered and sent with the Cyrillic letter. An occurrence's `written`, sentences, forms, and an
+unanswered word in a draft show what was typed.
+
+No other look-alike letter is taken so. A word with a Latin a, o or any other Latin letter is asked
+about as it was typed, and one with no Cyrillic letter is left alone. The rules still have to be
+written with the Cyrillic і.
+
 ## Proposals and rulings
 
 A glossary can be sent before its document is final. A stem that it lacks gets 400 `not_in_glossary`.
@@ -150,8 +162,9 @@ tested.
    reopened. Only tested: what the letter rules make of a word, which letters an alphabet has, and
    that it doesn't matter how an accent or a name's capital was typed.
 6. **Saved decisions.** Proved: saving or withdrawing one answer does that and alters no other, and
-   likewise for choices. A session is loaded with just the decisions that are saved for it. Only
-   tested: that they reach the disk, under simulated crashes, power cuts, disk faults and races.
+   likewise for choices. The decisions that are read for a session are just those that are saved for
+   it. Only tested: that they reach the disk, under simulated crashes, power cuts, disk faults and
+   races, and carrying over those from before a Latin i was taken for і.
 7. **Privacy.** Proved: no route lets an editor change another's rows, lets anyone but a linguist
    publish, or alters an edition or an original. Those rules are also checked on every change. A
    session's rows, apart from its sent entries, are read only for their editor. What an editor's
@@ -179,6 +192,12 @@ tested.
     whose answers still stand, and alters no other session's. Saving or withdrawing an answer takes
     back no entry but its own. Only tested: that proposals and rulings reach the disk, under simulated
     crashes, power cuts, disk faults and races.
+13. **A Latin i.** Proved: two words that read the same, and both begin with a capital or both don't,
+    are forms of the same stems. So by 2, an answer reaches both, unless one has a choice or an older
+    answer of its own. Only tested: that a Latin i reads as і in just the right words, and that such a
+    word has the same capitals, doubts and spelling.
+14. **Words with no Cyrillic letter.** Proved: every run of letters that's respelled has a Cyrillic
+    one, and by 1 the rest comes out as it was. Where a word ends is only tested.
 
 Quotas are checked on every change, and aren't proved.
 
