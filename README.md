@@ -193,9 +193,9 @@ tested.
     back no entry but its own. Only tested: that proposals and rulings reach the disk, under simulated
     crashes, power cuts, disk faults and races.
 13. **A Latin i.** Proved: two words that read the same, and both begin with a capital or both don't,
-    are forms of the same stems. So by 2, an answer reaches both, unless one has a choice or an older
-    answer of its own. Only tested: that a Latin i reads as і in just the right words, and that such a
-    word has the same capitals, doubts and spelling.
+    are forms of the same stems. Which answer spells a form then goes by 2. Only tested: that a Latin i
+    reads as і in just the right words, that such a word has the same capitals, doubts and spelling,
+    and which of several older answers about one stem spells it.
 14. **Words with no Cyrillic letter.** Proved: every run of letters that's respelled has a Cyrillic
     one, and by 1 the rest comes out as it was. Where a word ends is only tested.
 
