@@ -54,6 +54,7 @@ fn best_stem(conversion: Conversion) -> Text? {
   }
 
   groups = open_groups(conversion)
+  prove every stem in most_settling(groups) { settled_by(groups, stem) >= 1 }
   var in_names = Set<Text>()
   for group in groups {
     if group.is_name { in_names.add_all(group.stems) }
