@@ -131,9 +131,10 @@ quotation ends it early. The session's `protected` list shows what happened.
 ## What's proved, and what's tested
 
 The numbers are those of the rules in NOTES.md. The proofs cover calls that return, and take the
-store's word for how its tables behave. Apart from the rules for writing, they stop at the functions
-that the routes call. That a route passes those the right values, and sends what they give, is only
-tested.
+store's word for how its tables behave. The rules on who may change or open stored data are proved
+for whole routes. The rest is proved one step at a time, and joining the steps is only tested: that a
+session is converted with its own text, protected parts and decisions under the latest rules, and that
+the reply has the result.
 
 1. **What stays as written.** Proved: every quotation and address that was found is protected. Only
    runs of unprotected letters, with their accents and soft hyphens, are respelled, and all that's
@@ -143,28 +144,32 @@ tested.
    are typed with letters, such as 10°С, and that nothing more is protected.
 2. **Where an answer spreads.** Proved: an answer or an exception spells an occurrence only if its
    own word is that stem and an ending from the supplied tables, and a name only if the word has a
-   capital. It spells every such occurrence, unless that has a choice, a stem at least as long has a
-   spelling, or the stem is one letter with an ending. Only tested: folding and restoring capitals,
-   ignoring soft hyphens, the Latin spelling of an ending, and reading the list of exceptions.
+   capital. It's used for every such occurrence, unless that has a choice, a stem at least as long has
+   a spelling, or the stem is one letter with an ending. Only tested: building the Latin word from the
+   stem's spelling, its ending and its capitals, ignoring capitals and soft hyphens when words are
+   compared, and reading the list of exceptions.
 3. **Choices.** Proved: a valid spelling for any word passes the check on a choice, and an
    occurrence that has a choice is spelled so in the converted text, whatever else has been decided.
 4. **Questions.** Proved: the stem that's asked about would spell at least one open occurrence, and
-   as many as any other that isn't ruled out. One occurrence is asked about only if no such stem is
-   left, and there's a question whenever something is open. A document or a glossary is called final
-   exactly when nothing is open. A word that the letter rules can't spell is open until a decision
-   or an exception spells it. Only tested: which letters are doubtful, spotting names and numerals,
-   which stems are ruled out, breaking ties, and the counts, suggestions and sentences that come
-   with a question.
-5. **Changes of the rules.** Proved: a decision is reopened exactly when the rules spell its stem or
-   word differently, one of its letters has left the alphabet, or, for a choice, one of the word's
-   endings is respelled, unless the rules now agree with it or it keeps the word as written. So the
-   same rules reopen nothing. The occurrences that a decision spells are open exactly when it's
-   reopened. Only tested: what the letter rules make of a word, which letters an alphabet has, and
-   that it doesn't matter how an accent or a name's capital was typed.
+   as many as any other that isn't ruled out by `not_a_stem`. One occurrence is asked about only if no
+   such stem is left, and there's a question whenever something is open. A document or a glossary is
+   called final exactly when nothing is open. A word that the letter rules can't spell is open until a
+   decision or an exception spells it. Only tested: which letters are doubtful, spotting names and
+   numerals, which stems are ruled out, breaking ties, and the counts, suggestions and sentences that
+   come with a question.
+5. **Changes of the rules.** Proved: a decision stands if the rules now agree with it, or if it keeps
+   the word as written. Any other is reopened exactly when the rules spell its stem or word
+   differently, an exception starts or stops applying to that, one of its letters has left the
+   alphabet, or, for a choice, one of the word's endings is respelled. So the same rules reopen
+   nothing. The occurrences that a decision spells are open exactly when it's reopened. Only tested:
+   what the letter rules make of a word, which letters an alphabet has, and that it doesn't matter how
+   an accent or a name's capital was typed. A final document can still change with nothing reopened:
+   a new exception for a longer stem, or for the same stem as a name, takes its words from an answer.
 6. **Saved decisions.** Proved: saving or withdrawing one answer does that and alters no other, and
    likewise for choices. The decisions that are read for a session are just those that are saved for
    it. Only tested: that they reach the disk, under simulated crashes, power cuts, disk faults and
-   races, and carrying over those from before a Latin i was taken for і.
+   races, that deleting a session leaves the editor's other sessions whole, and carrying over decisions
+   from before a Latin i was taken for і.
 7. **Privacy.** Proved: no route lets an editor change another's rows, lets anyone but a linguist
    publish, or alters an edition or an original. Those rules are also checked on every change. A
    session's rows, apart from its sent entries, are read only for their editor. What an editor's
@@ -181,7 +186,8 @@ tested.
     choices. Each entry that they read is one that's saved as sent, by an account that still exists.
     Given a list of stems, just those are selected. Only its editor saves or removes an entry, and it's
     gone once its answer is saved again or removed. Only tested: what an entry holds, its status,
-    pooling, order and pages, that editors are only counted, and that an editor gets 403.
+    pooling, order and pages, that deleting a session takes its entries back, that editors are only
+    counted, and that an editor gets 403.
 11. **Rulings.** Proved: a ruling that adopts nothing publishes nothing. Otherwise the next edition has
     an exception for each adopted stem, and differs from the last only by adopted pairs, each in its
     stem's place or at the end. Each declined pair is saved, only a linguist declines, and no decline
@@ -189,15 +195,15 @@ tested.
     nothing behind, the reasons, the order of added exceptions, and which stems and spellings count as
     the same.
 12. **Saved proposals and rulings.** Proved: sending leaves the session with just the selected entries
-    whose answers still stand, and alters no other session's. Saving or withdrawing an answer takes
-    back no entry but its own. Only tested: that proposals and rulings reach the disk, under simulated
-    crashes, power cuts, disk faults and races.
-13. **A Latin i.** Proved: two words that read the same, and both begin with a capital or both don't,
-    are forms of the same stems. Which answer spells a form then goes by 2. Only tested: that a Latin i
-    reads as і in just the right words, that such a word has the same capitals, doubts and spelling,
-    and which of several older answers about one stem spells it.
+    whose answers haven't changed meanwhile, and alters no other session's. Saving or withdrawing an
+    answer takes back no entry but its own. Only tested: that proposals and rulings reach the disk,
+    under simulated crashes, power cuts, disk faults and races.
+13. **A Latin i.** That an answer reaches the same words with either letter is mostly only tested:
+    that a Latin i reads as і in just the right words, that such a word has the same capitals, doubts
+    and spelling, and which of several older answers about one stem spells it. Proved: two words that
+    do read the same, and both begin with a capital or both don't, have the same stems.
 14. **Words with no Cyrillic letter.** Proved: every run of letters that's respelled has a Cyrillic
-    one, and by 1 the rest comes out as it was. Where a word ends is only tested.
+    one, and the rest of the text comes out as it was. Where a word ends is only tested.
 
 Quotas are checked on every change, and aren't proved.
 
