@@ -198,6 +198,42 @@ test "a quotation runs across lines only if it's closed" with scenarios {
   })
 }
 
+test "a curly quotation stays, whatever stands beside its marks" with scenarios {
+  with_server(() => {
+    ann = sign_up("ann")
+    text = "Ол айтты,“- барамын” деді. “бір” және“ екі” сөздері бар."
+    expect final_at(ann, start_session(ann, text))
+      == "Ol aitty,“- барамын” dedı. “бір” jäne“ екі” sözderı bar."
+    expect final_at(ann, start_session(ann, "„бір“ және „екі” бар.")) == "„бір“ jäne „екі” bar."
+  })
+}
+
+test "a straight quotation may follow a digit or a bracket" with scenarios {
+  with_server(() => {
+    ann = sign_up("ann")
+    (text, expected) = each(
+      (`№5"Алау" және №6"Нұр" мектебі ашылды.`, `№5"Алау" jäne №6"Нұр" mektebı aşyldy.`),
+      (`1)", ауылдық округ" деген сөздер алынсын.`, `1)", ауылдық округ" degen sözder alynsyn.`),
+    )
+
+    expect final_at(ann, start_session(ann, text)) == expected
+  })
+}
+
+test "inches, seconds and a spare closing mark open no quotation" with scenarios {
+  with_server(() => {
+    ann = sign_up("ann")
+    (text, expected) = each(
+      (`Құбыр 5" және 7" болды.`, `Qūbyr 5" jäne 7" boldy.`),
+      (`Құбыр 5"тен үлкен "Алау" бар.`, `Qūbyr 5"ten ülken "Алау" bar.`),
+      (`43°15'30"с.е. 76°55'12"ш.б. бойында`, `43°15'30"s.e. 76°55'12"ş.b. boiynda`),
+      (`"Темір жолы" компаниясы" мен "Нұр" тобы`, `"Темір жолы" kompaniasy" men "Нұр" toby`),
+    )
+
+    expect final_at(ann, start_session(ann, text)) == expected
+  })
+}
+
 test "an address stays as written, and its suffix is converted" with scenarios {
   with_server(() => {
     ann = sign_up("ann")
