@@ -139,6 +139,84 @@ test "a closing mark that has nothing to close protects nothing" (companies: Lis
   expect protected(text.join("")) == companies.map(company => company.name.with_marks())
 }
 
+table Neighbor | text: Str {
+  space        | " "
+  word         | "сөз"
+  digit        | "5"
+  comma        | ","
+  hyphen       | "-"
+  bracket      | ")"
+  byte_order   | "\u{FEFF}"
+  straight     | `"`
+  opening      | "«"
+  closing      | "»"
+  low          | "„сөз“"
+  low_and_high | "„сөз”"
+}
+
+type Curly = neighbor(Neighbor) | quoted(List<Curly>)
+
+fn Curly.text(self) -> Text {
+  match self {
+    :neighbor(neighbor) => neighbor.text
+    :quoted(inside) => "“{inside.map(it => it.text()).join("")}”"
+  }
+}
+
+test "curly marks that pair off on a line protect all that's between them" (line: List<Curly>) {
+  earlier = each("", "“сөз\n", "сөз“,\n", "\"сөз\n", "„а “б в“,\nг” д“\n")
+  spans = protected_spans(earlier + line.map(it => it.text()).join(""), true, [])
+  var start = earlier.size
+  for part in line {
+    end = start + part.text().size
+    if part is :quoted(_) {
+      expect spans.any(span => span.start <= start and end <= span.end)
+    }
+
+    start = end
+  }
+}
+
+test "a ” pairs with no “ from an earlier line, and with none that's outside another" {
+  expect protected("ол,“- бір\nекі” үш").is_empty()
+  expect protected("ол,“- бір “екі” үш „төрт” бес") == ["“екі”", "„төрт”"]
+}
+
+table Measure | text: Str {
+  inches      | `5"`
+  suffixed    | `5"тен`
+  seconds     | `43°15'30"с.е.`
+  bracketed   | `(5)"`
+}
+
+table LastLetter | text: Str {
+  cyrillic       | "з"
+  latin          | "z"
+  accented       | "и\u{306}"
+  soft_hyphen    | "з\u{AD}"
+}
+
+// A straight quotation that follows a number, begins with anything and ends in a letter.
+data Numbered { has_bracket: Bool, start: Neighbor, last: LastLetter }
+
+test "a \" after a number opens just the quotations" (parts: List<(Measure?, Numbered)>) {
+  var text = "", expected = List<Text>()
+  for (measure, numbered) in parts {
+    // Here a second " would end the quotation, and an unclosed « would run past it.
+    start = if numbered.start is :straight | :opening { "" } else { numbered.start.text }
+    quotation = "\"{start}сө{numbered.last.text}\""
+    text.add("{measure?.text else ""} №1{if numbered.has_bracket { ")" } else { "" }}{quotation}, ")
+    expected.push(quotation)
+  }
+
+  expect protected(text) == expected
+}
+
+test "a \" after a digit opens nothing unless the next on its line ends a word" {
+  rest = each("\nекі\" үш", " екі\"ні", " екі\"\u{AD}ні", " екі.\" үш", "")
+  expect not protected("5\" бір{rest}").any(it => it.contains("бір"))
+}
+
 // Each of these is one word. Marks face it, so there's no doubt about which way they go.
 type Token = opening(Kind) | closing(Kind) | bare | line_start
 type Kind = angled | straight | raised
