@@ -25,6 +25,8 @@
 12. A proposal or a ruling that the service acknowledged is never lost.
 13. My answer about a stem reaches the same words, whether they were typed with і or with a Latin i.
 14. A word with no Cyrillic letter comes out as I typed it.
+15. A “curly” quotation whose marks pair off on its line comes out as I wrote it, whatever stands
+    beside it.
 
 ## Other rules that a user would notice
 - A new edition applies to every session at once. Going back to the old rules restores the decisions
@@ -68,6 +70,10 @@
 - Quotation marks are «», “”, „“ and "". ‘Single’ and ‹single angled› marks don't count. Inside a
   quotation, a " or “ opens another if it has a space, bracket, colon or opening mark before it and
   text right after it. A spare closing mark, as in "Темір жолы" компаниясы", protects nothing.
+- A “ that doesn't close a „ opens a quotation if a ” on its line pairs with it, as brackets pair. A „
+  takes the next “ or ” that can close it, even in a later line, and that mark pairs with no other.
+- A " with nothing to close, straight after a digit or ), opens a quotation if the next " on its line
+  has a letter before it and none after it. Any other after a digit stands for inches or seconds.
 - A quotation runs to the mark that closes it, even in a later paragraph. One that's never closed ends
   at the first closing mark of its own kind that follows on its line, or with the line if there's none.
 - A protected passage matches whole words only, with the same capitals. In it and in the document, any

@@ -124,6 +124,10 @@ hyphen after that sign that has a Latin letter before it and a Cyrillic one afte
 `www.egov.kz-те` becomes `www.egov.kz-te`. A bare `мектеп.қаз` isn't an address, and has to be listed
 as a passage.
 
+A “ opens a quotation if a ” on its line pairs with it, unless it closes a „. Whether any other “ or "
+opens or closes one is guessed from its neighbors. So an inner "quotation" that begins with punctuation
+is missed, and is converted, as in `"ана: "-5 градус" деді"`.
+
 Quotation marks that don't balance can still protect too much or too little, in a document that's
 called final. An unclosed « pairs with a spare » paragraphs later, and a spare closing mark inside a
 quotation ends it early. The session's `protected` list shows what happened.
@@ -204,6 +208,7 @@ the reply has the result.
     do read the same, and both begin with a capital or both don't, have the same stems.
 14. **Words with no Cyrillic letter.** Proved: every run of letters that's respelled has a Cyrillic
     one, and the rest of the text comes out as it was. Where a word ends is only tested.
+15. **Curly quotations.** Pairing their marks is only tested. Those that are found are protected, as in 1.
 
 Quotas are checked on every change, and aren't proved.
 

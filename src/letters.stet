@@ -40,6 +40,12 @@ pub fn continues_word(char: Char, next: Char?) -> Bool {
   }
 }
 
+// Looks past any accents and joiners.
+pub fn ends_with_letter(chars: [Char]) -> Bool {
+  chars.last_where(char => unicode.is_letter(char) or not is_word_char(char)) is some(last)
+    and unicode.is_letter(last)
+}
+
 // Word processors end a paragraph with \r alone, and break a line or a page with \u{B} or \u{C}.
 pub fn is_line_end(char: Char) -> Bool {
   char is '\n' | '\r' | '\u{B}' | '\u{C}' | '\u{85}' | '\u{2028}' | '\u{2029}'

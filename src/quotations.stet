@@ -2,6 +2,7 @@
 import json { Json }
 import unicode
 import ./addresses
+import ./casing
 import ./letters
 import ./passages { AsRead, covers_each_place }
 
@@ -90,12 +91,12 @@ type OpenQuotations { starts: [List<Size>; 4] = [[], [], [], []] }
 
 fn OpenQuotations.innermost(self, marks: Marks) -> Size? { @starts[Int(marks)].last() }
 
-// What comes before a mark. It `is_gap` if that's a space, a bracket, a colon or an opening mark.
-data Before { is_gap: Bool = true, is_digit: Bool = false, line_has_quotation: Bool = false }
+// What comes before a mark. It `is_gap` if that's a space, an opening bracket or mark, or a colon.
+data Before { char: Char = ' ', is_gap: Bool = true, line_has_quotation: Bool = false }
 
 fn Before.pass(edit self, char: Char, role: Role) {
+  @char = char
   @is_gap = char.is_space() or char is '(' | '[' | ':' or role is :opens(_)
-  @is_digit = char.is_digit()
   if role is :closes(_) { @line_has_quotation = true }
   if letters.is_line_end(char) { @line_has_quotation = false }
 }
@@ -104,11 +105,12 @@ fn Before.pass(edit self, char: Char, role: Role) {
 // shares the first closing mark of its kind on its line, as in «Компания «Темір жолы». If there's
 // none it ends with the line, so a slip in typing doesn't protect the rest of the document.
 fn quotations(text: Str) -> List<Span> {
+  paired = paired_curly_marks(text)
   var spans = List<Span>(), open = OpenQuotations {}, before = Before {}
   var ends: [List<Size>; 4] = [[], [], [], []]  // of the closed ones, for each kind of marks
   for (at, char) in unicode.char_indices(text) {
     end = at + char.utf8_size()
-    role = role_of(char, before, text[end..], open)
+    role = role_of(char, before, text[end..], open, is_paired: char == '“' and paired.has(at))
     match role {
       :opens(marks) => open.starts[Int(marks)].push(at)
       :closes(marks) => if open.starts[Int(marks)].pop() is some(start) {
@@ -134,6 +136,27 @@ fn quotations(text: Str) -> List<Span> {
   spans
 }
 
+// Where each “ is that a ” on its line pairs with, as brackets pair. This reads each line by
+// itself, as if every “ that doesn't close a „ opened a quotation, and sees which of them are
+// closed.
+fn paired_curly_marks(text: Str) -> Set<Size> {
+  var paired = Set<Size>(), open = OpenQuotations {}, before = Before {}
+  for (at, char) in unicode.char_indices(text) {
+    role = role_of(char, before, text[at + char.utf8_size()..], open, is_paired: true)
+    match role {
+      :opens(marks) => open.starts[Int(marks)].push(at)
+      :closes(marks) => if open.starts[Int(marks)].pop() is some(start) and marks is :curly {
+        paired.add(start)
+      }
+      :other => if letters.is_line_end(char) { open = OpenQuotations {} }
+    }
+
+    before.pass(char, role)
+  }
+
+  paired
+}
+
 fn first_line_size(text: Str) -> Size {
   var size = 0
   for char in text.chars {
@@ -144,8 +167,9 @@ fn first_line_size(text: Str) -> Size {
   size
 }
 
-// The marks " and “ can stand at either end of a quotation, so their neighbors have to tell.
-fn role_of(char: Char, before: Before, rest: Str, open: OpenQuotations) -> Role {
+// The marks " and “ can stand at either end of a quotation. Unless a “ `is_paired` with a ”, their
+// neighbors have to tell.
+fn role_of(char: Char, before: Before, rest: Str, open: OpenQuotations, is_paired: Bool) -> Role {
   // The curly marks serve both styles, so they go with whichever was opened last.
   is_in_low = open.innermost(:low) is some(low) and low >= (open.innermost(:curly) else 0)
 
@@ -155,16 +179,27 @@ fn role_of(char: Char, before: Before, rest: Str, open: OpenQuotations) -> Role 
     '„' => :opens(:low)
     '”' => :closes(if is_in_low { :low } else { :curly })
     '“' if is_in_low => if opens_inner(before, rest) { :opens(:curly) } else { :closes(:low) }
-    '“' => if is_spare(before, rest) { :other } else { :opens(:curly) }
+    '“' => if is_paired or not is_spare(before, rest) { :opens(:curly) } else { :other }
     '"' if open.innermost(:straight) is not none => if opens_inner(before, rest) {
       :opens(:straight)
     } else {
       :closes(:straight)
     }
-    // After a digit, as in 5", it stands for inches.
-    '"' => if before.is_digit or is_spare(before, rest) { :other } else { :opens(:straight) }
+    '"' if before.char is '0'..='9' | ')' and next_mark_ends_word(rest) => :opens(:straight)
+    // Otherwise it stands for inches after a digit, as in 5".
+    '"' => if before.char.is_digit() or is_spare(before, rest) { :other } else { :opens(:straight) }
     else => :other
   }
+}
+
+// Whether the next " on the line has a letter before it and none after it, as in №5"Алау".
+fn next_mark_ends_word(rest: Str) -> Bool {
+  (inside, from_mark) =
+    unicode.split_prefix_where(rest, char => char != '"' and not letters.is_line_end(char))
+  after = from_mark.strip_prefix(`"`) else return false
+  (_, visible) = unicode.split_prefix_where(after, casing.is_joiner)
+  letters.ends_with_letter(inside.char_list())
+    and not (visible.decode_char(0) is some((next, _)) and unicode.is_letter(next))
 }
 
 // Whether a mark that could close a quotation stands as one that opens another inside it does.

@@ -131,12 +131,17 @@ type SpareMarks = Int where 0 <= it <= 2
 
 test "a closing mark that has nothing to close protects nothing" (companies: List<Company>) {
   (between, end) = (each("", " қоры"), each("", ",", "-ның"))
-  text = companies.map(company => {
+  var text = "", has_spare_low = false
+  for company in companies {
     spare = (between + company.name.style.closing).repeat(company.spare_marks)
-    " {company.name.with_marks()}{spare}{end} {company.after.text}"
-  })
 
-  expect protected(text.join("")) == companies.map(company => company.name.with_marks())
+    // On one line, a spare “ and a spare ” would pair off.
+    if has_spare_low and spare.contains("”") { text.add("\n") }
+    if spare.contains("“") { has_spare_low = true }
+    text.add(" {company.name.with_marks()}{spare}{end} {company.after.text}")
+  }
+
+  expect protected(text) == companies.map(company => company.name.with_marks())
 }
 
 table Neighbor | text: Str {
@@ -186,7 +191,7 @@ table Measure | text: Str {
   inches      | `5"`
   suffixed    | `5"тен`
   seconds     | `43°15'30"с.е.`
-  bracketed   | `(5)"`
+  bracketed   | `(5)",`
 }
 
 table LastLetter | text: Str {

@@ -20,7 +20,8 @@ fn ends_sentence(chars: [Char], at: Size) -> Bool {
   match chars[at] {
     '!' | '?' | '…' => true
     '.' => {
-      follows_one_letter = is_letter_at(chars, at - 1) and not ends_with_letter(chars[..at - 1])
+      follows_one_letter =
+        is_letter_at(chars, at - 1) and not letters.ends_with_letter(chars[..at - 1])
       not follows_one_letter and not document.is_digit_at(chars, at + 1)
     }
     else => letters.is_line_end(chars[at])
@@ -29,12 +30,6 @@ fn ends_sentence(chars: [Char], at: Size) -> Bool {
 
 fn is_letter_at(chars: [Char], at: Int) -> Bool {
   chars.get(at) is some(char) and unicode.is_letter(char)
-}
-
-// Looks past any accents and joiners.
-fn ends_with_letter(chars: [Char]) -> Bool {
-  chars.last_where(char => unicode.is_letter(char) or not letters.is_word_char(char)) is some(last)
-    and unicode.is_letter(last)
 }
 
 pub data Sentence { start: Size, text: Text }
