@@ -263,6 +263,18 @@ test "the С of degrees Celsius stays as written" with scenarios {
   })
 }
 
+test "capitals in a row come out wholly in capitals" with scenarios {
+  with_server(() => {
+    ann = sign_up("ann")
+    path = start_session(ann, "ЮНЕСКОның шешімі шықты. АЗИЯда кездесу өтті. Юрий келді.")
+    expect final_at(ann, path) == "İUNESKOnyñ şeşımı şyqty. AZİAda kezdesu öttı. İurii keldı."
+
+    expect publish(log_in("chief"), 2, with_letter("ш", ["sh"])).status() == 201
+    expect final_at(ann, start_session(ann, "АҚШтың елшісі келді. Шала бітті."))
+      == "AQSHtyñ elshısı keldı. Shala bıttı."
+  })
+}
+
 test "a Latin i in a Kazakh word is no reason to ask" with scenarios {
   with_server(() => {
     ann = sign_up("ann")
