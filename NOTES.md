@@ -46,6 +46,9 @@
   earliest. Reopened choices come last.
 - A word keeps a first capital, or a stem that's all in capitals, when an answer or an exception spells
   it. Any other capital, as in ҚазМұнайГаз, has to be in the spelling.
+- The letter rules spell two or more capitals in a row wholly in capitals, as in İUNESKOnyñ, and so
+  does a suggestion for one occurrence. That reopens no older choice. A rule that spells one of those
+  capitals with a small letter is cased letter by letter, or all in capitals if the lengths differ.
 - A stem in a path is written as the service lists it: in small letters, or with just one capital.
 - The tables know only the letter before a suffix. So an answer reaches циркқа, against vowel harmony,
   and one about кітап doesn't reach кітабы. A suffix after a hyphen or a quotation is a word of its own,

@@ -18,6 +18,25 @@ pub fn casing_of(word: Str) -> Casing {
   if letters.size > 1 and letters.all(unicode.is_upper) { :all_capitals } else { :capitalized }
 }
 
+// The casing of each character of the word as it reads. Two or more capitals in a row are
+// `all_capitals`, whatever the rest of the word is.
+pub fn of_each_letter(word: Str) -> List<Casing> {
+  var casings = List<Casing>(), last_capital: Size? = none
+  for at, char in as_read(word).char_list() {
+    if not unicode.is_upper(char) {
+      casings.push(:small)
+      if unicode.is_letter(char) { last_capital = none }
+      continue
+    }
+
+    casings.push(if last_capital is none { :capitalized } else { :all_capitals })
+    if last_capital is some(before) { casings[before] = :all_capitals }
+    last_capital = at
+  }
+
+  casings
+}
+
 // A soft hyphen, or another invisible character that typesetting leaves inside a word.
 pub fn is_joiner(char: Char) -> Bool {
   char is '\u{AD}' | '\u{200C}' | '\u{200D}' | '\u{2060}' | '\u{FEFF}'
@@ -82,6 +101,21 @@ pub fn Capitals.apply(self, casing: Casing, spelling: Str) -> Text {
   cased
 }
 
+// Gives one rule's spelling the casings of the letters that it spells. If only some of those are
+// capitals in a row, it goes letter by letter, or is all raised if it has another number of
+// letters.
+pub fn Capitals.apply_each(self, casings: [Casing], spelling: Str) -> Text {
+  if not casings.has(:all_capitals) { return @apply(casings[0], spelling) }
+  if spelling.char_count() != casings.size { return @apply(:all_capitals, spelling) }
+
+  var cased = ""
+  for index, letter in spelling.char_list() {
+    cased.push_char(if casings[index] is :small { letter } else { @of(letter) })
+  }
+
+  cased
+}
+
 expect ["ат", "Ат", "АТ", "Я", "АҚШтың"].map(word => casing_of(word))
   == [:small, :capitalized, :all_capitals, :capitalized, :capitalized]
 
@@ -92,4 +126,9 @@ test "a spelling takes its word's capitals" {
   expect capitals.apply(:small, "iPhone") == "iPhone"
   expect capitals.apply(:capitalized, "ilım") == "İlım"
   expect capitals.apply(:all_capitals, "ilım") == "İLIM"
+}
+
+test "a rule that spells a capital in a row and a small letter leaves the capital no small one" {
+  expect Capitals {}.apply_each([:all_capitals, :small], "ya") == "Ya"
+  expect Capitals {}.apply_each([:all_capitals, :small], "shch") == "SHCH"
 }

@@ -1,7 +1,7 @@
 // Letter rules, and the mechanical conversion of a word by them.
 import json { Json }
 import unicode
-import ./casing { Capitals }
+import ./casing { Capitals, Casing }
 
 const longest_rule = 4  // in Cyrillic letters
 const max_suggestions = 8
@@ -134,35 +134,42 @@ pub fn Alphabet.has(self, letter: Char) -> Bool { @latin_letters.has(letter) }
 // Converts a word by the letter rules alone. Returns none if any of its letters is in doubt.
 pub fn Alphabet.convert(self, word: Str, position: Position = :word_start) -> Text? {
   segments = @segments(word, position)
-  if segments.any(segment => segment.is_doubtful) { none } else { @write(word, segments) }
+  if segments.any(segment => segment.is_doubtful) { return none }
+  @write(segments, casing.of_each_letter(word))
 }
 
 // All that the letter rules allow for a word, as in "(s|ts)irk".
-pub fn Alphabet.pattern(self, word: Str) -> Text { @write(word, @segments(word)) }
-
-// The pattern that the word had before a Latin i was taken for і.
-pub fn Alphabet.pattern_as_typed(self, word: Str) -> Text {
-  @write(word, @cut(unicode.lower_simple(casing.as_typed(word)).char_list(), :word_start))
+pub fn Alphabet.pattern(self, word: Str) -> Text {
+  @write(@segments(word), casing.of_each_letter(word))
 }
 
-// Keeps each capital where it was.
-fn Alphabet.write(self, word: Str, segments: [Segment]) -> Text {
-  written = casing.as_read(word).char_list()
+// The pattern that the word had before capitals in a row were spelled wholly in capitals.
+pub fn Alphabet.pattern_by_older_capitals(self, word: Str) -> Text {
+  @write(@segments(word), older_casings(word))
+}
+
+// The pattern that the word had before that, and before a Latin i was taken for і.
+pub fn Alphabet.pattern_as_typed(self, word: Str) -> Text {
+  typed = unicode.lower_simple(casing.as_typed(word)).char_list()
+  @write(@cut(typed, :word_start), older_casings(word))
+}
+
+fn older_casings(word: Str) -> List<Casing> {
   is_all_capitals = casing.casing_of(word) is :all_capitals
+  casing.of_each_letter(word).map<Casing>(it => {
+    if is_all_capitals { :all_capitals } else if it is :small { :small } else { :capitalized }
+  })
+}
+
+// Keeps each capital where it was. `casings` has one for each letter.
+fn Alphabet.write(self, segments: [Segment], casings: [Casing]) -> Text {
   var latin = "", at = 0
   for segment in segments {
-    case: casing.Casing = if is_all_capitals {
-      :all_capitals
-    } else if unicode.is_upper(written[at]) {
-      :capitalized
-    } else {
-      :small
-    }
-
+    own = casings[at..at + segment.size]
     if segment.spellings is [only] {
-      latin.add(@capitals.apply(case, only))
+      latin.add(@capitals.apply_each(own, only))
     } else {
-      latin.add("({segment.spellings.map(it => @capitals.apply(case, it)).sorted().join("|")})")
+      latin.add("({segment.spellings.map(it => @capitals.apply_each(own, it)).sorted().join("|")})")
     }
 
     at += segment.size
@@ -171,12 +178,18 @@ fn Alphabet.write(self, word: Str, segments: [Segment]) -> Text {
   latin
 }
 
-// Some of the spellings that the letter rules allow, starting with each rule's first.
+// Some of the spellings that the letter rules allow, starting with each rule's first. They keep a
+// first capital, and capitals in a row.
 pub fn Alphabet.suggestions(self, word: Str) -> List<Text> {
-  var starts: List<Text> = [""]
+  casings =
+    casing.of_each_letter(word).map<Casing>(it => if it is :capitalized { :small } else { it })
+  var starts: List<Text> = [""], at = 0
   for segment in @segments(word) {
-    starts = starts.flat_map(start => segment.spellings.map(latin => start + latin))
+    spellings =
+      segment.spellings.map(it => @capitals.apply_each(casings[at..at + segment.size], it))
+    starts = starts.flat_map(start => spellings.map(latin => start + latin))
     starts.truncate(max_suggestions)
+    at += segment.size
   }
 
   cased = starts.map(latin => @capitals.apply(casing.casing_of(word), latin))

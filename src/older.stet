@@ -1,5 +1,6 @@
-// Decisions that were saved before a Latin i was taken for і. They stay in the store as they were
-// made, and are carried over each time that their session is loaded.
+// Decisions that were saved before a Latin i was taken for і, or before capitals in a row were
+// spelled so. They stay in the store as they were made, and are carried over each time that their
+// session is loaded.
 import ./casing
 import ./decisions { Decision, Decisions }
 import ./document { Document }
@@ -48,4 +49,18 @@ fn reground(edit decision: Decision, typed: Str, subject: Str, books: [Rulebook]
     else return
 
   decision.grounds.official = grounds.official(book, subject)
+}
+
+// A choice for ЮНЕСКОның may rest on the rules' saying İuNESKOnyñ. If that's what the latest rules
+// would have said then, they haven't changed for it. No stem has capitals in a row.
+pub fn carry_capitals(edit decisions: Decisions, document: Document, book: Rulebook) {
+  for word in document.words {
+    edit choice = decisions.choices.get(word.start) else continue
+    written = document.written(word)
+    if casing.of_each_letter(written).has(:all_capitals)
+        and choice.grounds.official
+          == :by_letters(book.alphabet.pattern_by_older_capitals(written)) {
+      choice.grounds.official = :by_letters(book.alphabet.pattern(written))
+    }
+  }
 }

@@ -66,6 +66,24 @@ test "an older choice stands until the rules change for its word" {
   expect stored.shown() == ("q", 0)
 }
 
+test "a choice for a word with capitals in a row stands until the rules change for it" {
+  (word, said) = each(
+    ("ЮНЕСКОның", "İuNESKOnyñ"),
+    ("ЮНЕСКОн[i]к[i]", "İuNESKOniki"),
+    ("ЮНЕСКОның", "İUNESKOnyñ"),
+  )
+
+  var stored = started(word)
+  stored.chose(word, "q", said)
+  expect stored.shown() == ("q", 0)
+  stored.publish(
+    each(with_letter("ю", ["yu"]), with_exception(latin_i(word).replace("i", "і"), "z"))
+  )
+  expect stored.shown() == ("q", 1)
+  stored.publish(with_letter("б", ["p"]))
+  expect stored.shown() == ("q", 0)
+}
+
 test "an older choice stands if it was made after the session's first rules had changed" {
   var stored = started("б[i]р")
   stored.publish(with_letter("б", ["p"]))

@@ -37,11 +37,10 @@ pub fn load(state: State, viewer: Viewer, id: Str) -> Conversion {
   started_at = access.session(state, viewer, id).created_at
   var decisions = access.decisions(state, viewer, id)
   document = Document(original.text, original.protected, Set.of(decisions.choices.keys()))
-  older.carry_over(edit decisions, document, () => {
-    [editions.rulebook_at(state, started_at), editions.latest_rulebook(state)]
-  })
-
-  Conversion(editions.latest_rulebook(state), document, decisions)
+  book = editions.latest_rulebook(state)
+  older.carry_over(edit decisions, document, () => [editions.rulebook_at(state, started_at), book])
+  older.carry_capitals(edit decisions, document, book)
+  Conversion(book, document, decisions)
 }
 
 // A decision or a proposal names the edition that the editor was shown, so that it can't pass for
