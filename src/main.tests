@@ -275,6 +275,22 @@ test "capitals in a row come out wholly in capitals" with scenarios {
   })
 }
 
+test "a Roman numeral with no space after it stays, or is asked about" with scenarios {
+  with_server(() => {
+    ann = sign_up("ann")
+    expect final_at(ann, start_session(ann, "ХІХғ. басында, ХХғасырда болды. Іші бос."))
+      == "ХІХğ. basynda, ХХğasyrda boldy. Işı bos."
+
+    path = start_session(ann, "ХУІІІғ. соңы")
+    expect text_of(ann, path) == "ХУІІІğ. soñy" and ann.get(path).int_at("open") == 1
+    expect choose(ann, path, 0, "XVIII").status() == 204
+    expect final_at(ann, path) == "XVIIIğ. soñy"
+
+    expect publish(log_in("chief"), 2, with_letter("і", ["í"])).status() == 201
+    expect final_at(ann, start_session(ann, latin_i("[I][I][I]ші тарау"))) == "IIIşí tarau"
+  })
+}
+
 test "a Latin i in a Kazakh word is no reason to ask" with scenarios {
   with_server(() => {
     ann = sign_up("ann")
