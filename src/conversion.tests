@@ -51,6 +51,30 @@ test "the letter rules never respell a Roman numeral, however it's typed" {
   expect converted(text).text() == text
 }
 
+test "small letters after a numeral are treated as if they followed a hyphen" {
+  numeral = each("ХІХ", "ХХ", "ҮІІ", "ХУІІІ", "ІУ", "ХП", "ҮШ", "Х\u{AD}Х", "II", "ХIХ", "IУ")
+  small = each("ғ", "ғасырда", "ші", "і", "i", "цех", "хх", "х", "ға\u{AD}сыр", "и\u{306}")
+  (before, after) = (each("", "ол "), each("", ". Абай", " 5"))
+  between = each("", "\u{AD}")
+  answers: List<(Text, Text)> = each([], [("Хуііі", "XVIII"), ("ғасыр", "q"), ("Ххғасыр", "z")])
+
+  apart = converted("{before}{numeral}-{between}{small}{after}", answers)
+  joined = converted("{before}{numeral}{between}{small}{after}", answers)
+  expect joined.text() == apart.text().replace("-", "")
+  expect joined.forms == apart.forms
+  expect joined.occurrences.map(it => it.doubt) == apart.occurrences.map(it => it.doubt)
+}
+
+test "a word stays whole unless it begins with a numeral of two capitals or more" {
+  word = each("Іші", "Хат", "І\u{AD}ші", "ІШкі", "ХАТқа", "ХХҒ", "хіхғ", "ғХХғ", "ХІ\u{301}ғ")
+  expect converted(word).forms.map(it => it.written) == [word]
+}
+
+test "a numeral with small letters is asked about whole if it has another Latin letter" {
+  word = each("XIXғ", "ХVғ", "ХХғa", "ХХғi\u{301}")  // The X, V, a and i are Latin.
+  expect converted(word).text() == word and converted(word).open_count() == 1
+}
+
 test "a times sign stays, however it's spaced" {
   (before, after) = (each("3", "3 ", "3,5\u{A0}", "3 mm "), each("4", " 4", "\u{A0} 4"))
   text = "{before}{each("х", "Х")}{after}"
