@@ -90,6 +90,10 @@
   One of those letters alone before a full stop may be an initial, so it's asked about. So is a numeral
   that's typed with У for V, П for II or Ш for III, or with two or more of the small х, і, ү and у.
   A Latin i or I among those letters counts as the Cyrillic one.
+- If a word begins with two or more capitals that alone would stay or be asked about as a numeral, and
+  goes on in a small letter, the rest is a word of its own, as after a hyphen. So ХІХғ. ends no sentence.
+  A passage still has to match all of it. One with a Latin letter other than i or I is asked about whole.
+- In a session that started before that rule, such a word stays whole, so its answers still reach it.
 - A Cyrillic С that's a word of its own directly after ° is part of the number, so no answer reaches
   it. If an older session has a choice for one, that stands until it's withdrawn.
 - A spelling may have letters that aren't Cyrillic, accents, apostrophes, hyphens and inner spaces. So

@@ -68,7 +68,7 @@ pub fn with_cyrillic_i(text: Str) -> Text {
 // Whether the word has a Latin i that's taken for і.
 pub fn has_latin_i(word: Str) -> Bool { as_read(word) != as_typed(word) }
 
-fn is_other_latin(char: Char) -> Bool {
+pub fn is_other_latin(char: Char) -> Bool {
   unicode.is_letter(char) and unicode.script(char) is :latin and char is not 'i' | 'I'
 }
 

@@ -3,7 +3,7 @@ import json { Json }
 import unicode
 import ./casing
 import ./decisions { Decisions }
-import ./document { Document, Word }
+import ./document { Document, Word, may_be_numeral }
 import ./rulebook { Reading, Rulebook }
 import ./sentences
 
@@ -161,11 +161,11 @@ pub fn Conversion.new(
 }
 
 fn doubt_of(document: Document, word: Word, form: Form) -> Doubt? {
-  if document.may_be_numeral(word) { return :numeral }
+  if may_be_numeral(document.chars, word) { return :numeral }
 
   is_name = word.end - word.start > 1
     and casing.casing_of(form.written) is :capitalized
-    and not sentences.starts_sentence(document.chars, word)
+    and not sentences.starts_sentence(document, word)
 
   if is_name { :name } else if form.by_letters is none { :letters } else { none }
 }

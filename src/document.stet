@@ -13,6 +13,7 @@ pub data Word { start: Size, end: Size } where start < end
 pub type Document {
   pub readonly chars: List<Char>,
   is_protected: List<Bool>,
+  splits_numerals: Bool,
   pub readonly words: List<Word>,
 }
   claim @is_protected.size == @chars.size
@@ -46,8 +47,14 @@ spec fn is_in_word(words: [Word], at: Int) -> Bool {
   any word in words { word.start <= at < word.end }
 }
 
-// `chosen` has the positions for which the editor has made a choice.
-pub fn Document.new(text: Str, protected: [Span], chosen: Set<Int> = Set()) -> Document {
+// `chosen` has the positions for which the editor has made a choice. Unless it `splits_numerals`,
+// ХІХғ is one word.
+pub fn Document.new(
+  text: Str,
+  protected: [Span],
+  chosen: Set<Int> = Set(),
+  splits_numerals: Bool = true,
+) -> Document {
   claim result.chars == text.char_list()
 
   // So a run of letters with no Cyrillic one among them is never respelled.
@@ -66,7 +73,8 @@ pub fn Document.new(text: Str, protected: [Span], chosen: Set<Int> = Set()) -> D
 
   chars = text.char_list()
   is_protected = protected_chars(text, chars, protected)
-  Document { words: find_words(chars, is_protected, chosen), chars, is_protected }
+  words = find_words(chars, is_protected, chosen, splits_numerals)
+  Document { words, chars, is_protected, splits_numerals }
 }
 
 fn protected_chars(text: Str, chars: [Char], spans: [Span]) -> List<Bool> {
@@ -91,7 +99,12 @@ fn protected_chars(text: Str, chars: [Char], spans: [Span]) -> List<Bool> {
 }
 
 // A word is a run of letters with a Cyrillic one among them, unless it's part of a number.
-fn find_words(chars: [Char], is_protected: [Bool], chosen: Set<Int>) -> List<Word> {
+fn find_words(
+  chars: [Char],
+  is_protected: [Bool],
+  chosen: Set<Int>,
+  splits_numerals: Bool,
+) -> List<Word> {
   require is_protected.size == chars.size
   claim every word in result { is_free_letters(chars, is_protected, word) }
   claim every word in result { has_cyrillic(chars, word) }
@@ -121,14 +134,51 @@ fn find_words(chars: [Char], is_protected: [Bool], chosen: Set<Int>) -> List<Wor
       if start < end and letters.continues_word(chars[end], chars.get(end + 1)) { continue }
     }
 
-    if start < end and is_convertible(chars, Word { start, end }, chosen) {
-      words.push(Word { start, end })
+    if start < end {
+      var run = Word { start, end }
+      if splits_numerals and split_numeral(chars, run) is some((numeral, rest)) {
+        if is_convertible(chars, numeral, chosen) { words.push(numeral) }
+        run = rest
+      }
+
+      if is_convertible(chars, run, chosen) { words.push(run) }
     }
 
     start = end + 1
   }
 
   words
+}
+
+// Parts a numeral of two capitals or more from the small letters that follow it, as in ХІХғ. Any
+// joiners between them are in neither.
+fn split_numeral(chars: [Char], run: Word) -> (Word, Word)? {
+  claim if result is some((numeral, rest)) {
+    numeral.start == run.start
+      and numeral.end <= rest.start
+      and rest.end == run.end
+      and every at in numeral.end..rest.start { not unicode.is_letter(chars[at]) }
+  }
+
+  word = chars[run.start..run.end]
+  small = try word.find_where(char => unicode.is_letter(char) and not unicode.is_upper(char))
+  if word[..small].count(unicode.is_letter) < 2 { return none }
+
+  last =
+    try word[..small].find_last_where(char => unicode.is_letter(char) or letters.is_accent(char))
+  numeral = Word { start: run.start, end: run.start + last + 1 }
+  if not may_be_numeral(chars, numeral) { return none }
+  if casing.as_typed(text_of(word)).chars.any(casing.is_other_latin) { return none }
+  (numeral, Word { start: run.start + small, end: run.end })
+}
+
+// Whether the letter at this position is the only one after a numeral, as the ғ of ХІХғ is.
+pub fn Document.is_alone_after_numeral(self, at: Size) -> Bool {
+  from = (@chars[..at].find_last_where(char => not letters.is_word_char(char)) else -1) + 1
+  start = from + (@chars[from..at].find_where(unicode.is_letter) else return false)
+  @splits_numerals
+    and split_numeral(@chars, Word { start, end: at + 1 }) is some((_, rest))
+    and rest.start == at
 }
 
 fn is_convertible(chars: [Char], run: Word, chosen: Set<Int>) -> Bool {
@@ -170,8 +220,8 @@ pub fn is_digit_at(chars: [Char], at: Int) -> Bool {
 
 // Only an editor can tell whether "І." numbers a chapter or is someone's initial, and whether ҮШ is
 // VIII or the word for three.
-pub fn Document.may_be_numeral(self, word: Word) -> Bool {
-  looks_roman(@chars, word) or resembles_numeral(@chars[word.start..word.end])
+pub fn may_be_numeral(chars: [Char], word: Word) -> Bool {
+  looks_roman(chars, word) or resembles_numeral(chars[word.start..word.end])
 }
 
 // Small ш and п are left out, or үш would always be in doubt.

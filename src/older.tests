@@ -153,3 +153,17 @@ test "an older answer about a word with another Latin letter reaches no new word
   stored.answered("б[i]рaқ", "q", said: "biraq")
   expect stored.shown() == ("q бірaқ", 1)
 }
+
+test "an older session keeps ХІХғ as one word, with what was decided about it" {
+  var stored = started("Ол ХІХғ. Басы, ХІХғ. басы")
+  answer = Decision.for_stem(stored.book(), "Хіхғ", "XIXg")
+  access.save_answer(edit stored.state, ann(), "1", "Хіхғ", :spelled(answer))
+  access.save_choice(
+    edit stored.state,
+    ann(),
+    "1",
+    3,
+    Decision.for_word(stored.book(), "ХІХғ", "XIXğ"),
+  )
+  expect stored.shown() == ("Ol XIXğ. Basy, XIXg. basy", 0)
+}

@@ -34,7 +34,7 @@ data OccurrenceView is Json {
 fn occurrence_view(conversion: Conversion, occurrence: Occurrence) -> OccurrenceView {
   form = conversion.forms[occurrence.form]
   verdict = conversion.verdict(occurrence)
-  sentence = sentences.around(conversion.document.chars, occurrence.word)
+  sentence = sentences.around(conversion.document, occurrence.word)
   OccurrenceView {
     at: occurrence.word.start,
     written: form.written,

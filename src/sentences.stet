@@ -1,27 +1,28 @@
 // Where sentences begin and end, for spotting names and for showing a word in its context.
 import unicode
-import ./document { Word }
+import ./document { Document, Word }
 import ./letters
 
 const longest_context = 300  // characters on each side of the word
 
 // Quotation marks, dashes and a list's numbers may come before a sentence's first word.
-pub fn starts_sentence(chars: [Char], word: Word) -> Bool {
+pub fn starts_sentence(source: Document, word: Word) -> Bool {
   for at in reverse 0..word.start {
-    if ends_sentence(chars, at) { return true }
-    if unicode.is_letter(chars[at]) { return false }
+    if ends_sentence(source, at) { return true }
+    if unicode.is_letter(source.chars[at]) { return false }
   }
 
   true
 }
 
 // A full stop ends nothing inside a number, or after a single letter, as in "А. Ермеков" or "т.б."
-fn ends_sentence(chars: [Char], at: Size) -> Bool {
+fn ends_sentence(source: Document, at: Size) -> Bool {
+  chars = source.chars
   match chars[at] {
     '!' | '?' | '…' => true
     '.' => {
-      follows_one_letter =
-        is_letter_at(chars, at - 1) and not letters.ends_with_letter(chars[..at - 1])
+      follows_one_letter = is_letter_at(chars, at - 1)
+        and (not letters.ends_with_letter(chars[..at - 1]) or source.is_alone_after_numeral(at - 1))
       not follows_one_letter and not document.is_digit_at(chars, at + 1)
     }
     else => letters.is_line_end(chars[at])
@@ -35,13 +36,14 @@ fn is_letter_at(chars: [Char], at: Int) -> Bool {
 pub data Sentence { start: Size, text: Text }
 
 // The sentence that a word is in, or the part near the word if it's very long.
-pub fn around(chars: [Char], word: Word) -> Sentence {
+pub fn around(source: Document, word: Word) -> Sentence {
+  chars = source.chars
   var start = word.start, end = word.end
-  while start > max(word.start - longest_context, 0) and not ends_sentence(chars, start - 1) {
+  while start > max(word.start - longest_context, 0) and not ends_sentence(source, start - 1) {
     start -= 1
   }
 
-  while end < min(word.end + longest_context, chars.size) and not ends_sentence(chars, end - 1) {
+  while end < min(word.end + longest_context, chars.size) and not ends_sentence(source, end - 1) {
     end += 1
   }
 

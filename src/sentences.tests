@@ -1,8 +1,6 @@
-import ./document { Document }
-
 fn first_words(text: Str) -> List<Text> {
   source = Document(text, [])
-  source.words.filter(word => starts_sentence(source.chars, word)).map(word => source.written(word))
+  source.words.filter(word => starts_sentence(source, word)).map(word => source.written(word))
 }
 
 test "a sentence starts after a stop or a line break" {
@@ -12,13 +10,12 @@ test "a sentence starts after a stop or a line break" {
 
 test "a word's context is its sentence" {
   source = Document("Бір. Ақын А. Ермеков келді! Үш\nТөрт", [])
-  expect around(source.chars, source.words[3])
-    == Sentence { start: 5, text: "Ақын А. Ермеков келді!" }
-  expect around(source.chars, source.words[5]).text == "Үш"
-  expect around(source.chars, source.words[6]).text == "Төрт"
+  expect around(source, source.words[3]) == Sentence { start: 5, text: "Ақын А. Ермеков келді!" }
+  expect around(source, source.words[5]).text == "Үш"
+  expect around(source, source.words[6]).text == "Төрт"
 }
 
 test "a very long sentence is cut short" {
   source = Document("ат ".repeat(1000), [])
-  expect around(source.chars, source.words[500]).text.char_count() == 602
+  expect around(source, source.words[500]).text.char_count() == 602
 }

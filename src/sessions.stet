@@ -36,7 +36,8 @@ pub fn load(state: State, viewer: Viewer, id: Str) -> Conversion {
   original = access.original(state, viewer, id)
   started_at = access.session(state, viewer, id).created_at
   var decisions = access.decisions(state, viewer, id)
-  document = Document(original.text, original.protected, Set.of(decisions.choices.keys()))
+  chosen = Set.of(decisions.choices.keys())
+  document = Document(original.text, original.protected, chosen, original.splits_numerals)
   book = editions.latest_rulebook(state)
   older.carry_over(edit decisions, document, () => [editions.rulebook_at(state, started_at), book])
   older.carry_capitals(edit decisions, document, book)
@@ -113,7 +114,7 @@ fn original_of(new: NewSession) -> Original {
     fail error.with_field(refusal, "text")
   }
 
-  Original { text: new.text, protected }
+  Original { text: new.text, protected, splits_numerals: true }
 }
 
 data SessionList is Json { sessions: List<Summary> }

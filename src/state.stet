@@ -18,7 +18,12 @@ pub type Title = Text where 1 <= it.char_count() <= 200
 pub data Session { title: Title, created_at: Moment }
 
 // What's protected is settled when the session starts, so no change of rules can touch it.
-pub data Original { text: Text, protected: List<Span> }
+pub data Original {
+  text: Text,
+  protected: List<Span>,
+  // This is false if the session started while ХІХғ was one word, which it may have answers about.
+  splits_numerals: Bool = false,
+}
 
 pub data SentIndexes { stem: store.Index<Text> }
 
