@@ -178,6 +178,27 @@ test "a passage is protected wherever it reads the same" with scenarios {
   })
 }
 
+test "a passage doesn't match from or to the middle of a number" with scenarios {
+  with_server(() => {
+    ann = sign_up("ann")
+    text = "1 мамыр көшесінде 21 мамыр күні мектеп № 5 пен мектеп № 57 ашылды."
+    expect final_text(ann, post_session(ann, text, ["1 мамыр", "мектеп № 5"]))
+      == "1 мамыр köşesınde 21 mamyr künı мектеп № 5 pen mektep № 57 aşyldy."
+    expect post_session(ann, "Заңның 15-бабы өзгерді.", ["5-бабы"]).text_at("error")
+      == "passage_not_found"
+  })
+}
+
+test "a passage matches with any hyphen, and not with a dash" with scenarios {
+  with_server(() => {
+    ann = sign_up("ann")
+    text = "Жаңа қазақ\u{2011}орыс сөздігі бар, қазақ\u{2013}орыс сөздігі жоқ."
+    passage = "қазақ{each("-", "\u{2011}")}орыс сөздігі"
+    expect final_text(ann, post_session(ann, text, [passage]))
+      == "Jaña қазақ\u{2011}орыс сөздігі bar, qazaq\u{2013}orys sözdıgı joq."
+  })
+}
+
 test "a name with two opening marks and one closing mark ends at that mark" with scenarios {
   with_server(() => {
     ann = sign_up("ann")
