@@ -351,17 +351,24 @@ test "just the addresses are protected, up to their suffixes" (stretches: List<S
   expect protected(each(text, text.trim()), protects_quotations: each(true, false)) == expected
 }
 
+// No match begins or ends between two signs of the same run.
+type Run = letters | digits
+
 // What a reader sees, and the ways of typing it.
-table Sign | is_letter: Bool | ways: List<Text> {
-  space    | false           | [" ", "\u{A0}", "\t", "\n", "\r\n", "  ", "\u{202F}", " \u{AD}\u{2028}"]
-  i        | true            | ["и"]
-  short_i  | true            | ["й", "и\u{306}", "и\u{AD}\u{306}"]
-  capital  | true            | ["Й", "И\u{306}"]
-  dotted   | true            | ["й\u{323}", "и\u{323}\u{306}", "и\u{306}\u{323}"]
-  latin    | true            | ["ü", "u\u{308}"]
-  digit    | false           | ["5"]
-  unequal  | false           | ["≠", "=\u{338}"]
-  stop     | false           | ["."]
+table Sign | run: Run? | ways: List<Text> {
+  space    | none      | [" ", "\u{A0}", "\t", "\n", "\r\n", "  ", "\u{202F}", " \u{AD}\u{2028}"]
+  i        | :letters  | ["и"]
+  short_i  | :letters  | ["й", "и\u{306}", "и\u{AD}\u{306}"]
+  capital  | :letters  | ["Й", "И\u{306}"]
+  dotted   | :letters  | ["й\u{323}", "и\u{323}\u{306}", "и\u{306}\u{323}"]
+  latin    | :letters  | ["ü", "u\u{308}"]
+  digit    | :digits   | ["5"]
+  arabic   | :digits   | ["\u{661}"]
+  unequal  | none      | ["≠", "=\u{338}"]
+  stop     | none      | ["."]
+  hyphen   | none      | ["-", "\u{2010}", "\u{2011}"]
+  dash     | none      | ["\u{2013}"]
+  minus    | none      | ["\u{2212}"]
 }
 
 const invisibles: List<Text> = [
@@ -390,11 +397,11 @@ fn expect_places(document: [Typed], passage: [Typed]) {
   var expected = List.filled(seen.size, false)
   for end in wanted.size..=seen.size {
     start = end - wanted.size
-    splits_word = [start, end].any(at => {
-      0 < at < signs.size and signs[at - 1].is_letter and signs[at].is_letter
+    splits_run = [start, end].any(at => {
+      0 < at < signs.size and signs[at].run is not none and signs[at - 1].run == signs[at].run
     })
 
-    if signs[start..end] == wanted.map(it => it.sign) and not splits_word {
+    if signs[start..end] == wanted.map(it => it.sign) and not splits_run {
       for at in start..end { expected[at] = true }
     }
   }
@@ -431,4 +438,13 @@ test "a passage matches just where it reads the same" (
   between: List<List<Typed>>,
 ) {
   expect_places(between.join(passage), passage)
+}
+
+test "one sign matches another only if a reader sees the same" {
+  typing = Typing { way: u8(each(0..3)), before: 0, after: 0 }
+  (in_text, in_passage) = (typing, Typing { ..typing, way: u8(each(0..3)) })
+  expect_places(
+    [Typed { sign: each(Sign.all), in_text, in_passage }],
+    [Typed { sign: each(Sign.all), in_text, in_passage }],
+  )
 }
