@@ -16,7 +16,8 @@
 5. When the official rules change, the decisions that they affect are reopened, and no others.
 6. An answer that the service acknowledged is never lost.
 7. Nobody else can read or change my documents, and only linguists can change the rules.
-8. A passage that I protect stays as written wherever it reads the same, however it was typed.
+8. A passage that I protect stays as written wherever it reads the same, however it was typed, and
+   nowhere else.
 9. Every entry of a glossary can be published as an exception.
 10. Linguists see only the entries that I sent and haven't taken back, and never my name, title, text,
     sentences or other answers.
@@ -83,6 +84,8 @@
   run of white space equals any other, soft hyphens and invisible joiners are ignored, a base and its
   accent equal that letter, and a Latin i that's taken for і equals it. One that matches nowhere, or
   has only joiners, is refused.
+- A match neither begins nor ends between two digits. The hyphens U+002D, U+2010 and U+2011 equal each
+  other and no dash, and each comes out as it was typed.
 - What a session protects is settled when it starts, and a newer version of the service doesn't add to it.
 - The hyphen before an address's suffix may be a no-break one. An accent or a joiner beside it is ignored.
   All that follows that hyphen is converted, even a second address with no space before it.

@@ -181,9 +181,9 @@ the reply has the result.
    rows. The compiler keeps handlers from calling the tables any other way. Only tested: signing in,
    appointing linguists, and that whole replies are the same whether or not another editor has a
    session. Nothing covers how long a reply takes, and account names aren't secret.
-8. **Passages.** Proved: a place is protected if its words, spaces and other characters read, one by
-   one, as a listed passage's do. Only tested: cutting a text into those, how each of them reads,
-   and refusing a passage that matches nowhere.
+8. **Passages.** Proved: a place is protected if its words, numbers, spaces and other characters read,
+   one by one, as a listed passage's do. Only tested: cutting a text into those, how each of them
+   reads, that no other place is protected, and refusing a passage that matches nowhere.
 9. **The glossary.** An entry's stem and spelling have the types of an exception's, which is checked
    as each entry is made. Which answers are listed, and their forms and counts, are only tested.
 10. **What linguists see.** Proved: their two routes open no session's title, text, answers or

@@ -35,7 +35,7 @@ fn size_before_suffix(text: Str) -> Size {
   for (at, char) in unicode.char_indices(text) {
     if letters.is_accent(char) or casing.is_joiner(char) { continue }
 
-    is_hyphen = char is '-' | '\u{2010}' | '\u{2011}'
+    is_hyphen = letters.is_hyphen(char)
     if follows_latin and is_hyphen and starts_in_cyrillic(text[at + char.utf8_size()..]) {
       return at
     }

@@ -46,6 +46,9 @@ pub fn ends_with_letter(chars: [Char]) -> Bool {
     and unicode.is_letter(last)
 }
 
+// These look the same. A dash isn't one.
+pub fn is_hyphen(char: Char) -> Bool { char is '-' | '\u{2010}' | '\u{2011}' }
+
 // Word processors end a paragraph with \r alone, and break a line or a page with \u{B} or \u{C}.
 pub fn is_line_end(char: Char) -> Bool {
   char is '\n' | '\r' | '\u{B}' | '\u{C}' | '\u{85}' | '\u{2028}' | '\u{2029}'

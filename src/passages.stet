@@ -4,13 +4,14 @@ import ./casing
 import ./letters
 import ./quotations { Span, covers }
 
-// A piece is a word, a run of white space, or any other character. Joiners between pieces are in
-// none.
-type Kind = word | space | other(Char)
+// A piece is a word, a run of digits or of white space, or any other character. Joiners between
+// pieces are in none.
+type Kind = word | digits | space | other(Char)
 
 fn Kind.goes_on_with(self, char: Char) -> Bool {
   match self {
     :word => letters.is_word_char(char)
+    :digits => unicode.is_digit(char)
     :space => char.is_space()
     :other(symbol) => unicode.compose_chars(symbol, char) is not none  // as = and a stroke make ≠
   }
@@ -28,6 +29,8 @@ fn pieces_of(typed: Str) -> List<Span> {
       pieces.push(Span { start: at, end })
       kind = if unicode.is_letter(char) {
         :word
+      } else if unicode.is_digit(char) {
+        :digits
       } else if char.is_space() {
         :space
       } else {
@@ -39,13 +42,13 @@ fn pieces_of(typed: Str) -> List<Span> {
   pieces
 }
 
-// How a piece reads. Any run of white space reads as one space.
+// How a piece reads. Any run of white space reads as one space, and every hyphen alike.
 fn reading(typed: Str, piece: Span) -> Text {
   written = typed[piece.start..piece.end]
-  if written.decode_char(0) is some((first, _)) and first.is_space() {
-    " "
-  } else {
-    casing.as_read(written)
+  match written.decode_char(0) {
+    some((first, _)) if first.is_space() => " "
+    some((first, _)) if letters.is_hyphen(first) => "-"
+    else => casing.as_read(written)
   }
 }
 
@@ -97,7 +100,7 @@ pub fn AsRead.new(typed: Str) -> AsRead {
 }
 
 // The places are in the text as it was typed. They may overlap, as those of "а а" do in "а а а",
-// but none begins or ends inside a word.
+// but none begins or ends inside a word or between two digits.
 pub fn AsRead.places_of(self, passage: AsRead) -> List<Span> {
   claim covers_each_place(result, @typed, passage.typed)
 
