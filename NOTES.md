@@ -1,11 +1,7 @@
 # Notes
 
 ## Open questions about the spec
-- **Should a Latin i count as і where an address ends?** Here it doesn't, since in an address they're
-  different letters. So www.egov.kz-іне stays whole if its suffix is typed with a Latin i.
-- **Should an answer from before a Latin i was taken for і reach words that have the Cyrillic letter?**
-  Here it does, as any answer would. So if an editor took the wrong `bir` for бір with a Latin i, their
-  other бір is now `bir` too, until they answer again.
+None.
 
 ## Rules that must always hold
 1. Protected quotations, numbers and punctuation come out exactly as I wrote them.
@@ -69,8 +65,9 @@
 - A Latin i that makes another letter with its accent, as í, is that letter, and isn't taken for і.
 - A decision from before a Latin i was taken for і isn't reopened by that. It counts as made under the
   rules that its session started with, or under the latest if it doesn't fit those.
-- Such an answer is listed and withdrawn by its stem as it was typed, and isn't in the glossary. If
-  the stem was answered in several typings, each keeps its own words. A new answer outranks them all.
+- Such an answer also reaches words that have the Cyrillic letter. It's listed and withdrawn by its
+  stem as it was typed, and isn't in the glossary. If the stem was answered in several typings, each
+  keeps its own words. A new answer outranks them all.
 - Quotation marks are «», “”, „“ and "". ‘Single’ and ‹single angled› marks don't count. Inside a
   quotation, a " or “ opens another if it has a space, bracket, colon or opening mark before it and
   text right after it. A spare closing mark, as in "Темір жолы" компаниясы", protects nothing.

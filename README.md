@@ -121,8 +121,8 @@ quotation marks, unless `protects_quotations` is false.
 A stretch of text between white space that contains `://`, `@` or `www.` in any capitals is an
 address. It always stays, is never asked about, and shows in `protected`. It ends before the first
 hyphen after that sign that has a Latin letter before it and a Cyrillic one after it, so
-`www.egov.kz-те` becomes `www.egov.kz-te`. A bare `мектеп.қаз` isn't an address, and has to be listed
-as a passage.
+`www.egov.kz-те` becomes `www.egov.kz-te`. A suffix's Latin i counts as Cyrillic if it's taken for і.
+A bare `мектеп.қаз` isn't an address, and has to be listed as a passage.
 
 A “ opens a quotation if a ” on its line pairs with it, unless it closes a „. Whether any other “ or "
 opens or closes one is guessed from its neighbors. So an inner "quotation" that begins with punctuation

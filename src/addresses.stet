@@ -29,7 +29,7 @@ pub fn find(text: Str) -> List<Span> {
 }
 
 // A suffix begins at a hyphen that has a Latin letter before it and a Cyrillic one after it, as in
-// www.egov.kz-те.
+// www.egov.kz-те. A Latin i that's taken for і counts as Cyrillic there.
 fn size_before_suffix(text: Str) -> Size {
   var follows_latin = false
   for (at, char) in unicode.char_indices(text) {
@@ -47,6 +47,6 @@ fn size_before_suffix(text: Str) -> Size {
 }
 
 fn starts_in_cyrillic(text: Str) -> Bool {
-  (_, visible) = unicode.split_prefix_where(text, casing.is_joiner)
-  visible.decode_char(0) is some((first, _)) and letters.is_cyrillic(first)
+  (word, _) = unicode.split_prefix_where(text, letters.is_word_char)
+  casing.as_read(word).decode_char(0) is some((first, _)) and letters.is_cyrillic(first)
 }

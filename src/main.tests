@@ -268,6 +268,14 @@ test "an address stays as written, and its suffix is converted" with scenarios {
   })
 }
 
+test "an address's suffix may begin with a Latin i" with scenarios {
+  with_server(() => {
+    ann = sign_up("ann")
+    expect final_at(ann, start_session(ann, latin_i("www.egov.kz-[i]не кірді.")))
+      == "www.egov.kz-ıne kırdı."
+  })
+}
+
 test "www. marks an address in any capitals" with scenarios {
   with_server(() => {
     ann = sign_up("ann")

@@ -351,6 +351,16 @@ test "just the addresses are protected, up to their suffixes" (stretches: List<S
   expect protected(each(text, text.trim()), protects_quotations: each(true, false)) == expected
 }
 
+test "a suffix ends an address just if its Latin i is taken for і" {
+  (lead, end) = (each("", "\u{AD}"), each("", ".", "-gov", " info"))
+  suffix = each("iне", "IНЕ", "iiш", "i\u{AD}ң", "iнi")
+  expect protected("a@b.kz-{lead}{suffix}{end}") == ["a@b.kz"]
+
+  // The e and the n are Latin too.
+  address = "a@b.kz-{lead}{each("i", "info", "iнe", "inе", "i\u{301}не", "i.қаз", "i5ш")}"
+  expect protected(address) == [address]
+}
+
 // No match begins or ends between two signs of the same run.
 type Run = letters | digits
 
