@@ -5,6 +5,7 @@ import ./editions
 import ./glossary
 import ./grounds { Grounds }
 import ./questions
+import ./review
 import ./rulebook { Rules }
 import ./samples { latin_i, sample_rules, with_exception, with_letter }
 import ./sessions
@@ -166,4 +167,37 @@ test "an older session keeps ХІХғ as one word, with what was decided about i
     Decision.for_word(stored.book(), "ХІХғ", "XIXğ"),
   )
   expect stored.shown() == ("Ol XIXğ. Basy, XIXg. basy", 0)
+}
+
+// Saves a choice for what an earlier version took for a word.
+fn Stored.chose_at(edit self, at: Int, word: Str, latin: Str) {
+  access.save_choice(edit @state, ann(), "1", at, Decision.for_word(@book(), word, latin))
+}
+
+fn Stored.listed(self) -> List<Text> {
+  review.choice_views(@load()).map(it => {
+    "{it.at} {it.written} {it.latin}{if it.is_reopened { " reopened" } else { "" }}"
+  })
+}
+
+test "an older choice for a times sign stands until it's withdrawn" {
+  var stored = started("Бөлме 2 х 3 метр.")
+  stored.chose_at(8, "х", "x")
+  expect stored.shown() == ("Bölme 2 x 3 metr.", 0) and stored.listed() == ["8 х x"]
+
+  access.withdraw_choice(edit stored.state, ann(), "1", 8)
+  expect stored.shown() == ("Bölme 2 х 3 metr.", 0) and stored.listed().is_empty()
+}
+
+test "an older choice for what follows a soft hyphen spells just that" {
+  var stored = started("Ол мек\u{AD}тепке барды.")
+  stored.chose_at(7, "тепке", "tebke")
+  expect stored.shown() == ("Ol mek\u{AD}tebke bardy.", 0) and stored.listed() == ["7 тепке tebke"]
+}
+
+test "an older choice for a symbol's mark and the word after it is asked for again" {
+  var stored = started("▪\u{FE0F}Цирк келді.")
+  stored.chose_at(1, "\u{FE0F}Цирк", "Sirk")
+  expect stored.shown() == ("▪\u{FE0F}Sirk keldı.", 1) and stored.asked() == "Цирк"
+  expect stored.listed() == ["1 \u{FE0F}Цирк Sirk reopened"]
 }

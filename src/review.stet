@@ -151,7 +151,7 @@ fn is_wanted(conversion: Conversion, occurrence: Occurrence, wanted: Wanted) -> 
 }
 
 data AnswerView is Json { stem: Text, latin: Text, is_reopened: Bool }
-data ChoiceView is Json { at: Int, written: Text, latin: Text, is_reopened: Bool }
+pub data ChoiceView is Json { at: Int, written: Text, latin: Text, is_reopened: Bool }
 
 data DecisionList is Json {
   edition: Int,
@@ -174,18 +174,16 @@ fn list_decisions(caller: SignedIn<Text>, request: Request, id: Str) -> Decision
       }
     }
 
-    for occurrence in conversion.occurrences {
-      choice = conversion.decisions.choices.get(occurrence.word.start) else continue
-      written = conversion.forms[occurrence.form].written
-      is_reopened = choice.is_reopened(conversion.book, written)
-      list.choices.push(ChoiceView {
-        at: occurrence.word.start,
-        written,
-        latin: choice.latin,
-        is_reopened,
-      })
-    }
-
+    list.choices = choice_views(conversion)
     list
+  })
+}
+
+pub fn choice_views(conversion: Conversion) -> List<ChoiceView> {
+  conversion.occurrences.filter_map(occurrence => {
+    choice = try conversion.decisions.choices.get(occurrence.word.start)
+    written = conversion.forms[occurrence.form].written
+    is_reopened = choice.is_reopened(conversion.book, written)
+    ChoiceView { at: occurrence.word.start, written, latin: choice.latin, is_reopened }
   })
 }
