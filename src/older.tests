@@ -201,3 +201,59 @@ test "an older choice for a symbol's mark and the word after it is asked for aga
   expect stored.shown() == ("▪\u{FE0F}Sirk keldı.", 1) and stored.asked() == "Цирк"
   expect stored.listed() == ["1 \u{FE0F}Цирк Sirk reopened"]
 }
+
+// Any version may have taken any of these for a word, whatever is beside it.
+table Letters | text: Str {
+  plain       | "мек"
+  doubtful    | "Цирк"
+  times       | "х"
+  celsius     | "С"
+  numeral     | "ХІХ"
+  glued       | "ХІХғ"
+  capitals    | "АЗИЯда"
+  accented    | "аи\u{306}"
+  stressed    | "а\u{301}"
+  broken      | "ат\u{AD}қа"
+  mixed       | "бiр"
+}
+
+// `mark` is the end of the gap, if that was taken for the start of the next word.
+table Gap | text: Str  | mark: Str {
+  nothing | ""         | ""
+  space   | " "        | ""
+  digit   | " 3 "      | ""
+  degrees | "°"        | ""
+  soft    | "\u{AD}"   | ""
+  joiner  | "\u{2060}" | ""
+  bullet  | "▪"        | "\u{FE0F}"
+}
+
+data Part { gap: Gap, letters: Letters, is_chosen: Bool }
+
+test "each saved choice is listed and spells just its letters, wherever words are cut" (
+  parts: List<Part>,
+) {
+  var stored = started(parts.map(it => "{it.gap.text}{it.gap.mark}{it.letters.text}").join(""))
+  var listed = List<(Int, Text, Text)>(), spelled = List<(Int, Text, Text)>(), at = 0
+  for part in parts {
+    at += part.gap.text.char_count()
+    (word, latin) = (part.gap.mark + part.letters.text, "q".repeat(listed.size + 1))
+    if part.is_chosen {
+      stored.chose_at(at, word, latin)
+      listed.push((at, word, latin))
+      spelled.push((at + part.gap.mark.char_count(), part.letters.text, latin))
+    }
+
+    at += word.char_count()
+  }
+
+  conversion = stored.load()
+  views = review.choice_views(conversion)
+  expect views.map(it => (it.at, copy it.written, copy it.latin)) == listed
+  expect views.all(it => it.is_reopened == it.written.starts_with("\u{FE0F}"))
+  expect spelled == conversion.occurrences.filter_map(it => {
+    verdict = conversion.verdict(it)
+    if verdict.source is not :choice { return none }
+    (Int(it.word.start), conversion.document.written(it.word), verdict.spelling)
+  })
+}
