@@ -1,7 +1,11 @@
 # Notes
 
 ## Open questions about the spec
-None.
+- **Should two choices for the same letters be asked about?** An editor may have chosen again while a
+  version overlooked their first choice, as for all of мек[soft hyphen]тепке after just its end. Here
+  the later one spells the word, unasked. Both are listed, and the first applies if the later is withdrawn.
+- **Should an unclosed „ in an earlier line outrank rule 15?** Here it does, since the “ closes it. So
+  after a stray „, the quotation in `Ол айтты,“- барамын” деді.` is still converted.
 
 ## Rules that must always hold
 1. Protected quotations, numbers and punctuation come out exactly as I wrote them.
@@ -24,6 +28,7 @@ None.
 14. A word with no Cyrillic letter comes out as I typed it.
 15. A “curly” quotation whose marks pair off on its line comes out as I wrote it, whatever stands
     beside it.
+16. No newer version drops a choice that the service acknowledged.
 
 ## Other rules that a user would notice
 - A new edition applies to every session at once. Going back to the old rules restores the decisions
@@ -95,7 +100,11 @@ None.
   A passage still has to match all of it. One with a Latin letter other than i or I is asked about whole.
 - In a session that started before that rule, such a word stays whole, so its answers still reach it.
 - A Cyrillic С that's a word of its own directly after ° is part of the number, so no answer reaches
-  it. If an older session has a choice for one, that stands until it's withdrawn.
+  it.
+- A choice keeps the letters that it was made for as a word until it's withdrawn, even if they'd now be
+  part of a number or of a longer word. The rest of that longer word is then a word of its own.
+- A choice is listed and withdrawn by the position that it was made at. If that's a symbol's mark, as
+  in ▪️Цирк, the mark stays. The choice is reopened, unless it keeps the word or the rules agree with it.
 - A spelling may have letters that aren't Cyrillic, accents, apostrophes, hyphens and inner spaces. So
   αсәуле can keep its α, and a Greek ο for o isn't caught.
 - A suffix with a doubtful letter needs its own `latin`.

@@ -1,6 +1,7 @@
 // What an editor has decided in one session.
 import unicode
 import ./casing
+import ./document { Word }
 import ./grounds { Grounds }
 import ./rulebook { Rulebook }
 
@@ -14,6 +15,9 @@ pub fn Decision.for_word(book: Rulebook, word: Str, latin: Str) -> Decision {
   Decision { latin, grounds: grounds.for_word(book, word, latin) }
 }
 
+// How many letters a choice was made for. Every version has saved its whole word as its first stem.
+pub fn Decision.letter_count(self) -> Int { @grounds.endings[0].stem_size }
+
 // `subject` is the stem or the word that the decision is about.
 pub fn Decision.is_reopened(self, book: Rulebook, subject: Str) -> Bool {
   grounds.is_affected(book, subject, @latin, @grounds)
@@ -22,6 +26,10 @@ pub fn Decision.is_reopened(self, book: Rulebook, subject: Str) -> Bool {
 // `not_a_stem` says that the words only look as if they ended in suffixes. It spells nothing.
 pub type Answer = spelled(Decision) | not_a_stem
 
+// A choice as it's saved and listed, with the letters that it was made for. It `is_replaced` while
+// a later choice spells those.
+pub data SavedChoice { at: Int, word: Word, latin: Text, is_replaced: Bool }
+
 // A choice is for one occurrence, and is found by where that starts. `typings` has the ways in
 // which a stem was typed in answers from before a Latin i was taken for і, until it's answered
 // again.
@@ -29,6 +37,7 @@ pub data Decisions {
   stems: Map<Text, Answer> = Map(),
   choices: Map<Int, Decision> = Map(),
   typings: Map<Text, List<Text>> = Map(),
+  saved_choices: List<SavedChoice> = [],  // filled in by `choices.place`
 }
 
 pub fn Decisions.spelling_of(self, stem: Str) -> read Decision? {

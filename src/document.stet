@@ -32,11 +32,11 @@ spec fn is_in_span(chars: [Char], at: Int, spans: [Span]) -> Bool {
 }
 
 // Whether there's a Cyrillic letter at this position that can't be part of a number.
-spec fn is_plain_letter(chars: [Char], at: Int, chosen: Set<Int>) -> Bool {
+spec fn is_plain_letter(chars: [Char], at: Int) -> Bool {
   char = chars.get(at) else return false
   letters.is_cyrillic(char)
     and char is not 'х' | 'Х' | 'І' | 'Ү'
-    and (char != 'С' or chars.get(at - 1) != '°' or chosen.has(at))
+    and (char != 'С' or chars.get(at - 1) != '°')
 }
 
 spec fn has_cyrillic(chars: [Char], word: Word) -> Bool {
@@ -47,14 +47,8 @@ spec fn is_in_word(words: [Word], at: Int) -> Bool {
   any word in words { word.start <= at < word.end }
 }
 
-// `chosen` has the positions for which the editor has made a choice. Unless it `splits_numerals`,
-// ХІХғ is one word.
-pub fn Document.new(
-  text: Str,
-  protected: [Span],
-  chosen: Set<Int> = Set(),
-  splits_numerals: Bool = true,
-) -> Document {
+// Unless it `splits_numerals`, ХІХғ is one word.
+pub fn Document.new(text: Str, protected: [Span], splits_numerals: Bool = true) -> Document {
   claim result.chars == text.char_list()
 
   // So a run of letters with no Cyrillic one among them is never respelled.
@@ -66,15 +60,81 @@ pub fn Document.new(
   }
 
   claim every at in 0..result.chars.size {
-    if is_plain_letter(result.chars, at, chosen) {
+    if is_plain_letter(result.chars, at) {
       is_in_span(result.chars, at, protected) or is_in_word(result.words, at)
     }
   }
 
+  // `keep` goes by this.
+  claim every at in 0..result.chars.size {
+    result.is_protected[at] == is_in_span(result.chars, at, protected)
+  }
+
   chars = text.char_list()
   is_protected = protected_chars(text, chars, protected)
-  words = find_words(chars, is_protected, chosen, splits_numerals)
+  words = find_words(chars, is_protected, 0, chars.size, splits_numerals)
   Document { words, chars, is_protected, splits_numerals }
+}
+
+// The stretch from `at` that reads as `count` characters, less any marks before its first letter.
+// It's none if that couldn't be a word.
+pub fn Document.letters_from(self, at: Int, count: Int) -> Word? {
+  claim if result is some(word) { at <= word.start and @could_be_word(word) }
+
+  var visible = "", end = at
+  for next in at..=@chars.size {
+    if next == @chars.size
+        or @is_protected[next]
+        or not letters.continues_word(@chars[next], @chars.get(next + 1)) {
+      end = next
+      break
+    }
+
+    if casing.is_joiner(@chars[next]) { continue }
+    visible.push_char(@chars[next])
+    if unicode.is_letter(@chars[next]) and unicode.nfc(visible).char_count() > count { break }
+    end = next + 1
+  }
+
+  word = Word { start: at + (try @chars[at..end].find_where(unicode.is_letter)), end }
+  if @could_be_word(word) { word } else { none }
+}
+
+pub fn Document.could_be_word(self, word: Word) -> Bool {
+  claim result == (is_free_letters(@chars, @is_protected, word) and has_cyrillic(@chars, word))
+
+  word.end <= @chars.size
+    and @chars[word.start..word.end].all(letters.is_word_char)
+    and @chars[word.start..word.end].any(letters.is_cyrillic)
+    and not @is_protected[word.start..word.end].has(true)
+}
+
+// Makes each of these a word, and finds the others between them.
+pub fn Document.keep(edit self, kept: [Word]) {
+  proved require every word in kept { @could_be_word(word) }
+  proved require every index in 1..kept.size { kept[index - 1].end <= kept[index].start }
+  claim every word in kept { @words.has(word) }
+  claim @chars == old @chars and @is_protected == old @is_protected
+
+  // What `new` claims of the words still holds.
+  claim identical(self, old self) or every word in @words { has_cyrillic(@chars, word) }
+  claim identical(self, old self) or every at in 0..@chars.size {
+    if is_plain_letter(@chars, at) { @is_protected[at] or is_in_word(@words, at) }
+  }
+
+  if kept.all(word => @words.get(@words.partition_point(it => it.start < word.start)) == word) {
+    return
+  }
+
+  var words = List<Word>(), done = 0
+  for word in kept {
+    words.append(find_words(@chars, @is_protected, done, word.start, @splits_numerals))
+    words.push(word)
+    done = word.end
+  }
+
+  words.append(find_words(@chars, @is_protected, done, @chars.size, @splits_numerals))
+  @words = words
 }
 
 fn protected_chars(text: Str, chars: [Char], spans: [Span]) -> List<Bool> {
@@ -102,21 +162,24 @@ fn protected_chars(text: Str, chars: [Char], spans: [Span]) -> List<Bool> {
 fn find_words(
   chars: [Char],
   is_protected: [Bool],
-  chosen: Set<Int>,
+  from: Size,
+  to: Size,
   splits_numerals: Bool,
 ) -> List<Word> {
-  require is_protected.size == chars.size
+  require is_protected.size == chars.size and from <= to <= chars.size
+  claim every word in result { from <= word.start and word.end <= to }
   claim every word in result { is_free_letters(chars, is_protected, word) }
   claim every word in result { has_cyrillic(chars, word) }
   claim every index in 1..result.size { result[index - 1].end <= result[index].start }
-  claim every at in 0..chars.size {
-    if is_plain_letter(chars, at, chosen) { is_protected[at] or is_in_word(result, at) }
+  claim every at in from..to {
+    if is_plain_letter(chars, at) { is_protected[at] or is_in_word(result, at) }
   }
 
-  var words = List<Word>(), start = 0
-  for end in 0..chars.size + 1 {
-    invariant 0 <= start <= end
-    invariant every at in start..min(end, chars.size) {
+  var words = List<Word>(), start: Int = from
+  for end in from..to + 1 {
+    invariant from <= start <= end
+    invariant every word in words { from <= word.start and word.end <= to }
+    invariant every at in start..min(end, to) {
       letters.is_word_char(chars[at]) and not is_protected[at]
     }
 
@@ -124,24 +187,24 @@ fn find_words(
       word.end <= start and is_free_letters(chars, is_protected, word) and has_cyrillic(chars, word)
     }
 
-    invariant every at in 0..min(start, chars.size) {
-      if is_plain_letter(chars, at, chosen) { is_protected[at] or is_in_word(words, at) }
+    invariant every at in from..min(start, to) {
+      if is_plain_letter(chars, at) { is_protected[at] or is_in_word(words, at) }
     }
 
-    if end < chars.size and letters.is_word_char(chars[end]) and not is_protected[end] {
+    if end < to and letters.is_word_char(chars[end]) and not is_protected[end] {
       // A mark belongs to what it follows, such as a bullet or a digit, so it can't begin a word.
       if unicode.is_letter(chars[end]) { continue }
-      if start < end and letters.continues_word(chars[end], chars.get(end + 1)) { continue }
+      if start < end and letters.continues_word(chars[end], chars[..to].get(end + 1)) { continue }
     }
 
     if start < end {
       var run = Word { start, end }
       if splits_numerals and split_numeral(chars, run) is some((numeral, rest)) {
-        if is_convertible(chars, numeral, chosen) { words.push(numeral) }
+        if is_convertible(chars, numeral) { words.push(numeral) }
         run = rest
       }
 
-      if is_convertible(chars, run, chosen) { words.push(run) }
+      if is_convertible(chars, run) { words.push(run) }
     }
 
     start = end + 1
@@ -181,18 +244,13 @@ pub fn Document.is_alone_after_numeral(self, at: Size) -> Bool {
     and rest.start == at
 }
 
-fn is_convertible(chars: [Char], run: Word, chosen: Set<Int>) -> Bool {
+fn is_convertible(chars: [Char], run: Word) -> Bool {
   claim every at in run.start..run.end {
-    if is_plain_letter(chars, at, chosen) { result }
+    if is_plain_letter(chars, at) { result }
   }
 
   is_times_sign = chars[run.start..run.end] is ['х' | 'Х'] and starts_number(chars[run.end..])
-
-  // A session from before °С was left alone may have a choice for its С, which has to stand.
-  is_celsius = chars[run.start..run.end] is ['С']
-    and chars.get(run.start - 1) == '°'
-    and not chosen.has(run.start)
-
+  is_celsius = chars[run.start..run.end] is ['С'] and chars.get(run.start - 1) == '°'
   is_number =
     is_times_sign or is_celsius or (looks_roman(chars, run) and not looks_initial(chars, run))
   chars[run.start..run.end].any(letters.is_cyrillic) and not is_number

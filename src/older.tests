@@ -202,6 +202,26 @@ test "an older choice for a symbol's mark and the word after it is asked for aga
   expect stored.listed() == ["1 \u{FE0F}Цирк Sirk reopened"]
 }
 
+test "an older choice to keep a mark and a word as written stands, and doubles no mark" {
+  var stored = started("▪\u{FE0F}Цирк")
+  stored.chose_at(1, "\u{FE0F}Цирк", "\u{FE0F}Цирк")
+  expect stored.shown() == ("▪\u{FE0F}Цирк", 0)
+}
+
+test "a later choice for the same letters takes an older one's place, until it's withdrawn" {
+  var stored = started("▪\u{FE0F}Цирк мек\u{AD}тепке")
+  stored.chose_at(1, "\u{FE0F}Цирк", "a")
+  stored.chose_at(2, "Цирк", "b")
+  stored.chose_at(11, "тепке", "c")
+  stored.chose_at(7, "мек\u{AD}тепке", "d")
+  expect stored.shown() == ("▪\u{FE0F}b d", 0)
+  expect stored.listed().sorted()
+    == ["1 \u{FE0F}Цирк a", "11 тепке c", "2 Цирк b", "7 мек\u{AD}тепке d"]
+
+  for at in [2, 7] { access.withdraw_choice(edit stored.state, ann(), "1", at) }
+  expect stored.shown() == ("▪\u{FE0F}a mek\u{AD}c", 1)
+}
+
 // Any version may have taken any of these for a word, whatever is beside it.
 table Letters | text: Str {
   plain       | "мек"

@@ -4,6 +4,7 @@ import server/http { Request, SignedIn }
 import server/verbs { Verbs }
 import ./access
 import ./conversion { Conversion, Doubt, Occurrence, Source }
+import ./document
 import ./grounds { Official }
 import ./questions { Question }
 import ./sentences
@@ -180,10 +181,18 @@ fn list_decisions(caller: SignedIn<Text>, request: Request, id: Str) -> Decision
 }
 
 pub fn choice_views(conversion: Conversion) -> List<ChoiceView> {
-  conversion.occurrences.filter_map(occurrence => {
-    choice = try conversion.decisions.choices.get(occurrence.word.start)
-    written = conversion.forms[occurrence.form].written
-    is_reopened = choice.is_reopened(conversion.book, written)
-    ChoiceView { at: occurrence.word.start, written, latin: choice.latin, is_reopened }
+  claim every saved in conversion.decisions.saved_choices {
+    any view in result { view.at == saved.at and view.latin == saved.latin }
+  }
+
+  conversion.decisions.saved_choices.map(saved => {
+    is_reopened = not saved.is_replaced
+      and conversion.decisions.choices[saved.word.start].is_reopened(
+        conversion.book,
+        conversion.document.written(saved.word),
+      )
+
+    written = document.text_of(conversion.document.chars[saved.at..saved.word.end])
+    ChoiceView { at: saved.at, written, latin: saved.latin, is_reopened }
   })
 }

@@ -6,6 +6,7 @@ import json { Json }
 import server/http { Created, Reply, Request, Response, SignedIn }
 import server/verbs { Verbs }
 import ./access { Viewer }
+import ./choices
 import ./conversion { Conversion }
 import ./document { Document }
 import ./editions
@@ -36,8 +37,8 @@ pub fn load(state: State, viewer: Viewer, id: Str) -> Conversion {
   original = access.original(state, viewer, id)
   started_at = access.session(state, viewer, id).created_at
   var decisions = access.decisions(state, viewer, id)
-  chosen = Set.of(decisions.choices.keys())
-  document = Document(original.text, original.protected, chosen, original.splits_numerals)
+  var document = Document(original.text, original.protected, original.splits_numerals)
+  choices.place(edit decisions, edit document)
   book = editions.latest_rulebook(state)
   older.carry_over(edit decisions, document, () => [editions.rulebook_at(state, started_at), book])
   older.carry_capitals(edit decisions, document, book)
