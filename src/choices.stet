@@ -3,31 +3,47 @@
 import ./decisions { Decision, Decisions, SavedChoice }
 import ./document { Document, Word }
 
-// Moves each choice to where its letters start, and makes those a word of the document. Two choices
-// share letters only if a later version took them for a whole word again, or left out a mark before
-// them. The one that was made then takes the other's place.
+// Moves each choice to where its letters start, and makes those a word of the document.
 pub fn place(edit decisions: Decisions, edit document: Document) {
   // No choice is dropped.
   claim every at, choice in (old decisions).choices {
-    any saved in decisions.saved_choices { saved.at == at and saved.latin == choice.latin }
+    is_listed(decisions.saved_choices, at, choice)
   }
 
-  // It spells a word that's just its letters, unless another spells the word in which they start.
+  // Each has a word that's just its letters, unless another has the word in which they start.
   claim every saved in decisions.saved_choices {
-    any word in document.words {
-      decisions.choices.has(word.start)
-        and word.start <= saved.word.start < word.end
-        and (saved.is_replaced or word == saved.word)
+    has_word(document.words, decisions.choices, saved)
+  }
+
+  // One that's saved at the start of its word is there unaltered.
+  claim every saved in decisions.saved_choices {
+    if not saved.is_replaced and saved.at == saved.word.start {
+      identical(decisions.choices.get(saved.at), (old decisions).choices.get(saved.at))
     }
   }
 
-  found = decisions.choices.map((at, choice) => {
-    word = document.letters_from(at, choice.letter_count()) else panic("a choice has no letters")
-    SavedChoice { at, word, latin: choice.latin, is_replaced: false }
-  })
-
+  // Of two choices that share letters, the later one is for a whole word where the other is for a
+  // piece of it, or else leaves out a mark before the word. So in this order it comes first.
+  found = with_letters(decisions.choices, document).sorted_by(it => (it.word.start, -it.at))
   var choices = Map<Int, Decision>(), words = List<Word>(), placed = List<SavedChoice>()
-  for saved in found.sorted_by(it => (it.word.start, -it.at)) {
+  for index, saved in found {
+    invariant placed.size == index
+    invariant every done, it in placed { it.at == found[done].at and it.latin == found[done].latin }
+    invariant every word in words { document.could_be_word(word) and choices.has(word.start) }
+    invariant every later in 1..words.size { words[later - 1].end <= words[later].start }
+    invariant if words.last() is some(last) {
+      every later in found[index..] { last.start <= later.word.start }
+    }
+
+    invariant every it in placed { has_word(words, choices, it) }
+    invariant every it in placed { words.last() is some(last) and it.word.start < last.end }
+
+    invariant every it in placed {
+      if not it.is_replaced and it.at == it.word.start {
+        identical(choices.get(it.at), decisions.choices.get(it.at))
+      }
+    }
+
     is_replaced = words.last() is some(last) and saved.word.start < last.end
     placed.push(SavedChoice { ..saved, is_replaced })
     if is_replaced { continue }
@@ -41,9 +57,36 @@ pub fn place(edit decisions: Decisions, edit document: Document) {
   decisions.saved_choices = placed
 }
 
+spec fn is_listed(list: [SavedChoice], at: Int, choice: Decision) -> Bool {
+  any saved in list { saved.at == at and saved.latin == choice.latin }
+}
+
+spec fn has_word(words: [Word], choices: Map<Int, Decision>, saved: SavedChoice) -> Bool {
+  any word in words {
+    choices.has(word.start)
+      and word.start <= saved.word.start < word.end
+      and (saved.is_replaced or word == saved.word)
+  }
+}
+
+fn with_letters(choices: Map<Int, Decision>, source: Document) -> List<SavedChoice> {
+  claim every at, choice in choices { is_listed(result, at, choice) }
+  claim every saved in result { source.could_be_word(saved.word) }
+
+  var found = List<SavedChoice>()
+  for at, choice in choices {
+    word = source.letters_from(at, choice.letter_count()) else panic("a choice has no letters")
+    found.push(SavedChoice { at, word, latin: choice.latin, is_replaced: false })
+  }
+
+  found
+}
+
 // The mark in ▪️Цирк was once part of the word. It now stays in the text, so it mustn't be in the
 // spelling too.
 fn without_marks(choice: Decision, source: Document, saved: SavedChoice) -> Decision {
+  if saved.at == saved.word.start { return choice }
+
   marks = document.text_of(source.chars[saved.at..saved.word.start])
   Decision { ..choice, latin: choice.latin.trim_prefix(marks) }
 }

@@ -19,6 +19,11 @@ pub type Document {
   claim @is_protected.size == @chars.size
   claim every word in @words { is_free_letters(@chars, @is_protected, word) }
   claim every index in 1..@words.size { @words[index - 1].end <= @words[index].start }
+  // So a run of letters with no Cyrillic one among them is never respelled.
+  claim every word in @words { has_cyrillic(@chars, word) }
+  claim every at in 0..@chars.size {
+    if is_plain_letter(@chars, at) { @is_protected[at] or is_in_word(@words, at) }
+  }
 
 spec fn is_free_letters(chars: [Char], is_protected: [Bool], word: Word) -> Bool {
   word.end <= chars.size and word.end <= is_protected.size and every at in word.start..word.end {
@@ -50,9 +55,6 @@ spec fn is_in_word(words: [Word], at: Int) -> Bool {
 // Unless it `splits_numerals`, ХІХғ is one word.
 pub fn Document.new(text: Str, protected: [Span], splits_numerals: Bool = true) -> Document {
   claim result.chars == text.char_list()
-
-  // So a run of letters with no Cyrillic one among them is never respelled.
-  claim every word in result.words { has_cyrillic(result.chars, word) }
 
   // No word has a protected character, and none of the rest of the Cyrillic text is overlooked.
   claim every word in result.words {
@@ -116,18 +118,25 @@ pub fn Document.keep(edit self, kept: [Word]) {
   claim every word in kept { @words.has(word) }
   claim @chars == old @chars and @is_protected == old @is_protected
 
-  // What `new` claims of the words still holds.
-  claim identical(self, old self) or every word in @words { has_cyrillic(@chars, word) }
-  claim identical(self, old self) or every at in 0..@chars.size {
-    if is_plain_letter(@chars, at) { @is_protected[at] or is_in_word(@words, at) }
-  }
-
   if kept.all(word => @words.get(@words.partition_point(it => it.start < word.start)) == word) {
     return
   }
 
   var words = List<Word>(), done = 0
-  for word in kept {
+  for index, word in kept {
+    invariant done == end_of_first(kept, index)
+    invariant every earlier in kept[..index] { words.has(earlier) }
+    invariant every later in 1..words.size { words[later - 1].end <= words[later].start }
+    invariant every found in words {
+      found.end <= done
+        and is_free_letters(@chars, @is_protected, found)
+        and has_cyrillic(@chars, found)
+    }
+
+    invariant every at in 0..done {
+      if is_plain_letter(@chars, at) { @is_protected[at] or is_in_word(words, at) }
+    }
+
     words.append(find_words(@chars, @is_protected, done, word.start, @splits_numerals))
     words.push(word)
     done = word.end
