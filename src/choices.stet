@@ -30,7 +30,6 @@ pub fn place(edit decisions: Decisions, edit document: Document) {
     invariant placed.size == index
     invariant every done, it in placed { it.at == found[done].at and it.latin == found[done].latin }
     invariant every word in words { document.could_be_word(word) and choices.has(word.start) }
-    invariant every later in 1..words.size { words[later - 1].end <= words[later].start }
     invariant if words.last() is some(last) {
       every later in found[index..] { last.start <= later.word.start }
     }

@@ -123,10 +123,7 @@ pub fn Document.keep(edit self, kept: [Word]) {
   }
 
   var words = List<Word>(), done = 0
-  for index, word in kept {
-    invariant done == end_of_first(kept, index)
-    invariant every earlier in kept[..index] { words.has(earlier) }
-    invariant every later in 1..words.size { words[later - 1].end <= words[later].start }
+  for word in kept {
     invariant every found in words {
       found.end <= done
         and is_free_letters(@chars, @is_protected, found)
