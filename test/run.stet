@@ -25,9 +25,12 @@ const largest_document = 2_000_000  // bytes
 const most_passages = 200
 const most_pairs = 1000
 
-// The i of the last word is Latin.
-const cyrillic = "Біз Абаймен циркке бардық. Цирк «цирк» емес, 12,5 кісi.\n"
-const latin = "Bız Abaymen sirkke bardyq. Sirk «цирк» emes, 12,5 kısı.\n"
+// The i that ends кісi is Latin.
+const cyrillic =
+  "Біз Абаймен циркке бардық. Цирк «цирк» емес, 12,5 кісi.\n" + "АЗИЯда ХІХғ.,“- ел” №5\"ат\"\n"
+
+const latin =
+  "Bız Abaymen sirkke bardyq. Sirk «цирк» emes, 12,5 kısı.\n" + "AZİAda ХІХğ.,“- ел” №5\"ат\"\n"
 
 // Starts the server, and waits until it says that it's ready.
 fn start() -> exec.Child {
@@ -106,6 +109,7 @@ fn main() {
     put(api, "/sessions/{id}/stems/{stem}", json.encode(Answer { edition: 1, latin: spelling }))
   }
 
+  put(api, "/sessions/{id}/occurrences/0", json.encode(Answer { edition: 1, latin: "Bız" }))
   send_glossary(api, id)
   make_largest_ruling(api)
   _ = exec.stop(server, :kill, 0s)
