@@ -35,6 +35,9 @@ the first linguist. In another shell:
 The document comes back as `Sirk keldı. Bız sirkke bardyq, «цирк» dedık.` After the ruling, no
 session asks about цирк.
 
+A newer build opens an older one's data and keeps its choices. An older build may refuse data that a
+newer one has written, so keep a copy before upgrading.
+
 ## Routes
 
 | Route | What it does |
@@ -116,7 +119,8 @@ place of its stem's exception, or else is added at the end. It's refused whole w
 ## What stays as written
 
 Numbers and punctuation stay, and so do the passages that a session lists. So does all that's in
-quotation marks, unless `protects_quotations` is false.
+quotation marks, unless `protects_quotations` is false. A Roman numeral needs no space after it, so
+`ХІХғ.` becomes `ХІХğ.`
 
 A stretch of text between white space that contains `://`, `@` or `www.` in any capitals is an
 address. It always stays, is never asked about, and shows in `protected`. It ends before the first
@@ -208,7 +212,14 @@ the reply has the result.
     do read the same, and both begin with a capital or both don't, have the same stems.
 14. **Words with no Cyrillic letter.** Proved: every run of letters that's respelled has a Cyrillic
     one, and the rest of the text comes out as it was. Where a word ends is only tested.
-15. **Curly quotations.** Pairing their marks is only tested. Those that are found are protected, as in 1.
+15. **Curly quotations.** Pairing their marks is only tested. Those that are found are protected,
+    as in 1.
+16. **Choices after an upgrade.** Proved: every choice that's read for a session is listed, with its
+    position and spelling. The letters that are found for it are a word that has a choice, unless they
+    begin inside another such word. If it was saved at the first of them, it's that word's choice,
+    unaltered. That some letters are found is checked at every load. Only tested: that they're the
+    ones that it was made for, which of two choices for the same letters is the later, a choice that
+    was saved at a symbol's mark, and that the new spelling of capitals reopens none.
 
 Quotas are checked on every change, and aren't proved.
 
