@@ -12,9 +12,6 @@ affect are asked for again.
     stet build
     ADMIN_NAME=chief ADMIN_PASSWORD='a long password' tmp/main
 
-Anyone who can reach the service may sign up as an editor, store 400 MB of documents and more in
-proposals, and spend 20 s of CPU on one request. It therefore belongs on the ministry's own network.
-
 It listens on `HOST` and `PORT` (127.0.0.1:8080) and keeps its data in `DATA` (data/). The admin is
 the first linguist. In another shell:
 
@@ -34,9 +31,6 @@ the first linguist. In another shell:
 
 The document comes back as `Sirk keldı. Bız sirkke bardyq, «цирк» dedık.` After the ruling, no
 session asks about цирк.
-
-A newer build opens an older one's data and keeps its choices. An older build may refuse data that a
-newer one has written, so keep a copy before upgrading.
 
 ## Routes
 
@@ -126,19 +120,57 @@ A stretch of text between white space that contains `://`, `@` or `www.` in any 
 address. It always stays, is never asked about, and shows in `protected`. It ends before the first
 hyphen after that sign that has a Latin letter before it and a Cyrillic one after it, so
 `www.egov.kz-те` becomes `www.egov.kz-te`. A suffix's Latin i counts as Cyrillic if it's taken for і.
-A bare `мектеп.қаз` isn't an address, and has to be listed as a passage.
 
-A “ opens a quotation if a ” on its line pairs with it, unless it closes a „. Whether any other “ or "
-opens or closes one is guessed from its neighbors. So an inner "quotation" that begins with punctuation
-is missed, and is converted, as in `"ана: "-5 градус" деді"`.
+## Known limits
 
-Quotation marks that don't balance can still protect too much or too little, in a document that's
-called final. An unclosed « pairs with a spare » paragraphs later, and a spare closing mark inside a
-quotation ends it early. The session's `protected` list shows what happened.
+**Running the service**
+- Anyone who can reach the service may sign up as an editor, store 400 MB of documents and more in
+  proposals, and keep one request busy for 20 s or more. It therefore belongs on the ministry's own network.
+- The only admin can delete their own account, and a restart doesn't bring it back.
+- A newer build opens an older one's data, but an older build may refuse what a newer one has written.
+  So keep a copy before upgrading.
+- Every edition stays in memory and on disk for good, and each ruling that adopts anything makes one. So
+  linguists should rule on many pairs at once.
+- A decline can't be undone. Publishing that exception by hand makes the entry `adopted`, and it's
+  `declined` again if a later edition drops the exception.
+
+**Quotations and addresses.** These can leave wrong text in a document that's called final. The
+session's `protected` list shows what was kept.
+- Mismatched quotation marks keep too much. `“Абай“ романы` and `«Абай" романы` stay in Cyrillic to the
+  end of the line, and an unclosed « pairs with a spare » paragraphs later. A blank date in straight
+  marks, as in `"   "________ 2024 жылғы`, can keep the rest of its line too.
+- An unclosed „ takes a “ in a later line for its closing mark. So after a stray „, the quotation in
+  `Ол айтты,“- барамын” деді.` is converted.
+- A spare closing mark inside a quotation ends it early.
+- Whether a ", or a “ that no ” pairs with, opens or closes a quotation is guessed from its neighbors. So
+  an inner quotation that begins with punctuation is missed and converted, as in `"ана: "-5 градус" деді"`.
+- A bare `мектеп.қаз` isn't an address, and has to be listed as a passage.
+
+**Spellings.** These can also be wrong in a final document.
+- A name isn't asked about as a name if it only starts sentences, follows an abbreviation (акад. Ермек)
+  or is only ever in all capitals. The letter rules also spell, unasked, the letters in units and codes
+  (5А) and a Roman numeral that has a Cyrillic С or М.
+- Suggestions for a stem lose its inner capitals, so ҚазҰУ gets only `Qazūu`.
+- Adopting an initial, such as Х or Ш, stops the question about that numeral in every session. An
+  exception for an abbreviation, such as БАҚ, also reaches the word Бақта.
+- A new exception for a longer stem, or for the same stem as a name, takes its words from an answer
+  without reopening it. So a final document can change with nothing asked.
+- The suffix tables know only the letter before a suffix. So an answer reaches циркқа, against vowel
+  harmony, and one about кітап doesn't reach кітабы.
+- An `at_start` rule also applies to a suffix that follows a hyphen or a quotation.
+- A spelling may have any letter that isn't Cyrillic, so a Greek ο that's typed for o isn't caught.
+
+**Sizes**
+- A document has at most 2,000,000 bytes, 200 protected passages and 100 letters in a word, and a
+  spelling has at most 400 letters. A document that its spellings swell to tens of millions of letters
+  gets 507.
+- An editor has at most 200 sessions and 100,000 decisions.
+- An edition has at most 1,000 letter rules, 12 tables of 200 suffixes, and 20,000 exceptions.
+- A proposal whose entries and forms come to over 64 MiB gets 413, and changes nothing.
 
 ## What's proved, and what's tested
 
-The numbers are those of the rules in NOTES.md. The proofs cover calls that return, and take the
+The proofs cover calls that return, and take the
 store's word for how its tables behave. The rules on who may change or open stored data are proved
 for whole routes. The rest is proved one step at a time, and joining the steps is only tested: that a
 session is converted with its own text, protected parts and decisions under the latest rules, and that
@@ -171,8 +203,7 @@ the reply has the result.
    alphabet, or, for a choice, one of the word's endings is respelled. So the same rules reopen
    nothing. The occurrences that a decision spells are open exactly when it's reopened. Only tested:
    what the letter rules make of a word, which letters an alphabet has, and that it doesn't matter how
-   an accent or a name's capital was typed. A final document can still change with nothing reopened:
-   a new exception for a longer stem, or for the same stem as a name, takes its words from an answer.
+   an accent or a name's capital was typed.
 6. **Saved decisions.** Proved: saving or withdrawing one answer does that and alters no other, and
    likewise for choices. The decisions that are read for a session are just those that are saved for
    it. Only tested: that they reach the disk, under simulated crashes, power cuts, disk faults and
