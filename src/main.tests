@@ -10,8 +10,12 @@ import server/two_worlds
 import ./letters { LetterRule }
 import ./ministry { Desk, Ministry, Spelled, Stem, Typed }
 import ./model { Edition, Made, Model, Term, Tokens }
-import ./pool { PooledStem }
 import ./rulebook { CapitalRule, Exception, Rules, SuffixRule, SuffixTable }
+import ./scenes/client {
+  NewSession, Pair, answer, answer_each, choose, final_text, followed, listed, log_in, path_of,
+  post_session, publish, refusal_of, rule, rule_out, send, sign_up, start_session, stem_path,
+  text_of,
+}
 import ./samples { latin_i, numbered_stem, sample_rules, with_exception, with_letter }
 
 // Starts the server, with the sample rules published as its first edition.
@@ -46,87 +50,22 @@ fn with_no_rules(scene: fn()) {
   scenarios.run(main, settings: ["ADMIN_NAME=chief", "ADMIN_PASSWORD=chief password"], scene)
 }
 
-fn publish(linguist: TestClient, edition: Int, rules: Rules) -> Reply {
-  linguist.put("/rules/{edition}", json.encode(rules))
-}
-
-fn sign_up(name: Str) -> TestClient { signed_in_by("/join", name) }
-
-fn log_in(name: Str) -> TestClient { signed_in_by("/login", name) }
-
-fn signed_in_by(path: Str, name: Str) -> TestClient {
-  as_user(name).with_login(anonymous().post(path, "name={name}&password={name}+password", :form))
-}
-
-// Returns the new session's path.
-fn start_session(editor: TestClient, text: Str) -> Text {
-  body = json.object().put("title", "Decree of {editor.name}").put("text", text).finish()
-  "/sessions/{editor.post("/sessions", body).text_at("id")}"
-}
-
-fn post_session(
-  editor: TestClient,
-  text: Str,
-  passages: List<Text>,
-  protects_quotations: Bool = true,
-) -> Reply {
-  body = json.object()
-    .put("title", "Decree")
-    .put("text", text)
-    .put("protected_passages", passages)
-    .put("protects_quotations", protects_quotations)
-    .finish()
-
-  editor.post("/sessions", body)
-}
-
-// The text of a session that has just started, and is final with no question asked.
-fn final_text(editor: TestClient, started: Reply) -> Text {
-  final_at(editor, "/sessions/{started.text_at("id")}")
-}
-
-// The text of a session that has nothing left to ask.
-fn final_at(editor: TestClient, path: Str) -> Text {
-  expect editor.get("{path}/question").json_at("question") == "null"
-  expect editor.get("{path}/document").json_at("is_final") == "true"
-  text_of(editor, path)
-}
-
-fn stem_path(session: Str, stem: Str) -> Text { "{session}/stems/{stem.percent_encode()}" }
-
-fn decision(latin: Str, edition: Int) -> Text {
-  json.object().put("edition", edition).put("latin", latin).finish()
-}
-
-fn answer(editor: TestClient, session: Str, stem: Str, latin: Str, edition: Int = 1) -> Reply {
-  editor.put(stem_path(session, stem), decision(latin, edition))
-}
-
-fn choose(editor: TestClient, session: Str, at: Int, latin: Str, edition: Int = 1) -> Reply {
-  editor.put("{session}/occurrences/{at}", decision(latin, edition))
-}
-
-fn text_of(editor: TestClient, session: Str) -> Text {
-  editor.get("{session}/document").text_at("text")
-}
-
 test "a session is started once for each idempotency key, even across a crash" with scenarios {
   with_server(() => {
     ann = sign_up("ann").with_header("idempotency-key", "k")
-    first = ann.post("/sessions", `{"title":"Decree","text":"Жарлық"}`)
+    first = post_session(ann, NewSession { text: "Жарлық" })
     expect first.status() == 201
 
     kill()
     start([])
-    expect ann.post("/sessions", `{"title":"Decree","text":"Жарлық"}`).text_at("id")
-      == first.text_at("id")
+    expect path_of(post_session(ann, NewSession { text: "Жарлық" })) == path_of(first)
   })
 }
 
 test "an editor lists, reads and deletes their own sessions" with scenarios {
   with_server(() => {
     (ann, bo) = (sign_up("ann"), sign_up("bo"))
-    path = "/sessions/{ann.post("/sessions", `{"title":"Decree","text":"Жарлық"}`).text_at("id")}"
+    path = path_of(post_session(ann, NewSession { title: "Decree", text: "Жарлық" }))
     expect ann.get("/sessions").text_at("sessions.0.title") == "Decree"
     expect ann.get(path).text_at("title") == "Decree"
 
@@ -153,12 +92,16 @@ test "quotations, numbers and punctuation come out as written" with scenarios {
 test "a session can protect passages in place of quotations" with scenarios {
   with_server(() => {
     ann = sign_up("ann")
-    body =
-      `{"title":"a","text":"«ел» ата цех","protects_quotations":false,"protected_passages":["ата"]}`
-    document = ann.get("/sessions/{ann.post("/sessions", body).text_at("id")}/document")
+    new = NewSession {
+      text: "«ел» ата цех",
+      protected_passages: ["ата"],
+      protects_quotations: false,
+    }
+
+    document = ann.get("{path_of(post_session(ann, new))}/document")
     expect document.text_at("text") == "«el» ата цех" and document.json_at("is_final") == "false"
 
-    refused = ann.post("/sessions", body.replace(`["ата"]`, `["ат"]`))
+    refused = post_session(ann, NewSession { ..new, protected_passages: ["ат"] })
     expect refused.status() == 400 and refused.text_at("field") == "protected_passages[0]"
   })
 }
@@ -167,14 +110,14 @@ test "a passage is protected wherever it reads the same" with scenarios {
   with_server(() => {
     ann = sign_up("ann")
     law = "Ата заң бар. Ата\u{A0}заң бар. Ата  за\u{AD}ң бар. Ата\nзаң бар. Ол ата заң."
-    expect final_text(ann, post_session(ann, law, ["Ата заң"]))
+    expect final_text(ann, start_session(ann, law, ["Ата заң"]))
       == "Ата заң bar. Ата\u{A0}заң bar. Ата  за\u{AD}ң bar. Ата\nзаң bar. Ol ata zañ."
 
     school = "№\u{A0}5 мектеп ашылды. № 5 мектепке барды."
-    expect final_text(ann, post_session(ann, school, ["№ 5 мектеп"]))
+    expect final_text(ann, start_session(ann, school, ["№ 5 мектеп"]))
       == "№\u{A0}5 мектеп aşyldy. № 5 mektepke bardy."
-    expect post_session(ann, "№ 5 мектеп\u{AD}ке барды.", ["№ 5 мектеп"]).text_at("error")
-      == "passage_not_found"
+    longer = NewSession { text: "№ 5 мектеп\u{AD}ке барды.", protected_passages: ["№ 5 мектеп"] }
+    expect post_session(ann, longer).text_at("error") == "passage_not_found"
   })
 }
 
@@ -182,10 +125,10 @@ test "a passage doesn't match from or to the middle of a number" with scenarios 
   with_server(() => {
     ann = sign_up("ann")
     text = "1 мамыр көшесінде 21 мамыр күні мектеп № 5 пен мектеп № 57 ашылды."
-    expect final_text(ann, post_session(ann, text, ["1 мамыр", "мектеп № 5"]))
+    expect final_text(ann, start_session(ann, text, ["1 мамыр", "мектеп № 5"]))
       == "1 мамыр köşesınde 21 mamyr künı мектеп № 5 pen mektep № 57 aşyldy."
-    expect post_session(ann, "Заңның 15-бабы өзгерді.", ["5-бабы"]).text_at("error")
-      == "passage_not_found"
+    inside = NewSession { text: "Заңның 15-бабы өзгерді.", protected_passages: ["5-бабы"] }
+    expect post_session(ann, inside).text_at("error") == "passage_not_found"
   })
 }
 
@@ -194,7 +137,7 @@ test "a passage matches with any hyphen, and not with a dash" with scenarios {
     ann = sign_up("ann")
     text = "Жаңа қазақ\u{2011}орыс сөздігі бар, қазақ\u{2013}орыс сөздігі жоқ."
     passage = "қазақ{each("-", "\u{2011}")}орыс сөздігі"
-    expect final_text(ann, post_session(ann, text, [passage]))
+    expect final_text(ann, start_session(ann, text, [passage]))
       == "Jaña қазақ\u{2011}орыс сөздігі bar, qazaq\u{2013}orys sözdıgı joq."
   })
 }
@@ -205,8 +148,8 @@ test "a name with two opening marks and one closing mark ends at that mark" with
     (opening, closing) = each(("«", "»"), (`"`, `"`))
     text = "«Ұлттық компания «Қазақстан темір жолы» қоғамы «Нұр» тобына жол салады."
     expected = "«Ұлттық компания «Қазақстан темір жолы» qoğamy «Нұр» tobyna jol salady."
-    started = post_session(ann, text.replace("«", opening).replace("»", closing), [])
-    expect final_text(ann, started) == expected.replace("«", opening).replace("»", closing)
+    path = start_session(ann, text.replace("«", opening).replace("»", closing))
+    expect final_text(ann, path) == expected.replace("«", opening).replace("»", closing)
   })
 }
 
@@ -214,7 +157,7 @@ test "a quotation runs across lines only if it's closed" with scenarios {
   with_server(() => {
     ann = sign_up("ann")
     text = "«Бірінші «Нұр» жолы.\nЕкінші жол.» деді.\n«Соңғы жол\nбітті."
-    expect final_text(ann, post_session(ann, text, []))
+    expect final_text(ann, start_session(ann, text))
       == "«Бірінші «Нұр» жолы.\nЕкінші жол.» dedı.\n«Соңғы жол\nbıttı."
   })
 }
@@ -223,9 +166,9 @@ test "a curly quotation stays, whatever stands beside its marks" with scenarios 
   with_server(() => {
     ann = sign_up("ann")
     text = "Ол айтты,“- барамын” деді. “бір” және“ екі” сөздері бар."
-    expect final_at(ann, start_session(ann, text))
+    expect final_text(ann, start_session(ann, text))
       == "Ol aitty,“- барамын” dedı. “бір” jäne“ екі” sözderı bar."
-    expect final_at(ann, start_session(ann, "„бір“ және „екі” бар.")) == "„бір“ jäne „екі” bar."
+    expect final_text(ann, start_session(ann, "„бір“ және „екі” бар.")) == "„бір“ jäne „екі” bar."
   })
 }
 
@@ -237,7 +180,7 @@ test "a straight quotation may follow a digit or a bracket" with scenarios {
       (`1)", ауылдық округ" деген сөздер алынсын.`, `1)", ауылдық округ" degen sözder alynsyn.`),
     )
 
-    expect final_at(ann, start_session(ann, text)) == expected
+    expect final_text(ann, start_session(ann, text)) == expected
   })
 }
 
@@ -251,7 +194,7 @@ test "inches, seconds and a spare closing mark open no quotation" with scenarios
       (`"Темір жолы" компаниясы" мен "Нұр" тобы`, `"Темір жолы" kompaniasy" men "Нұр" toby`),
     )
 
-    expect final_at(ann, start_session(ann, text)) == expected
+    expect final_text(ann, start_session(ann, text)) == expected
   })
 }
 
@@ -260,10 +203,10 @@ test "an address stays as written, and its suffix is converted" with scenarios {
     ann = sign_up("ann")
     page = "https://kk.wikipedia.org/wiki/Нұр-Сұлтан"
     text = "Мәтін {page} бетінде (www.үкімет.қаз) және www.egov.kz-те бар, хат: ал@пошта.қаз"
-    started = post_session(ann, text, [], protects_quotations: each(true, false))
-    expect final_text(ann, started)
+    path = start_session(ann, text, protects_quotations: each(true, false))
+    expect final_text(ann, path)
       == "Mätın {page} betınde (www.үкімет.қаз) jäne www.egov.kz-te bar, hat: ал@пошта.қаз"
-    expect ann.get("/sessions/{started.text_at("id")}").json_at("protected")
+    expect ann.get(path).json_at("protected")
       == json.encode([page, "(www.үкімет.қаз)", "www.egov.kz", "ал@пошта.қаз"])
   })
 }
@@ -271,7 +214,7 @@ test "an address stays as written, and its suffix is converted" with scenarios {
 test "an address's suffix may begin with a Latin i" with scenarios {
   with_server(() => {
     ann = sign_up("ann")
-    expect final_at(ann, start_session(ann, latin_i("www.egov.kz-[i]не кірді.")))
+    expect final_text(ann, start_session(ann, latin_i("www.egov.kz-[i]не кірді.")))
       == "www.egov.kz-ıne kırdı."
   })
 }
@@ -279,7 +222,7 @@ test "an address's suffix may begin with a Latin i" with scenarios {
 test "www. marks an address in any capitals" with scenarios {
   with_server(() => {
     ann = sign_up("ann")
-    expect final_text(ann, post_session(ann, "Www.үкімет.қаз бар. WWW.ҮКІМЕТ.ҚАЗ бар.", []))
+    expect final_text(ann, start_session(ann, "Www.үкімет.қаз бар. WWW.ҮКІМЕТ.ҚАЗ бар."))
       == "Www.үкімет.қаз bar. WWW.ҮКІМЕТ.ҚАЗ bar."
   })
 }
@@ -287,7 +230,7 @@ test "www. marks an address in any capitals" with scenarios {
 test "the С of degrees Celsius stays as written" with scenarios {
   with_server(() => {
     ann = sign_up("ann")
-    expect final_text(ann, post_session(ann, "Ауа 10°С, су 4 °С-қа жетті.", []))
+    expect final_text(ann, start_session(ann, "Ауа 10°С, су 4 °С-қа жетті."))
       == "Aua 10°С, su 4 °С-qa jettı."
   })
 }
@@ -296,10 +239,10 @@ test "capitals in a row come out wholly in capitals" with scenarios {
   with_server(() => {
     ann = sign_up("ann")
     path = start_session(ann, "ЮНЕСКОның шешімі шықты. АЗИЯда кездесу өтті. Юрий келді.")
-    expect final_at(ann, path) == "İUNESKOnyñ şeşımı şyqty. AZİAda kezdesu öttı. İurii keldı."
+    expect final_text(ann, path) == "İUNESKOnyñ şeşımı şyqty. AZİAda kezdesu öttı. İurii keldı."
 
     expect publish(log_in("chief"), 2, with_letter("ш", ["sh"])).status() == 201
-    expect final_at(ann, start_session(ann, "АҚШтың елшісі келді. Шала бітті."))
+    expect final_text(ann, start_session(ann, "АҚШтың елшісі келді. Шала бітті."))
       == "AQSHtyñ elshısı keldı. Shala bıttı."
   })
 }
@@ -307,16 +250,16 @@ test "capitals in a row come out wholly in capitals" with scenarios {
 test "a Roman numeral with no space after it stays, or is asked about" with scenarios {
   with_server(() => {
     ann = sign_up("ann")
-    expect final_at(ann, start_session(ann, "ХІХғ. басында, ХХғасырда болды. Іші бос."))
+    expect final_text(ann, start_session(ann, "ХІХғ. басында, ХХғасырда болды. Іші бос."))
       == "ХІХğ. basynda, ХХğasyrda boldy. Işı bos."
 
     path = start_session(ann, "ХУІІІғ. соңы")
     expect text_of(ann, path) == "ХУІІІğ. soñy" and ann.get(path).int_at("open") == 1
     expect choose(ann, path, 0, "XVIII").status() == 204
-    expect final_at(ann, path) == "XVIIIğ. soñy"
+    expect final_text(ann, path) == "XVIIIğ. soñy"
 
     expect publish(log_in("chief"), 2, with_letter("і", ["í"])).status() == 201
-    expect final_at(ann, start_session(ann, latin_i("[I][I][I]ші тарау"))) == "IIIşí tarau"
+    expect final_text(ann, start_session(ann, latin_i("[I][I][I]ші тарау"))) == "IIIşí tarau"
   })
 }
 
@@ -324,7 +267,7 @@ test "a Latin i in a Kazakh word is no reason to ask" with scenarios {
   with_server(() => {
     ann = sign_up("ann")
     text = latin_i("Б[i]з б[i]р к[i]тап алдық. [I]с б[i]тт[i].")
-    expect final_text(ann, post_session(ann, text, [])) == "Bız bır kıtap aldyq. Is bıttı."
+    expect final_text(ann, start_session(ann, text)) == "Bız bır kıtap aldyq. Is bıttı."
   })
 }
 
@@ -342,7 +285,7 @@ test "one question counts a stem's forms with a Latin i and without" with scenar
     expect asked.text_at("question.examples.1.sentence") == sentence
 
     expect answer(ann, path, "цирк", "sirk").status() == 204
-    expect final_at(ann, path) == "Sirk keldı. Bız sirkımızdı jäne sirkımızdı kördık."
+    expect final_text(ann, path) == "Sirk keldı. Bız sirkımızdı jäne sirkımızdı kördık."
   })
 }
 
@@ -356,7 +299,7 @@ test "a stem that's typed with a Latin i is answered, sent and adopted with і" 
 
     expect answer(ann, path, latin_i("Әл[i]бек"), "Älibek").status() == 404
     expect answer(ann, path, "Әлібек", "Älibek").status() == 204
-    expect final_at(ann, path) == "Ol Älibekke bardy, Älibekten hat aldy."
+    expect final_text(ann, path) == "Ol Älibekke bardy, Älibekten hat aldy."
 
     glossary = ann.get("{path}/glossary")
     expect glossary.int_at("entries.size") == 1 and glossary.int_at("entries.0.occurrences") == 2
@@ -366,7 +309,7 @@ test "a stem that's typed with a Latin i is answered, sent and adopted with і" 
 
     expect send(ann, path).status() == 204
     expect rule(log_in("chief"), ["Әлібек Älibek"]).status() == 200
-    expect final_text(ann, post_session(ann, latin_i("Ол Әл[i]бект[i] көрд[i]."), []))
+    expect final_text(ann, start_session(ann, latin_i("Ол Әл[i]бект[i] көрд[i].")))
       == "Ol Älibektı kördı."
   })
 }
@@ -375,7 +318,7 @@ test "an exception reaches an ending that has a Latin i" with scenarios {
   with_server(() => {
     (ann, word) = (sign_up("ann"), latin_i("компьютер[i]м[i]зд[i]"))
     path = start_session(ann, "Ол {word} алды.")
-    expect final_at(ann, path) == "Ol kompiuterımızdı aldy."
+    expect final_text(ann, path) == "Ol kompiuterımızdı aldy."
 
     found = ann.get("{path}/occurrences")
     expect found.int_at("occurrences.1.at") == 3 and found.text_at("occurrences.1.written") == word
@@ -387,9 +330,9 @@ test "a Latin i follows the rule for і, and can't be in an exception" with scen
   with_server(() => {
     (ann, chief) = (sign_up("ann"), log_in("chief"))
     path = start_session(ann, latin_i("Б[I]Л[I]М мен б[i]л[i]м"))
-    expect final_at(ann, path) == "BILIM men bılım"
+    expect final_text(ann, path) == "BILIM men bılım"
     expect publish(chief, 2, with_letter("і", ["í"])).status() == 201
-    expect final_at(ann, path) == "BÍLÍM men bílím"
+    expect final_text(ann, path) == "BÍLÍM men bílím"
 
     rules = json.encode(with_exception("бір", "bir"))
     expect chief.put("/rules/3", rules.replace("бір", latin_i("б[i]р"))).status() == 400
@@ -399,7 +342,7 @@ test "a Latin i follows the rule for і, and can't be in an exception" with scen
 test "an i stays Latin with no Cyrillic letter, or beside another Latin one" with scenarios {
   with_server(() => {
     ann = sign_up("ann")
-    expect final_text(ann, post_session(ann, latin_i("Wi-Fi мен iPhone ед[i]."), []))
+    expect final_text(ann, start_session(ann, latin_i("Wi-Fi мен iPhone ед[i].")))
       == "Wi-Fi men iPhone edı."
     expect ann.get("{start_session(ann, "Ол Twitterде жазды.")}/question").text_at("question.stem")
       == "Twitterде"
@@ -412,12 +355,12 @@ test "an i stays Latin with no Cyrillic letter, or beside another Latin one" wit
 
 test "the i of a stem that was typed with İ isn't taken for і" with scenarios {
   with_server(() => {
-    (ann, ruled_out) = (sign_up("ann"), `{"edition":1,"not_a_stem":true}`)
+    ann = sign_up("ann")
     (path, stem) = (start_session(ann, "бİрге"), latin_i("б[i]р"))
     expect ann.get("{path}/question").text_at("question.stem") == stem
-    expect ann.put(stem_path(path, stem), ruled_out).status() == 204
+    expect rule_out(ann, path, stem).status() == 204
     expect ann.get("{path}/question").text_at("question.stem") == "{stem}ге"
-    expect ann.put(stem_path(path, "{stem}ге"), ruled_out).text_at("error") == "whole_word"
+    expect rule_out(ann, path, "{stem}ге").text_at("error") == "whole_word"
   })
 }
 
@@ -428,14 +371,14 @@ test "a word with a Latin i can be given a spelling, or kept as it was typed" wi
     expect choose(ann, path, 0, "bir").status() == 204
     expect choose(ann, path, 4, "бір").status() == 400
     expect choose(ann, path, 4, word).status() == 204
-    expect final_at(ann, path) == "bir {word} bır"
+    expect final_text(ann, path) == "bir {word} bır"
   })
 }
 
 test "a passage is protected whether it or the text has a Latin i" with scenarios {
   with_server(() => {
     (ann, text) = (sign_up("ann"), latin_i("бір ел, б[i]р ел, б[i]р ат"))
-    expect final_text(ann, post_session(ann, text, [each("бір ел", latin_i("б[i]р ел"))]))
+    expect final_text(ann, start_session(ann, text, [each("бір ел", latin_i("б[i]р ел"))]))
       == latin_i("бір ел, б[i]р ел, bır at")
   })
 }
@@ -444,8 +387,7 @@ test "a session needs rules, and words of at most 100 letters" with scenarios {
   with_no_rules(() => {
     ann = sign_up("ann")
     for (size, code) in [(100, "no_rules"), (101, "word_too_long")] {
-      body = json.object().put("title", "a").put("text", "а".repeat(size)).finish()
-      expect ann.post("/sessions", body).text_at("error") == code
+      expect post_session(ann, NewSession { text: "а".repeat(size) }).text_at("error") == code
     }
   })
 }
@@ -478,10 +420,7 @@ test "an answer that can't be an exception spells its words, but isn't proposed"
   with_server(() => {
     ann = sign_up("ann")
     path = start_session(ann, "бaр цирк")  // The a is Latin.
-    for (stem, latin) in [("бaр", "bar"), ("цирк", "sirk")] {
-      expect answer(ann, path, stem, latin).status() == 204
-    }
-
+    answer_each(ann, path, [("бaр", "bar"), ("цирк", "sirk")])
     expect text_of(ann, path) == "bar sirk"
     expect ann.get("{path}/document").json_at("is_final") == "true"
 
@@ -498,7 +437,7 @@ test "a false stem is ruled out, and the next one is asked about" with scenarios
     ann = sign_up("ann")
     path = start_session(ann, "Ол Сәлимге барды.")
     expect ann.get("{path}/question").text_at("question.stem") == "Сәли"
-    expect ann.put(stem_path(path, "Сәли"), `{"edition":1,"not_a_stem":true}`).status() == 204
+    expect rule_out(ann, path, "Сәли").status() == 204
     expect ann.get("{path}/question").text_at("question.stem") == "Сәлим"
     expect ann.get("{path}/decisions").json_at("not_stems") == `["Сәли"]`
   })
@@ -527,8 +466,7 @@ test "an answer has to be in Latin letters, and about a stem of the document" wi
 
     for stem in ["цир", "Цирк", "цех"] { expect answer(ann, path, stem, "sirk").status() == 404 }
     expect ann.put(stem_path(path, "цирк"), `{"edition":1}`).status() == 400
-    expect ann.put(stem_path(path, "цирк"), `{"edition":1,"not_a_stem":true}`).text_at("error")
-      == "whole_word"
+    expect rule_out(ann, path, "цирк").text_at("error") == "whole_word"
   })
 }
 
@@ -576,10 +514,7 @@ test "new rules reopen just the decisions that they affect" with scenarios {
   with_server(() => {
     (ann, chief) = (sign_up("ann"), log_in("chief"))
     path = start_session(ann, "цирк циркке цирк цехқа фото фотоға")
-    for (stem, latin) in [("цирк", "sirk"), ("цех", "seh"), ("фото", "foto")] {
-      expect answer(ann, path, stem, latin).status() == 204
-    }
-
+    answer_each(ann, path, [("цирк", "sirk"), ("цех", "seh"), ("фото", "foto")])
     expect choose(ann, path, 0, "tsirk").status() == 204
     expect publish(chief, 2, with_letter("к", ["c"])).status() == 201
 
@@ -765,20 +700,6 @@ test "whoever takes a deleted account's name gets none of its sessions" with sce
   })
 }
 
-fn send(editor: TestClient, session: Str, stems: List<Text>? = none, edition: Int = 1) -> Reply {
-  body = json.object().put("edition", edition)
-  with_stems = if stems is some(listed) { body.put("stems", listed) } else { body }
-  editor.put("{session}/proposal", with_stems.finish())
-}
-
-// A session's entries, as in "цирк sirk waiting".
-fn followed(editor: TestClient, session: Str) -> List<Text> {
-  reply = editor.get("{session}/proposal")
-  List.filled_by(reply.int_at("entries.size"), index => {
-    ["cyrillic", "latin", "status"].map(field => reply.text_at("entries.{index}.{field}")).join(" ")
-  })
-}
-
 // Two editors who have each sent entries from one session, and a linguist.
 data Senders { ann: TestClient, anns: Text, bo: TestClient, bos: Text, chief: TestClient }
 
@@ -794,10 +715,6 @@ fn with_proposals(scene: fn(Senders)) {
     expect send(bo, bos).status() == 204
     scene(Senders { ann, anns, bo, bos, chief: log_in("chief") })
   })
-}
-
-fn answer_each(editor: TestClient, session: Str, answers: [(Str, Str)]) {
-  for (stem, latin) in answers { expect answer(editor, session, stem, latin).status() == 204 }
 }
 
 test "what a session sends replaces what it sent before, in the glossary's order" with scenarios {
@@ -836,9 +753,12 @@ test "answering a stem again or withdrawing its answer takes back its entry" wit
     answer_each(ann, path, [("цирк", "sirk"), ("цех", "seh")])
     expect send(ann, path).status() == 204  // It's a draft, since фото is open.
 
-    body = each<Text?>(decision("sirk", 1), `{"edition":1,"not_a_stem":true}`, none)
-    stem = stem_path(path, "цирк")
-    reply = if body is some(again) { ann.put(stem, again) } else { ann.delete(stem) }
+    reply = match each(0..3) {
+      0 => answer(ann, path, "цирк", "sirk")
+      1 => rule_out(ann, path, "цирк")
+      else => ann.delete(stem_path(path, "цирк"))
+    }
+
     expect reply.status() == 204 and followed(ann, path) == ["цех seh waiting"]
   })
 }
@@ -869,14 +789,6 @@ test "entries are reopened, restored and adopted as the rules change" with scena
     expect followed(ann, anns) == ["цирк sirk waiting", "цех seh adopted"]
     expect followed(bo, bos) == ["цирк tsirk waiting", "цех seh adopted"]
     expect ann.get("{anns}/proposal").int_at("edition") == 4
-  })
-}
-
-// The list's spellings, each with its editors and its occurrences, as in "цирк sirk 1 2".
-fn listed(linguist: TestClient, query: Str = "") -> List<Text> {
-  stems = json.decode<List<PooledStem>>(linguist.get("/proposals{query}").json_at("stems"))
-  stems.flat_map(stem => {
-    stem.spellings.map(it => "{stem.cyrillic} {it.latin} {it.editors} {it.occurrences}")
   })
 }
 
@@ -960,26 +872,6 @@ test "a name is a stem of its own, and an editor counts once for all their sessi
     expect listed(chief) == ["цех seh 2 3", "цирк sirk 1 2", "цирк tsirk 1 1", "Цирк Sirk 1 1"]
   })
 }
-
-data Pair is json.Json { cyrillic: Text, latin: Text, reason: Text? = none }
-
-// Each pair is written as in "цирк sirk", and is declined for the reason "Write tseh."
-fn rule(linguist: TestClient, adopt: [Str] = [], decline: [Str] = [], edition: Int = 1) -> Reply {
-  body = json.object()
-    .put("edition", edition)
-    .put("adopt", adopt.map(text => pair_of(text)))
-    .put("decline", decline.map(text => Pair { ..pair_of(text), reason: "Write tseh." }))
-    .finish()
-
-  linguist.post("/rulings", body)
-}
-
-fn pair_of(text: Str) -> Pair {
-  (cyrillic, latin) = text.cut(' ')
-  Pair { cyrillic, latin: latin else panic("a pair has no spelling") }
-}
-
-fn refusal_of(reply: Reply) -> Text { "{reply.status()} {reply.text_at("error")}" }
 
 test "a ruling that's refused changes nothing" with scenarios {
   with_proposals(Senders { ann, chief, .. } => {
@@ -1090,7 +982,7 @@ test "a ruling adopts one pair and declines another, and outlasts a power cut" w
 
     expect followed(bo, bos) == ["цирк tsirk reopened", "цех seh declined"]
     expect bo.get("{bos}/question").text_at("question.stem") == "цирк"
-    expect final_text(bo, post_session(bo, "циркте", [])) == "sirkte"
+    expect final_text(bo, start_session(bo, "циркте")) == "sirkte"
   })
 }
 
@@ -1224,20 +1116,13 @@ fn set_up_customer(name: Str) -> Customer {
   expect chief.put("/linguists/{name}", "").status() == 204
   expect chief.delete("/linguists/{name}").status() == 204
 
-  body = json.object()
-    .put("title", "Decree of {name}")
-    .put("text", "Цирк пен цирктер, {name} цех фотоға.")
-    .put("protected_passages", ["пен"])
-    .finish()
-
-  path = "/sessions/{editor.post("/sessions", body).text_at("id")}"
+  path = start_session(editor, "Цирк пен цирктер, {name} цех фотоға.", ["пен"])
   edition = editor.get(path).int_at("edition")
   spelled =
     json.object().put("edition", edition).put("latin", name).put("not_a_stem", false).finish()
   expect editor.put(stem_path(path, "цех"), spelled).status() == 204
   expect choose(editor, path, 0, name, edition).status() == 204
-  ruled_out = json.object().put("edition", edition).put("not_a_stem", true).finish()
-  expect editor.put(stem_path(path, "фото"), ruled_out).status() == 204
+  expect rule_out(editor, path, "фото", edition).status() == 204
   expect send(editor, path, ["цех"], edition).status() == 204
   expect rule(chief, decline: ["цех {name}"], edition: edition).status() == 200
   Customer {
@@ -1277,8 +1162,8 @@ test "no sequence of requests breaks a rule" (seed: request_search.Seed) with sc
 
 // Ann's secret is a whole session, with an answer and a choice.
 fn work_in_secret(ann: TestClient) -> Reply {
-  created = ann.post("/sessions", `{"title":"Secret","text":"цирк цех"}`)
-  path = "/sessions/{created.text_at("id")}"
+  created = post_session(ann, NewSession { title: "Secret", text: "цирк цех" })
+  path = path_of(created)
   expect answer(ann, path, "цирк", "secret").status() == 204
   expect choose(ann, path, 5, "hidden").status() == 204
   created
@@ -1294,7 +1179,7 @@ test "nobody else can tell that an editor has a session, not even the admin" wit
     })
 
     // A write's edition, stem and position have to agree, so the test can't make these up.
-    for path in ["/sessions/{secret.text_at("id")}", own, start_session(bo, "цирк цех")] {
+    for path in [path_of(secret), own, start_session(bo, "цирк цех")] {
       _ = bo.get("{path}/question")
       for edition in [2, 1] {
         _ = answer(bo, path, "цирк", "sirk", edition)
@@ -1314,9 +1199,8 @@ test "nobody else can tell that an editor has a session, not even the admin" wit
 
 // The entry for цирк is the same whatever `secret` is, and nothing else in the session is.
 fn send_one_entry(ann: TestClient, secret: Str, word: Str) -> Reply {
-  body = json.object().put("title", secret).put("text", "{word} цирк, {secret} фото").finish()
-  created = ann.post("/sessions", body)
-  path = "/sessions/{created.text_at("id")}"
+  created = post_session(ann, NewSession { title: secret, text: "{word} цирк, {secret} фото" })
+  path = path_of(created)
   answer_each(ann, path, [("цирк", "sirk"), (word, secret), ("фото", secret)])
   expect send(ann, path).status() == 204 and choose(ann, path, 0, secret).status() == 204
   expect send(ann, path, ["цирк"]).status() == 204
@@ -1405,8 +1289,7 @@ fn Modeled.act(edit self, action: Action, linguist: TestClient, latin: Str) {
     }
     :rule_out(pick) => {
       stem = pick.stem(tokens)
-      body = json.object().put("edition", @edition).put("not_a_stem", true).finish()
-      status = @editor.put(stem_path(@path, stem), body).status()
+      status = rule_out(@editor, @path, stem, @edition).status()
       expect status
         == if not @model.has_stem(stem) { 404 } else if @model.has_word(stem) { 409 } else { 204 }
       if status != 204 { return }
