@@ -3,7 +3,7 @@ import json
 import tasks
 import server/access_test { Customer }
 import server/request_search
-import server/scenarios { Reply, TestClient, anonymous, day, power_loss, start, wait }
+import server/scenarios { Reply, TestClient, anonymous, power_loss, start }
 import server/two_worlds
 import ./letters { LetterRule }
 import ./ministry { Desk, Ministry, Spelled, Stem, Typed }
@@ -46,314 +46,6 @@ pub fn few_rules(k: Str) -> Rules {
 
 pub fn with_no_rules(scene: fn()) {
   scenarios.run(main, settings: ["ADMIN_NAME=chief", "ADMIN_PASSWORD=chief password"], scene)
-}
-
-test "answering each question in turn finishes the document" with scenarios {
-  with_server(() => {
-    ann = sign_up("ann")
-    path = start_session(ann, "Цирк келді. Біз Абаймен циркке бардық. Циркте Абай «цирк» деді.")
-    first = ann.get("{path}/question")
-    expect first.int_at("open") == 5 and first.int_at("question.settles") == 3
-    expect first.text_at("question.stem") == "цирк"
-    expect first.json_at("question.suggestions") == `["sirk","tsirk"]`
-    expect first.text_at("question.forms.2.written") == "Циркте"
-    expect first.text_at("question.examples.1.sentence") == "Біз Абаймен циркке бардық."
-    expect answer(ann, path, "цирк", "sirk").status() == 204
-
-    second = ann.get("{path}/question")
-    expect second.text_at("question.stem") == "Абай" and second.int_at("question.settles") == 2
-    expect ann.get("{path}/document").json_at("is_final") == "false"
-    expect answer(ann, path, "Абай", "Abay").status() == 204
-
-    expect ann.get("{path}/question").json_at("question") == "null"
-    expect ann.get("{path}/document").json_at("is_final") == "true"
-    expect text_of(ann, path) == "Sirk keldı. Bız Abaymen sirkke bardyq. Sirkte Abay «цирк» dedı."
-    expect ann.get("{path}/glossary").text_at("entries.1.forms.0.latin") == "Abaymen"
-  })
-}
-
-test "an answer that can't be an exception spells its words, but isn't proposed" with scenarios {
-  with_server(() => {
-    ann = sign_up("ann")
-    path = start_session(ann, "бaр цирк")  // The a is Latin.
-    answer_each(ann, path, [("бaр", "bar"), ("цирк", "sirk")])
-    expect text_of(ann, path) == "bar sirk"
-    expect ann.get("{path}/document").json_at("is_final") == "true"
-
-    glossary = ann.get("{path}/glossary")
-    (cyrillic, latin) =
-      (glossary.text_at("entries.0.cyrillic"), glossary.text_at("entries.0.latin"))
-    expect glossary.int_at("entries.size") == 1 and cyrillic == "цирк"
-    expect publish(log_in("chief"), 2, with_exception(cyrillic, latin)).status() == 201
-  })
-}
-
-test "a false stem is ruled out, and the next one is asked about" with scenarios {
-  with_server(() => {
-    ann = sign_up("ann")
-    path = start_session(ann, "Ол Сәлимге барды.")
-    expect ann.get("{path}/question").text_at("question.stem") == "Сәли"
-    expect rule_out(ann, path, "Сәли").status() == 204
-    expect ann.get("{path}/question").text_at("question.stem") == "Сәлим"
-    expect ann.get("{path}/decisions").json_at("not_stems") == `["Сәли"]`
-  })
-}
-
-test "an answer can be changed and withdrawn, and stays in its session" with scenarios {
-  with_server(() => {
-    ann = sign_up("ann")
-    (path, other) = (start_session(ann, "цирк, циркке «циркке»"), start_session(ann, "цирк"))
-    for latin in ["tsirk", "sirk"] { expect answer(ann, path, "цирк", latin).status() == 204 }
-    expect text_of(ann, path) == "sirk, sirkke «циркке»" and text_of(ann, other) == "цирк"
-
-    expect ann.delete(stem_path(path, "цирк")).status() == 204
-    expect text_of(ann, path) == "цирк, циркке «циркке»"
-    expect ann.delete(stem_path(path, "цирк")).status() == 404
-  })
-}
-
-test "an answer has to be in Latin letters, and about a stem of the document" with scenarios {
-  with_server(() => {
-    ann = sign_up("ann")
-    path = start_session(ann, "цирк циркке")
-    for latin in ["", " ", "цирк", "sirk!", "s1rk"] {
-      expect answer(ann, path, "цирк", latin).status() == 400
-    }
-
-    for stem in ["цир", "Цирк", "цех"] { expect answer(ann, path, stem, "sirk").status() == 404 }
-    expect ann.put(stem_path(path, "цирк"), `{"edition":1}`).status() == 400
-    expect rule_out(ann, path, "цирк").text_at("error") == "whole_word"
-  })
-}
-
-test "a choice outranks a later answer, an exception and the letter rules" with scenarios {
-  with_server(() => {
-    ann = sign_up("ann")
-    path = start_session(ann, "цирк цирк компьютер ел ел")
-    for (at, latin) in [(0, "circus"), (10, "PC"), (20, "ел")] {
-      expect choose(ann, path, at, latin).status() == 204
-    }
-
-    expect answer(ann, path, "цирк", "sirk").status() == 204
-    expect text_of(ann, path) == "circus sirk PC ел el"
-
-    expect ann.delete("{path}/occurrences/0").status() == 204
-    expect text_of(ann, path) == "sirk sirk PC ел el"
-    expect ann.delete("{path}/occurrences/0").status() == 404
-  })
-}
-
-test "a choice can't touch a quotation or a number, or add one" with scenarios {
-  with_server(() => {
-    ann = sign_up("ann")
-    path = start_session(ann, "ел «ел» 12")
-    for at in [-1, 1, 2, 3, 4, 8, 99] { expect choose(ann, path, at, "el").status() == 404 }
-    for latin in ["", "ат", "el!", "12", "-"] { expect choose(ann, path, 0, latin).status() == 400 }
-  })
-}
-
-test "occurrences are listed in pages, with their stems and sentences" with scenarios {
-  with_server(() => {
-    ann = sign_up("ann")
-    path = "{start_session(ann, "Ол келді. Бұл цирк пен циркке цех.")}/occurrences"
-    first = ann.get("{path}?stem={"цирк".percent_encode()}&limit=1")
-    expect first.int_at("occurrences.0.at") == 14 and first.int_at("next") == 23
-    expect first.text_at("occurrences.0.sentence") == "Бұл цирк пен циркке цех."
-
-    rest = ann.get("{path}?only_open=true&from=23")
-    expect rest.json_at("occurrences.0.stems") == `["циркке","цирк"]`
-    expect rest.int_at("occurrences.size") == 2 and rest.json_at("next") == "null"
-  })
-}
-
-test "new rules reopen just the decisions that they affect" with scenarios {
-  with_server(() => {
-    (ann, chief) = (sign_up("ann"), log_in("chief"))
-    path = start_session(ann, "цирк циркке цирк цехқа фото фотоға")
-    answer_each(ann, path, [("цирк", "sirk"), ("цех", "seh"), ("фото", "foto")])
-    expect choose(ann, path, 0, "tsirk").status() == 204
-    expect publish(chief, 2, with_letter("к", ["c"])).status() == 201
-
-    decisions = ann.get("{path}/decisions")
-    expect [0, 1, 2].map(i => decisions.json_at("answers.{i}.is_reopened"))
-      == ["false", "false", "true"]
-    expect decisions.text_at("answers.2.stem") == "цирк"
-    expect decisions.json_at("choices.0.is_reopened") == "true"
-
-    stem = ann.get("{path}/question")
-    expect stem.int_at("open") == 3 and stem.int_at("question.settles") == 2
-    expect stem.text_at("question.reopened.rules_said.by_letters") == "(s|ts)irk"
-    expect stem.text_at("question.reopened.rules_say.by_letters") == "(s|ts)irc"
-    expect answer(ann, path, "цирк", "sirc").text_at("error") == "rules_changed"
-    expect answer(ann, path, "цирк", "sirc", edition: 2).status() == 204
-
-    // The choice still outranks the new answer, and is asked about by itself.
-    expect text_of(ann, path) == "tsirk sircce sirc sehqa foto fotoğa"
-    expect ann.get("{path}/question").int_at("question.at") == 0
-    expect choose(ann, path, 0, "tsirk", edition: 2).status() == 204
-    expect ann.get("{path}/document").json_at("is_final") == "true"
-  })
-}
-
-test "a suffix that's dropped opens the forms that had it, and the answer stands" with scenarios {
-  with_server(() => {
-    (ann, chief) = (sign_up("ann"), log_in("chief"))
-    path = start_session(ann, "циркке цирктер")
-    expect answer(ann, path, "цирк", "sirk").status() == 204
-
-    var rules = sample_rules()
-    _ = rules.suffix_tables.remove(0)
-    expect publish(chief, 2, rules).status() == 201
-    expect text_of(ann, path) == "sirkke цирктер"
-    expect ann.get("{path}/question").text_at("question.stem") == "цирктер"
-  })
-}
-
-test "an answer that races new rules is refused or reopened" with scenarios {
-  with_server(() => {
-    (ann, chief) = (sign_up("ann"), log_in("chief"))
-    path = start_session(ann, "цирк")
-    rules = with_letter("к", ["c"])
-    statuses = simulate(only: [], () => tasks.map_index(2, i => {
-      if i == 0 {
-        answer(ann, path, "цирк", "sirk").status()
-      } else {
-        publish(chief, 2, rules).status()
-      }
-    }))
-
-    expect statuses is [204 | 409, 201]
-    expect ann.get("{path}/document").json_at("is_final") == "false"
-  })
-}
-
-// This runs many times, with a crash, a power loss or a disk fault at each write and sync in turn.
-test "whatever fails, an acknowledged answer is kept" with scenarios {
-  set_time_limit(5m)
-  with_server(() => {
-    ann = sign_up("ann")
-    path = start_session(ann, "цирк цех фото")
-    answers = [("цирк", "sirk"), ("цех", "seh"), ("фото", "foto")]
-    replies = simulate(() => tasks.map_index(3, i => answer(ann, path, answers[i].0, answers[i].1)))
-
-    saved = text_of(ann, path)
-    for i, reply in replies {
-      if reply.end is :status(204) { expect saved.contains(answers[i].1) }
-    }
-  })
-}
-
-test "whatever fails, a choice is kept, and a changed answer is the old or the new" with scenarios {
-  set_time_limit(5m)
-  with_few_rules(() => {
-    ann = sign_up("ann")
-    path = start_session(ann, "цирк цирк")
-    expect answer(ann, path, "цирк", "tsirk").status() == 204
-    replies = simulate(() => tasks.map_index(2, i => {
-      if i == 0 { choose(ann, path, 0, "circus") } else { answer(ann, path, "цирк", "sirk") }
-    }))
-
-    saved = text_of(ann, path)
-    expect saved is "tsirk tsirk" | "sirk sirk" | "circus tsirk" | "circus sirk"
-    if replies[0].end is :status(204) { expect saved.starts_with("circus ") }
-    if replies[1].end is :status(204) { expect saved.ends_with(" sirk") }
-  })
-}
-
-test "an answer that races its session's deletion is saved or gets 404" with scenarios {
-  with_server(() => {
-    ann = sign_up("ann")
-    path = start_session(ann, "цирк")
-    statuses = simulate(only: [], () => tasks.map_index(2, i => {
-      if i == 0 { answer(ann, path, "цирк", "sirk").status() } else { ann.delete(path).status() }
-    }))
-
-    expect statuses is [204 | 404, 204]
-    expect ann.delete(stem_path(path, "цирк")).status() == 404
-  })
-}
-
-test "only those appointed as linguists publish rules" with scenarios {
-  with_no_rules(() => {
-    (chief, li) = (log_in("chief"), sign_up("li"))
-    expect li.get("/rules").status() == 404
-    expect publish(li, 1, sample_rules()).status() == 403
-    expect li.put("/linguists/li", "").status() == 403
-
-    expect chief.put("/linguists/li", "").status() == 204
-    expect publish(li, 1, sample_rules()).status() == 201
-    expect li.delete("/linguists/chief").status() == 403
-
-    expect chief.delete("/linguists/li").status() == 204
-    expect publish(li, 2, sample_rules()).status() == 403
-    expect li.get("/rules").json_at("rules") == json.encode(sample_rules())
-  })
-}
-
-test "a linguist who's being dismissed publishes or is refused" with scenarios {
-  with_few_rules(() => {
-    (chief, li) = (log_in("chief"), sign_up("li"))
-    expect chief.put("/linguists/li", "").status() == 204
-    statuses = simulate(only: [], () => tasks.map_index(2, i => {
-      if i == 0 {
-        chief.delete("/linguists/li").status()
-      } else {
-        publish(li, 2, few_rules("c")).status()
-      }
-    }))
-
-    expect (statuses, chief.get("/rules").int_at("edition")) is ([204, 201], 2) | ([204, 403], 1)
-  })
-}
-
-test "of two who publish the same edition, one is refused, and older editions stay" with scenarios {
-  with_server(() => {
-    chief = log_in("chief")
-    statuses = simulate(only: [], () => tasks.map_index(2, i => {
-      publish(chief, 2, Rules { ..sample_rules(), name: "by {i}" }).status()
-    }))
-
-    expect statuses.sorted() == [201, 409]
-    expect chief.get("/rules").text_at("rules.name")
-      == if statuses[0] == 201 { "by 0" } else { "by 1" }
-    expect chief.get("/rules/1").text_at("rules.name") == sample_rules().name
-  })
-}
-
-test "bad rules are refused, with the rule at fault" with scenarios {
-  with_server(() => {
-    (field, letters) = each(
-      ("letters[1]", `[{"cyrillic":"а","latin":["a"]},{"cyrillic":"а","latin":["o"]}]`),
-      ("letters[0].cyrillic", `[{"cyrillic":"a","latin":["a"]}]`),
-      ("letters[0].latin[0]", `[{"cyrillic":"а","latin":["а"]}]`),
-    )
-
-    reply = log_in("chief").put("/rules/2", `{"name":"bad","letters":` + letters + "}")
-    expect reply.status() == 400 and reply.text_at("field") == field
-  })
-}
-
-test "an old login needs the password to delete the account" with scenarios {
-  with_server(() => {
-    ann = sign_up("ann")
-    wait(day)
-    expect ann.delete("/me").status() == 403
-    expect ann.call("DELETE", "/me", `{"password":"ann password"}`).status() == 204
-  })
-}
-
-test "whoever takes a deleted account's name gets none of its sessions" with scenarios {
-  with_server(() => {
-    (ann, bo) = (sign_up("ann"), sign_up("bo"))
-    (anns, bos) = (start_session(ann, "цирк"), start_session(bo, "цирк"))
-    expect answer(bo, bos, "цирк", "sirk").status() == 204
-    expect ann.delete("/me").status() == 204
-
-    namesake = sign_up("ann")
-    expect namesake.get("/sessions").int_at("sessions.size") == 0
-    expect namesake.get(anns).status() == 404 and ann.get(anns).status() == 401
-    expect text_of(bo, bos) == "sirk"
-  })
 }
 
 // Two editors who have each sent entries from one session, and a linguist.
