@@ -1,5 +1,5 @@
 // A slow model of proposals and rulings across several sessions, which calls none of the real
-// logic. main.tests runs the server beside it.
+// logic. scenes/ministry_model.tests runs the server beside it.
 import json
 import ./glossary { Usage }
 import ./pool { PooledSpelling, PooledStem }

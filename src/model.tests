@@ -1,5 +1,5 @@
 // Runs random sessions in a tiny language, beside a slow model that calls none of the real code.
-// main.tests runs the whole server beside the same model.
+// scenes/session_model.tests runs the whole server beside the same model.
 import unicode
 import ./conversion { Conversion }
 import ./decisions { Decision, Decisions }
