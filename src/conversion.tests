@@ -1,17 +1,5 @@
 import unicode
-import ./decisions { Decision }
-import ./quotations
-import ./samples { latin_i, sample_rules }
-
-fn converted(text: Str, answers: [(Text, Text)] = []) -> Conversion {
-  book = Rulebook(sample_rules())
-  var decisions = Decisions {}
-  for (stem, latin) in answers {
-    decisions.stems[stem] = :spelled(Decision.for_stem(book, stem, latin))
-  }
-
-  Conversion(book, Document(text, []), decisions)
-}
+import ./samples { answered, converted, latin_i }
 
 fn doubts(text: Str) -> List<Doubt?> { converted(text).occurrences.map(it => it.doubt) }
 
@@ -56,7 +44,7 @@ test "small letters after a numeral are treated as if they followed a hyphen" {
   small = each("ғ", "ғасырда", "ші", "і", "i", "цех", "хх", "х", "ға\u{AD}сыр", "и\u{306}")
   (before, after) = (each("", "ол "), each("", ". Абай", " 5"))
   between = each("", "\u{AD}")
-  answers: List<(Text, Text)> = each([], [("Хуііі", "XVIII"), ("ғасыр", "q"), ("Ххғасыр", "z")])
+  answers = answered(each([], [("Хуііі", "XVIII"), ("ғасыр", "q"), ("Ххғасыр", "z")]))
 
   apart = converted("{before}{numeral}-{between}{small}{after}", answers)
   joined = converted("{before}{numeral}{between}{small}{after}", answers)
@@ -85,7 +73,7 @@ test "a temperature stays, whatever is around it and whatever is answered about 
   number = each("10", "-4,5 ", "+3\u{A0}", "(", "")
   (after, converted_after) =
     each(("", ""), (".", "."), ("/сағ", "/sağ"), ("-қа", "-qa"), ("\n", "\n"))
-  answers: List<(Text, Text)> = each([], [("С", "Z")], [("с", "z")])
+  answers = answered(each([], [("С", "Z")], [("с", "z")]))
   conversion = converted("{number}°С{after}", answers)
   expect conversion.text() == "{number}°С{converted_after}" and conversion.open_count() == 0
 }
@@ -107,27 +95,29 @@ test "an exception is carried to the forms that fit the tables, and no others" {
 expect converted("").text() == ""
 
 test "an answer is carried to the forms that fit the tables, and no others" {
-  conversion = converted("Цирк ЦИРККЕ цирктерімізде циркуль цирклар циркітер", [("цирк", "sirk")])
+  conversion =
+    converted("Цирк ЦИРККЕ цирктерімізде циркуль цирклар циркітер", answered([("цирк", "sirk")]))
   expect conversion.text() == "Sirk SİRKKE sirkterımızde циркуль цирклар циркітер"
 }
 
 test "a stem in capitals keeps them before a suffix in small letters" {
-  expect converted("ЕҰФ ЕҰФқа ҚАЗАҚСТАНның", [("еұф", "eūf")]).text() == "EŪF EŪFqa QAZAQSTANnyñ"
+  expect converted("ЕҰФ ЕҰФқа ҚАЗАҚСТАНның", answered([("еұф", "eūf")])).text()
+    == "EŪF EŪFqa QAZAQSTANnyñ"
 }
 
 test "a soft hyphen neither lets an answer into another word nor keeps it from a form" {
-  expect converted("цирк\u{AD}ач цир\u{AD}кке цирк\u{AD}ус", [("цирк", "circ")]).text()
+  expect converted("цирк\u{AD}ач цир\u{AD}кке цирк\u{AD}ус", answered([("цирк", "circ")])).text()
     == "цирк\u{AD}ач circke цирк\u{AD}ус"
 }
 
 test "an answer about a name leaves words in small letters alone" {
-  expect converted("Розаға ал роза", [("Роза", "Rosa")]).text() == "Rosağa al roza"
+  expect converted("Розаға ал роза", answered([("Роза", "Rosa")])).text() == "Rosağa al roza"
 }
 
 test "a longer stem comes first, and an answer before an exception for the same stem" {
-  expect converted("цин цинге цинмен", [("цин", "qin"), ("цинге", "singe")]).text()
+  expect converted("цин цинге цинмен", answered([("цин", "qin"), ("цинге", "singe")])).text()
     == "qin singe qinmen"
-  expect converted("компьютерге", [("компьютер", "computer")]).text() == "computerge"
+  expect converted("компьютерге", answered([("компьютер", "computer")])).text() == "computerge"
 }
 
 table Line     | text: Str {
@@ -139,13 +129,8 @@ table Line     | text: Str {
 
 test "each line is converted as it would be alone, however lines end" (lines: List<Line>) {
   line_end = each("\n", "\r\n", "\r", "\u{B}", "\u{C}", "\u{85}", "\u{2028}", "\u{2029}")
-  expect with_quotations(lines.map(line => line.text).join(line_end)).text()
-    == lines.map(line => with_quotations(line.text).text()).join(line_end)
-}
-
-fn with_quotations(text: Str) -> Conversion {
-  spans = quotations.protected_spans(text, true, [])
-  Conversion(Rulebook(sample_rules()), Document(text, spans), Decisions {})
+  expect converted(lines.map(line => line.text).join(line_end)).text()
+    == lines.map(line => converted(line.text).text()).join(line_end)
 }
 
 test "an invisible character inside a word changes nothing about it" {
@@ -154,7 +139,7 @@ test "an invisible character inside a word changes nothing about it" {
   at = each(1..chars.size)
   if not chars[at - 1..at + 1].all(unicode.is_letter) { return }
 
-  answers: List<(Text, Text)> = [("цирк", "circ")]
+  answers = answered([("цирк", "circ")])
   plain = converted(document.text_of(chars), answers)
   broken =
     converted(document.text_of(chars[..at]) + invisible + document.text_of(chars[at..]), answers)
@@ -191,7 +176,7 @@ test "it never matters which of a word's і are typed as a Latin i" {
     if char is 'і' | 'І' { seen += 1 }
   }
 
-  answers: List<(Text, Text)> = each([], [("цирк", "sirk"), ("Әлібек", "Älibek"), ("αсі", "q")])
+  answers = answered(each([], [("цирк", "sirk"), ("Әлібек", "Älibek"), ("αсі", "q")]))
   (plain, mixed) = (converted("{word} {word}", answers), converted("{typed} {typed}", answers))
   expect mixed.text() == plain.text().replace(word, typed)
   expect mixed.occurrences == plain.occurrences and mixed.open_count() == plain.open_count()
@@ -200,14 +185,15 @@ test "it never matters which of a word's і are typed as a Latin i" {
 
 test "a word with no Cyrillic letter comes out as it was typed, whatever is answered" {
   text = each("i", "I", "ii", "II.", "Iii", "5-i", "i\u{AD}i", "αi", "Wi-Fi")
-  conversion = converted("ел {text} ел-{text}", [("і", "q"), ("іі", "q"), ("i", "q"), ("ii", "q")])
+  conversion =
+    converted("ел {text} ел-{text}", answered([("і", "q"), ("іі", "q"), ("i", "q"), ("ii", "q")]))
   expect conversion.text() == "el {text} el-{text}" and conversion.open_count() == 0
 }
 
 test "no other Latin letter is taken for a Cyrillic one, and beside one an i stays too" {
   other = each("a", "c", "e", "o", "p", "x", "y", "H", "ə", "ı", "İ", "í", "i\u{301}", "ï")
   word = latin_i("б[i]р{other}қ")
-  conversion = converted(word, [("бір", "q")])
+  conversion = converted(word, answered([("бір", "q")]))
   expect conversion.text() == word and conversion.open_count() == 1
   expect conversion.forms[0].readings.all(it => it.stem.starts_with(latin_i("б[i]р")))
 }

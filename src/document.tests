@@ -1,7 +1,5 @@
 import unicode
-import ./quotations
-
-fn document_of(text: Str) -> Document { Document(text, quotations.protected_spans(text, true, [])) }
+import ./samples { document_of }
 
 // The text with each of its words replaced by a star.
 fn starred(text: Str) -> Text {

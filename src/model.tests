@@ -3,11 +3,10 @@
 import unicode
 import ./conversion { Conversion }
 import ./decisions { Decision, Decisions }
-import ./document { Document }
 import ./letters { LetterRule }
 import ./questions
-import ./quotations
 import ./rulebook { Exception, Rulebook, Rules, SuffixRule, SuffixTable }
+import ./samples { document_of }
 
 // ц is always in doubt. The tables have -та or -ті, and then perhaps -т, which only follows а.
 pub data Edition { t_is_d: Bool, has_second_table: Bool, lists_bats: Bool }
@@ -190,7 +189,7 @@ test "a session agrees with the model" (tokens: Tokens, first: Edition, steps: S
   set_time_limit(120s)
   var model = Model { tokens, edition: first }, decisions = Decisions {}
   text = model.text(tokens.size)
-  document = Document(text, quotations.protected_spans(text, true, []))
+  document = document_of(text)
   for number, step in steps + [Step.answer_question] {
     book = Rulebook(rules_of(model.edition))
     conversion = Conversion(book, document, decisions)

@@ -1,10 +1,9 @@
 import ./decisions { Answer, Decision, Decisions }
-import ./document { Document }
 import ./rulebook { Rulebook }
-import ./samples { sample_rules, with_letter }
+import ./samples { answered, converted, sample_rules, with_letter }
 
 fn asked(text: Str, decisions: Decisions = Decisions {}) -> Text? {
-  match try next(Conversion(Rulebook(sample_rules()), Document(text, []), decisions)) {
+  match try next(converted(text, decisions)) {
     :stem(stem) => stem
     :choice(occurrence) => "at {occurrence.word.start}"
   }
@@ -41,10 +40,9 @@ test "what isn't a stem isn't asked about again" {
 }
 
 test "a reopened stem is asked about before an equal, and a reopened choice by itself" {
-  earlier = Rulebook(with_letter("е", ["é"]))
-  var decisions = Decisions {}
-  decisions.choices[0] = Decision.for_word(earlier, "цех", "séh")
-  decisions.stems["цехтер"] = :spelled(Decision.for_stem(earlier, "цехтер", "séhtér"))
+  earlier = with_letter("е", ["é"])
+  var decisions = answered([("цехтер", "séhtér")], earlier)
+  decisions.choices[0] = Decision.for_word(Rulebook(earlier), "цех", "séh")
   expect asked("цех фото цехтерге", decisions) == "цехтер"
   expect asked("цех", decisions) == "at 0"
 }

@@ -1,7 +1,11 @@
-// Rules for the other tests to start from.
+// Rules, documents and conversions for the other tests to start from.
 import json
+import ./conversion { Conversion }
+import ./decisions { Decision, Decisions }
+import ./document { Document }
 import ./letters { LetterRule, Spellings }
-import ./rulebook { Exception, Rules }
+import ./quotations
+import ./rulebook { Exception, Rulebook, Rules }
 
 pub const sample_json: [u8] = embed "../rules/sample.json"
 
@@ -31,3 +35,27 @@ pub fn numbered_stem(number: Int) -> Text {
 
 // The text with the Latin letters that it has as [i] and [I], which would look just like і and І.
 pub fn latin_i(text: Str) -> Text { text.replace("[i]", "i").replace("[I]", "I") }
+
+// The text as a session that starts today has it, with its quotations and addresses protected.
+pub fn document_of(text: Str) -> Document {
+  Document(text, quotations.protected_spans(text, true, []))
+}
+
+// Each pair is a stem and the spelling that it's given under these rules.
+pub fn answered(answers: [(Text, Text)], rules: Rules = sample_rules()) -> Decisions {
+  book = Rulebook(rules)
+  Decisions {
+    stems: Map.of(
+      answers,
+      ((stem, latin)) => (stem, :spelled(Decision.for_stem(book, stem, latin))),
+    ),
+  }
+}
+
+pub fn converted(
+  text: Str,
+  decisions: Decisions = Decisions {},
+  rules: Rules = sample_rules(),
+) -> Conversion {
+  Conversion(Rulebook(rules), document_of(text), decisions)
+}

@@ -1,5 +1,7 @@
+import ./samples { document_of }
+
 fn first_words(text: Str) -> List<Text> {
-  source = Document(text, [])
+  source = document_of(text)
   source.words.filter(word => starts_sentence(source, word)).map(word => source.written(word))
 }
 
@@ -9,13 +11,13 @@ test "a sentence starts after a stop or a line break" {
 }
 
 test "a word's context is its sentence" {
-  source = Document("Бір. Ақын А. Ермеков келді! Үш\nТөрт", [])
+  source = document_of("Бір. Ақын А. Ермеков келді! Үш\nТөрт")
   expect around(source, source.words[3]) == Sentence { start: 5, text: "Ақын А. Ермеков келді!" }
   expect around(source, source.words[5]).text == "Үш"
   expect around(source, source.words[6]).text == "Төрт"
 }
 
 test "a very long sentence is cut short" {
-  source = Document("ат ".repeat(1000), [])
+  source = document_of("ат ".repeat(1000))
   expect around(source, source.words[500]).text.char_count() == 602
 }
