@@ -189,6 +189,15 @@ test "an older choice for a times sign stands until it's withdrawn" {
   expect stored.shown() == ("Bölme 2 х 3 metr.", 0) and stored.listed().is_empty()
 }
 
+test "a choice for the С of a temperature stands until it's withdrawn" {
+  var stored = started("5°С, 7°С")
+  stored.chose_at(2, "С", "Celsi")
+  expect stored.load().text() == "5°Celsi, 7°С"
+
+  access.withdraw_choice(edit stored.state, ann(), "1", 2)
+  expect stored.load().text() == "5°С, 7°С"
+}
+
 test "an older choice for what follows a soft hyphen spells just that" {
   var stored = started("Ол мек\u{AD}тепке барды.")
   stored.chose_at(7, "тепке", "tebke")

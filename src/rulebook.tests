@@ -46,14 +46,14 @@ test "a repeated letter or exception is refused" {
   expect Rulebook(rules) fails BadRules { field: "letters[1]", fault: :repeated }
 }
 
-test "no two stems that an editor can answer count as the same exception" {
+// Otherwise a ruling could publish two exceptions for one stem, and no session could be opened.
+test "a word's stems are written as the rules find their exceptions" {
   book = Rulebook(sample_rules())
   for code in 0..0x20000 {
     letter = Char.of(u32(code)) else continue
     if not letters.is_cyrillic(letter) { continue }
-
-    for reading in book.readings("{letter}{letter}") {
-      expect as_stem(reading.stem) == reading.stem
+    for word in ["{letter}", "{letter}{letter}", "Ц{letter}ке"] {
+      expect book.readings(word).all(reading => as_stem(reading.stem) == reading.stem)
     }
   }
 }

@@ -1,4 +1,3 @@
-import ./letters
 import ./samples { numbered_stem, sample_rules, with_exception }
 
 fn pair(cyrillic: Str, latin: Str) -> Exception { Exception { cyrillic, latin } }
@@ -24,16 +23,4 @@ test "a ruling's two lists hold at most 1,000 pairs together" {
   decline = ["a", "b"].map(latin => Decline { cyrillic: "цех", latin, reason: "No." })
   Ruling { edition: 1, adopt, decline: decline[..1] }.check()
   expect Ruling { edition: 1, adopt, decline }.check() fails error.Error { status: 400, .. }
-}
-
-// Otherwise a ruling could publish two exceptions for one stem, and no session could be opened.
-test "a word's stems are written as the rules find their exceptions" {
-  book = Rulebook(sample_rules())
-  for code in 0..0x20000 {
-    letter = Char.of(u32(code)) else continue
-    if not letters.is_cyrillic(letter) { continue }
-    for word in ["{letter}", "{letter}{letter}", "Ц{letter}ке"] {
-      expect book.readings(word).all(reading => as_stem(reading.stem) == reading.stem)
-    }
-  }
 }
