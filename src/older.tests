@@ -142,6 +142,20 @@ test "older answers about one stem keep their own words, until it's answered aga
   expect glossary.propose(stored.load()).map(it => it.occurrences) == [4]
 }
 
+test "only a new spelling outranks an older answer, and only until it's withdrawn" {
+  var stored = started("Ол Д[i]ламға барды.")
+  stored.answered("Д[i]ла", "Dyla", said: "Dila")
+  access.save_answer(edit stored.state, ann(), "1", "Діла", :not_a_stem)
+  expect stored.shown() == ("Ol Dylamğa bardy.", 0)
+
+  answer = Decision.for_stem(stored.book(), "Діла", "Dila")
+  access.save_answer(edit stored.state, ann(), "1", "Діла", :spelled(answer))
+  expect stored.shown() == ("Ol Dilamğa bardy.", 0)
+
+  access.withdraw_answer(edit stored.state, ann(), "1", "Діла")
+  expect stored.shown() == ("Ol Dylamğa bardy.", 0)
+}
+
 test "a stem that was ruled out with a Latin i isn't asked about again" {
   var stored = started("ол Д[i]ламға")
   expect stored.asked() == "Діла"

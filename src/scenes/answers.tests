@@ -4,8 +4,8 @@ import server/scenarios
 import ../main { with_few_rules, with_server }
 import ../samples { with_exception }
 import ./client {
-  answer, answer_each, choose, log_in, publish, rule_out, sign_up, start_session, stem_path,
-  text_of,
+  answer, answer_each, choose, final_text, log_in, publish, rule_out, sign_up, start_session,
+  stem_path, text_of, values_at,
 }
 
 test "answering each question in turn finishes the document" with scenarios {
@@ -29,6 +29,30 @@ test "answering each question in turn finishes the document" with scenarios {
     expect ann.get("{path}/document").json_at("is_final") == "true"
     expect text_of(ann, path) == "Sirk keldı. Bız Abaymen sirkke bardyq. Sirkte Abay «цирк» dedı."
     expect ann.get("{path}/glossary").text_at("entries.1.forms.0.latin") == "Abaymen"
+  })
+}
+
+test "a question's examples show each form before a repeat, in the document's order"
+    with scenarios {
+  with_server(() => {
+    ann = sign_up("ann")
+    asked = ann.get("{start_session(ann, "цирк цирк цирк цирк цирк циркке цирктер")}/question")
+    expect asked.text_at("question.stem") == "цирк" and asked.int_at("question.settles") == 7
+    expect values_at(asked, "question.examples", "at") == ["0", "5", "10", "25", "32"]
+  })
+}
+
+test "a question lists the forms that aren't in doubt, and its answer spells them" with scenarios {
+  with_server(() => {
+    ann = sign_up("ann")
+    path = start_session(ann, "ҮШ тарау, үш бет")
+    asked = ann.get("{path}/question")
+    expect asked.text_at("question.stem") == "үш" and asked.int_at("question.settles") == 1
+    expect asked.json_at("question.forms")
+      == `[{"written":"ҮШ","occurrences":1},{"written":"үш","occurrences":1}]`
+
+    expect answer(ann, path, "үш", "ush").status() == 204
+    expect final_text(ann, path) == "USH tarau, ush bet"
   })
 }
 
@@ -123,6 +147,20 @@ test "occurrences are listed in pages, with their stems and sentences" with scen
     rest = ann.get("{path}?only_open=true&from=23")
     expect rest.json_at("occurrences.0.stems") == `["циркке","цирк"]`
     expect rest.int_at("occurrences.size") == 2 and rest.json_at("next") == "null"
+  })
+}
+
+test "a session counts its occurrences, and each open one says why it's in doubt" with scenarios {
+  with_server(() => {
+    ann = sign_up("ann")
+    path = start_session(ann, "Ол келді. Біз Абайға ХУ цех «бер» дедік.")
+    expect ann.get(path).int_at("occurrences") == 7 and ann.get(path).int_at("open") == 3
+
+    open = ann.get("{path}/occurrences?only_open=true")
+    expect values_at(open, "occurrences", "at") == ["14", "21", "24"]
+    expect values_at(open, "occurrences", "doubt") == [`"name"`, `"numeral"`, `"letters"`]
+    expect values_at(open, "occurrences", "source").all(it => it == `"unanswered"`)
+    expect values_at(open, "occurrences", "sentence_at").all(it => it == "10")
   })
 }
 

@@ -102,6 +102,14 @@ test "a curly quotation stays, whatever stands beside its marks" with scenarios 
   })
 }
 
+test "an unclosed „ takes a “ in a later line for its closing mark" with scenarios {
+  with_server(() => {
+    ann = sign_up("ann")
+    expect final_text(ann, start_session(ann, "„бір\nОл айтты,“- барамын” деді."))
+      == "„бір\nОл айтты,“- baramyn” dedı."
+  })
+}
+
 test "a straight quotation may follow a digit or a bracket" with scenarios {
   with_server(() => {
     ann = sign_up("ann")

@@ -131,3 +131,8 @@ fn pair_of(text: Str) -> Pair {
 }
 
 pub fn refusal_of(reply: Reply) -> Text { "{reply.status()} {reply.text_at("error")}" }
+
+// One field of each item in a reply's list, as JSON.
+pub fn values_at(reply: Reply, list: Str, field: Str) -> List<Text> {
+  List.filled_by(reply.int_at("{list}.size"), index => reply.json_at("{list}.{index}.{field}"))
+}

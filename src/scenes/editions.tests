@@ -2,9 +2,12 @@
 import tasks
 import server/scenarios
 import ../main { with_server }
-import ../rulebook { Rules }
-import ../samples { sample_rules, with_letter }
-import ./client { answer, answer_each, choose, log_in, publish, sign_up, start_session, text_of }
+import ../rulebook { CapitalRule, Exception, Rules, SuffixRule, SuffixTable }
+import ../samples { sample_rules, with_exception, with_letter }
+import ./client {
+  answer, answer_each, choose, final_text, log_in, publish, refusal_of, sign_up, start_session,
+  text_of,
+}
 
 test "of two who publish the same edition, one is refused, and older editions stay" with scenarios {
   with_server(() => {
@@ -30,6 +33,28 @@ test "bad rules are refused, with the rule at fault" with scenarios {
 
     reply = log_in("chief").put("/rules/2", `{"name":"bad","letters":` + letters + "}")
     expect reply.status() == 400 and reply.text_at("field") == field
+  })
+}
+
+test "an edition can't skip a number, leave a suffix in doubt or repeat a capital" with scenarios {
+  with_server(() => {
+    chief = log_in("chief")
+    expect refusal_of(publish(chief, 3, sample_rules())) == "409 not_next_edition"
+
+    var with_suffix = sample_rules(), with_capital = sample_rules()
+    with_suffix.suffix_tables.push(SuffixTable {
+      name: "surname",
+      suffixes: [SuffixRule { cyrillic: "ов" }],
+    })
+
+    doubtful = publish(chief, 2, with_suffix)
+    expect refusal_of(doubtful) == "400 doubtful_suffix"
+    expect doubtful.text_at("field") == "suffix_tables[3].suffixes[0]"
+
+    with_capital.capitals.push(CapitalRule { small: "i", capital: "I" })
+    repeated = publish(chief, 2, with_capital)
+    expect refusal_of(repeated) == "400 repeated_rule"
+    expect repeated.text_at("field") == "capitals[1]"
   })
 }
 
@@ -59,6 +84,36 @@ test "new rules reopen just the decisions that they affect" with scenarios {
     expect ann.get("{path}/question").int_at("question.at") == 0
     expect choose(ann, path, 0, "tsirk", edition: 2).status() == 204
     expect ann.get("{path}/document").json_at("is_final") == "true"
+  })
+}
+
+test "a new exception reopens its stem's answer, and is the one suggestion" with scenarios {
+  with_server(() => {
+    ann = sign_up("ann")
+    path = start_session(ann, "цирк циркке")
+    expect answer(ann, path, "цирк", "sirk").status() == 204
+    expect publish(log_in("chief"), 2, with_exception("цирк", "tsirk")).status() == 201
+    expect text_of(ann, path) == "sirk sirkke" and ann.get("{path}/document").int_at("open") == 2
+
+    asked = ann.get("{path}/question")
+    expect asked.json_at("question.suggestions") == `["tsirk"]`
+    expect asked.json_at("question.reopened")
+      == `{"latin":"sirk","rules_said":{"by_letters":"(s|ts)irk"},`
+        + `"rules_say":{"by_exception":"tsirk"}}`
+  })
+}
+
+test "a new exception for a name or a longer stem takes an answer's words unasked" with scenarios {
+  with_server(() => {
+    ann = sign_up("ann")
+    path = start_session(ann, "Цирк келді. Ол циркке, циркіне барды")
+    expect answer(ann, path, "цирк", "sirk").status() == 204
+
+    var rules = with_exception("Цирк", "Tsirk")
+    rules.exceptions.push(Exception { cyrillic: "циркі", latin: "tsirkı" })
+    expect publish(log_in("chief"), 2, rules).status() == 201
+    expect ann.get("{path}/decisions").json_at("answers.0.is_reopened") == "false"
+    expect final_text(ann, path) == "Tsirk keldı. Ol sirkke, tsirkıne bardy"
   })
 }
 
