@@ -5,7 +5,7 @@ import server/http
 import server/members { Members }
 import server/private_rows { Private, Reader }
 import server/saved_state { Tx }
-import ./decisions { Answer, Decision, Decisions }
+import ./decisions { Answer, Decision, SavedDecisions }
 import ./pool { Offer }
 import ./proposals { Reasons, Sent }
 import ./state { Original, Session, State }
@@ -51,7 +51,7 @@ pub fn original(state: State, viewer: Viewer, id: Str) -> Original {
   error.found(stored.read(viewer.reader))
 }
 
-pub fn decisions(state: State, viewer: Viewer, id: Str) -> Decisions {
+pub fn decisions(state: State, viewer: Viewer, id: Str) -> SavedDecisions {
   // Each decision that's saved for the session is there, as it was saved, and no other is.
   claim if succeeds {
     every stem: Text {
@@ -83,7 +83,7 @@ pub fn decisions(state: State, viewer: Viewer, id: Str) -> Decisions {
     state.choices.row((owner, id, at)) is none or any row in choices { row.0 == at }
   }
 
-  Decisions { stems: read_all(viewer, answers), choices: read_all(viewer, choices) }
+  SavedDecisions { stems: read_all(viewer, answers), choices: read_all(viewer, choices) }
 }
 
 // These two are apart from `read_all` so that privacy.stet can compare what they fetch.

@@ -1,30 +1,34 @@
 // Finding the letters that each saved choice was made for. Versions of the service have cut words
 // in different places, so a choice keeps its own letters as a word, however they'd be cut today.
-import ./decisions { Decision, Decisions, SavedChoice }
+import ./decisions { Decision }
 import ./document { Document, Word }
 
-// Moves each choice to where its letters start, and makes those a word of the document.
-pub fn place(edit decisions: Decisions, edit document: Document) {
+// A choice as it's saved and listed, with the letters that it was made for. It `is_replaced` while
+// a later choice spells those.
+pub data SavedChoice { at: Int, word: Word, latin: Text, is_replaced: Bool }
+
+// `by_word` has the choices that apply, under the starts of their words, and `listed` has them all.
+pub data Placed { by_word: Map<Int, Decision>, listed: List<SavedChoice> }
+
+// Finds each choice's letters from the position that it was made at, and makes them a word of the
+// document.
+pub fn place(by_position: Map<Int, Decision>, edit document: Document) -> Placed {
   // No choice is dropped.
-  claim every at, choice in (old decisions).choices {
-    is_listed(decisions.saved_choices, at, choice)
-  }
+  claim every at, choice in by_position { is_listed(result.listed, at, choice) }
 
   // Each has a word that's just its letters, unless another has the word in which they start.
-  claim every saved in decisions.saved_choices {
-    has_word(document.words, decisions.choices, saved)
-  }
+  claim every saved in result.listed { has_word(document.words, result.by_word, saved) }
 
   // One that's saved at the start of its word is there unaltered.
-  claim every saved in decisions.saved_choices {
+  claim every saved in result.listed {
     if not saved.is_replaced and saved.at == saved.word.start {
-      identical(decisions.choices.get(saved.at), (old decisions).choices.get(saved.at))
+      identical(result.by_word.get(saved.at), by_position.get(saved.at))
     }
   }
 
   // Of two choices that share letters, the later one is for a whole word where the other is for a
   // piece of it, or else leaves out a mark before the word. So in this order it comes first.
-  found = with_letters(decisions.choices, document).sorted_by(it => (it.word.start, -it.at))
+  found = with_letters(by_position, document).sorted_by(it => (it.word.start, -it.at))
   var choices = Map<Int, Decision>(), words = List<Word>(), placed = List<SavedChoice>()
   for index, saved in found {
     invariant placed.size == index
@@ -39,7 +43,7 @@ pub fn place(edit decisions: Decisions, edit document: Document) {
 
     invariant every it in placed {
       if not it.is_replaced and it.at == it.word.start {
-        identical(choices.get(it.at), decisions.choices.get(it.at))
+        identical(choices.get(it.at), by_position.get(it.at))
       }
     }
 
@@ -48,12 +52,11 @@ pub fn place(edit decisions: Decisions, edit document: Document) {
     if is_replaced { continue }
 
     words.push(saved.word)
-    choices[saved.word.start] = without_marks(decisions.choices[saved.at], document, saved)
+    choices[saved.word.start] = without_marks(by_position[saved.at], document, saved)
   }
 
   document.keep(words)
-  decisions.choices = choices
-  decisions.saved_choices = placed
+  Placed { by_word: choices, listed: placed }
 }
 
 spec fn is_listed(list: [SavedChoice], at: Int, choice: Decision) -> Bool {

@@ -1,7 +1,6 @@
 // What an editor has decided in one session.
 import unicode
 import ./casing
-import ./document { Word }
 import ./grounds { Grounds }
 import ./rulebook { Rulebook }
 
@@ -26,18 +25,18 @@ pub fn Decision.is_reopened(self, book: Rulebook, subject: Str) -> Bool {
 // `not_a_stem` says that the words only look as if they ended in suffixes. It spells nothing.
 pub type Answer = spelled(Decision) | not_a_stem
 
-// A choice as it's saved and listed, with the letters that it was made for. It `is_replaced` while
-// a later choice spells those.
-pub data SavedChoice { at: Int, word: Word, latin: Text, is_replaced: Bool }
+// A session's decisions as the store has them. Each choice is under the position that it was made
+// at.
+pub data SavedDecisions { stems: Map<Text, Answer>, choices: Map<Int, Decision> }
 
-// A choice is for one occurrence, and is found by where that starts. `typings` has the ways in
-// which a stem was typed in answers from before a Latin i was taken for і, until it's answered
-// again.
+// The decisions as they apply to the document today. Each choice is under the start of its word.
+//
+// `typings` has the ways in which a stem was typed in answers from before a Latin i was taken for
+// і. A stem has none while it has a newer spelling, and has them again if that's withdrawn.
 pub data Decisions {
   stems: Map<Text, Answer> = Map(),
   choices: Map<Int, Decision> = Map(),
   typings: Map<Text, List<Text>> = Map(),
-  saved_choices: List<SavedChoice> = [],  // filled in by `choices.place`
 }
 
 pub fn Decisions.spelling_of(self, stem: Str) -> read Decision? {

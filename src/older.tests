@@ -5,7 +5,7 @@ import ./editions
 import ./glossary
 import ./grounds { Grounds }
 import ./questions
-import ./review
+import ./review { ChoiceView }
 import ./rulebook { Rules }
 import ./samples { latin_i, sample_rules, with_exception, with_letter }
 import ./sessions
@@ -188,8 +188,13 @@ fn Stored.chose_at(edit self, at: Int, word: Str, latin: Str) {
   access.save_choice(edit @state, ann(), "1", at, Decision.for_word(@book(), word, latin))
 }
 
+fn Stored.choice_views(self) -> List<ChoiceView> {
+  (conversion, saved_choices) = sessions.load_with_choices(@state, ann(), "1")
+  review.choice_views(conversion, saved_choices)
+}
+
 fn Stored.listed(self) -> List<Text> {
-  review.choice_views(@load()).map(it => {
+  @choice_views().map(it => {
     "{it.at} {it.written} {it.latin}{if it.is_reopened { " reopened" } else { "" }}"
   })
 }
@@ -291,7 +296,7 @@ test "each saved choice is listed and spells just its letters, wherever words ar
   }
 
   conversion = stored.load()
-  views = review.choice_views(conversion)
+  views = stored.choice_views()
   expect views.map(it => (it.at, copy it.written, copy it.latin)) == listed
   expect views.all(it => it.is_reopened == it.written.starts_with("\u{FE0F}"))
   expect spelled == conversion.occurrences.filter_map(it => {

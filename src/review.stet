@@ -3,6 +3,7 @@ import json { Json }
 import server/http { Request, SignedIn }
 import server/verbs { Verbs }
 import ./access
+import ./choices { SavedChoice }
 import ./conversion { Conversion, Doubt, Occurrence, Source }
 import ./document
 import ./grounds { Official }
@@ -163,7 +164,7 @@ data DecisionList is Json {
 
 fn list_decisions(caller: SignedIn<Text>, request: Request, id: Str) -> DecisionList {
   database.read(request, state => {
-    conversion = sessions.load(state, access.viewer_for(caller), id)
+    (conversion, saved_choices) = sessions.load_with_choices(state, access.viewer_for(caller), id)
     var list = DecisionList { edition: state.latest_edition() }
     for stem, answer in conversion.decisions.stems {
       match answer {
@@ -175,17 +176,17 @@ fn list_decisions(caller: SignedIn<Text>, request: Request, id: Str) -> Decision
       }
     }
 
-    list.choices = choice_views(conversion)
+    list.choices = choice_views(conversion, saved_choices)
     list
   })
 }
 
-pub fn choice_views(conversion: Conversion) -> List<ChoiceView> {
-  claim every saved in conversion.decisions.saved_choices {
+pub fn choice_views(conversion: Conversion, saved_choices: [SavedChoice]) -> List<ChoiceView> {
+  claim every saved in saved_choices {
     any view in result { view.at == saved.at and view.latin == saved.latin }
   }
 
-  conversion.decisions.saved_choices.map(saved => {
+  saved_choices.map(saved => {
     is_reopened = not saved.is_replaced
       and conversion.decisions.choices[saved.word.start].is_reopened(
         conversion.book,

@@ -6,8 +6,9 @@ import json { Json }
 import server/http { Created, Reply, Request, Response, SignedIn }
 import server/verbs { Verbs }
 import ./access { Viewer }
-import ./choices
+import ./choices { SavedChoice }
 import ./conversion { Conversion }
+import ./decisions { Decisions }
 import ./document { Document }
 import ./editions
 import ./glossary
@@ -34,15 +35,21 @@ pub fn add_routes(edit router: http.Router<Text>) {
 // Nothing that's worked out from the rules is stored, so a new edition applies to every session at
 // once, and no result can be stale.
 pub fn load(state: State, viewer: Viewer, id: Str) -> Conversion {
+  load_with_choices(state, viewer, id).0
+}
+
+// Also returns every saved choice, including any that a later one has replaced.
+pub fn load_with_choices(state: State, viewer: Viewer, id: Str) -> (Conversion, List<SavedChoice>) {
   original = access.original(state, viewer, id)
   started_at = access.session(state, viewer, id).created_at
-  var decisions = access.decisions(state, viewer, id)
+  saved = access.decisions(state, viewer, id)
   var document = Document(original.text, original.protected, original.splits_numerals)
-  choices.place(edit decisions, edit document)
+  placed = choices.place(saved.choices, edit document)
+  var decisions = Decisions { stems: saved.stems, choices: placed.by_word }
   book = editions.latest_rulebook(state)
   older.carry_over(edit decisions, document, () => [editions.rulebook_at(state, started_at), book])
   older.carry_capitals(edit decisions, document, book)
-  Conversion(book, document, decisions)
+  (Conversion(book, document, decisions), placed.listed)
 }
 
 // A decision or a proposal names the edition that the editor was shown, so that it can't pass for
