@@ -105,7 +105,8 @@ pub fn Alphabet.segments(self, word: Str, position: Position = :word_start) -> L
   @cut(casing.fold(word).char_list(), position)
 }
 
-fn Alphabet.cut(self, letters: [Char], position: Position) -> List<Segment> {
+// The same, for letters that are already folded.
+pub fn Alphabet.cut(self, letters: [Char], position: Position) -> List<Segment> {
   var segments = List<Segment>(), at = 0
   while at < letters.size {
     segment = @first_segment(letters[at..], if at == 0 { position } else { :inside_word })
@@ -146,26 +147,8 @@ pub fn Alphabet.pattern(self, word: Str) -> Text {
   @write(@segments(word), casing.of_each_letter(word))
 }
 
-// The pattern that the word had before capitals in a row were spelled wholly in capitals.
-pub fn Alphabet.pattern_by_older_capitals(self, word: Str) -> Text {
-  @write(@segments(word), older_casings(word))
-}
-
-// The pattern that the word had before that, and before a Latin i was taken for і.
-pub fn Alphabet.pattern_as_typed(self, word: Str) -> Text {
-  typed = unicode.lower_simple(casing.as_typed(word)).char_list()
-  @write(@cut(typed, :word_start), older_casings(word))
-}
-
-fn older_casings(word: Str) -> List<Casing> {
-  is_all_capitals = casing.casing_of(word) is :all_capitals
-  casing.of_each_letter(word).map<Casing>(it => {
-    if is_all_capitals { :all_capitals } else if it is :small { :small } else { :capitalized }
-  })
-}
-
 // Keeps each capital where it was. `casings` has one for each letter.
-fn Alphabet.write(self, segments: [Segment], casings: [Casing]) -> Text {
+pub fn Alphabet.write(self, segments: [Segment], casings: [Casing]) -> Text {
   var latin = "", at = 0
   for segment in segments {
     own = casings[at..at + segment.size]

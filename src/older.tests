@@ -85,6 +85,15 @@ test "a choice for a word with capitals in a row stands until the rules change f
   expect stored.shown() == ("q", 0)
 }
 
+// If capitals were carried over first, the choice would pass for one that was made under these
+// rules.
+test "an older choice with capitals in a row is reopened when the rules come to spell і as i" {
+  var stored = started("ЮНЕСКОн[i]к[i]")
+  stored.chose("ЮНЕСКОн[i]к[i]", "q", said: "İuNESKOniki")
+  stored.publish(with_letter("і", ["i"]))
+  expect stored.shown() == ("q", 1)
+}
+
 test "an older choice stands if it was made after the session's first rules had changed" {
   var stored = started("б[i]р")
   stored.publish(with_letter("б", ["p"]))

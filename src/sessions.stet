@@ -8,7 +8,6 @@ import server/verbs { Verbs }
 import ./access { Viewer }
 import ./choices { SavedChoice }
 import ./conversion { Conversion }
-import ./decisions { Decisions }
 import ./document { Document }
 import ./editions
 import ./glossary
@@ -44,12 +43,10 @@ pub fn load_with_choices(state: State, viewer: Viewer, id: Str) -> (Conversion, 
   started_at = access.session(state, viewer, id).created_at
   saved = access.decisions(state, viewer, id)
   var document = Document(original.text, original.protected, original.splits_numerals)
-  placed = choices.place(saved.choices, edit document)
-  var decisions = Decisions { stems: saved.stems, choices: placed.by_word }
   book = editions.latest_rulebook(state)
-  older.carry_over(edit decisions, document, () => [editions.rulebook_at(state, started_at), book])
-  older.carry_capitals(edit decisions, document, book)
-  (Conversion(book, document, decisions), placed.listed)
+  (decisions, saved_choices) =
+    older.carry_over(saved, edit document, book, () => editions.rulebook_at(state, started_at))
+  (Conversion(book, document, decisions), saved_choices)
 }
 
 // A decision or a proposal names the edition that the editor was shown, so that it can't pass for
