@@ -53,7 +53,7 @@ spec fn is_in_word(words: [Word], at: Int) -> Bool {
 }
 
 // Unless it `splits_numerals`, ХІХғ is one word.
-pub fn Document.new(text: Str, protected: [Span], splits_numerals: Bool = true) -> Document {
+pub fn Document.new(text: Str, protected: [Span], splits_numerals: Bool) -> Document {
   claim result.chars == text.char_list()
 
   // No word has a protected character, and none of the rest of the Cyrillic text is overlooked.

@@ -22,7 +22,7 @@ fn started(text: Str, earlier: [Rules] = [sample_rules()]) -> Stored {
   var stored = Stored {}
   for rules in earlier { stored.publish(rules) }
   session = Session { title: "Order", created_at: stored.now + 1s }
-  original = Original { text: latin_i(text), protected: [] }
+  original = Original { text: latin_i(text), protected: [], splits_numerals: false }
   access.add_session(edit stored.state, ann(), "1", session, original)
   stored.now += 1s
   stored

@@ -8,7 +8,6 @@ import server/verbs { Verbs }
 import ./access { Viewer }
 import ./choices { SavedChoice }
 import ./conversion { Conversion }
-import ./document { Document }
 import ./editions
 import ./glossary
 import ./older
@@ -39,10 +38,9 @@ pub fn load(state: State, viewer: Viewer, id: Str) -> Conversion {
 
 // Also returns every saved choice, including any that a later one has replaced.
 pub fn load_with_choices(state: State, viewer: Viewer, id: Str) -> (Conversion, List<SavedChoice>) {
-  original = access.original(state, viewer, id)
+  var document = access.original(state, viewer, id).document()
   started_at = access.session(state, viewer, id).created_at
   saved = access.decisions(state, viewer, id)
-  var document = Document(original.text, original.protected, original.splits_numerals)
   book = editions.latest_rulebook(state)
   (decisions, saved_choices) =
     older.carry_over(saved, edit document, book, () => editions.rulebook_at(state, started_at))
@@ -114,12 +112,13 @@ fn original_of(new: NewSession) -> Original {
     fail error.with_field(refusal, "protected_passages[{missing.index}]")
   }
 
-  if Document(new.text, protected).has_overlong_word() {
+  original = Original { text: new.text, protected, splits_numerals: true }
+  if original.document().has_overlong_word() {
     refusal = error.bad_request("has a word of over 100 letters", code: "word_too_long")
     fail error.with_field(refusal, "text")
   }
 
-  Original { text: new.text, protected, splits_numerals: true }
+  original
 }
 
 data SessionList is Json { sessions: List<Summary> }

@@ -4,6 +4,7 @@ import server/saved_state { Tx }
 import server/store
 import ./access
 import ./decisions { Answer, Decision }
+import ./document { Document }
 import ./proposals { Reason, Reasons, Sent }
 import ./quotations { Span }
 import ./rulebook { Rules }
@@ -21,9 +22,12 @@ pub data Session { title: Title, created_at: Moment }
 pub data Original {
   text: Text,
   protected: List<Span>,
-  // This is false if the session started while ХІХғ was one word, which it may have answers about.
+  // This is true for a new session. The default is for one that was saved while ХІХғ was one word,
+  // which it may have answers about.
   splits_numerals: Bool = false,
 }
+
+pub fn Original.document(self) -> Document { Document(@text, @protected, @splits_numerals) }
 
 pub data SentIndexes { stem: store.Index<Text> }
 
