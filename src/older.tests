@@ -88,8 +88,10 @@ test "a choice for a word with capitals in a row stands until the rules change f
 // If capitals were carried over first, the choice would pass for one that was made under these
 // rules.
 test "an older choice with capitals in a row is reopened when the rules come to spell і as i" {
-  var stored = started("ЮНЕСКОн[i]к[i]")
-  stored.chose("ЮНЕСКОн[i]к[i]", "q", said: "İuNESKOniki")
+  word = "ЮНЕСКОш[i]л"  // It has no ending, whose new spelling would reopen it anyway.
+  var stored = started(word)
+  stored.chose(word, "q", said: "İuNESKOşil")
+  expect stored.shown() == ("q", 0)
   stored.publish(with_letter("і", ["i"]))
   expect stored.shown() == ("q", 1)
 }
