@@ -2,7 +2,7 @@
 // converted.
 import unicode
 import ./casing
-import ./letters
+import ./characters
 import ./quotations { Span }
 
 const signs: List<Text> = ["://", "www.", "@"]
@@ -33,9 +33,9 @@ pub fn find(text: Str) -> List<Span> {
 fn size_before_suffix(text: Str) -> Size {
   var follows_latin = false
   for (at, char) in unicode.char_indices(text) {
-    if letters.is_accent(char) or casing.is_joiner(char) { continue }
+    if characters.is_accent(char) or characters.is_joiner(char) { continue }
 
-    is_hyphen = letters.is_hyphen(char)
+    is_hyphen = characters.is_hyphen(char)
     if follows_latin and is_hyphen and starts_in_cyrillic(text[at + char.utf8_size()..]) {
       return at
     }
@@ -47,6 +47,6 @@ fn size_before_suffix(text: Str) -> Size {
 }
 
 fn starts_in_cyrillic(text: Str) -> Bool {
-  (word, _) = unicode.split_prefix_where(text, letters.is_word_char)
-  casing.as_read(word).decode_char(0) is some((first, _)) and letters.is_cyrillic(first)
+  (word, _) = unicode.split_prefix_where(text, characters.is_word_char)
+  casing.as_read(word).decode_char(0) is some((first, _)) and characters.is_cyrillic(first)
 }

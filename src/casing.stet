@@ -1,6 +1,6 @@
 // Capital and small letters, in both alphabets.
 import unicode
-import ./letters { is_cyrillic }
+import ./characters
 
 // `capitalized` is any word that begins with a capital and isn't all capitals, such as ҚазМұнайГаз.
 // A single capital letter counts as capitalized.
@@ -37,16 +37,11 @@ pub fn of_each_letter(word: Str) -> List<Casing> {
   casings
 }
 
-// A soft hyphen, or another invisible character that typesetting leaves inside a word.
-pub fn is_joiner(char: Char) -> Bool {
-  char is '\u{AD}' | '\u{200C}' | '\u{200D}' | '\u{2060}' | '\u{FEFF}'
-}
-
 // A word without joiners, and with й and ё as one character each.
 pub fn as_typed(word: Str) -> Text {
   var visible = ""
   for char in word.chars {
-    if not is_joiner(char) { visible.push_char(char) }
+    if not characters.is_joiner(char) { visible.push_char(char) }
   }
 
   unicode.nfc(visible)
@@ -55,22 +50,21 @@ pub fn as_typed(word: Str) -> Text {
 // A word as a reader sees it.
 pub fn as_read(word: Str) -> Text {
   typed = as_typed(word)
-  if typed.chars.any(is_cyrillic) { with_cyrillic_i(typed) } else { typed }
+  if typed.chars.any(characters.is_cyrillic) { with_cyrillic_i(typed) } else { typed }
 }
 
 // Many documents have the Latin i and I for the Cyrillic letters that look the same, but beside any
 // other Latin letter they may be meant.
 pub fn with_cyrillic_i(text: Str) -> Text {
-  if not (text.has('i') or text.has('I')) or text.chars.any(is_other_latin) { return text }
+  if not (text.has('i') or text.has('I')) or text.chars.any(characters.is_other_latin) {
+    return text
+  }
+
   text.replace("i", "\u{456}").replace("I", "\u{406}")
 }
 
 // Whether the word has a Latin i that's taken for і.
 pub fn has_latin_i(word: Str) -> Bool { as_read(word) != as_typed(word) }
-
-pub fn is_other_latin(char: Char) -> Bool {
-  unicode.is_letter(char) and unicode.script(char) is :latin and char is not 'i' | 'I'
-}
 
 // The form in which Cyrillic text is compared. Don't fold a stem again, since it may have an i that
 // was İ.

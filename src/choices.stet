@@ -1,5 +1,6 @@
 // Finding the letters that each saved choice was made for. Versions of the service have cut words
 // in different places, so a choice keeps its own letters as a word, however they'd be cut today.
+import ./characters
 import ./decisions { Decision }
 import ./document { Document, Word }
 
@@ -89,6 +90,6 @@ fn with_letters(choices: Map<Int, Decision>, source: Document) -> List<SavedChoi
 fn without_marks(choice: Decision, source: Document, saved: SavedChoice) -> Decision {
   if saved.at == saved.word.start { return choice }
 
-  marks = document.text_of(source.chars[saved.at..saved.word.start])
+  marks = characters.text_of(source.chars[saved.at..saved.word.start])
   Decision { ..choice, latin: choice.latin.trim_prefix(marks) }
 }

@@ -2,6 +2,7 @@
 import json { Json }
 import unicode
 import ./casing
+import ./characters
 import ./decisions { Decisions }
 import ./document { Document, Word, may_be_numeral }
 import ./rulebook { Reading, Rulebook }
@@ -276,7 +277,7 @@ pub fn Conversion.open_count(self) -> Int {
 pub fn Conversion.text(self) -> Text {
   claim result.char_list() == @document.respelled_as(@spellings())
 
-  document.text_of(@document.rewrite(@spellings()))
+  characters.text_of(@document.rewrite(@spellings()))
 }
 
 fn Conversion.spellings(self) -> List<List<Char>> {

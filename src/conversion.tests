@@ -1,4 +1,5 @@
 import unicode
+import ./characters
 import ./samples { answered, converted, latin_i }
 
 fn doubts(text: Str) -> List<Doubt?> { converted(text).occurrences.map(it => it.doubt) }
@@ -140,9 +141,11 @@ test "an invisible character inside a word changes nothing about it" {
   if not chars[at - 1..at + 1].all(unicode.is_letter) { return }
 
   answers = answered([("цирк", "circ")])
-  plain = converted(document.text_of(chars), answers)
-  broken =
-    converted(document.text_of(chars[..at]) + invisible + document.text_of(chars[at..]), answers)
+  plain = converted(characters.text_of(chars), answers)
+  broken = converted(
+    characters.text_of(chars[..at]) + invisible + characters.text_of(chars[at..]),
+    answers,
+  )
   expect broken.text().replace(invisible, "") == plain.text()
   expect broken.occurrences.map(it => it.doubt) == plain.occurrences.map(it => it.doubt)
   expect broken.forms.map(it => it.readings) == plain.forms.map(it => it.readings)

@@ -2,7 +2,7 @@
 // characters.
 import unicode
 import ./casing
-import ./letters
+import ./characters
 import ./quotations { Span }
 import ./rulebook { longest_word }
 
@@ -27,7 +27,7 @@ pub type Document {
 
 spec fn is_free_letters(chars: [Char], is_protected: [Bool], word: Word) -> Bool {
   word.end <= chars.size and word.end <= is_protected.size and every at in word.start..word.end {
-    letters.is_word_char(chars[at]) and not is_protected[at]
+    characters.is_word_char(chars[at]) and not is_protected[at]
   }
 }
 
@@ -39,13 +39,13 @@ spec fn is_in_span(chars: [Char], at: Int, spans: [Span]) -> Bool {
 // Whether there's a Cyrillic letter at this position that can't be part of a number.
 spec fn is_plain_letter(chars: [Char], at: Int) -> Bool {
   char = chars.get(at) else return false
-  letters.is_cyrillic(char)
+  characters.is_cyrillic(char)
     and char is not 'х' | 'Х' | 'І' | 'Ү'
     and (char != 'С' or chars.get(at - 1) != '°')
 }
 
 spec fn has_cyrillic(chars: [Char], word: Word) -> Bool {
-  word.end <= chars.size and chars[word.start..word.end].any(letters.is_cyrillic)
+  word.end <= chars.size and chars[word.start..word.end].any(characters.is_cyrillic)
 }
 
 spec fn is_in_word(words: [Word], at: Int) -> Bool {
@@ -87,12 +87,12 @@ pub fn Document.letters_from(self, at: Int, count: Int) -> Word? {
   for next in at..=@chars.size {
     if next == @chars.size
         or @is_protected[next]
-        or not letters.continues_word(@chars[next], @chars.get(next + 1)) {
+        or not characters.continues_word(@chars[next], @chars.get(next + 1)) {
       end = next
       break
     }
 
-    if casing.is_joiner(@chars[next]) { continue }
+    if characters.is_joiner(@chars[next]) { continue }
     visible.push_char(@chars[next])
     if unicode.is_letter(@chars[next]) and unicode.nfc(visible).char_count() > count { break }
     end = next + 1
@@ -106,8 +106,8 @@ pub fn Document.could_be_word(self, word: Word) -> Bool {
   claim result == (is_free_letters(@chars, @is_protected, word) and has_cyrillic(@chars, word))
 
   word.end <= @chars.size
-    and @chars[word.start..word.end].all(letters.is_word_char)
-    and @chars[word.start..word.end].any(letters.is_cyrillic)
+    and @chars[word.start..word.end].all(characters.is_word_char)
+    and @chars[word.start..word.end].any(characters.is_cyrillic)
     and not @is_protected[word.start..word.end].has(true)
 }
 
@@ -186,7 +186,7 @@ fn find_words(
     invariant from <= start <= end
     invariant every word in words { from <= word.start and word.end <= to }
     invariant every at in start..min(end, to) {
-      letters.is_word_char(chars[at]) and not is_protected[at]
+      characters.is_word_char(chars[at]) and not is_protected[at]
     }
 
     invariant every word in words {
@@ -197,10 +197,12 @@ fn find_words(
       if is_plain_letter(chars, at) { is_protected[at] or is_in_word(words, at) }
     }
 
-    if end < to and letters.is_word_char(chars[end]) and not is_protected[end] {
+    if end < to and characters.is_word_char(chars[end]) and not is_protected[end] {
       // A mark belongs to what it follows, such as a bullet or a digit, so it can't begin a word.
       if unicode.is_letter(chars[end]) { continue }
-      if start < end and letters.continues_word(chars[end], chars[..to].get(end + 1)) { continue }
+      if start < end and characters.continues_word(chars[end], chars[..to].get(end + 1)) {
+        continue
+      }
     }
 
     if start < end {
@@ -234,16 +236,16 @@ fn split_numeral(chars: [Char], run: Word) -> (Word, Word)? {
   if word[..small].count(unicode.is_letter) < 2 { return none }
 
   last =
-    try word[..small].find_last_where(char => unicode.is_letter(char) or letters.is_accent(char))
+    try word[..small].find_last_where(char => unicode.is_letter(char) or characters.is_accent(char))
   numeral = Word { start: run.start, end: run.start + last + 1 }
   if not may_be_numeral(chars, numeral) { return none }
-  if casing.as_typed(text_of(word)).chars.any(casing.is_other_latin) { return none }
+  if casing.as_typed(characters.text_of(word)).chars.any(characters.is_other_latin) { return none }
   (numeral, Word { start: run.start + small, end: run.end })
 }
 
 // Whether the letter at this position is the only one after a numeral, as the ғ of ХІХғ is.
 pub fn Document.is_alone_after_numeral(self, at: Size) -> Bool {
-  from = (@chars[..at].find_last_where(char => not letters.is_word_char(char)) else -1) + 1
+  from = (@chars[..at].find_last_where(char => not characters.is_word_char(char)) else -1) + 1
   start = from + (@chars[from..at].find_where(unicode.is_letter) else return false)
   @splits_numerals
     and split_numeral(@chars, Word { start, end: at + 1 }) is some((_, rest))
@@ -259,11 +261,11 @@ fn is_convertible(chars: [Char], run: Word) -> Bool {
   is_celsius = chars[run.start..run.end] is ['С'] and chars.get(run.start - 1) == '°'
   is_number =
     is_times_sign or is_celsius or (looks_roman(chars, run) and not looks_initial(chars, run))
-  chars[run.start..run.end].any(letters.is_cyrillic) and not is_number
+  chars[run.start..run.end].any(characters.is_cyrillic) and not is_number
 }
 
 fn starts_number(rest: [Char]) -> Bool {
-  rest.first_where(char => not char.is_space() or letters.is_line_end(char)) is some(next)
+  rest.first_where(char => not char.is_space() or characters.is_line_end(char)) is some(next)
     and next.is_digit()
 }
 
@@ -276,10 +278,6 @@ fn looks_roman(chars: [Char], run: Word) -> Bool {
 
 fn looks_initial(chars: [Char], run: Word) -> Bool {
   run.end == run.start + 1 and chars.get(run.end) == '.'
-}
-
-pub fn is_digit_at(chars: [Char], at: Int) -> Bool {
-  chars.get(at) is some(char) and char.is_digit()
 }
 
 // Only an editor can tell whether "І." numbers a chapter or is someone's initial, and whether ҮШ is
@@ -306,25 +304,19 @@ fn resembles_numeral(word: [Char]) -> Bool {
 
   var roman = ""
   for letter in word {
-    if not casing.is_joiner(letter) { roman.add(as_roman(letter) else return false) }
+    if not characters.is_joiner(letter) { roman.add(as_roman(letter) else return false) }
   }
 
   units = roman[roman.bytes.skip(0, "X")..]
   units is "" | "I" | "II" | "III" | "IV" | "V" | "VI" | "VII" | "VIII" | "IX"
 }
 
-pub fn Document.written(self, word: Word) -> Text { text_of(@chars[word.start..word.end]) }
+pub fn Document.written(self, word: Word) -> Text {
+  characters.text_of(@chars[word.start..word.end])
+}
 
 pub fn Document.has_overlong_word(self) -> Bool {
   @words.any(word => word.end - word.start > longest_word)
-}
-
-pub fn text_of(chars: [Char]) -> Text {
-  claim result.char_list() == chars
-
-  var text = ""
-  for char in chars { text.push_char(char) }
-  text
 }
 
 spec fn end_of_first(words: [Word], count: Int) -> Int {

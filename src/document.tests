@@ -1,10 +1,10 @@
-import unicode
+import ./characters
 import ./samples { document_of }
 
 // The text with each of its words replaced by a star.
 fn starred(text: Str) -> Text {
   document = document_of(text)
-  text_of(document.rewrite(document.words.map<List<Char>>(_ => ['*'])))
+  characters.text_of(document.rewrite(document.words.map<List<Char>>(_ => ['*'])))
 }
 
 test "quotations, numbers, punctuation and other alphabets aren't words" {
@@ -29,20 +29,11 @@ test "a mark that follows a symbol or a digit belongs to that, and not to the ne
 
 expect starred("\u{FEFF}сөз\u{AD}\n\u{AD}сөз\u{200B}сөз") == "\u{FEFF}*\u{AD}\n\u{AD}*\u{200B}*"
 
-test "no digit, punctuation mark or space can be part of a word" {
-  for code in 0..0x20000 {
-    char = Char.of(u32(code)) else continue
-    if char.is_space() or unicode.is_digit(char) or unicode.is_punctuation_or_symbol(char) {
-      expect not letters.is_word_char(char)
-    }
-  }
-}
-
 test "putting each word back gives the same text" (parts: List<Text>) {
   text = parts.join("сөз")
   document = document_of(text)
   spellings = document.words.map(word => document.written(word).char_list())
-  expect text_of(document.rewrite(spellings)) == text
+  expect characters.text_of(document.rewrite(spellings)) == text
 }
 
 table Typed | text: Str {

@@ -2,65 +2,18 @@
 import json { Json }
 import unicode
 import ./casing { Capitals, Casing }
+import ./characters
 
 const longest_rule = 4  // in Cyrillic letters
 const max_suggestions = 8
 
-pub fn is_cyrillic(letter: Char) -> Bool {
-  unicode.is_letter(letter) and unicode.script(letter) is :cyrillic
-}
-
-// Whether the text is all small Cyrillic letters, as the linguists' tables are written.
-pub fn is_small_cyrillic(text: Str) -> Bool {
-  text.char_list().all(letter => is_cyrillic(letter) and not unicode.is_upper(letter))
-}
-
-// Besides letters and accents, an alphabet may use apostrophes, and a name a hyphen or a space.
-pub fn is_latin(text: Str) -> Bool {
-  text.char_list().all(char => {
-    is_accent(char)
-      or (unicode.is_letter(char) and not is_cyrillic(char))
-      or char is '\'' | '’' | '-' | ' '
-  })
-}
-
-pub fn is_accent(char: Char) -> Bool { unicode.category(char) is :nonspacing_mark }
-
-pub fn is_word_char(char: Char) -> Bool {
-  unicode.is_letter(char) or is_accent(char) or casing.is_joiner(char)
-}
-
-// Whether a word goes on with `char`. A soft hyphen at the end of a line shows, so it's left
-// outside.
-pub fn continues_word(char: Char, next: Char?) -> Bool {
-  if casing.is_joiner(char) {
-    next is some(after) and is_word_char(after)
-  } else {
-    is_word_char(char)
-  }
-}
-
-// Looks past any accents and joiners.
-pub fn ends_with_letter(chars: [Char]) -> Bool {
-  chars.last_where(char => unicode.is_letter(char) or not is_word_char(char)) is some(last)
-    and unicode.is_letter(last)
-}
-
-// These look the same. A dash isn't one.
-pub fn is_hyphen(char: Char) -> Bool { char is '-' | '\u{2010}' | '\u{2011}' }
-
-// Word processors end a paragraph with \r alone, and break a line or a page with \u{B} or \u{C}.
-pub fn is_line_end(char: Char) -> Bool {
-  char is '\n' | '\r' | '\u{B}' | '\u{C}' | '\u{85}' | '\u{2028}' | '\u{2029}'
-}
-
 pub type Letters = Text
-  where 1 <= it.char_count() <= longest_rule and is_small_cyrillic(it),
+  where 1 <= it.char_count() <= longest_rule and characters.is_small_cyrillic(it),
     "must be 1 to 4 small Cyrillic letters"
 
 // This may be empty, as for ъ and ь.
 pub type LatinLetters = Text
-  where it.char_count() <= 16 and is_latin(it), "must be at most 16 Latin letters"
+  where it.char_count() <= 16 and characters.is_latin(it), "must be at most 16 Latin letters"
 
 pub type Spellings = List<LatinLetters> where 1 <= it.size <= 8, "must list 1 to 8 spellings"
 
@@ -179,5 +132,5 @@ pub fn Alphabet.suggestions(self, word: Str) -> List<Text> {
   }
 
   cased = starts.map(latin => @capitals.apply(casing.casing_of(word), latin))
-  Set.of(cased.filter(latin => not latin.is_empty() and is_latin(latin))).keys()
+  Set.of(cased.filter(latin => not latin.is_empty() and characters.is_latin(latin))).keys()
 }

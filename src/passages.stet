@@ -1,7 +1,7 @@
 // Finding where a listed passage stands in a document, however either of them was typed.
 import unicode
 import ./casing
-import ./letters
+import ./characters
 import ./quotations { Span, covers }
 
 // A piece is a word, a run of digits or of white space, or any other character. Joiners between
@@ -10,7 +10,7 @@ type Kind = word | digits | space | other(Char)
 
 fn Kind.goes_on_with(self, char: Char) -> Bool {
   match self {
-    :word => letters.is_word_char(char)
+    :word => characters.is_word_char(char)
     :digits => unicode.is_digit(char)
     :space => char.is_space()
     :other(symbol) => unicode.compose_chars(symbol, char) is not none  // as = and a stroke make ≠
@@ -20,7 +20,7 @@ fn Kind.goes_on_with(self, char: Char) -> Bool {
 fn pieces_of(typed: Str) -> List<Span> {
   var pieces = List<Span>(), kind: Kind? = none
   for (at, char) in unicode.char_indices(typed) {
-    if casing.is_joiner(char) { continue }
+    if characters.is_joiner(char) { continue }
 
     end = at + char.utf8_size()
     if kind is some(current) and current.goes_on_with(char) {
@@ -47,7 +47,7 @@ fn reading(typed: Str, piece: Span) -> Text {
   written = typed[piece.start..piece.end]
   match written.decode_char(0) {
     some((first, _)) if first.is_space() => " "
-    some((first, _)) if letters.is_hyphen(first) => "-"
+    some((first, _)) if characters.is_hyphen(first) => "-"
     else => casing.as_read(written)
   }
 }

@@ -2,8 +2,7 @@
 import json { Json }
 import unicode
 import ./addresses
-import ./casing
-import ./letters
+import ./characters
 import ./passages { AsRead, covers_each_place }
 
 // A range of bytes in a document's text.
@@ -98,7 +97,7 @@ fn Before.pass(edit self, char: Char, role: Role) {
   @char = char
   @is_gap = char.is_space() or char is '(' | '[' | ':' or role is :opens(_)
   if role is :closes(_) { @line_has_quotation = true }
-  if letters.is_line_end(char) { @line_has_quotation = false }
+  if characters.is_line_end(char) { @line_has_quotation = false }
 }
 
 // A quotation runs to the mark that closes it, even in a later paragraph. One that's never closed
@@ -148,7 +147,7 @@ fn paired_curly_marks(text: Str) -> Set<Size> {
       :closes(marks) => if open.starts[Int(marks)].pop() is some(start) and marks is :curly {
         paired.add(start)
       }
-      :other => if letters.is_line_end(char) { open = OpenQuotations {} }
+      :other => if characters.is_line_end(char) { open = OpenQuotations {} }
     }
 
     before.pass(char, role)
@@ -160,7 +159,7 @@ fn paired_curly_marks(text: Str) -> Set<Size> {
 fn first_line_size(text: Str) -> Size {
   var size = 0
   for char in text.chars {
-    if letters.is_line_end(char) { break }
+    if characters.is_line_end(char) { break }
     size += char.utf8_size()
   }
 
@@ -195,10 +194,10 @@ fn role_of(char: Char, before: Before, rest: Str, open: OpenQuotations, is_paire
 // Whether the next " on the line has a letter before it and none after it, as in №5"Алау".
 fn next_mark_ends_word(rest: Str) -> Bool {
   (inside, from_mark) =
-    unicode.split_prefix_where(rest, char => char != '"' and not letters.is_line_end(char))
+    unicode.split_prefix_where(rest, char => char != '"' and not characters.is_line_end(char))
   after = from_mark.strip_prefix(`"`) else return false
-  (_, visible) = unicode.split_prefix_where(after, casing.is_joiner)
-  letters.ends_with_letter(inside.char_list())
+  (_, visible) = unicode.split_prefix_where(after, characters.is_joiner)
+  characters.ends_with_letter(inside.char_list())
     and not (visible.decode_char(0) is some((next, _)) and unicode.is_letter(next))
 }
 

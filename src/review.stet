@@ -3,9 +3,9 @@ import json { Json }
 import server/http { Request, SignedIn }
 import server/verbs { Verbs }
 import ./access
+import ./characters
 import ./choices { SavedChoice }
 import ./conversion { Conversion, Doubt, Occurrence, Source }
-import ./document
 import ./grounds { Official }
 import ./questions { Question }
 import ./sentences
@@ -193,7 +193,7 @@ pub fn choice_views(conversion: Conversion, saved_choices: [SavedChoice]) -> Lis
         conversion.document.written(saved.word),
       )
 
-    written = document.text_of(conversion.document.chars[saved.at..saved.word.end])
+    written = characters.text_of(conversion.document.chars[saved.at..saved.word.end])
     ChoiceView { at: saved.at, written, latin: saved.latin, is_reopened }
   })
 }

@@ -2,7 +2,7 @@
 import json { Json }
 import unicode
 import ./casing { Capitals }
-import ./document
+import ./characters
 import ./letters { Alphabet, LatinLetters, LetterRule }
 import ./suffixes { Suffix, Table }
 
@@ -17,24 +17,24 @@ pub type Spelling = Text where is_spelling(it), "must be 1 to 400 Latin letters"
 
 pub fn is_spelling(text: Str) -> Bool {
   text.char_count() <= 4 * longest_word
-    and letters.is_latin(text)
-    and text.char_list().any(letters.is_word_char)
+    and characters.is_latin(text)
+    and text.char_list().any(characters.is_word_char)
     and text.trim() == text
 }
 
 type OneLetter = Text
-  where it.char_count() == 1 and letters.is_latin(it), "must be one Latin letter"
+  where it.char_count() == 1 and characters.is_latin(it), "must be one Latin letter"
 
 type SuffixLetters = Text
-  where 1 <= it.char_count() <= 16 and letters.is_small_cyrillic(it),
+  where 1 <= it.char_count() <= 16 and characters.is_small_cyrillic(it),
     "must be 1 to 16 small Cyrillic letters"
 
 type LetterSet = Text
-  where it.char_count() <= 100 and letters.is_small_cyrillic(it),
+  where it.char_count() <= 100 and characters.is_small_cyrillic(it),
     "must be at most 100 small Cyrillic letters"
 
 pub type CyrillicStem = Text
-  where 1 <= it.char_count() <= longest_word and it.char_list().all(letters.is_cyrillic),
+  where 1 <= it.char_count() <= longest_word and it.char_list().all(characters.is_cyrillic),
     "must be 1 to 100 Cyrillic letters"
 
 pub data CapitalRule is Json { small: OneLetter, capital: OneLetter }
@@ -171,8 +171,8 @@ spec fn Rulebook.splits_at(self, word: Str, size: Int, stem: Str) -> Bool {
   0 <= size <= folded.size
     and (size >= 2 or size == folded.size)
     and suffixes.is_ending(@tables, 0, folded, size)
-    and (stem == document.text_of(folded[..size])
-      or (casing.has_capital(word) and stem == as_name(document.text_of(folded[..size]))))
+    and (stem == characters.text_of(folded[..size])
+      or (casing.has_capital(word) and stem == as_name(characters.text_of(folded[..size]))))
 }
 
 // Words that read the same, as they do with і and with a Latin i, are forms of the same stems.
@@ -225,7 +225,7 @@ pub fn Rulebook.readings(self, word: Str) -> List<Reading> {
     ending = latin else continue
     if size < min(shortest_stem_with_ending, folded.size) { continue }
 
-    stem = document.text_of(folded[..size])
+    stem = characters.text_of(folded[..size])
     if may_be_name and as_name(stem) != stem {
       readings.push(Reading { stem: as_name(stem), ending })
     }
@@ -234,7 +234,7 @@ pub fn Rulebook.readings(self, word: Str) -> List<Reading> {
   }
 
   proof suffixes.ending_may_be_empty(@tables, 0, folded)
-  prove @splits_at(word, folded.size, document.text_of(folded[..folded.size]))
+  prove @splits_at(word, folded.size, characters.text_of(folded[..folded.size]))
   readings
 }
 
@@ -244,7 +244,7 @@ pub fn Rulebook.exception(self, stem: Str) -> read Text? { @exceptions.get(stem)
 // its ending isn't, as in АҚШтың.
 pub fn Rulebook.inflect(self, word: Str, stem_spelling: Str, reading: Reading) -> Text {
   written_stem = casing.as_read(word).char_list().first_items(reading.stem.char_count())
-  is_in_capitals = casing.casing_of(document.text_of(written_stem)) is :all_capitals
+  is_in_capitals = casing.casing_of(characters.text_of(written_stem)) is :all_capitals
   stem =
     @alphabet.capitals.apply(if is_in_capitals { :all_capitals } else { :small }, stem_spelling)
   @alphabet.capitals.apply(casing.casing_of(word), stem + reading.ending)

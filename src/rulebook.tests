@@ -1,4 +1,5 @@
 import unicode
+import ./characters
 import ./samples { sample_rules }
 
 fn readings_of(word: Str) -> List<Text> {
@@ -51,7 +52,7 @@ test "a word's stems are written as the rules find their exceptions" {
   book = Rulebook(sample_rules())
   for code in 0..0x20000 {
     letter = Char.of(u32(code)) else continue
-    if not letters.is_cyrillic(letter) { continue }
+    if not characters.is_cyrillic(letter) { continue }
     for word in ["{letter}", "{letter}{letter}", "Ц{letter}ке"] {
       expect book.readings(word).all(reading => as_stem(reading.stem) == reading.stem)
     }

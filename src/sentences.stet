@@ -1,7 +1,7 @@
 // Where sentences begin and end, for spotting names and for showing a word in its context.
 import unicode
+import ./characters
 import ./document { Document, Word }
-import ./letters
 
 const longest_context = 300  // characters on each side of the word
 
@@ -21,16 +21,13 @@ fn ends_sentence(source: Document, at: Size) -> Bool {
   match chars[at] {
     '!' | '?' | '…' => true
     '.' => {
-      follows_one_letter = is_letter_at(chars, at - 1)
-        and (not letters.ends_with_letter(chars[..at - 1]) or source.is_alone_after_numeral(at - 1))
-      not follows_one_letter and not document.is_digit_at(chars, at + 1)
+      follows_one_letter = characters.is_letter_at(chars, at - 1)
+        and (not characters.ends_with_letter(chars[..at - 1])
+          or source.is_alone_after_numeral(at - 1))
+      not follows_one_letter and not characters.is_digit_at(chars, at + 1)
     }
-    else => letters.is_line_end(chars[at])
+    else => characters.is_line_end(chars[at])
   }
-}
-
-fn is_letter_at(chars: [Char], at: Int) -> Bool {
-  chars.get(at) is some(char) and unicode.is_letter(char)
 }
 
 pub data Sentence { start: Size, text: Text }
@@ -49,5 +46,5 @@ pub fn around(source: Document, word: Word) -> Sentence {
 
   while chars[start].is_space() { start += 1 }
   while chars[end - 1].is_space() { end -= 1 }
-  Sentence { start, text: document.text_of(chars[start..end]) }
+  Sentence { start, text: characters.text_of(chars[start..end]) }
 }
