@@ -1,9 +1,9 @@
 // Finding the web and mail addresses in a document, which would stop working if they were
 // converted.
 import unicode
-import ./casing
 import ./characters
 import ./quotations { Span }
+import ./typing
 
 const signs: List<Text> = ["://", "www.", "@"]
 
@@ -48,5 +48,5 @@ fn size_before_suffix(text: Str) -> Size {
 
 fn starts_in_cyrillic(text: Str) -> Bool {
   (word, _) = unicode.split_prefix_where(text, characters.is_word_char)
-  casing.as_read(word).decode_char(0) is some((first, _)) and characters.is_cyrillic(first)
+  typing.as_read(word).decode_char(0) is some((first, _)) and characters.is_cyrillic(first)
 }

@@ -1,6 +1,6 @@
 // Capital and small letters, in both alphabets.
 import unicode
-import ./characters
+import ./typing
 
 // `capitalized` is any word that begins with a capital and isn't all capitals, such as ҚазМұнайГаз.
 // A single capital letter counts as capitalized.
@@ -22,7 +22,7 @@ pub fn casing_of(word: Str) -> Casing {
 // `all_capitals`, whatever the rest of the word is.
 pub fn of_each_letter(word: Str) -> List<Casing> {
   var casings = List<Casing>(), last_capital: Size? = none
-  for at, char in as_read(word).char_list() {
+  for at, char in typing.as_read(word).char_list() {
     if not unicode.is_upper(char) {
       casings.push(:small)
       if unicode.is_letter(char) { last_capital = none }
@@ -36,39 +36,6 @@ pub fn of_each_letter(word: Str) -> List<Casing> {
 
   casings
 }
-
-// A word without joiners, and with й and ё as one character each.
-pub fn as_typed(word: Str) -> Text {
-  var visible = ""
-  for char in word.chars {
-    if not characters.is_joiner(char) { visible.push_char(char) }
-  }
-
-  unicode.nfc(visible)
-}
-
-// A word as a reader sees it.
-pub fn as_read(word: Str) -> Text {
-  typed = as_typed(word)
-  if typed.chars.any(characters.is_cyrillic) { with_cyrillic_i(typed) } else { typed }
-}
-
-// Many documents have the Latin i and I for the Cyrillic letters that look the same, but beside any
-// other Latin letter they may be meant.
-pub fn with_cyrillic_i(text: Str) -> Text {
-  if not (text.has('i') or text.has('I')) or text.chars.any(characters.is_other_latin) {
-    return text
-  }
-
-  text.replace("i", "\u{456}").replace("I", "\u{406}")
-}
-
-// Whether the word has a Latin i that's taken for і.
-pub fn has_latin_i(word: Str) -> Bool { as_read(word) != as_typed(word) }
-
-// The form in which Cyrillic text is compared. Don't fold a stem again, since it may have an i that
-// was İ.
-pub fn fold(text: Str) -> Text { unicode.lower_simple(as_read(text)) }
 
 // The capital of each small letter for which Unicode's isn't right, as İ is of i in Kazakh.
 pub data Capitals { special: Map<Char, Char> = Map() }
@@ -112,8 +79,6 @@ pub fn Capitals.apply_each(self, casings: [Casing], spelling: Str) -> Text {
 
 expect ["ат", "Ат", "АТ", "Я", "АҚШтың"].map(word => casing_of(word))
   == [:small, :capitalized, :all_capitals, :capitalized, :capitalized]
-
-expect fold("АИ\u{306}") == "ай"
 
 test "a spelling takes its word's capitals" {
   capitals = Capitals { special: Map.of_pairs([('i', 'İ')]) }

@@ -7,6 +7,7 @@ import ./decisions { Decisions }
 import ./document { Document, Word, may_be_numeral }
 import ./rulebook { Reading, Rulebook }
 import ./sentences
+import ./typing
 
 // Why the letter rules alone can't be trusted with an occurrence.
 pub type Doubt = name | numeral | letters
@@ -265,7 +266,7 @@ pub fn Conversion.has_stem(self, stem: Str) -> Bool { @forms.any(form => form.ha
 
 pub fn Conversion.has_word(self, stem: Str) -> Bool {
   small = unicode.lower_simple(stem)
-  @forms.any(form => casing.fold(form.written) == small)
+  @forms.any(form => typing.fold(form.written) == small)
 }
 
 pub fn Conversion.open_count(self) -> Int {

@@ -1,8 +1,8 @@
 // What an editor has decided in one session.
 import unicode
-import ./casing
 import ./grounds { Grounds }
 import ./rulebook { Rulebook }
+import ./typing
 
 pub data Decision { latin: Text, grounds: Grounds }
 
@@ -54,7 +54,7 @@ pub fn Decisions.key_for(self, word: Str, stem: Str) -> Text {
       or (@typings.get(stem) is some(older) and older.any(it => @spelling_of(it) is not none)))
 
   typings = @typings.get(stem) else return stem
-  small = unicode.lower_simple(casing.as_typed(word))
+  small = unicode.lower_simple(typing.as_typed(word))
   spelled = typings.filter(typed => @spelling_of(typed) is not none)
   if spelled.first_where(it => small.starts_with(unicode.lower_simple(it))) is some(typed) {
     return typed

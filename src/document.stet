@@ -1,10 +1,10 @@
 // A document's words, and putting new spellings in their places. All positions here count
 // characters.
 import unicode
-import ./casing
 import ./characters
 import ./quotations { Span }
 import ./rulebook { longest_word }
+import ./typing
 
 // One occurrence of a word. It's known by where it starts.
 pub data Word { start: Size, end: Size } where start < end
@@ -239,7 +239,7 @@ fn split_numeral(chars: [Char], run: Word) -> (Word, Word)? {
     try word[..small].find_last_where(char => unicode.is_letter(char) or characters.is_accent(char))
   numeral = Word { start: run.start, end: run.start + last + 1 }
   if not may_be_numeral(chars, numeral) { return none }
-  if casing.as_typed(characters.text_of(word)).chars.any(characters.is_other_latin) { return none }
+  if typing.as_typed(characters.text_of(word)).chars.any(characters.is_other_latin) { return none }
   (numeral, Word { start: run.start + small, end: run.end })
 }
 

@@ -1,5 +1,6 @@
 import ./characters
 import ./samples { document_of }
+import ./typing
 
 // The text with each of its words replaced by a star.
 fn starred(text: Str) -> Text {
@@ -52,7 +53,7 @@ table Typed | text: Str {
 test "each word is found again from its position and how many letters it has" (typed: List<Typed>) {
   document = document_of(typed.map(it => it.text).join(""))
   for word in document.words {
-    count = casing.fold(document.written(word)).char_count()
+    count = typing.fold(document.written(word)).char_count()
     expect document.letters_from(word.start, count) == word
   }
 }

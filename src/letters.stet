@@ -3,6 +3,7 @@ import json { Json }
 import unicode
 import ./casing { Capitals, Casing }
 import ./characters
+import ./typing
 
 const longest_rule = 4  // in Cyrillic letters
 const max_suggestions = 8
@@ -55,7 +56,7 @@ fn by_letters(rules: [LetterRule]) -> Map<List<Char>, LetterRule> {
 
 // Cuts a word into segments from the left, each time by the longest rule that matches.
 pub fn Alphabet.segments(self, word: Str, position: Position = :word_start) -> List<Segment> {
-  @cut(casing.fold(word).char_list(), position)
+  @cut(typing.fold(word).char_list(), position)
 }
 
 // The same, for letters that are already folded.

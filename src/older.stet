@@ -8,6 +8,7 @@ import ./document { Document }
 import ./grounds { Official }
 import ./letters { Alphabet }
 import ./rulebook { Rulebook }
+import ./typing
 
 // Returns the decisions as they apply today, and the list of every saved choice. `book_at_start`
 // gives the rules that the session started under.
@@ -34,11 +35,11 @@ fn carry_latin_i(edit decisions: Decisions, document: Document, books: fn() -> L
   words = document.words.filter(word => {
     decisions.choices.get(word.start) is some(choice)
       and not choice.grounds.takes_latin_i
-      and casing.has_latin_i(document.written(word))
+      and typing.has_latin_i(document.written(word))
   })
 
   stems = decisions.stems.keys().filter(stem => {
-    casing.with_cyrillic_i(stem) != stem and not is_new(decisions, stem)
+    typing.with_cyrillic_i(stem) != stem and not is_new(decisions, stem)
   })
 
   if words.is_empty() and stems.is_empty() { return }
@@ -50,7 +51,7 @@ fn carry_latin_i(edit decisions: Decisions, document: Document, books: fn() -> L
   }
 
   for typed in stems {
-    stem = casing.with_cyrillic_i(typed)
+    stem = typing.with_cyrillic_i(typed)
     if edit decisions.stems[typed] is :spelled(answer) {
       reground(edit answer, typed, stem, candidates)
     }
@@ -95,7 +96,7 @@ fn pattern_by_older_capitals(alphabet: Alphabet, word: Str) -> Text {
 
 // The pattern that the word had before that, and before a Latin i was taken for і.
 fn pattern_as_typed(alphabet: Alphabet, word: Str) -> Text {
-  typed = unicode.lower_simple(casing.as_typed(word)).char_list()
+  typed = unicode.lower_simple(typing.as_typed(word)).char_list()
   alphabet.write(alphabet.cut(typed, :word_start), older_casings(word))
 }
 

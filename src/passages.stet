@@ -1,8 +1,8 @@
 // Finding where a listed passage stands in a document, however either of them was typed.
 import unicode
-import ./casing
 import ./characters
 import ./quotations { Span, covers }
+import ./typing
 
 // A piece is a word, a run of digits or of white space, or any other character. Joiners between
 // pieces are in none.
@@ -48,7 +48,7 @@ fn reading(typed: Str, piece: Span) -> Text {
   match written.decode_char(0) {
     some((first, _)) if first.is_space() => " "
     some((first, _)) if characters.is_hyphen(first) => "-"
-    else => casing.as_read(written)
+    else => typing.as_read(written)
   }
 }
 

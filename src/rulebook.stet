@@ -5,6 +5,7 @@ import ./casing { Capitals }
 import ./characters
 import ./letters { Alphabet, LatinLetters, LetterRule }
 import ./suffixes { Suffix, Table }
+import ./typing
 
 pub const longest_word = 100  // in letters
 
@@ -150,7 +151,7 @@ fn spell_table(alphabet: Alphabet, table: SuffixTable, field: Str) -> Table {
 // As in a dictionary, a stem with a capital is a name, and fits only words that begin with one. A
 // stem in small letters fits words with any capitals.
 pub fn as_stem(text: Str) -> Text {
-  if casing.casing_of(text) is :small { casing.fold(text) } else { as_name(casing.fold(text)) }
+  if casing.casing_of(text) is :small { typing.fold(text) } else { as_name(typing.fold(text)) }
 }
 
 pub fn as_name(stem: Str) -> Text { Capitals {}.apply(:capitalized, stem) }
@@ -163,11 +164,11 @@ pub data Reading { stem: Text, ending: Text }
 // Whether the word is this stem and then an ending that the tables allow. A name only fits a word
 // with a capital, and a stem of one letter takes no ending.
 pub spec fn Rulebook.is_form_of(self, word: Str, stem: Str) -> Bool {
-  any size in 0..=casing.fold(word).char_list().size { @splits_at(word, size, stem) }
+  any size in 0..=typing.fold(word).char_list().size { @splits_at(word, size, stem) }
 }
 
 spec fn Rulebook.splits_at(self, word: Str, size: Int, stem: Str) -> Bool {
-  folded = casing.fold(word).char_list()
+  folded = typing.fold(word).char_list()
   0 <= size <= folded.size
     and (size >= 2 or size == folded.size)
     and suffixes.is_ending(@tables, 0, folded, size)
@@ -177,7 +178,7 @@ spec fn Rulebook.splits_at(self, word: Str, size: Int, stem: Str) -> Bool {
 
 // Words that read the same, as they do with і and with a Latin i, are forms of the same stems.
 pub proof fn typing_changes_no_stem(book: Rulebook, word: Str, retyped: Str, stem: Str) {
-  require casing.as_read(word) == casing.as_read(retyped)
+  require typing.as_read(word) == typing.as_read(retyped)
   require casing.has_capital(word) == casing.has_capital(retyped)
   claim book.is_form_of(word, stem) == book.is_form_of(retyped, stem)
 }
@@ -206,7 +207,7 @@ pub fn Rulebook.readings(self, word: Str) -> List<Reading> {
   claim is_longest_first(result)
   claim not result.is_empty()
 
-  folded = casing.fold(word).char_list()
+  folded = typing.fold(word).char_list()
   may_be_name = casing.casing_of(word) is not :small
   var readings = List<Reading>()
   for size, latin in reverse suffixes.endings(@tables, folded) {
@@ -243,7 +244,7 @@ pub fn Rulebook.exception(self, stem: Str) -> read Text? { @exceptions.get(stem)
 // Spells a word by one of its readings, given the stem's spelling. A stem may be in capitals when
 // its ending isn't, as in АҚШтың.
 pub fn Rulebook.inflect(self, word: Str, stem_spelling: Str, reading: Reading) -> Text {
-  written_stem = casing.as_read(word).char_list().first_items(reading.stem.char_count())
+  written_stem = typing.as_read(word).char_list().first_items(reading.stem.char_count())
   is_in_capitals = casing.casing_of(characters.text_of(written_stem)) is :all_capitals
   stem =
     @alphabet.capitals.apply(if is_in_capitals { :all_capitals } else { :small }, stem_spelling)
