@@ -2,7 +2,7 @@
 // converted.
 import unicode
 import ./characters
-import ./quotations { Span }
+import ./spans { Span }
 import ./typing
 
 const signs: List<Text> = ["://", "www.", "@"]

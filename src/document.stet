@@ -2,8 +2,8 @@
 // characters.
 import unicode
 import ./characters
-import ./quotations { Span }
 import ./rulebook { longest_word }
+import ./spans { Span, covers }
 import ./typing
 
 // One occurrence of a word. It's known by where it starts.
@@ -33,7 +33,7 @@ spec fn is_free_letters(chars: [Char], is_protected: [Bool], word: Word) -> Bool
 
 // Whether one of the spans, which count bytes, has the character at this position.
 spec fn is_in_span(chars: [Char], at: Int, spans: [Span]) -> Bool {
-  0 <= at <= chars.size and quotations.covers(spans, chars[..at].sum(char => char.utf8_size()))
+  0 <= at <= chars.size and covers(spans, chars[..at].sum(char => char.utf8_size()))
 }
 
 // Whether there's a Cyrillic letter at this position that can't be part of a number.
@@ -149,9 +149,7 @@ fn protected_chars(text: Str, chars: [Char], spans: [Span]) -> List<Bool> {
 
   var by_byte = List.filled(text.size, false), by_char = List<Bool>(), byte = 0
   for index, span in spans {
-    invariant every other, is_marked in by_byte {
-      is_marked == quotations.covers(spans[..index], other)
-    }
+    invariant every other, is_marked in by_byte { is_marked == covers(spans[..index], other) }
 
     for at in span.start..span.end { by_byte[at] = true }
   }

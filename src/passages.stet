@@ -1,7 +1,7 @@
 // Finding where a listed passage stands in a document, however either of them was typed.
 import unicode
 import ./characters
-import ./quotations { Span, covers }
+import ./spans { Span, covers }
 import ./typing
 
 // A piece is a word, a run of digits or of white space, or any other character. Joiners between

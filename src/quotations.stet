@@ -1,85 +1,7 @@
-// Finding the parts of a document that are protected from conversion.
-import json { Json }
+// Finding the quotations in a document.
 import unicode
-import ./addresses
 import ./characters
-import ./passages { AsRead, covers_each_place }
-
-// A range of bytes in a document's text.
-pub data Span is Json { start: Size, end: Size } where start <= end
-
-pub spec fn covers(spans: [Span], byte: Int) -> Bool {
-  any span in spans { span.start <= byte < span.end }
-}
-
-pub data PassageNotFound { index: Int }
-
-spec fn covers_all(spans: [Span], others: [Span]) -> Bool {
-  every byte: Int {
-    if covers(others, byte) { covers(spans, byte) }
-  }
-}
-
-pub spec fn covers_quotations(spans: [Span], text: Str) -> Bool {
-  covers_all(spans, quotations(text))
-}
-
-pub spec fn covers_addresses(spans: [Span], text: Str) -> Bool {
-  covers_all(spans, addresses.find(text))
-}
-
-// The protected parts of the text, in order and apart from each other: its addresses, its
-// quotations if `protects_quotations`, and every place where one of the passages stands.
-pub fn protected_spans(text: Str, protects_quotations: Bool, passages: [Text]) -> List<Span> {
-  claim if succeeds {
-    every passage in passages { covers_each_place(result, text, passage) }
-  }
-
-  claim if succeeds and protects_quotations { covers_quotations(result, text) }
-  claim if succeeds { covers_addresses(result, text) }
-
-  quoted = if protects_quotations { quotations(text) } else { [] }
-  merged(addresses.find(text) + quoted + passage_spans(text, passages))
-}
-
-fn passage_spans(text: Str, passages: [Text]) -> List<Span> {
-  claim if succeeds {
-    every passage in passages { covers_each_place(result, text, passage) }
-  }
-
-  if passages.is_empty() { return [] }
-
-  document = AsRead(text)
-  var spans = List<Span>()
-  for index, passage in passages {
-    places = document.places_of(AsRead(passage))
-    if places.is_empty() { fail PassageNotFound { index } }
-    spans = merged(spans + places)
-  }
-
-  spans
-}
-
-fn merged(spans: [Span]) -> List<Span> {
-  claim every byte: Int { covers(result, byte) == covers(spans, byte) }
-
-  var apart = List<Span>()
-  sorted = spans.sorted_by(it => it.start)
-  for index, span in sorted {
-    invariant every byte: Int { covers(apart, byte) == covers(sorted[..index], byte) }
-    invariant if apart.last() is some(last) {
-      every later in sorted[index..] { last.start <= later.start }
-    }
-
-    if apart.last() is some(last) and span.start <= last.end {
-      apart[apart.size - 1] = Span { start: last.start, end: max(last.end, span.end) }
-    } else {
-      apart.push(span)
-    }
-  }
-
-  apart
-}
+import ./spans { Span }
 
 // The kinds of quotation marks: «angled», “curly”, „low“ or „low”, and "straight".
 type Marks = angled | curly | low | straight
@@ -103,7 +25,7 @@ fn Before.pass(edit self, char: Char, role: Role) {
 // A quotation runs to the mark that closes it, even in a later paragraph. One that's never closed
 // shares the first closing mark of its kind on its line, as in «Компания «Темір жолы». If there's
 // none it ends with the line, so a slip in typing doesn't protect the rest of the document.
-fn quotations(text: Str) -> List<Span> {
+pub fn find(text: Str) -> List<Span> {
   paired = paired_curly_marks(text)
   var spans = List<Span>(), open = OpenQuotations {}, before = Before {}
   var ends: [List<Size>; 4] = [[], [], [], []]  // of the closed ones, for each kind of marks

@@ -1,3 +1,5 @@
+import ./protection { PassageNotFound, protected_spans }
+
 fn protected(text: Str, passages: [Text] = [], protects_quotations: Bool = true) -> List<Text> {
   protected_spans(text, protects_quotations, passages).map(span => text[span.start..span.end])
 }

@@ -4,7 +4,7 @@ import ./conversion { Conversion }
 import ./decisions { Decision, Decisions }
 import ./document { Document }
 import ./letters { LetterRule, Spellings }
-import ./quotations
+import ./protection
 import ./rulebook { Exception, Rulebook, Rules }
 
 pub const sample_json: [u8] = embed "../rules/sample.json"
@@ -38,7 +38,7 @@ pub fn latin_i(text: Str) -> Text { text.replace("[i]", "i").replace("[I]", "I")
 
 // The text as a session that starts today has it, with its quotations and addresses protected.
 pub fn document_of(text: Str) -> Document {
-  Document(text, quotations.protected_spans(text, true, []), splits_numerals: true)
+  Document(text, protection.protected_spans(text, true, []), splits_numerals: true)
 }
 
 // Each pair is a stem and the spelling that it's given under these rules.

@@ -12,7 +12,7 @@ import ./editions
 import ./glossary
 import ./older
 import ./passages { covers_each_place }
-import ./quotations
+import ./protection
 import ./state { database, Original, Session, State, Title }
 
 pub fn add_routes(edit router: http.Router<Text>) {
@@ -99,13 +99,13 @@ fn original_of(new: NewSession) -> Original {
   }
 
   claim if succeeds and new.protects_quotations {
-    quotations.covers_quotations(result.protected, new.text)
+    protection.covers_quotations(result.protected, new.text)
   }
 
-  claim if succeeds { quotations.covers_addresses(result.protected, new.text) }
+  claim if succeeds { protection.covers_addresses(result.protected, new.text) }
 
   passages = new.protected_passages.map<Text>(passage => passage)
-  protected = quotations.protected_spans(
+  protected = protection.protected_spans(
     new.text, new.protects_quotations, passages,
   ) catch missing {
     refusal = error.bad_request("isn't in the text as whole words", code: "passage_not_found")

@@ -6,8 +6,8 @@ import ./access
 import ./decisions { Answer, Decision }
 import ./document { Document }
 import ./proposals { Reason, Reasons, Sent }
-import ./quotations { Span }
 import ./rulebook { Rules }
+import ./spans { Span }
 
 // Each editor's quotas.
 const max_sessions = 200
