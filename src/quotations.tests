@@ -1,8 +1,4 @@
-import ./protection { PassageNotFound, protected_spans }
-
-fn protected(text: Str, passages: [Text] = [], protects_quotations: Bool = true) -> List<Text> {
-  protected_spans(text, protects_quotations, passages).map(span => text[span.start..span.end])
-}
+import ./protection { protected, protected_spans }
 
 test "each style of quotation is protected, with its marks" {
   quotation = each("«бір»", "“бір”", "„бір“", "„бір”", `"бір"`, `" бір "`, `"бір!"`, "«бір\n\nекі»")
@@ -39,33 +35,6 @@ expect protected("ол «бір\rекі\rүш") == ["«бір"]
 expect protected(`ол" Абай жолы" деді`) == [`" Абай жолы"`]
 
 expect protected(`5" құбыр» және 7" құбыр”`).is_empty()
-
-test "a passage is protected wherever it stands as whole words" {
-  expect protected("ел «ат» ел", ["ел"], protects_quotations: false) == ["ел", "ел"]
-  expect protected("ел «ат» ел", ["ат» ел"]) == ["«ат» ел"]
-  expect protected("қатар ат атқа", ["ат"]) == ["ат"]
-  expect protected("а а а", ["а а"]) == ["а а а"]
-  expect protected("ел", ["ел", "ат"]) fails PassageNotFound { index: 1 }
-}
-
-test "a passage may follow a symbol's mark, but not a letter's accent" {
-  expect protected("ат ▪\u{FE0F}ат", ["ат"]) == ["ат", "ат"]
-  expect protected("ат а\u{301}ат ат\u{301}", ["ат"]) == ["ат"]
-}
-
-test "a passage isn't part of a word that has a soft hyphen" {
-  expect protected("ат\u{AD}а қа\u{AD}ат \u{AD}ат ат\u{AD}\n", ["ат"]) == ["ат", "ат"]
-}
-
-expect protected("ат \u{AD} ат", ["\u{AD}"]) fails PassageNotFound { index: 0 }
-
-test "spans are in order, apart, and inside any text" (text: Text) {
-  var done = -1
-  for span in protected_spans(text, true, []) {
-    expect span.start > done and text.slice(span.start, span.end) is not none
-    done = span.end
-  }
-}
 
 table Style    | opening: Str | closing: Str {
   angled       | "«"          | "»"
@@ -285,178 +254,4 @@ test "just the quoted words are protected, whichever closing marks are missing" 
   spans = protected_spans(text, true, [])
   words = unicode.char_indices(text).filter(it => it.1 == 'ө')
   expect words.map(word => spans.any(span => span.start <= word.0 < span.end)) == expected
-}
-
-// However these are strung together, they make no sign of an address, and put no hyphen after a
-// Latin letter and before a Cyrillic one.
-table Part | text: Str {
-  name     | "Нұр-Сұлтан"
-  domain   | "пошта.қаз"
-  latin    | "e-gov.kz"
-  mixed    | "қаз-gov"
-  number   | "5-ші"
-  path     | "/а?б=1"
-  bracket  | "(а)"
-  almost   | "аww.а:/аwwwа"
-}
-
-table AddressSign | text: Str {
-  scheme          | "://"
-  web             | "www."
-  capitalized_web | "Www."
-  capital_web     | "WWW."
-  mixed_web       | "wWw."
-  mail            | "@"
-}
-
-// An address's last letter, and the suffix after it.
-table Suffixed | last: Str  | suffix: Str {
-  plain        | "z"        | "-те"
-  capitals     | "Z"        | "-ТЕ"
-  accented     | "é"        | "-ге"
-  accent_apart | "e\u{301}" | "-ге"
-  soft_hyphens | "z\u{AD}"  | "-\u{AD}те"
-  unbreakable  | "z"        | "\u{2011}те"
-  twice        | "z"        | "-те,kz-те"
-}
-
-table Gap  | text: Str {
-  space    | " "
-  no_break | "\u{A0}"
-  tab      | "\t"
-  line_end | "\r\n"
-}
-
-// What's before an address's first sign may have a hyphen of any kind.
-data Address { lead: Suffixed?, signs: Signs, suffixed: Suffixed? }
-type Signs = List<(AddressSign, List<Part>)> where 1 <= it.size <= 3
-data Stretch { parts: List<Part>, address: Address?, gap: Gap }
-
-fn text_of(parts: [Part]) -> Text { parts.map(part => part.text).join("") }
-
-test "just the addresses are protected, up to their suffixes" (stretches: List<Stretch>) {
-  var text = "", expected = List<Text>()
-  for stretch in stretches {
-    start = text.size
-    text.add(text_of(stretch.parts))
-    if stretch.address is some(address) {
-      if address.lead is some(lead) { text.add(lead.last + lead.suffix) }
-      for (sign, parts) in address.signs { text.add(sign.text + text_of(parts)) }
-      text.add(address.suffixed?.last else "")
-      expected.push(text[start..])
-      text.add(address.suffixed?.suffix else "")
-    }
-
-    text.add(stretch.gap.text)
-  }
-
-  expect protected(each(text, text.trim()), protects_quotations: each(true, false)) == expected
-}
-
-test "a suffix ends an address just if its Latin i is taken for і" {
-  (lead, end) = (each("", "\u{AD}"), each("", ".", "-gov", " info"))
-  suffix = each("iне", "IНЕ", "iiш", "i\u{AD}ң", "iнi")
-  expect protected("a@b.kz-{lead}{suffix}{end}") == ["a@b.kz"]
-
-  // The e and the n are Latin too.
-  address = "a@b.kz-{lead}{each("i", "info", "iнe", "inе", "i\u{301}не", "i.қаз", "i5ш")}"
-  expect protected(address) == [address]
-}
-
-// No match begins or ends between two signs of the same run.
-type Run = letters | digits
-
-// What a reader sees, and the ways of typing it.
-table Sign | run: Run? | ways: List<Text> {
-  space    | none      | [" ", "\u{A0}", "\t", "\n", "\r\n", "  ", "\u{202F}", " \u{AD}\u{2028}"]
-  i        | :letters  | ["и"]
-  short_i  | :letters  | ["й", "и\u{306}", "и\u{AD}\u{306}"]
-  capital  | :letters  | ["Й", "И\u{306}"]
-  dotted   | :letters  | ["й\u{323}", "и\u{323}\u{306}", "и\u{306}\u{323}"]
-  latin    | :letters  | ["ü", "u\u{308}"]
-  digit    | :digits   | ["5"]
-  arabic   | :digits   | ["\u{661}"]
-  unequal  | none      | ["≠", "=\u{338}"]
-  stop     | none      | ["."]
-  hyphen   | none      | ["-", "\u{2010}", "\u{2011}"]
-  dash     | none      | ["\u{2013}"]
-  minus    | none      | ["\u{2212}"]
-}
-
-const invisibles: List<Text> = [
-  "",
-  "",
-  "\u{AD}",
-  "\u{200C}",
-  "\u{200D}",
-  "\u{2060}",
-  "\u{FEFF}\u{AD}",
-]
-
-data Typing { way: u8, before: u8, after: u8 }
-data Typed { sign: Sign, in_text: Typing, in_passage: Typing }
-
-fn pick(ways: [Text], way: u8) -> Text { ways[Int(way) % ways.size] }
-
-fn Typing.of(self, sign: Sign) -> Text {
-  pick(invisibles, @before) + pick(sign.ways, @way) + pick(invisibles, @after)
-}
-
-// Checks `protected_spans` against a search of what a reader sees, which knows nothing of typing.
-fn expect_places(document: [Typed], passage: [Typed]) {
-  (seen, wanted) = (one_space_at_a_time(document), one_space_at_a_time(passage))
-  signs = seen.map(it => it.sign)
-  var expected = List.filled(seen.size, false)
-  for end in wanted.size..=seen.size {
-    start = end - wanted.size
-    splits_run = [start, end].any(at => {
-      0 < at < signs.size and signs[at].run is not none and signs[at - 1].run == signs[at].run
-    })
-
-    if signs[start..end] == wanted.map(it => it.sign) and not splits_run {
-      for at in start..end { expected[at] = true }
-    }
-  }
-
-  text = seen.map(it => it.in_text.of(it.sign)).join("")
-  passages: List<Text> = [wanted.map(it => it.in_passage.of(it.sign)).join("")]
-  if not expected.has(true) {
-    expect protected_spans(text, false, passages) fails PassageNotFound { index: 0 }
-    return
-  }
-
-  spans = protected_spans(text, false, passages)
-  var done = 0
-  for index, typed in seen {
-    start = done + pick(invisibles, typed.in_text.before).size
-    for byte in start..start + pick(typed.sign.ways, typed.in_text.way).size {
-      expect spans.any(span => span.start <= byte < span.end) == expected[index]
-    }
-
-    done += typed.in_text.of(typed.sign).size
-  }
-}
-
-fn one_space_at_a_time(typed: [Typed]) -> List<Typed> {
-  typed.chunks_by(it => it.sign).flat_map(run => {
-    copy if run[0].sign is :space { run[..1] } else { run }
-  })
-}
-
-type Passage = List<Typed> where 1 <= it.size <= 5
-
-test "a passage matches just where it reads the same" (
-  passage: Passage,
-  between: List<List<Typed>>,
-) {
-  expect_places(between.join(passage), passage)
-}
-
-test "one sign matches another only if a reader sees the same" {
-  typing = Typing { way: u8(each(0..3)), before: 0, after: 0 }
-  (in_text, in_passage) = (typing, Typing { ..typing, way: u8(each(0..3)) })
-  expect_places(
-    [Typed { sign: each(Sign.all), in_text, in_passage }],
-    [Typed { sign: each(Sign.all), in_text, in_passage }],
-  )
 }
