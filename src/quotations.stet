@@ -22,29 +22,39 @@ fn Before.pass(edit self, char: Char, role: Role) {
   if characters.is_line_end(char) { @line_has_quotation = false }
 }
 
+// What's known partway through reading a text's marks.
+type Scan { open: OpenQuotations = OpenQuotations {}, before: Before = Before {} }
+
+// Reads the text's next character, which is at `at`, and returns the quotation that it closes.
+fn Scan.pass(edit self, text: Str, at: Size, char: Char, is_paired: Bool) -> (Marks, Span)? {
+  end = at + char.utf8_size()
+  role = role_of(char, @before, text[end..], @open, is_paired)
+  @before.pass(char, role)
+  match role {
+    :opens(marks) => {
+      @open.starts[Int(marks)].push(at)
+      none
+    }
+    :closes(marks) => (marks, Span { start: try @open.starts[Int(marks)].pop(), end })
+    :other => none
+  }
+}
+
 // A quotation runs to the mark that closes it, even in a later paragraph. One that's never closed
 // shares the first closing mark of its kind on its line, as in «Компания «Темір жолы». If there's
 // none it ends with the line, so a slip in typing doesn't protect the rest of the document.
 pub fn find(text: Str) -> List<Span> {
   paired = paired_curly_marks(text)
-  var spans = List<Span>(), open = OpenQuotations {}, before = Before {}
+  var spans = List<Span>(), scan = Scan {}
   var ends: [List<Size>; 4] = [[], [], [], []]  // of the closed ones, for each kind of marks
   for (at, char) in unicode.char_indices(text) {
-    end = at + char.utf8_size()
-    role = role_of(char, before, text[end..], open, is_paired: char == '“' and paired.has(at))
-    match role {
-      :opens(marks) => open.starts[Int(marks)].push(at)
-      :closes(marks) => if open.starts[Int(marks)].pop() is some(start) {
-        spans.push(Span { start, end })
-        ends[Int(marks)].push(end)
-      }
-      :other => {}
-    }
-
-    before.pass(char, role)
+    is_paired = char == '“' and paired.has(at)
+    (marks, span) = scan.pass(text, at, char, is_paired) else continue
+    spans.push(span)
+    ends[Int(marks)].push(span.end)
   }
 
-  for kind, unclosed in open.starts {
+  for kind, unclosed in scan.open.starts {
     var end = 0
     for start in unclosed {
       if start < end { continue }  // An earlier one ends where this would.
@@ -61,18 +71,10 @@ pub fn find(text: Str) -> List<Span> {
 // itself, as if every “ that doesn't close a „ opened a quotation, and sees which of them are
 // closed.
 fn paired_curly_marks(text: Str) -> Set<Size> {
-  var paired = Set<Size>(), open = OpenQuotations {}, before = Before {}
+  var paired = Set<Size>(), scan = Scan {}
   for (at, char) in unicode.char_indices(text) {
-    role = role_of(char, before, text[at + char.utf8_size()..], open, is_paired: true)
-    match role {
-      :opens(marks) => open.starts[Int(marks)].push(at)
-      :closes(marks) => if open.starts[Int(marks)].pop() is some(start) and marks is :curly {
-        paired.add(start)
-      }
-      :other => if characters.is_line_end(char) { open = OpenQuotations {} }
-    }
-
-    before.pass(char, role)
+    if scan.pass(text, at, char, is_paired: true) is some((:curly, span)) { paired.add(span.start) }
+    if characters.is_line_end(char) { scan.open = OpenQuotations {} }
   }
 
   paired
