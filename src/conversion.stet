@@ -5,6 +5,7 @@ import ./casing
 import ./characters
 import ./decisions { Decisions }
 import ./document { Document, Word, may_be_numeral }
+import ./rewriting
 import ./rulebook { Reading, Rulebook }
 import ./sentences
 import ./typing
@@ -276,9 +277,9 @@ pub fn Conversion.open_count(self) -> Int {
 }
 
 pub fn Conversion.text(self) -> Text {
-  claim result.char_list() == @document.respelled_as(@spellings())
+  claim result.char_list() == rewriting.respelled_as(@document, @spellings())
 
-  characters.text_of(@document.rewrite(@spellings()))
+  characters.text_of(rewriting.rewrite(@document, @spellings()))
 }
 
 fn Conversion.spellings(self) -> List<List<Char>> {

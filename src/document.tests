@@ -1,11 +1,12 @@
 import ./characters
+import ./rewriting
 import ./samples { document_of }
 import ./typing
 
 // The text with each of its words replaced by a star.
 fn starred(text: Str) -> Text {
   document = document_of(text)
-  characters.text_of(document.rewrite(document.words.map<List<Char>>(_ => ['*'])))
+  characters.text_of(rewriting.rewrite(document, document.words.map<List<Char>>(_ => ['*'])))
 }
 
 test "quotations, numbers, punctuation and other alphabets aren't words" {
@@ -34,7 +35,7 @@ test "putting each word back gives the same text" (parts: List<Text>) {
   text = parts.join("сөз")
   document = document_of(text)
   spellings = document.words.map(word => document.written(word).char_list())
-  expect characters.text_of(document.rewrite(spellings)) == text
+  expect characters.text_of(rewriting.rewrite(document, spellings)) == text
 }
 
 table Typed | text: Str {
