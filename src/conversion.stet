@@ -4,7 +4,8 @@ import unicode
 import ./casing
 import ./characters
 import ./decisions { Decisions }
-import ./document { Document, Word, may_be_numeral }
+import ./document { Document, Word }
+import ./numbers
 import ./rewriting
 import ./rulebook { Reading, Rulebook }
 import ./sentences
@@ -164,7 +165,9 @@ pub fn Conversion.new(
 }
 
 fn doubt_of(document: Document, word: Word, form: Form) -> Doubt? {
-  if may_be_numeral(document.chars, word) { return :numeral }
+  if numbers.is_numeral(document.chars[word.start..word.end], document.chars[word.end..]) {
+    return :numeral
+  }
 
   is_name = word.end - word.start > 1
     and casing.casing_of(form.written) is :capitalized

@@ -1,6 +1,7 @@
 // A document's text and its words. All positions here count characters.
 import unicode
 import ./characters
+import ./numbers
 import ./rulebook { longest_word }
 import ./spans { Span, covers }
 import ./typing
@@ -235,7 +236,7 @@ fn split_numeral(chars: [Char], run: Word) -> (Word, Word)? {
   last =
     try word[..small].find_last_where(char => unicode.is_letter(char) or characters.is_accent(char))
   numeral = Word { start: run.start, end: run.start + last + 1 }
-  if not may_be_numeral(chars, numeral) { return none }
+  if not numbers.is_numeral(chars[numeral.start..numeral.end], chars[numeral.end..]) { return none }
   if typing.as_typed(characters.text_of(word)).chars.any(characters.is_other_latin) { return none }
   (numeral, Word { start: run.start + small, end: run.end })
 }
@@ -254,58 +255,9 @@ fn is_convertible(chars: [Char], run: Word) -> Bool {
     if is_plain_letter(chars, at) { result }
   }
 
-  is_times_sign = chars[run.start..run.end] is ['х' | 'Х'] and starts_number(chars[run.end..])
-  is_celsius = chars[run.start..run.end] is ['С'] and chars.get(run.start - 1) == '°'
-  is_number =
-    is_times_sign or is_celsius or (looks_roman(chars, run) and not looks_initial(chars, run))
-  chars[run.start..run.end].any(characters.is_cyrillic) and not is_number
-}
-
-fn starts_number(rest: [Char]) -> Bool {
-  rest.first_where(char => not char.is_space() or characters.is_line_end(char)) is some(next)
-    and next.is_digit()
-}
-
-// Kazakh typists often write Roman numerals with the Cyrillic Х, І and Ү, as in ХҮІІІ ғасыр.
-fn looks_roman(chars: [Char], run: Word) -> Bool {
-  chars[run.start..run.end].all(char => {
-    char is 'Х' | 'І' | 'Ү' or char is 'I' | 'V' | 'X' | 'L' | 'C' | 'D' | 'M'
-  })
-}
-
-fn looks_initial(chars: [Char], run: Word) -> Bool {
-  run.end == run.start + 1 and chars.get(run.end) == '.'
-}
-
-// Only an editor can tell whether "І." numbers a chapter or is someone's initial, and whether ҮШ is
-// VIII or the word for three.
-pub fn may_be_numeral(chars: [Char], word: Word) -> Bool {
-  looks_roman(chars, word) or resembles_numeral(chars[word.start..word.end])
-}
-
-// Small ш and п are left out, or үш would always be in doubt.
-table as_roman(letter: Char) -> Str? {
-  'Х' or 'х'               => "X"
-  'Ү' or 'ү' or 'У' or 'у' => "V"
-  'І' or 'і'               => "I"
-  'I' or 'i'               => "I"  // the Latin letters
-  'П'                      => "II"
-  'Ш'                      => "III"
-  else                     => none
-}
-
-// Whether the letters look like a well-formed Roman numeral. One small letter is a word or a
-// suffix.
-fn resembles_numeral(word: [Char]) -> Bool {
-  if word is [only] and not unicode.is_upper(only) { return false }
-
-  var roman = ""
-  for letter in word {
-    if not characters.is_joiner(letter) { roman.add(as_roman(letter) else return false) }
-  }
-
-  units = roman[roman.bytes.skip(0, "X")..]
-  units is "" | "I" | "II" | "III" | "IV" | "V" | "VI" | "VII" | "VIII" | "IX"
+  letters = chars[run.start..run.end]
+  letters.any(characters.is_cyrillic)
+    and not numbers.stays(chars.get(run.start - 1), letters, chars[run.end..])
 }
 
 pub fn Document.written(self, word: Word) -> Text {
