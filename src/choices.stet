@@ -2,7 +2,8 @@
 // in different places, so a choice keeps its own letters as a word, however they'd be cut today.
 import ./characters
 import ./decisions { Decision }
-import ./document { Document, Word }
+import ./document { Document }
+import ./words { Word }
 
 // A choice as it's saved and listed, with the letters that it was made for. It `is_replaced` while
 // a later choice spells those.

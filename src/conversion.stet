@@ -4,12 +4,13 @@ import unicode
 import ./casing
 import ./characters
 import ./decisions { Decisions }
-import ./document { Document, Word }
+import ./document { Document }
 import ./numbers
 import ./rewriting
 import ./rulebook { Reading, Rulebook }
 import ./sentences
 import ./typing
+import ./words { Word }
 
 // Why the letter rules alone can't be trusted with an occurrence.
 pub type Doubt = name | numeral | letters

@@ -1,6 +1,7 @@
 // Putting new spellings in the places of a document's words, and the proof that the rest of its
 // text comes out as it was.
-import ./document { Document, Word }
+import ./document { Document }
+import ./words { Word }
 
 spec fn end_of_first(words: [Word], count: Int) -> Int {
   if 1 <= count <= words.size { words[count - 1].end } else { 0 }

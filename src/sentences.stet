@@ -1,7 +1,8 @@
 // Where sentences begin and end, for spotting names and for showing a word in its context.
 import unicode
 import ./characters
-import ./document { Document, Word }
+import ./document { Document }
+import ./words { Word }
 
 const longest_context = 300  // characters on each side of the word
 
@@ -23,7 +24,7 @@ fn ends_sentence(source: Document, at: Size) -> Bool {
     '.' => {
       follows_one_letter = characters.is_letter_at(chars, at - 1)
         and (not characters.ends_with_letter(chars[..at - 1])
-          or source.is_alone_after_numeral(at - 1))
+          or (source.splits_numerals and words.is_alone_after_numeral(chars, at - 1)))
       not follows_one_letter and not characters.is_digit_at(chars, at + 1)
     }
     else => characters.is_line_end(chars[at])
