@@ -1,5 +1,6 @@
 // Finding the letters that each saved choice was made for. Versions of the service have cut words
 // in different places, so a choice keeps its own letters as a word, however they'd be cut today.
+import unicode
 import ./characters
 import ./decisions { Decision }
 import ./document { Document }
@@ -79,11 +80,36 @@ fn with_letters(choices: Map<Int, Decision>, source: Document) -> List<SavedChoi
 
   var found = List<SavedChoice>()
   for at, choice in choices {
-    word = source.letters_from(at, choice.letter_count()) else panic("a choice has no letters")
+    word = letters_from(source, at, choice.letter_count()) else panic("a choice has no letters")
     found.push(SavedChoice { at, word, latin: choice.latin, is_replaced: false })
   }
 
   found
+}
+
+// The stretch from `at` that reads as `count` characters, less any marks before its first letter.
+// It's none if that couldn't be a word.
+fn letters_from(source: Document, at: Int, count: Int) -> Word? {
+  claim if result is some(word) { at <= word.start and source.could_be_word(word) }
+
+  chars = source.chars
+  var visible = "", end = at
+  for next in at..=chars.size {
+    if next == chars.size
+        or source.is_protected[next]
+        or not characters.continues_word(chars[next], chars.get(next + 1)) {
+      end = next
+      break
+    }
+
+    if characters.is_joiner(chars[next]) { continue }
+    visible.push_char(chars[next])
+    if unicode.is_letter(chars[next]) and unicode.nfc(visible).char_count() > count { break }
+    end = next + 1
+  }
+
+  word = Word { start: at + (try chars[at..end].find_where(unicode.is_letter)), end }
+  if source.could_be_word(word) { word } else { none }
 }
 
 // The mark in ▪️Цирк was once part of the word. It now stays in the text, so it mustn't be in the

@@ -1,5 +1,4 @@
 // A document's text and its words. All positions here count characters.
-import unicode
 import ./characters
 import ./rulebook { longest_word }
 import ./spans { Span, covers }
@@ -8,7 +7,7 @@ import ./words { Word, find_words, has_cyrillic, is_free_letters, is_in_word, is
 // Only `words` are ever converted, so the second claim is what keeps everything else as written.
 pub type Document {
   pub readonly chars: List<Char>,
-  is_protected: List<Bool>,
+  pub readonly is_protected: List<Bool>,
   pub readonly splits_numerals: Bool,
   pub readonly words: List<Word>,
 }
@@ -49,30 +48,6 @@ pub fn Document.new(text: Str, protected: [Span], splits_numerals: Bool) -> Docu
   is_protected = protected_chars(text, chars, protected)
   words = find_words(chars, is_protected, 0, chars.size, splits_numerals)
   Document { words, chars, is_protected, splits_numerals }
-}
-
-// The stretch from `at` that reads as `count` characters, less any marks before its first letter.
-// It's none if that couldn't be a word.
-pub fn Document.letters_from(self, at: Int, count: Int) -> Word? {
-  claim if result is some(word) { at <= word.start and @could_be_word(word) }
-
-  var visible = "", end = at
-  for next in at..=@chars.size {
-    if next == @chars.size
-        or @is_protected[next]
-        or not characters.continues_word(@chars[next], @chars.get(next + 1)) {
-      end = next
-      break
-    }
-
-    if characters.is_joiner(@chars[next]) { continue }
-    visible.push_char(@chars[next])
-    if unicode.is_letter(@chars[next]) and unicode.nfc(visible).char_count() > count { break }
-    end = next + 1
-  }
-
-  word = Word { start: at + (try @chars[at..end].find_where(unicode.is_letter)), end }
-  if @could_be_word(word) { word } else { none }
 }
 
 pub fn Document.could_be_word(self, word: Word) -> Bool {
