@@ -226,11 +226,6 @@ pub fn Conversion.verdict(self, occurrence: Occurrence) -> Verdict {
     result.spelling == @forms[occurrence.form].written and result.is_open
   }
 
-  // The letter rules never settle a doubt.
-  claim if occurrence.doubt is not none and @forms[occurrence.form].by_stem is none {
-    result.is_open or result.source is :choice
-  }
-
   form = @forms[occurrence.form]
   if @decisions.choices.get(occurrence.word.start) is some(choice) {
     is_open = choice.is_reopened(@book, form.written)

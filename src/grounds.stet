@@ -97,18 +97,8 @@ fn rules_agree(book: Rulebook, word: Str, latin: Str, grounds: Grounds) -> Bool 
 
 // Whether the decision to spell `word`, a stem or an occurrence, as `latin` has to be made again.
 pub fn is_affected(book: Rulebook, word: Str, latin: Str, grounds: Grounds) -> Bool {
-  // Whatever else is different in the rules, an answer stands if they say the same about its stem
-  // and still have its letters.
-  claim if official(book, word) == grounds.official and grounds.endings.is_empty() {
-    not result or grounds.letters.any(letter => not book.alphabet.has(letter))
-  }
-
-  // An old decision is never passed off as current against rules that now say something else.
-  claim if official(book, word) != grounds.official {
-    result or rules_agree(book, word, latin, grounds) or word == latin
-  }
-
   // A decision that the rules now agree with stands, and so does one to leave a word as written.
+  // Any other is affected just if something that it rests on has changed.
   claim result
     == (not rules_agree(book, word, latin, grounds)
       and word != latin

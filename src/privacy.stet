@@ -66,8 +66,8 @@ pub proof fn others_change_no_proposal(a: State, b: State, viewer: Viewer, id: S
 
   key: (Text, Text) = (viewer.editor(), id)
   (in_a, in_b) = (a.sent.keys_in(:under(key)), b.sent.keys_in(:under(key)))
-  stems_ascend(in_a)
-  stems_ascend(in_b)
+  keys_ascend(in_a)
+  keys_ascend(in_b)
   same_members_sorted(in_a, in_b, (x, y) => x < y)
 }
 
@@ -77,8 +77,8 @@ proof fn same_answers(a: State, b: State, viewer: Viewer, id: Str) {
 
   key: (Text, Text) = (viewer.editor(), id)
   (in_a, in_b) = (a.answers.keys_in(:under(key)), b.answers.keys_in(:under(key)))
-  stems_ascend(in_a)
-  stems_ascend(in_b)
+  keys_ascend(in_a)
+  keys_ascend(in_b)
   same_members_sorted(in_a, in_b, (x, y) => x < y)
 }
 
@@ -88,31 +88,20 @@ proof fn same_choices(a: State, b: State, viewer: Viewer, id: Str) {
 
   key: (Text, Text) = (viewer.editor(), id)
   (in_a, in_b) = (a.choices.keys_in(:under(key)), b.choices.keys_in(:under(key)))
-  positions_ascend(in_a)
-  positions_ascend(in_b)
+  keys_ascend(in_a)
+  keys_ascend(in_b)
   prove every found in in_a { b.choices.row(found) is not none and in_b.has(found) }
   prove every found in in_b { a.choices.row(found) is not none and in_a.has(found) }
   same_members_sorted(in_a, in_b, (x, y) => x < y)
 }
 
-proof fn stems_ascend(keys: [(Text, Text, Text)]) {
+proof fn keys_ascend<K: Ordered>(keys: [K]) {
   require every i in 1..keys.size { keys[i - 1] < keys[i] }
   claim keys.strictly_sorted((x, y) => x < y)
   decreases keys.size
 
   if keys.size > 1 {
     last = keys.size - 1
-    stems_ascend(keys[..last])
-  }
-}
-
-proof fn positions_ascend(keys: [(Text, Text, Int)]) {
-  require every i in 1..keys.size { keys[i - 1] < keys[i] }
-  claim keys.strictly_sorted((x, y) => x < y)
-  decreases keys.size
-
-  if keys.size > 1 {
-    last = keys.size - 1
-    positions_ascend(keys[..last])
+    keys_ascend(keys[..last])
   }
 }
