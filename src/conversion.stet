@@ -166,9 +166,7 @@ pub fn Conversion.new(
 }
 
 fn doubt_of(document: Document, word: Word, form: Form) -> Doubt? {
-  if numbers.is_numeral(document.chars[word.start..word.end], document.chars[word.end..]) {
-    return :numeral
-  }
+  if numbers.stays_or_is_asked_as_numeral(document.chars[word.start..word.end]) { return :numeral }
 
   is_name = word.end - word.start > 1
     and casing.casing_of(form.written) is :capitalized

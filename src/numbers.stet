@@ -16,22 +16,14 @@ fn starts_number(text: [Char]) -> Bool {
     and next.is_digit()
 }
 
-// Whether the letters are taken for a Roman numeral, either to stay or to be asked about.
-pub fn is_numeral(letters: [Char], after: [Char]) -> Bool {
-  stays_as_numeral(letters, after) or is_asked_about_as_numeral(letters, after)
-}
-
 fn stays_as_numeral(letters: [Char], after: [Char]) -> Bool {
   is_in_roman_capitals(letters) and not may_be_initial(letters, after)
 }
 
+// Whether the letters are taken for a Roman numeral. Any that doesn't stay is asked about, since
 // "І." may number a chapter or be someone's initial, and ҮШ may be VIII or the word for three.
-fn is_asked_about_as_numeral(letters: [Char], after: [Char]) -> Bool {
-  if is_in_roman_capitals(letters) {
-    may_be_initial(letters, after)
-  } else {
-    is_in_look_alikes(letters)
-  }
+pub fn stays_or_is_asked_as_numeral(letters: [Char]) -> Bool {
+  is_in_roman_capitals(letters) or is_in_look_alikes(letters)
 }
 
 // Kazakh typists often write Roman numerals with the Cyrillic Х, І and Ү, as in ХҮІІІ ғасыр.

@@ -25,8 +25,9 @@ fn Before.pass(edit self, char: Char, role: Role) {
 // What's known partway through reading a text's marks.
 type Scan { open: OpenQuotations = OpenQuotations {}, before: Before = Before {} }
 
-// Reads the text's next character, which is at `at`, and returns the quotation that it closes.
-fn Scan.pass(edit self, text: Str, at: Size, char: Char, is_paired: Bool) -> (Marks, Span)? {
+// Reads the text's next character, which is at `at`, and returns the quotation that it closes. It's
+// inline because a call for each character slows a long document's start.
+inline fn Scan.pass(edit self, text: Str, at: Size, char: Char, is_paired: Bool) -> (Marks, Span)? {
   end = at + char.utf8_size()
   role = role_of(char, @before, text[end..], @open, is_paired)
   @before.pass(char, role)

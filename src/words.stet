@@ -104,7 +104,7 @@ fn split_numeral(chars: [Char], run: Word) -> (Word, Word)? {
   last =
     try word[..small].find_last_where(char => unicode.is_letter(char) or characters.is_accent(char))
   numeral = Word { start: run.start, end: run.start + last + 1 }
-  if not numbers.is_numeral(chars[numeral.start..numeral.end], chars[numeral.end..]) { return none }
+  if not numbers.stays_or_is_asked_as_numeral(chars[numeral.start..numeral.end]) { return none }
   if typing.as_typed(characters.text_of(word)).chars.any(characters.is_other_latin) { return none }
   (numeral, Word { start: run.start + small, end: run.end })
 }
