@@ -1,36 +1,70 @@
 # Alphabet Conversion Sessions
 
-An HTTP service, written in Stet, that converts Kazakh documents from Cyrillic to Latin letters.
-Linguists publish the rules. An editor starts a session with a document, and is asked about its
-doubtful stems, the one that settles the most occurrences first. Each answer is carried through the
-stem's suffixed forms. The results are the converted document and a proposed glossary, which the editor
-can send to the linguists to adopt or decline. When the rules change, only the decisions that they
-affect are asked for again.
+This is an HTTP service, written in Stet, that converts Kazakh documents from Cyrillic to Latin letters.
+It's for a ministry whose documents have names and borrowed words that no letter rule can be trusted with.
 
-## Running it
+Linguists publish the rules, and each version of those is an *edition*. An editor starts a *session*
+with a document. The service converts what it can, and asks about the doubtful stems, beginning with the
+one that settles the most occurrences. An *answer* spells a stem in all its suffixed forms, and a
+*choice* spells one occurrence. An occurrence is *open* while it waits for such a decision, and the
+document is *final* when none is. The answers also make a glossary, which the editor can send to the
+linguists to adopt or decline. When the rules change, only the decisions that they affect are
+*reopened*, and asked for again.
+
+## Converting a document
+
+Build and start the service from this folder:
 
     stet build
     ADMIN_NAME=chief ADMIN_PASSWORD='a long password' tmp/main
 
-It listens on `HOST` and `PORT` (127.0.0.1:8080) and keeps its data in `DATA` (data/). The admin is
-the first linguist. In another shell:
+It listens on `HOST` and `PORT` (127.0.0.1:8080), and keeps its data in `DATA` (data/), which the steps
+below expect to be new. They need bash, Python 3 and curl 7.82 or later. In another shell in this folder,
+log in as the admin, who is the first linguist, and publish the sample rules:
 
     api() { curl -s -H "Authorization: Bearer $TOKEN" "127.0.0.1:8080$1" "${@:2}"; echo; }
     field() { python3 -c "import json, sys; print(json.load(sys.stdin)['$1'])"; }
 
     TOKEN=$(curl -s 127.0.0.1:8080/login --json '{"name":"chief","password":"a long password"}' | field token)
     api /rules/1 -X PUT --json @rules/sample.json
+
+Start a session, and get its first question:
+
     ID=$(api /sessions --json '{"title":"Notice","text":"Цирк келді. Біз циркке бардық, «цирк» дедік."}' | field id)
     api /sessions/$ID/question
+
+The rules give ц two spellings, so the question is about the stem цирк. It comes on one line:
+
+```json
+{"edition":1,"open":2,"question":{
+  "stem":"цирк","settles":2,"suggestions":["sirk","tsirk"],
+  "forms":[{"written":"Цирк","occurrences":1},{"written":"циркке","occurrences":1}],
+  "examples":[
+    {"at":0,"written":"Цирк","spelling":"Цирк","source":"unanswered","is_open":true,"doubt":"letters",
+     "stems":["Цирк","цирк"],"sentence":"Цирк келді.","sentence_at":0},
+    {"at":16,"written":"циркке","spelling":"циркке","source":"unanswered","is_open":true,"doubt":"letters",
+     "stems":["циркке","цирк"],"sentence":"Біз циркке бардық, «цирк» дедік.","sentence_at":12}]}}
+```
+
+Answer it, and get the document:
+
     api /sessions/$ID/stems/цирк -X PUT --json '{"edition":1,"latin":"sirk"}'
     api /sessions/$ID/document
+
+The one answer has spelled both forms, and the quotation has stayed as it was written:
+
+```json
+{"edition":1,"is_final":true,"open":0,"text":"Sirk keldı. Bız sirkke bardyq, «цирк» dedık."}
+```
+
+Last, read the glossary and send it to the linguists. Then, as a linguist, list what was sent and adopt it:
+
     api /sessions/$ID/glossary
     api /sessions/$ID/proposal -X PUT --json '{"edition":1}'
     api /proposals
     api /rulings --json '{"edition":1,"adopt":[{"cyrillic":"цирк","latin":"sirk"}]}'
 
-The document comes back as `Sirk keldı. Bız sirkke bardyq, «цирк» dedık.` After the ruling, no
-session asks about цирк.
+The ruling publishes edition 2, in which цирк is an exception, so a new session isn't asked about it.
 
 ## Routes
 
