@@ -202,93 +202,113 @@ session's `protected` list shows what was kept.
 - An edition has at most 1,000 letter rules, 12 tables of 200 suffixes, and 20,000 exceptions.
 - A proposal whose entries and forms come to over 64 MiB gets 413, and changes nothing.
 
-## What's proved, and what's tested
+## What's proved, and what's only tested
 
-The proofs cover calls that return, and take the
-store's word for how its tables behave. The rules on who may change or open stored data are proved
-for whole routes. The rest is proved one step at a time, and joining the steps is only tested: that a
-session is converted with its own text, protected parts and decisions under the latest rules, and that
-the reply has the result.
+The compiler checks a proof for every input, while a test tries only some. The proofs cover calls that
+return, and they take the store's word for how its tables behave. The rules on who may change or open
+stored data are proved for whole routes. Everything else is proved one step at a time. It's only tested
+that a route joins those steps rightly, so that it converts a session's own text, with its own protected
+parts and decisions, under the latest rules, and puts the result in its reply.
 
-1. **What stays as written.** Proved: every quotation and address that was found is protected. Only
-   runs of unprotected letters, with their accents and soft hyphens, are respelled, and all that's
-   between them is in the converted text as it was. No other Cyrillic letter is overlooked, apart
-   from х, Х, І, Ү and a С after °, which may be in numbers. Only tested: finding quotations and
-   addresses, telling letters from other characters and where a word ends, recognizing numbers that
-   are typed with letters, such as 10°С, and that nothing more is protected.
-2. **Where an answer spreads.** Proved: an answer or an exception spells an occurrence only if its
-   own word is that stem and an ending from the supplied tables, and a name only if the word has a
-   capital. It's used for every such occurrence, unless that has a choice, a stem at least as long has
-   a spelling, or the stem is one letter with an ending. Only tested: building the Latin word from the
-   stem's spelling, its ending and its capitals, ignoring capitals and soft hyphens when words are
-   compared, and reading the list of exceptions.
-3. **Choices.** Proved: a valid spelling for any word passes the check on a choice, and an
-   occurrence that has a choice is spelled so in the converted text, whatever else has been decided.
-4. **Questions.** Proved: the stem that's asked about would spell at least one open occurrence, and
-   as many as any other that isn't ruled out by `not_a_stem`. One occurrence is asked about only if no
-   such stem is left, and there's a question whenever something is open. A document or a glossary is
-   called final exactly when nothing is open. A word that the letter rules can't spell is open until a
-   decision or an exception spells it. Only tested: which letters are doubtful, spotting names and
-   numerals, which stems are ruled out, breaking ties, and the counts, suggestions and sentences that
-   come with a question.
-5. **Changes of the rules.** Proved: a decision stands if the rules now agree with it, or if it keeps
-   the word as written. Any other is reopened exactly when the rules spell its stem or word
-   differently, an exception starts or stops applying to that, one of its letters has left the
-   alphabet, or, for a choice, one of the word's endings is respelled. So the same rules reopen
-   nothing. The occurrences that a decision spells are open exactly when it's reopened. Only tested:
-   what the letter rules make of a word, which letters an alphabet has, and that it doesn't matter how
-   an accent or a name's capital was typed.
-6. **Saved decisions.** Proved: saving or withdrawing one answer does that and alters no other, and
-   likewise for choices. The decisions that are read for a session are just those that are saved for
-   it. Only tested: that they reach the disk, under simulated crashes, power cuts, disk faults and
-   races, that deleting a session leaves the editor's other sessions whole, and carrying over decisions
-   from before a Latin i was taken for і.
-7. **Privacy.** Proved: no route lets an editor change another's rows, lets anyone but a linguist
-   publish, or alters an edition or an original. Those rules are also checked on every change. A
-   session's rows, apart from its sent entries, are read only for their editor. What an editor's
-   reads of their rows give, with their order and their refusals, doesn't depend on anyone else's
-   rows. The compiler keeps handlers from calling the tables any other way. Only tested: signing in,
-   appointing linguists, and that whole replies are the same whether or not another editor has a
-   session. Nothing covers how long a reply takes, and account names aren't secret.
-8. **Passages.** Proved: a place is protected if its words, numbers, spaces and other characters read,
-   one by one, as a listed passage's do. Only tested: cutting a text into those, how each of them
-   reads, that no other place is protected, and refusing a passage that matches nowhere.
-9. **The glossary.** An entry's stem and spelling have the types of an exception's, which is checked
-   as each entry is made. Which answers are listed, and their forms and counts, are only tested.
-10. **What linguists see.** Proved: their two routes open no session's title, text, answers or
-    choices. Each entry that they read is one that's saved as sent, by an account that still exists.
-    Given a list of stems, just those are selected. Only its editor saves or removes an entry, and it's
-    gone once its answer is saved again or removed. Only tested: what an entry holds, its status,
-    pooling, order and pages, that deleting a session takes its entries back, that editors are only
-    counted, and that an editor gets 403.
-11. **Rulings.** Proved: a ruling that adopts nothing publishes nothing. Otherwise the next edition has
-    an exception for each adopted stem, and differs from the last only by adopted pairs, each in its
-    stem's place or at the end. Each declined pair is saved, only a linguist declines, and no decline
-    is removed. Only tested: which rulings are refused, that a refused or interrupted one leaves
-    nothing behind, the reasons, the order of added exceptions, and which stems and spellings count as
-    the same.
-12. **Saved proposals and rulings.** Proved: sending leaves the session with just the selected entries
-    whose answers haven't changed meanwhile, and alters no other session's. Saving or withdrawing an
-    answer takes back no entry but its own. Only tested: that proposals and rulings reach the disk,
-    under simulated crashes, power cuts, disk faults and races.
-13. **A Latin i.** That an answer reaches the same words with either letter is mostly only tested:
-    that a Latin i reads as і in just the right words, that such a word has the same capitals, doubts
-    and spelling, and which of several older answers about one stem spells it. Proved: two words that
-    do read the same, and both begin with a capital or both don't, have the same stems.
-14. **Words with no Cyrillic letter.** Proved: every run of letters that's respelled has a Cyrillic
-    one, and the rest of the text comes out as it was. Where a word ends is only tested.
-15. **Curly quotations.** Pairing their marks is only tested. Those that are found are protected,
-    as in 1.
-16. **Choices after an upgrade.** Proved: every choice that's read for a session is listed, with its
-    position and spelling. The letters that are found for it are a word that has a choice, unless they
-    begin inside another such word. If it was saved at the first of them, it's that word's choice,
-    unaltered. That some letters are found is checked at every load. Only tested: that they're the
-    ones that it was made for, which of two choices for the same letters is the later, a choice that
-    was saved at a symbol's mark, and that the new spelling of capitals reopens none.
+**What stays as written.** It's proved that every quotation and address that the service finds is
+protected. So is every place whose words, numbers, spaces and other characters read, one by one, as a
+listed passage's do. It's also proved that only unprotected runs of letters that have a Cyrillic one are
+respelled, along with their accents and soft hyphens, and that everything between them comes out as it
+was. No unprotected Cyrillic letter is overlooked, apart from х, Х, І, Ү and a С after °, which may
+belong to numbers.
 
-Quotas are checked on every change, and aren't proved.
+Finding the quotations and addresses is only tested, and that includes pairing curly marks. So is telling
+what's a letter, where a word ends, how a piece of a passage reads, and which letters are part of a number
+such as 10°С. It's also only tested that nothing more is protected, and that a passage that matches nowhere
+is refused.
 
-Random sessions with changes of the rules are compared with a slow model, both directly and through
-the routes, and random proposals and rulings with another. Generated requests meet changes of the rules
-too. The largest document goes through the built program with 200 passages, and so does a ruling on
-1,000 pairs.
+**Where an answer spreads.** It's proved that an answer or an exception spells a word only if the word
+is that stem and an ending from the suffix tables, and that one for a name spells only words with a
+capital. It spells every such occurrence, unless the occurrence has a choice, a stem at least as long also
+has a spelling, or the stem is a single letter with an ending. Two words that read the same are proved to
+have the same stems, if both or neither begin with a capital.
+
+Which words read the same is only tested. That covers ignoring capitals and soft hyphens, and taking a
+Latin i for і in just the right words, with the same doubts and spelling. Reading the list of exceptions
+is only tested too, and so is building the Latin word from its stem, its ending and its capitals.
+
+**Choices.** It's proved that the check on a choice accepts any valid spelling for any word. An
+occurrence that has a choice is proved to be spelled so in the converted text, whatever else was decided.
+
+**Questions.** It's proved that there's a question whenever something is open. The stem that's asked about
+would settle at least one open occurrence, and as many as any other stem that the editor hasn't ruled out.
+A single occurrence is asked about only if no such stem is left. It's also proved that a word that the
+letter rules can't spell stays open until a decision or an exception spells it, and that a document or a
+glossary is called final exactly when nothing is open.
+
+It's only tested which letters are doubtful, which words are taken for names or numerals, which stems
+`not_a_stem` rules out, and how ties are broken. A question's counts, suggestions and sentences are only
+tested too.
+
+**Changes of the rules.** It's proved that a decision stands if the new rules agree with it, or if it
+keeps the word as written. Any other is reopened exactly when the rules now spell its stem or word
+differently, an exception has started or stopped applying to that, or one of its letters has left the
+alphabet. A choice is also reopened when one of its word's endings is respelled. So the same rules reopen
+nothing. The occurrences that a decision spells are proved to be open exactly when it's reopened.
+
+It's only tested what the letter rules make of a word, which letters an alphabet has, and that it
+doesn't matter how an accent or a name's capital was typed.
+
+**Glossaries and proposals.** Each entry of a glossary is checked, as it's made, to have a stem and a
+spelling that an exception may have. It's proved that a list of stems selects just those entries. Sending
+is proved to leave the session with just the selected entries whose answers haven't changed meanwhile, and
+to alter no other session's. It's also proved that only its editor saves or removes an entry, and that
+saving or withdrawing an answer takes back its own entry and no other.
+
+It's only tested which answers a glossary lists, what an entry holds and what its status is, and that
+deleting a session takes its entries back. The pooling, order and pages of the linguists' list are only
+tested too.
+
+**Rulings.** It's proved that a ruling that adopts nothing publishes nothing. Any other that's accepted
+makes an edition that has an exception for each adopted stem. That differs from the last edition only by
+the adopted pairs, each in its stem's place or at the end. It's also proved that each declined pair is
+saved, that only a linguist declines, and that no decline is removed.
+
+It's only tested which rulings are refused, and that a refused or interrupted one leaves nothing behind.
+So are the reasons for declines, the order of added exceptions, and which stems and spellings count as the
+same.
+
+**Privacy.** It's proved, and also checked on every change, that no route lets an editor change
+another's data, lets anyone but a linguist publish, or alters an edition or a session's original text.
+It's proved that a session is read only for its editor, apart from the entries that they sent. What those
+reads give, with their order and their refusals, is proved not to depend on anyone else's data, and the
+compiler keeps the routes from reaching the tables any other way. The linguists' two routes are proved to
+open no session's title, text, answers or choices. Each entry that they pool is proved to be saved as
+sent, by an account that still exists.
+
+Signing in and appointing linguists are only tested. It's also only tested that an editor is refused
+the linguists' routes, that those only count editors and never name them, and that whole replies are the
+same whether or not another editor has a session. Nothing covers how long a reply takes, and account names
+aren't secret. Quotas are checked on every change, and aren't proved.
+
+**Keeping what was saved.** It's proved that saving or withdrawing an answer does just that and alters no
+other answer, and the same goes for choices. The decisions that are read for a session are proved to be
+just those that are saved for it.
+
+It's only tested that decisions, proposals and rulings reach the disk, which is tried under simulated
+crashes, power cuts, disk faults and races. It's also only tested that deleting a session leaves the
+editor's other sessions whole.
+
+**Upgrades.** Earlier versions cut words in other places, so the service finds each choice's letters
+again whenever it loads a session, and checks each time that it found some. It's proved that this step
+lists every choice with its position and spelling. It makes those letters a word that has a choice, unless
+they begin inside another such word. If the choice was saved at the first of them, the step leaves it
+unaltered as that word's choice.
+
+It's only tested that they're the letters that the choice was made for, which of two choices for the same
+letters is the later, and what becomes of a choice that was saved at a symbol's mark. Carrying over
+decisions from before a Latin i was taken for і, or before capitals in a row were spelled in capitals, is
+only tested too. That includes which of several older answers about one stem spells a word.
+
+**How it's tested.** Besides examples, random sessions with changes of the rules are compared with a slow
+model, both directly and through the routes. Random proposals and rulings are compared with another model,
+and generated requests try every route as the rules change. The built program is given the largest
+document, with 200 passages, and a ruling on 1,000 pairs. These two commands check all of it:
+
+    stet prove --thorough
+    stet test --thorough --scripts
