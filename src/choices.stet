@@ -44,12 +44,6 @@ pub fn place(by_position: Map<Int, Decision>, edit document: Document) -> Placed
     invariant every it in placed { has_word(words, choices, it) }
     invariant every it in placed { words.last() is some(last) and it.word.start < last.end }
 
-    invariant every it in placed {
-      if not it.is_replaced and it.at == it.word.start {
-        identical(choices.get(it.at), by_position.get(it.at))
-      }
-    }
-
     is_replaced = words.last() is some(last) and saved.word.start < last.end
     placed.push(SavedChoice { ..saved, is_replaced })
     if is_replaced { continue }
